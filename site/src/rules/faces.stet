@@ -1,0 +1,75 @@
+// Which face of a part the spindle can reach. The spindle comes straight down, and the fixture
+// turns under it about its long axis, as on a vertical mill with a fourth axis.
+import json { Json }
+
+pub table Face | label: Str {
+  top          | "Top"
+  bottom       | "Bottom"
+  front        | "Front"
+  back         | "Back"
+  left         | "Left end"
+  right        | "Right end"
+}
+
+pub table Position | label: Str | degrees: Int {
+  a0               | "A0°"      | 0
+  a90              | "A90°"     | 90
+  a180             | "A180°"    | 180
+  a270             | "A270°"    | 270
+}
+
+pub Face is Json
+pub Position is Json
+
+pub table opposite(face: Face) -> Face {
+  :top    => :bottom
+  :bottom => :top
+  :front  => :back
+  :back   => :front
+  :left   => :right
+  :right  => :left
+}
+
+pub fn are_adjacent(a: Face, b: Face) -> Bool { a != b and a != opposite(b) }
+
+// How a part sits in the fixture while the table is at A0°.
+pub data Seating is Json { up: Face, forward: Face, covered: List<Face> }
+  where are_adjacent(up, forward), "the forward face must be next to the upper one"
+
+pub fn Seating.facing_spindle(self, position: Position) -> Face {
+  match position {
+    :a0 => @up
+    :a90 => @forward
+    :a180 => opposite(@up)
+    :a270 => opposite(@forward)
+  }
+}
+
+pub fn Seating.reaches(self, face: Face, position: Position) -> Bool {
+  // A tool is never sent through the fixture, or at a face that lies along the table's axis.
+  claim if result { not @covered.has(face) }
+  claim if result {
+    not (are_adjacent(face, @up) and are_adjacent(face, @forward))
+  }
+
+  @facing_spindle(position) == face and not @covered.has(face)
+}
+
+pub fn Seating.position_for(self, face: Face) -> Position? {
+  claim every position: Position { @reaches(face, position) == (result == position) }
+
+  Position.all.first_where(position => @reaches(face, position))
+}
+
+// The table turns whichever way is shorter. A negative answer is a turn backward.
+pub fn degrees_between(from: Position, to: Position) -> Int {
+  claim -90 <= result <= 180 and (from.degrees + result - to.degrees) % 360 == 0
+
+  (to.degrees - from.degrees + 90).floor_mod(360) - 90
+}
+
+pub fn quarter_turns(from: Position, to: Position) -> Int {
+  claim 0 <= result <= 2 and (result == 0) == (from == to)
+
+  degrees_between(from, to).abs() / 90
+}

@@ -1,0 +1,20 @@
+const upright = Seating { up: :top, forward: :front, covered: [:bottom] }
+
+test "each position turns another face to the spindle" {
+  faces = Position.all.map(position => upright.facing_spindle(position))
+  expect faces == [:top, :front, :bottom, :back]
+}
+
+test "a covered face and the two ends are out of reach" {
+  positions = Face.all.map(face => upright.position_for(face))
+  expect positions == [some(:a0), none, some(:a90), some(:a270), none, none]
+}
+
+test "a window in the fixture opens the underside" {
+  expect Seating { ..upright, covered: [] }.position_for(:bottom) == some(:a180)
+}
+
+expect quarter_turns(:a0, :a270) == 1
+expect quarter_turns(:a270, :a0) == 1
+expect quarter_turns(:a90, :a270) == 2
+expect degrees_between(:a0, :a270) == -90
