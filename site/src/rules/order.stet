@@ -1,0 +1,78 @@
+// The order that work has to follow. A cut comes before another if the machinist says so, or if
+// the other takes away a surface that the part is held by while this one is made.
+import ./job { Cut, Id, Job }
+
+// One cut on one part. Parts are numbered from 1. The cut is shared, since steps are copied often.
+pub data Step { cut: Frozen<Cut>, part: Int }
+
+// Whether the part is held by this surface while the cut is made.
+pub fn is_held_by(job: Job, cut: Cut, surface: Id) -> Bool {
+  job.clampings.any(clamping => clamping.id == cut.clamping and clamping.grips.has(surface))
+}
+
+// A cut may remove what it's held by itself, as the one that cuts the tabs does.
+pub fn must_precede(job: Job, first: Cut, second: Cut) -> Bool {
+  second.after.has(first.id)
+    or (first.id != second.id and second.removes.any(surface => is_held_by(job, first, surface)))
+}
+
+pub fn waits_for(job: Job, step: Step, other: Step) -> Bool {
+  step.part == other.part and must_precede(job, other.cut.value, step.cut.value)
+}
+
+// No step comes before one that it has to wait for.
+pub spec fn is_in_order(job: Job, steps: [Step]) -> Bool {
+  every later in 0..steps.size {
+    every earlier in 0..later { not waits_for(job, steps[earlier], steps[later]) }
+  }
+}
+
+// Each of these cuts waits for another of them, so none can go first.
+spec fn is_circle(job: Job, cuts: [Cut]) -> Bool {
+  cuts.size > 0 and every cut in cuts {
+    job.cuts.has(cut) and any other in cuts { must_precede(job, other, cut) }
+  }
+}
+
+pub spec fn has_circle(job: Job) -> Bool {
+  any cuts: List<Cut> { is_circle(job, cuts) }
+}
+
+pub spec fn are_cuts_in_order(job: Job, cuts: [Cut]) -> Bool {
+  every later in 0..cuts.size {
+    every earlier in 0..later { not must_precede(job, cuts[later], cuts[earlier]) }
+  }
+}
+
+// Returns the cuts as they're written, except that each is held back until its turn.
+pub fn workable_order(job: Job) -> List<Cut> {
+  claim is_permutation(result, job.cuts)
+  claim are_cuts_in_order(job, result) or has_circle(job)
+
+  var ordered = List<Cut>(), waiting = copy job.cuts
+  while not waiting.is_empty() {
+    invariant is_permutation(ordered + waiting, job.cuts)
+    invariant every cut in waiting { job.cuts.has(cut) }
+    invariant has_circle(job) or are_cuts_in_order(job, ordered)
+    invariant has_circle(job) or every cut in ordered { is_free(job, cut, waiting) }
+
+    ordered.push(waiting.remove(next_to_make(job, waiting)))
+  }
+
+  ordered
+}
+
+// In a circle something has to give. The machinist's own order is kept if it can be, so that what's
+// flagged is the surface that goes too soon.
+fn next_to_make(job: Job, waiting: List<Cut>) -> Size {
+  proved require waiting.size > 0 and every cut in waiting { job.cuts.has(cut) }
+  claim result < waiting.size and (is_free(job, waiting[result], waiting) or has_circle(job))
+
+  if waiting.find_where(cut => is_free(job, cut, waiting)) is some(at) { return at }
+  prove is_circle(job, waiting)
+  waiting.find_where(cut => not waiting.any(other => cut.after.has(other.id))) else 0
+}
+
+fn is_free(job: Job, cut: Cut, waiting: [Cut]) -> Bool {
+  not waiting.any(other => must_precede(job, other, cut))
+}
