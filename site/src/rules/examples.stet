@@ -49,8 +49,8 @@ pub fn hinge_bracket() -> Job {
     cuts: [
       cut(1, "Face the top", op_10, :a0, face_mill, :top, 25),
       cut(2, "Rough the pocket", op_10, :a0, rougher, :top, 95, after: [1]),
-      cut(3, "Rough the lug", op_10, :a90, rougher, :front, 45),
-      cut(4, "Rough the back", op_10, :a270, rougher, :back, 35),
+      cut(3, "Rough the lug", op_10, :a90, rougher, :front, 45, after: [1]),
+      cut(4, "Rough the back", op_10, :a270, rougher, :back, 35, after: [1]),
       cut(5, "Finish the pocket", op_10, :a0, finisher, :top, 60, after: [2, 3, 4]),
       cut(6, "Finish the lug", op_10, :a90, finisher, :front, 30, after: [3]),
       cut(7, "Drill the bolt holes", op_10, :a0, drill, :top, 20, after: [5]),

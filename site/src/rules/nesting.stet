@@ -1,0 +1,46 @@
+// The four levels of the outline, and the orders in which they can be nested.
+import json { Json }
+import ./order { Step }
+
+pub table Level | label: Str {
+  clamping      | "Clamping"
+  position      | "Table position"
+  tool          | "Tool"
+  part          | "Part"
+}
+
+// The outermost level is first.
+pub type Nesting = List<Level>
+  where it.size == 4 and Level.all.all(level => it.has(level)), "must have each level once"
+
+pub data Grouping {
+  nesting: Nesting,
+  // If this is false the levels are followed to the letter, even where that breaks the order.
+  keeps_order: Bool = true,
+}
+
+pub Grouping is Json
+
+// Every saving is measured from this.
+pub const each_part_in_turn = Grouping { nesting: [:part, :clamping, :position, :tool] }
+
+// Two steps are in the same group of this level if their numbers are equal.
+pub fn Level.group_of(self, step: Step) -> Int {
+  match self {
+    :clamping => step.cut.clamping
+    :position => step.cut.position.degrees
+    :tool => step.cut.tool
+    :part => step.part
+  }
+}
+
+pub fn all_nestings() -> List<Nesting> { arrangements(Level.all).map(levels => Nesting(levels)) }
+
+fn arrangements(levels: [Level]) -> List<List<Level>> {
+  if levels.is_empty() { return [[]] }
+  levels.flat_map(first => {
+    arrangements(levels.filter(level => level != first)).map(rest => [first] + rest)
+  })
+}
+
+pub fn describe(nesting: [Level]) -> Text { nesting.map(level => level.label).join(" › ") }

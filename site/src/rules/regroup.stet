@@ -1,0 +1,182 @@
+// Unrolls a job into a sequence of steps, grouped by the levels of a nesting.
+//
+// All the steps start in one list, in a workable order. A group is pulled to the front of that
+// list, leaving behind any step that would overtake one that it waits for, and is then regrouped by
+// the next level. That only ever moves steps, and never past what they wait for, so the rules hold
+// whichever group is chosen. The choice is only a matter of speed.
+import ./faces
+import ./job { Cut, Job, PartCount }
+import ./nesting { Grouping, Level }
+import ./order { Step, has_circle, is_in_order, waits_for }
+
+spec fn times_made(steps: [Step], cut: Int, part: Int) -> Int {
+  steps.count(step => step.cut.id == cut and step.part == part)
+}
+
+// Each cut is made exactly once on each part, and nothing else is made.
+pub spec fn is_complete(job: Job, steps: [Step]) -> Bool {
+  (every step in steps { job.cuts.has(step.cut.value) and 1 <= step.part <= job.parts })
+    and every cut in job.cuts {
+      every part in 1..=job.parts { times_made(steps, cut.id, part) == 1 }
+    }
+}
+
+// None of the first steps waits for any of the rest.
+spec fn can_lead(job: Job, first: [Step], rest: [Step]) -> Bool {
+  every step in first {
+    every other in rest { not waits_for(job, step, other) }
+  }
+}
+
+pub fn regroup(job: Job, grouping: Grouping) -> List<Step> {
+  claim is_complete(job, result)
+  claim if grouping.keeps_order { is_in_order(job, result) or has_circle(job) }
+
+  cuts = if grouping.keeps_order { order.workable_order(job) } else { job.cuts }
+  arrange(job, grouping, 0, steps_of(job, cuts), none)
+}
+
+fn steps_of(job: Job, cuts: [Cut]) -> List<Step> {
+  proved require is_permutation(cuts, job.cuts)
+  claim is_complete(job, result)
+  claim if order.are_cuts_in_order(job, cuts) { is_in_order(job, result) }
+
+  var steps = List<Step>()
+  for at, cut in cuts {
+    invariant every step in steps {
+      cuts[..at].has(step.cut.value) and 1 <= step.part <= job.parts
+    }
+
+    invariant if order.are_cuts_in_order(job, cuts) { is_in_order(job, steps) }
+    invariant every id: Int {
+      every part in 1..=job.parts {
+        times_made(steps, id, part) == cuts[..at].count(made => made.id == id)
+      }
+    }
+
+    steps.append(on_each_part(cut, job.parts))
+  }
+
+  steps
+}
+
+fn on_each_part(cut: Cut, parts: PartCount) -> List<Step> {
+  claim result.size == parts
+  claim every at, step in result { step.cut.value == cut and step.part == at + 1 }
+  claim every id: Int {
+    every part in 1..=parts { times_made(result, id, part) == Int(cut.id == id) }
+  }
+
+  shared = Frozen.of(cut)
+  var steps = List<Step>()
+  for at in 0..parts {
+    invariant every id: Int {
+      every part: Int {
+        times_made(steps, id, part) == Int(cut.id == id and 1 <= part <= at)
+      }
+    }
+
+    steps.push(Step { cut: shared, part: at + 1 })
+  }
+
+  steps
+}
+
+// Groups the steps by the level at `depth` and by those inside it. `previous` is the step that the
+// machine makes just before them.
+fn arrange(
+  job: Job,
+  grouping: Grouping,
+  depth: Size,
+  steps: [Step],
+  previous: Step?,
+) -> List<Step> {
+  claim is_permutation(result, steps)
+  claim if grouping.keeps_order and is_in_order(job, steps) { is_in_order(job, result) }
+
+  if steps.size <= 1 or depth >= grouping.nesting.size { return steps }
+  level = grouping.nesting[depth]
+  var done = List<Step>(), waiting: List<Step> = steps
+  while not waiting.is_empty() {
+    invariant is_permutation(done + waiting, steps)
+    invariant if grouping.keeps_order and is_in_order(job, steps) {
+      is_in_order(job, done) and is_in_order(job, waiting) and can_lead(job, done, waiting)
+    }
+
+    last = if done.is_empty() { previous } else { done.last() }
+    group = choose_group(job, grouping, level, waiting, last)
+    (pulled, left) = pull_group(job, grouping, level, group, waiting)
+    done.append(arrange(job, grouping, depth + 1, pulled, last))
+    waiting = left
+  }
+
+  done
+}
+
+// Returns the steps of a group that can be made now, and then all the others.
+fn pull_group(
+  job: Job,
+  grouping: Grouping,
+  level: Level,
+  group: Int,
+  steps: [Step],
+) -> (List<Step>, List<Step>) {
+  claim is_permutation(result.0 + result.1, steps)
+  claim if grouping.keeps_order and is_in_order(job, steps) {
+    is_in_order(job, result.0) and is_in_order(job, result.1) and can_lead(job, result.0, result.1)
+  }
+
+  var pulled = List<Step>(), left = List<Step>()
+  for at, step in steps {
+    invariant is_permutation(pulled + left, steps[..at])
+    invariant if grouping.keeps_order and is_in_order(job, steps) {
+      is_in_order(job, pulled) and is_in_order(job, left) and can_lead(job, pulled, left)
+    }
+
+    invariant if is_in_order(job, steps) {
+      can_lead(job, pulled, steps[at..]) and can_lead(job, left, steps[at..])
+    }
+
+    can_go = level.group_of(step) == group
+      and not (grouping.keeps_order and left.any(other => waits_for(job, step, other)))
+    if can_go { pulled.push(step) } else { left.push(step) }
+  }
+
+  (pulled, left)
+}
+
+// Prefers a group that can be finished in one visit, and of those the one that the machine is
+// nearest to. Otherwise it's the first step's group, in which at least that step can be made.
+fn choose_group(job: Job, grouping: Grouping, level: Level, steps: [Step], previous: Step?) -> Int {
+  if grouping.keeps_order {
+    for first in first_of_each_group(level, steps)
+        .sorted_by(step => distance(level, previous, step)) {
+      group = level.group_of(first)
+      (_, left) = pull_group(job, grouping, level, group, steps)
+      if not left.any(step => level.group_of(step) == group) { return group }
+    }
+  }
+
+  level.group_of(steps[0])
+}
+
+fn first_of_each_group(level: Level, steps: [Step]) -> List<Step> {
+  var firsts = List<Step>()
+  for step in steps {
+    if not firsts.any(first => level.group_of(first) == level.group_of(step)) { firsts.push(step) }
+  }
+
+  firsts
+}
+
+// How far the machine has to go, at this level, to reach the next step. After a clamping it starts
+// afresh, at A0° and the first part.
+fn distance(level: Level, previous: Step?, next: Step) -> Int {
+  unmoved = if previous?.cut.clamping == next.cut.clamping { previous } else { none }
+  match level {
+    :clamping => Int(unmoved is none)
+    :position => faces.quarter_turns(unmoved?.cut.position else :a0, next.cut.position)
+    :tool => Int(previous?.cut.tool != next.cut.tool)
+    :part => (next.part - (unmoved?.part else 1)).abs()
+  }
+}
