@@ -1,0 +1,46 @@
+import ./examples
+import ./nesting { Grouping }
+import ./regroup { regroup }
+
+const bracket = examples.hinge_bracket()
+const clip = examples.faulty_clip()
+
+fn problems_of(job: Job, grouping: Grouping) -> List<Problem> {
+  distinct(by_step(job, regroup(job, grouping)))
+}
+
+test "the bracket has no problem in any nesting, so long as its order is kept" {
+  nesting_order = each(nesting.all_nestings())
+  expect problems_of(bracket, Grouping { nesting: nesting_order }) == []
+}
+
+test "to the letter, grouping by tool cuts the tabs before the chamfer" {
+  literal = Grouping { nesting: [:clamping, :tool, :position, :part], keeps_order: false }
+  expect problems_of(bracket, literal) == [:loose(12, 2, 13)]
+}
+
+test "to the letter, grouping by position finishes the pocket before the sides are roughed" {
+  literal = Grouping { nesting: [:clamping, :position, :part, :tool], keeps_order: false }
+  expect problems_of(bracket, literal) == [:too_soon(5, 3), :too_soon(5, 4), :loose(12, 2, 13)]
+}
+
+test "the clip's two mistakes are found" {
+  expect problems_of(clip, nesting.each_part_in_turn) == [:unreachable(3), :loose(5, 2, 4)]
+}
+
+test "cutting one part's tabs doesn't loosen another" {
+  steps =
+    [(13, 1), (12, 2), (12, 1)].map(((id, part)) => Step { cut: Frozen.of(bracket.cut(id)), part })
+  expect by_step(bracket, steps) == [[], [], [:loose(12, 2, 13)]]
+}
+
+test "a cut is brought within reach by turning the table, or else by another clamping" {
+  expect within_reach(clip, clip.cut(3)) == Cut { ..clip.cut(3), position: :a270 }
+
+  underside = Cut { ..bracket.cut(1), face: :bottom }
+  expect within_reach(bracket, underside) == Cut { ..underside, clamping: 2 }
+
+  flipped_lug = Cut { ..bracket.cut(3), clamping: 2 }
+  expect within_reach(bracket, flipped_lug) == Cut { ..flipped_lug, position: :a270 }
+  expect within_reach(bracket, Cut { ..underside, face: :left }) is none
+}
