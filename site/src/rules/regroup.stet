@@ -9,7 +9,7 @@ import ./job { Cut, Job, PartCount }
 import ./nesting { Grouping, Level }
 import ./order { Step, has_circle, is_in_order, waits_for }
 
-spec fn times_made(steps: [Step], cut: Int, part: Int) -> Int {
+pub spec fn times_made(steps: [Step], cut: Int, part: Int) -> Int {
   steps.count(step => step.cut.id == cut and step.part == part)
 }
 

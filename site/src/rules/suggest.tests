@@ -1,0 +1,49 @@
+import ./examples
+import ./job { Cut }
+import ./problems
+import ./sketches { Sketch, Small, job_of }
+
+const bracket = examples.hinge_bracket()
+
+test "the quickest way to make the brackets is each tool on all of them, a clamping at a time" {
+  found = candidates(bracket)
+  expect found.size == 24
+  expect found[0].grouping.nesting == [:clamping, :tool, :position, :part]
+  expect found[0].seconds == 2451
+}
+
+test "suggestions are quicker, and each takes a different time" {
+  found = candidates(bracket)
+  times = quicker_than(found, 3522).map(candidate => candidate.seconds)
+  expect times.size == 3 and times[0] == 2451 and times[0] < times[1] < times[2] < 3522
+  expect quicker_than(found, 2452).size == 1
+  expect quicker_than(found, 2451).is_empty()
+}
+
+test "nothing is suggested for a job that needs its tabs after they're cut" {
+  expect candidates(examples.faulty_clip()).is_empty()
+}
+
+// Tries every order of one part's cuts, and knows nothing of `must_precede`.
+fn can_be_finished(job: Job, made: [Cut]) -> Bool {
+  made.size == job.cuts.size or job.cuts.any(cut => {
+    grips = job.clamping(cut.clamping).grips
+    not made.has(cut)
+      and cut.after.all(id => made.any(earlier => earlier.id == id))
+      and not made.any(earlier => earlier.removes.any(surface => grips.has(surface)))
+      and can_be_finished(job, made + [cut])
+  })
+}
+
+test "every nesting is a candidate, unless no order at all would work" (
+  sketches: List<Sketch>,
+  parts: Small,
+) {
+  job = job_of(sketches[..min(sketches.size, 6)], parts)
+  found = candidates(job)
+  expect found.size == if can_be_finished(job, []) { 24 } else { 0 }
+  for candidate in found {
+    flagged = problems.distinct(problems.by_step(job, candidate.schedule.steps))
+    expect flagged.all(problem => problem is :unreachable(_))
+  }
+}
