@@ -1,0 +1,45 @@
+// The job and its grouping, which are saved in the browser. Every change can be undone.
+import json { Json }
+import storage
+import extra/undo
+import ../rules/examples
+import ../rules/job { Job }
+import ../rules/nesting { Grouping }
+
+pub data Document is Json { job: Job, grouping: Grouping }
+
+// A job opens halfway between the two usual ways of working, so there's a saving to see and a
+// larger one to find.
+const first_grouping = Grouping { nesting: [:clamping, :part, :position, :tool] }
+
+var history = undo.History<Document>.new(max_steps: 200)
+
+live slot = storage.slot(
+  "document",
+  Document { job: examples.hinge_bracket(), grouping: first_grouping },
+  on.outside_change: @history.clear(),
+)
+
+pub live current = @slot.value
+pub live can_undo = @history.can_undo()
+pub live can_redo = @history.can_redo()
+
+pub fn set(next: Document) {
+  if next == @current { return }
+  @history.record(@current)
+  @slot.set(next)
+}
+
+pub fn set_job(next: Job) { set(Document { ..@current, job: next }) }
+
+pub fn set_grouping(next: Grouping) { set(Document { ..@current, grouping: next }) }
+
+pub fn step_back() {
+  var document = copy @current
+  if @history.undo(edit document) { @slot.set(document) }
+}
+
+pub fn step_forward() {
+  var document = copy @current
+  if @history.redo(edit document) { @slot.set(document) }
+}

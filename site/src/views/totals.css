@@ -1,0 +1,8 @@
+.totals { display: flex; flex-wrap: wrap; align-items: end; justify-content: space-between; gap: 10px 20px; margin: 0; }
+dt { display: flex; align-items: center; gap: 5px; color: var(--muted-foreground); font-size: 12px; font-weight: 600; }
+dd { margin: 0; color: var(--muted-foreground); font-size: 12px; }
+.figure { color: var(--foreground); font-size: 20px; font-weight: 650; line-height: 1.3; }
+.figure small { color: var(--muted-foreground); font-size: 12px; font-weight: 400; }
+.lead .figure { font-size: 32px; letter-spacing: -0.02em; line-height: 1.1; }
+.gain .figure { color: var(--gain); }
+.loss .figure { color: var(--loss); }
