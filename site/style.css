@@ -5,7 +5,7 @@
 :root {
   --radius: 8px;
   --font-size: 14px;
-  --font-sans: Inter, system-ui, "Segoe UI", "Liberation Sans", sans-serif;
+  --font-sans: Inter, -apple-system, "Segoe UI", Roboto, "Liberation Sans", sans-serif;
   --desk: light-dark(#eef0f3, #0d1014);
   --panel: light-dark(#fff, #171b21);
   --line: light-dark(#dce0e6, #2b313a);

@@ -3,6 +3,7 @@ import icons { Icon }
 import widgets/tooltips
 import ./state/document
 import ./state/plan
+import ./views/advice { Advice }
 import ./views/nesting_bar { NestingBar }
 import ./views/totals { Totals }
 
@@ -37,6 +38,7 @@ view Page() {
     <main>
       <NestingBar/>
       <Totals/>
+      <Advice/>
     </main>
     <tooltips.Tooltips/>
   </div>

@@ -9,7 +9,7 @@ test "the work is still there after a reload, and in another tab" {
   tab.reload()
   for each_tab in [tab, open_tab("/")] {
     expect each_tab.texts(css(".stepper output")) == ["5 parts"]
-    expect each_tab.texts(css(".level")) == ["Part", "Clamping", "Table position", "Tool"]
+    expect each_tab.texts(css(".level")) == ["Part", "Clamping", "Position", "Tool"]
   }
 }
 

@@ -4,7 +4,7 @@ import ./order { Step }
 
 pub table Level | label: Str {
   clamping      | "Clamping"
-  position      | "Table position"
+  position      | "Position"
   tool          | "Tool"
   part          | "Part"
 }

@@ -4,10 +4,10 @@ with test_tabs
 
 test "swapping levels unrolls a new sequence" {
   tab = open_tab("/")
-  tab.click("Swap Part and Table position")
+  tab.click("Swap Part and Position")
   tab.click("Swap Part and Tool")
-  tab.click("Swap Table position and Tool")
-  expect tab.texts(css(".level")) == ["Clamping", "Tool", "Table position", "Part"]
+  tab.click("Swap Position and Tool")
+  expect tab.texts(css(".level")) == ["Clamping", "Tool", "Position", "Part"]
   expect tab.texts(css("#run-time .figure")) == ["40:51"]
 }
 
@@ -15,7 +15,7 @@ test "a level can be dragged to another place" {
   tab = open_tab("/")
   tab.resize(1280, 800)
   tab.drag(css(".level", text: "Part"), css(".level", text: "Clamping"))
-  expect tab.texts(css(".level")) == ["Part", "Clamping", "Table position", "Tool"]
+  expect tab.texts(css(".level")) == ["Part", "Clamping", "Position", "Tool"]
 }
 
 test "there are from 1 to 12 parts" {

@@ -21,7 +21,7 @@ test "the baseline saves nothing" {
 test "a slower nesting is said to lose time" {
   tab = open_tab("/")
   tab.click("Swap Clamping and Part")
-  tab.click("Swap Table position and Tool")
+  tab.click("Swap Position and Tool")
   tab.click("Swap Clamping and Tool")
   tab.click("Keep the required order")
 

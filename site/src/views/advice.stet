@@ -1,0 +1,102 @@
+// What's wrong with the sequence, and which groupings would be quicker.
+import icons { Icon }
+import ../rules/durations { clock }
+import ../rules/editing
+import ../rules/job { Cut }
+import ../rules/nesting { Grouping }
+import ../rules/problems { Problem }
+import ../rules/suggest { Candidate }
+import ../rules/wording
+import ../state/document
+import ../state/plan
+
+pub view Advice() {
+  <section class="advice panel" aria-label="Checks and suggestions" tabindex="-1">
+    <Checks/>
+    <Suggestions/>
+  </section>
+}
+
+view Checks() {
+  if plan.flagged.is_empty() {
+    <p class="all-clear" role="status">
+      <Icon name={icons.shield_check}/>
+      "Every face is in reach, the order is kept, and no part comes loose."
+    </p>
+  } else {
+    <h2 class="trouble" role="status">{plan.flagged.size.with_noun("problem", "problems")}</h2>
+    <ul class="problems">
+      for i, problem in plan.flagged key i { <ProblemCard problem={problem}/> }
+    </ul>
+    if plan.is_out_of_order and not plan.candidates.is_empty() {
+      <button
+        class="small"
+        on.click={document.set_grouping(Grouping { ..plan.grouping, keeps_order: true })}
+      >
+        "Make cuts wait their turn"
+      </button>
+    }
+  }
+}
+
+view ProblemCard(problem: Problem) {
+  <li>
+    <strong><Icon name={icons.triangle_alert}/>{wording.headline(problem)}</strong>
+    <p>{wording.explain(plan.job, problem)}</p>
+    if problem is :unreachable(id) { <Remedy cut={plan.job.cut(id)}/> }
+  </li>
+}
+
+view Remedy(cut: Cut) {
+  if problems.within_reach(plan.job, cut) is some(moved) {
+    <button class="small" on.click={document.set_job(editing.with_cut(plan.job, moved))}>
+      if moved.clamping == cut.clamping {
+        "Make it at {moved.position.label}"
+      } else {
+        "Make it in “{plan.job.clamping(moved.clamping).name}” at {moved.position.label}"
+      }
+    </button>
+  } else {
+    <p>"No clamping in this job reaches that face."</p>
+  }
+}
+
+view Suggestions() {
+  <h2>
+    if plan.is_out_of_order { "Safe groupings" } else { "Quicker groupings" }
+  </h2>
+  if plan.candidates.is_empty() {
+    <p class="note">
+      "No order of these cuts can work, because some of them wait for each other in a circle. Change what they come after, or what holds the part."
+    </p>
+  } else if plan.suggestions.is_empty() {
+    <p class="note">"None of the 24 nestings is quicker than this one."</p>
+  } else {
+    <ol class="suggestions">
+      for candidate in plan.suggestions key candidate.seconds {
+        <Suggestion candidate={candidate}/>
+      }
+    </ol>
+  }
+}
+
+view Suggestion(candidate: Candidate) {
+  live name = nesting.describe(candidate.grouping.nesting)
+  live saved = plan.seconds - candidate.seconds
+
+  <li>
+    <button
+      class="plain"
+      aria-label="Use {@name}"
+      on.click={document.set_grouping(candidate.grouping)}
+    >
+      <span class="name">{@name}</span>
+      <span class="facts">
+        "{clock(candidate.seconds)} · {candidate.schedule.times(:tool_change).with_noun("tool change", "tool changes")} · {candidate.schedule.times(:rotation).with_noun("rotation", "rotations")}"
+      </span>
+      <span class="difference" class.gain={@saved > 0}>
+        if @saved > 0 { "−{clock(@saved)}" } else { "+{clock(-@saved)}" }
+      </span>
+    </button>
+  </li>
+}

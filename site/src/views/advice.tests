@@ -1,0 +1,60 @@
+import test_tabs { css, open_tab }
+import ../rules/examples
+import ../rules/job { Job }
+import ./pages { open_job }
+
+with test_tabs
+
+const all_clear = "Every face is in reach, the order is kept, and no part comes loose."
+
+test "a suggestion gives the time that it promised" {
+  tab = open_tab("/")
+  expect tab.is_visible(all_clear)
+  expect tab.texts(css(".suggestions li:first-child span"))
+    == ["Clamping › Tool › Position › Part", "40:51 · 7 tool changes · 6 rotations", "−7:39"]
+  tab.click("Use Clamping › Tool › Position › Part")
+  expect tab.texts(css("#run-time .figure")) == ["40:51"]
+  expect tab.is_visible("None of the 24 nestings is quicker than this one.")
+}
+
+test "tabs that go too soon are flagged, and the safe groupings are offered even if no quicker" {
+  tab = open_job(examples.hinge_bracket())
+  tab.click("Keep the required order")
+  expect tab.is_visible("1 problem") and not tab.is_visible(all_clear)
+  expect tab.texts(css(".problems p")) == [
+    "“Chamfer the holes” needs the part held by “Tabs”, which “Cut the tabs” has already removed.",
+  ]
+  expect tab.is_visible("Safe groupings") and tab.count(css(".suggestions li")) == 3
+  tab.click("Make cuts wait their turn")
+  expect tab.is_visible(all_clear) and tab.is_checked("Keep the required order")
+}
+
+test "a cut that's made too soon is flagged" {
+  literal = Grouping { nesting: [:clamping, :position, :part, :tool], keeps_order: false }
+  tab = open_job(examples.hinge_bracket(), grouping: literal)
+  expect tab.texts(css(".problems p"))[0]
+    == "“Finish the pocket” is made before “Rough the lug”, which has to come first."
+}
+
+test "an unreachable face is mended by one click, and a circle gets no suggestions" {
+  tab = open_job(examples.faulty_clip())
+  expect tab.texts(css(".problems strong")) == ["Unreachable face", "Clamping surface gone"]
+  expect tab.is_visible(
+    "“Drill the rivet holes” is on the back, but A90° turns the front to the spindle."
+  )
+  expect tab.count(css(".suggestions li")) == 0 and not tab.is_visible("Make cuts wait their turn")
+  expect tab.has_text(css(".advice"), "No order of these cuts can work")
+  tab.click("Make it at A270°")
+  expect tab.texts(css(".problems strong")) == ["Clamping surface gone"]
+}
+
+test "a covered face is sent to another clamping, and an end to none" {
+  bracket = examples.hinge_bracket()
+  cuts = [Cut { ..bracket.cut(1), face: :bottom }, Cut { ..bracket.cut(2), face: :left }]
+  tab = open_job(Job { ..bracket, cuts })
+  expect tab.is_visible(
+    "“Face the top” is on the bottom, which the fixture covers in “Op 10, on the stock”."
+  )
+  expect tab.is_visible("Make it in “Op 20, on tabs” at A0°")
+  expect tab.is_visible("No clamping in this job reaches that face.")
+}

@@ -1,0 +1,18 @@
+// Helpers for the page tests.
+import json
+import test_tabs { BrowserTab, open_tab }
+import ../rules/job { Job }
+import ../rules/nesting { Grouping }
+
+pub const by_tool = Grouping { nesting: [:clamping, :tool, :position, :part] }
+
+// Opens the page as if this job had been saved on an earlier visit.
+pub fn open_job(job: Job, grouping: Grouping = by_tool) -> BrowserTab {
+  tab = open_tab("/")
+  tab.store(
+    :local,
+    "document",
+    "\{\"job\":{json.encode(job)},\"grouping\":{json.encode(grouping)}}",
+  )
+  tab
+}
