@@ -14,7 +14,8 @@
   --loss: light-dark(#c0262d, #ff8a8a);
 }
 
-body { background: var(--desk); font-variant-numeric: tabular-nums; }
+html { background: var(--desk); }
+body { background: none; font-variant-numeric: tabular-nums; }
 
 h2 { margin: 0; font-size: 1em; font-weight: 650; }
 h2 small { margin-left: 6px; color: var(--muted-foreground); font-size: 0.9em; font-weight: 400; }
@@ -37,3 +38,13 @@ h2 small { margin-left: 6px; color: var(--muted-foreground); font-size: 0.9em; f
 main { padding: 12px 20px 16px; }
 
 .panel { min-width: 0; border: 1px solid var(--line); border-radius: 10px; background: var(--panel); }
+
+/* Each tool has one of these colors. Red is left for problems. */
+.tint-0 { --tint: #3d8bf2; }
+.tint-1 { --tint: #f28c28; }
+.tint-2 { --tint: #14b3a1; }
+.tint-3 { --tint: #a374f0; }
+.tint-4 { --tint: #ee6bb0; }
+.tint-5 { --tint: #e3bd1a; }
+.tint-6 { --tint: #7cb832; }
+.tint-7 { --tint: #b9855c; }

@@ -3,9 +3,7 @@ import icons { Icon }
 import widgets/tooltips
 import ./state/document
 import ./state/plan
-import ./views/advice { Advice }
-import ./views/nesting_bar { NestingBar }
-import ./views/totals { Totals }
+import ./views/plan_screen { PlanScreen }
 
 view Page() {
   <div class="app">
@@ -36,9 +34,7 @@ view Page() {
       </div>
     </header>
     <main>
-      <NestingBar/>
-      <Totals/>
-      <Advice/>
+      <PlanScreen/>
     </main>
     <tooltips.Tooltips/>
   </div>

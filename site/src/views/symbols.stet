@@ -1,5 +1,6 @@
-// The icon that stands for each level and activity, wherever it's shown.
+// The icons and colors that stand for levels, activities and tools, wherever they're shown.
 import icons
+import ../rules/job { Id, Job }
 import ../rules/nesting { Level }
 import ../rules/timing { Activity }
 
@@ -16,4 +17,9 @@ pub table of_activity(activity: Activity) -> icons.Drawing {
   :rotation    => icons.rotate_cw
   :travel      => icons.move_horizontal
   :cutting     => icons.sparkles
+}
+
+// Which of style.css's `tint-` classes a tool has. They repeat after eight.
+pub fn tint(job: Job, tool: Id) -> Int {
+  (job.tools.find_where(other => other.id == tool) else panic("no tool has this id")) % 8
 }

@@ -1,0 +1,49 @@
+// The moment of the run that's being shown, which the timeline, the outline and the machine share.
+import ../rules/job { Id }
+import ../rules/order { Step }
+import ../rules/timing { Activity, Spell }
+import ./plan
+
+// The playhead is kept by a cut and not by a time, so it stays with that cut through a regrouping.
+data Mark { cut: Id, part: Int, activity: Activity }
+
+var mark: Mark? = none
+
+// How far it is through its spell, from 0 to 1.
+pub var progress = 0.0
+
+pub live spell_index: Size = if @mark is some(marked) { find(marked) else 0 } else { 0 }
+pub live spell: Spell? = plan.schedule.spells.get(@spell_index)
+pub live step: Step? = if @spell is some(now) { plan.schedule.steps[now.step] } else { none }
+
+pub live seconds = if @spell is some(now) {
+  F64(now.start) + F64(now.seconds) * @progress
+} else {
+  0.0
+}
+
+// A regrouping may do away with the change that was marked, which leaves the cut itself.
+fn find(marked: Mark) -> Size? {
+  at = try plan.schedule.steps.find_where(
+    step => step.cut.id == marked.cut and step.part == marked.part
+  )
+  plan.schedule.spells.find_where(
+    spell => spell.step == at and (spell.activity == marked.activity or spell.activity == :cutting)
+  )
+}
+
+fn go_to(spell: Spell, fraction: F64) {
+  made = plan.schedule.steps[spell.step]
+  @mark = Mark { cut: made.cut.id, part: made.part, activity: spell.activity }
+  @progress = fraction
+}
+
+pub fn go_to_step(at: Int) {
+  cutting = plan.schedule.spells.last_where(spell => spell.step == at) else return
+  go_to(cutting, 0.5)
+}
+
+pub fn go_to_time(time: F64) {
+  found = plan.schedule.spells.last_where(spell => F64(spell.start) <= max(time, 0.0)) else return
+  go_to(found, ((time - F64(found.start)) / F64(max(found.seconds, 1))).clamp(0.0, 1.0))
+}

@@ -1,0 +1,16 @@
+// The screen on which the levels are nested, and the run that comes of it is shown.
+import ./advice { Advice }
+import ./nesting_bar { NestingBar }
+import ./timeline { Timeline }
+import ./totals { Totals }
+
+pub view PlanScreen() {
+  <div class="plan">
+    <div class="top"><NestingBar/></div>
+    <section class="run panel" aria-label="Times">
+      <Totals/>
+      <Timeline/>
+    </section>
+    <Advice/>
+  </div>
+}

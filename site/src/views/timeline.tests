@@ -1,0 +1,47 @@
+import test_tabs { BrowserTab, css, wait }
+import ../rules/examples
+import ./pages { open_job }
+
+with test_tabs
+
+// Reads a block's edges back as seconds, given that the baseline's 3522 fill the width.
+fn drawn(tab: BrowserTab, selector: Str) -> (Int, Int) {
+  (whole, block) = (tab.bounding_box(css(".lanes")), tab.bounding_box(css(selector)))
+  scale = 3522.0 / whole.width
+  (
+    ((block.x - whole.x) * scale).round().to_int_clamped(0, 9999),
+    (block.width * scale).round().to_int_clamped(0, 9999),
+  )
+}
+
+test "each block is drawn at its time, in its own lane" {
+  tab = open_job(examples.hinge_bracket())
+  tab.resize(1280, 800)
+  wait(1s)
+
+  // Clamping takes 190 s. Each part is then faced for 25 s, with 3 s between them.
+  expect drawn(tab, "#lane-clamping i:first-child") == (0, 190)
+  expect drawn(tab, "#lane-3 i:first-child") == (246, 25)
+  expect drawn(tab, "#lane-tool_change i:first-child") == (299, 14)
+  expect drawn(tab, "#lane-4 i:nth-child(2)") == (313, 95)
+  expect drawn(tab, "#lane-baseline i:last-child") == (3502, 20)
+  expect drawn(tab, ".saving") == (2451, 1071)
+}
+
+test "the lanes have a block for each cut and each change" {
+  tab = open_job(examples.hinge_bracket())
+  names = ["1", "4", "clamping", "tool_change", "rotation"]
+  expect names.map(name => tab.count(css("#lane-{name} i"))) == [13, 13, 2, 7, 6]
+  expect tab.attribute(css("#lane-2 i:first-child"), "data-tip")
+    == "Face the top · T1 Ø50 face mill · 3:38 to 4:03"
+  expect tab.texts(css(".saving")) == ["17:51 saved"]
+  expect tab.texts(css(".ruler span")) == ["0:00", "10:00", "20:00", "30:00", "40:00", "50:00"]
+}
+
+test "a cut with a problem is marked on every part" {
+  tab = open_job(examples.hinge_bracket())
+  expect tab.count(css(".lane .flagged")) == 0
+  tab.click("Keep the required order")
+  expect tab.count(css(".lane .flagged")) == 4
+  expect tab.count(css(".lane .flagged:nth-child(12)")) == 4
+}
