@@ -48,3 +48,5 @@ main { padding: 12px 20px 16px; }
 .tint-5 { --tint: #e3bd1a; }
 .tint-6 { --tint: #7cb832; }
 .tint-7 { --tint: #b9855c; }
+
+.swatch { display: inline-block; flex: none; width: 10px; height: 10px; border-radius: 3px; background: var(--tint); print-color-adjust: exact; }

@@ -29,6 +29,11 @@ pub fn Schedule.seconds_on(self, activity: Activity) -> Int {
   @spells.sum(spell => if spell.activity == activity { spell.seconds } else { 0 })
 }
 
+// The time that the steps in `from..to` take, with the changes that get them ready.
+pub fn Schedule.seconds_between(self, from: Size, to: Size) -> Int {
+  @spells.sum(spell => if from <= spell.step < to { spell.seconds } else { 0 })
+}
+
 // The changes that get a step ready, and then its cut.
 pub fn Schedule.spells_of(self, step: Size) -> [Spell] {
   from = @spells.partition_point(spell => spell.step < step)

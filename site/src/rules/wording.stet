@@ -1,7 +1,25 @@
-// Says what a problem is in a machinist's words, for the screen and for the setup sheet.
+// Says what's being done, and what's wrong, in a machinist's words.
 import unicode
 import ./job { Cut, Job }
+import ./order { Step }
 import ./problems { Problem }
+import ./timing { Spell }
+
+pub fn doing(job: Job, steps: [Step], spell: Spell) -> Text {
+  step = steps[spell.step]
+  match spell.activity {
+    :clamping => "Clamp {parts(timing.parts_loaded(steps, spell.step))} for {job.clamping(step.cut.clamping).name}"
+    :tool_change => "Change to {job.tool(step.cut.tool).label()}"
+    :rotation => "Rotate to {step.cut.position.label}"
+    :travel => "Move to part {step.part}"
+    :cutting => "{step.cut.name} on part {step.part}"
+  }
+}
+
+fn parts(numbers: [Int]) -> Text {
+  noun = if numbers.size == 1 { "part" } else { "parts" }
+  "{noun} {numbers.map(number => "{number}").join(", ")}"
+}
 
 pub table headline(problem: Problem) -> Str {
   :unreachable(_) => "Unreachable face"

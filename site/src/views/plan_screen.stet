@@ -1,6 +1,7 @@
 // The screen on which the levels are nested, and the run that comes of it is shown.
 import ./advice { Advice }
 import ./nesting_bar { NestingBar }
+import ./outline_panel { OutlinePanel }
 import ./timeline { Timeline }
 import ./totals { Totals }
 
@@ -12,5 +13,6 @@ pub view PlanScreen() {
       <Timeline/>
     </section>
     <Advice/>
+    <OutlinePanel/>
   </div>
 }

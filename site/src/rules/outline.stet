@@ -1,0 +1,60 @@
+// Folds a sequence into an outline. The three outer levels become groups, and the innermost is
+// shown on each cut's own line, since its groups would mostly hold one cut.
+import ./job { Job }
+import ./nesting { Level }
+import ./order { Step }
+
+// A line stands for the steps in `from..to`. One with no level is a single step.
+pub data Line {
+  id: Text,
+  parent: Text?,
+  level: Level?,
+  from: Size,
+  to: Size,
+  visit: Int = 1,  // More than 1 if the group had to be left and is now being gone back to.
+}
+
+// Returns the lines from top to bottom.
+pub fn lines(steps: [Step], levels: [Level]) -> List<Line> {
+  lines_within(steps, levels[..levels.size - 1], none, 0, steps.size)
+}
+
+fn lines_within(steps: [Step], levels: [Level], parent: Text?, from: Size, to: Size) -> List<Line> {
+  level =
+    levels.first() else return List.filled_by(to - from, i => step_line(steps, parent, from + i))
+
+  var found = List<Line>(), visits = Map<Int, Int>(), start = from
+  while start < to {
+    group = level.group_of(steps[start])
+    end = start
+      + (steps[start..to].find_where(step => level.group_of(step) != group) else (to - start))
+    visit = (visits.get(group) else 0) + 1
+    visits[group] = visit
+    id = "{parent else ""}/{level.name}-{group}.{visit}"
+    found.push(Line { id, parent, level, from: start, to: end, visit })
+    found.append(lines_within(steps, levels[1..], id, start, end))
+    start = end
+  }
+
+  found
+}
+
+fn step_line(steps: [Step], parent: Text?, at: Size) -> Line {
+  Line { id: step_id(steps[at]), parent, level: none, from: at, to: at + 1 }
+}
+
+pub fn step_id(step: Step) -> Text { "cut-{step.cut.id}-part-{step.part}" }
+
+pub fn Line.label(self, job: Job, steps: [Step]) -> Text {
+  if @level is some(level) { group_name(job, level, steps[@from]) } else { steps[@from].cut.name }
+}
+
+// The name of the group that a step is in, at one level.
+pub fn group_name(job: Job, level: Level, step: Step) -> Text {
+  match level {
+    :clamping => job.clamping(step.cut.clamping).name
+    :position => step.cut.position.label
+    :tool => job.tool(step.cut.tool).label()
+    :part => "Part {step.part}"
+  }
+}

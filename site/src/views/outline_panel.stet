@@ -1,0 +1,122 @@
+// The sequence as an outline, in the order that the machine runs it.
+import icons { Icon }
+import extra/tree_view
+import extra/viewers/trees
+import ../rules/durations { clock }
+import ../rules/nesting { Level }
+import ../rules/order { Step }
+import ../rules/outline { Line }
+import ../rules/timing { Spell }
+import ../rules/wording
+import ../state/plan
+import ../state/playhead
+import ./symbols
+
+live lines = outline.lines(plan.schedule.steps, plan.grouping.nesting)
+live lines_by_id = Map.of(@lines, line => (line.id, line))
+
+fn item_of(line: Line) -> trees.Item {
+  trees.Item { id: line.id, label: line.label(plan.job, plan.schedule.steps), starts_open: true }
+}
+
+fn show_line(id: Str) {
+  line = @lines_by_id.get(id) else return
+  playhead.go_to_step(line.from)
+}
+
+pub view OutlinePanel() {
+  live content = trees.from_records(@lines, line => item_of(line), line => line.parent)
+  live selected = playhead.step.map(step => outline.step_id(step))
+  live tree = tree_view.tree(@content, selected: @selected, on.select: show_line(value))
+
+  <section class="outline panel" aria-label="Outline">
+    <header>
+      <h2>
+        "Outline "
+        <small>
+          "{plan.job.cuts.size.with_noun("cut", "cuts")} × {plan.job.parts.with_noun("part", "parts")}"
+        </small>
+      </h2>
+    </header>
+    <tree_view.Rows tree={@tree} label="Sequence" class="rows">
+      view row(row) {
+        <tree_view.TreeRow tree={@tree} row={row}>
+          if @lines_by_id.get(row.id) is some(line) { <LineText line={line} label={row.label}/> }
+        </tree_view.TreeRow>
+      }
+    </tree_view.Rows>
+  </section>
+}
+
+view LineText(line: Line, label: Str) {
+  step = plan.schedule.steps.get(line.from) else return
+
+  <span class="line" class.group={line.level is not none}>
+    if line.level is some(level) {
+      <Symbol level={level} step={step}/>
+      <span class="name">{label}</span>
+      if line.visit > 1 {
+        <span class="tag again" data-tip="Some of this group had to wait for other cuts">
+          "again"
+        </span>
+      }
+    } else {
+      <Symbol level={:tool} step={step}/>
+      <span class="name">{label}</span>
+      <span class="tag">{innermost_name(step)}</span>
+    }
+    <Flag line={line}/>
+    <span class="changes">
+      if line.level is none {
+        for spell in plan.schedule.spells_of(line.from) key spell.activity {
+          if spell.activity != :cutting { <Change spell={spell}/> }
+        }
+      }
+    </span>
+    <span class="time">{clock(seconds_of(line))}</span>
+  </span>
+}
+
+view Symbol(level: Level, step: Step) {
+  if level == :tool {
+    <span class="swatch tint-{symbols.tint(plan.job, step.cut.tool)}"></span>
+  } else {
+    <Icon name={symbols.of_level(level)}/>
+  }
+}
+
+// A group shows the first problem inside it, so that closing it hides nothing.
+view Flag(line: Line) {
+  problems =
+    plan.problems_by_step[line.from..line.to].first_where(found => not found.is_empty()) else return
+
+  <span
+    class="flag"
+    role="img"
+    aria-label={wording.headline(problems[0])}
+    data-tip="{wording.explain(plan.job, problems[0])}"
+  >
+    <Icon name={icons.triangle_alert}/>
+  </span>
+}
+
+view Change(spell: Spell) {
+  live words = "{wording.doing(plan.job, plan.schedule.steps, spell)}, {clock(spell.seconds)}"
+
+  <span class="change" role="img" aria-label={@words} data-tip="{@words}">
+    <Icon name={symbols.of_activity(spell.activity)}/>
+  </span>
+}
+
+fn innermost_name(step: Step) -> Text {
+  match plan.grouping.nesting[3] {
+    :tool => "T{plan.job.tool(step.cut.tool).number}"
+    level => outline.group_name(plan.job, level, step)
+  }
+}
+
+// A cut shows its own time. A group shows all of its time, with the changes that lead into it.
+fn seconds_of(line: Line) -> Int {
+  if line.level is none { return plan.schedule.steps[line.from].cut.seconds }
+  plan.schedule.seconds_between(line.from, line.to)
+}

@@ -1,0 +1,47 @@
+import test_tabs { css }
+import ../rules/examples
+import ../rules/job { Job }
+import ./pages { open_job }
+
+with test_tabs
+
+const pair = Job { ..examples.hinge_bracket(), parts: 2 }
+
+test "the outline nests the cuts as the levels say, with each group's time" {
+  tab = open_job(pair)
+  expect tab.texts(css(".line .name"))[..8] == [
+    "Op 10, on the stock", "T1 Ø50 face mill", "A0°", "Face the top", "Face the top",
+    "T2 Ø12 rougher", "A0°", "Rough the pocket",
+  ]
+  expect tab.texts(css(".line .tag"))[..3] == ["Part 1", "Part 2", "Part 2"]
+
+  // Op 10 is 140 s of clamping, 680 of cutting, 56 of tool changes, 35 of rotations and 27 of
+  // moves.
+  expect tab.texts(css(".line .time"))[..8]
+    == ["15:38", "3:13", "3:13", "0:25", "0:25", "6:28", "3:27", "1:35"]
+}
+
+test "a cut shows the changes that come before it" {
+  tab = open_job(pair)
+  for words in [
+    "Clamp parts 1, 2 for Op 10, on the stock, 2:20",
+    "Change to T2 Ø12 rougher, 0:14",
+    "Rotate to A270°, 0:10",
+  ] {
+    expect tab.count(css(".change[aria-label='{words}']")) == 1
+  }
+}
+
+test "the chosen cut stays chosen through a regrouping" {
+  tab = open_job(pair)
+  tab.click(css(".line:not(.group)", text: "Rough the lug Part 2 0:45"))
+  tab.click("Swap Position and Part")
+  expect tab.texts(css("[aria-selected=true] .name")) == ["Rough the lug"]
+  expect tab.texts(css("[aria-selected=true] .tag")) == ["A90°"]
+}
+
+test "a flag shows on its cut and on the groups around it" {
+  tab = open_job(Job { ..examples.faulty_clip(), parts: 1 })
+  expect tab.texts(css(".line:has([aria-label='Clamping surface gone']) .name"))
+    == ["T3 Deburring ball", "A0°", "Deburr the edges"]
+}
