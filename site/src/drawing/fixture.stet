@@ -7,7 +7,7 @@ import ./space { Facet, Frame, circle, direction, far_to_near, prism, rectangle 
 
 const pitch = 3.1
 
-pub type Material = machine | fixture | grip | part
+pub type Material = machine | fixture | glass | grip | part
 
 // `tool` is the last one that cut this face of a part.
 pub data Patch { facet: Facet, material: Material, tool: Id? = none }
@@ -28,10 +28,10 @@ pub fn station_x(number: F64, parts: Int) -> F64 { (number - F64(parts + 1) / 2.
 
 pub fn half_length(parts: Int) -> F64 { F64(parts) * pitch / 2.0 + 0.3 }
 
-// The height of a face's middle while it's turned to the spindle. The top and the front are inside
-// the bracket's corner.
+// The height of a face's middle while it's turned to the spindle. The top is down inside the
+// bracket's corner.
 pub fn depth_of(face: Face) -> F64 {
-  if face is :top | :front { -0.55 } else { 1.0 }
+  if face == :top { -0.55 } else { 1.0 }
 }
 
 pub fn patches(parts: Int, seating: Seating, degrees: F64, loaded: [Station]) -> List<Patch> {
@@ -48,15 +48,17 @@ pub fn patches(parts: Int, seating: Seating, degrees: F64, loaded: [Station]) ->
   headstock + faceplate + far_to_near(table, direction(:top), plate(table, end, seating), work)
 }
 
-// If the seat isn't covered, the plate is two rails with a window between them.
+// If the seat isn't covered, the plate is two rails with a window between them. It turns to glass
+// while it would hide the parts.
 fn plate(table: Frame, end: F64, seating: Seating) -> List<Patch> {
+  material = if table.shows(direction(:top)) { Material.fixture } else { Material.glass }
   if seating.covered.has(faces.opposite(seating.up)) {
-    return made_of(:fixture, prism(table, -end, end, rectangle(-1.3, 1.3, -1.3, -1.0)))
+    return made_of(material, prism(table, -end, end, rectangle(-1.3, 1.3, -1.3, -1.0)))
   }
 
   back_rail = prism(table, -end, end, rectangle(-1.3, -0.85, -1.3, -1.0))
   front_rail = prism(table, -end, end, rectangle(0.85, 1.3, -1.3, -1.0))
-  made_of(:fixture, far_to_near(table, direction(:front), back_rail, front_rail))
+  made_of(material, far_to_near(table, direction(:front), back_rail, front_rail))
 }
 
 fn held_part(frame: Frame, station: Station) -> List<Patch> {

@@ -14,11 +14,11 @@ test "a part shows only its own cuts, and loses its grips with its own tabs" {
   expect station_after(made, hinge.clamping(1), 2).is_gripped
 }
 
-test "the plate hides the parts when the table is upside down" {
+test "the parts are seen through the plate when the table is upside down" {
   held = hinge.clamping(1)
   last_painted = [0.0, 180.0].map(degrees => {
     patches(1, held.seating, degrees, [station_after([], held, 1)]).last()?.material
   })
 
-  expect last_painted == [some(:grip), some(:fixture)]
+  expect last_painted == [some(:grip), some(:glass)]
 }

@@ -25,10 +25,10 @@ pub table direction(face: Face) -> Vector {
   :right  => Vector { x: 1.0 }
 }
 
-// The camera is 24° to the operator's right, and looks down by 26°.
-const toward_camera = Vector { x: 0.366, y: 0.821, z: 0.438 }
+// The camera is 24° to the operator's right, and looks down by 34°.
+const toward_camera = Vector { x: 0.337, y: 0.757, z: 0.559 }
 const screen_right = Vector { x: 0.914, y: -0.407 }
-const screen_down = Vector { x: 0.178, y: 0.400, z: -0.899 }
+const screen_down = Vector { x: 0.227, y: 0.511, z: -0.829 }
 const toward_lamp = Vector { x: -0.2, y: 0.45, z: 0.87 }
 
 pub fn project(point: Vector) -> (F64, F64) { (point.dot(screen_right), point.dot(screen_down)) }

@@ -1,12 +1,13 @@
 .plan {
   display: grid;
-  grid-template: "top" "run" "advice" "outline" 70vh / minmax(0, 1fr);
+  grid-template: "top" "run" "machine" 340px "advice" "outline" 70vh / minmax(0, 1fr);
   gap: 12px;
 }
 
 .top { grid-area: top; }
 .run { display: grid; grid-area: run; gap: 14px; padding: 12px 16px 8px; }
 .plan > :global(.outline) { grid-area: outline; }
+.plan > :global(.machine) { grid-area: machine; }
 .plan > :global(.advice) { grid-area: advice; }
 
 /* On a wide screen it all fits in the window, and the outline and the advice scroll. */

@@ -1,5 +1,6 @@
 // The screen on which the levels are nested, and the run that comes of it is shown.
 import ./advice { Advice }
+import ./machine_panel { MachinePanel }
 import ./nesting_bar { NestingBar }
 import ./outline_panel { OutlinePanel }
 import ./timeline { Timeline }
@@ -12,6 +13,7 @@ pub view PlanScreen() {
       <Totals/>
       <Timeline/>
     </section>
+    <MachinePanel/>
     <Advice/>
     <OutlinePanel/>
   </div>
