@@ -48,7 +48,8 @@ pub data Job {
   clampings: List<Clamping>,
   cuts: List<Cut>,
 }
-  where are_distinct(tools.map(tool => tool.id)), "two tools have the same id",
+  where tools.size > 0 and clampings.size > 0, "a job needs a tool and a clamping",
+    are_distinct(tools.map(tool => tool.id)), "two tools have the same id",
     are_distinct(tools.map(tool => tool.number)), "two tools have the same number",
     are_distinct(surfaces.map(surface => surface.id)), "two surfaces have the same id",
     are_distinct(clampings.map(clamping => clamping.id)), "two clampings have the same id",

@@ -1,0 +1,50 @@
+import ./examples
+import ./sketches { Choice, Sketch, job_of }
+
+const bracket = examples.hinge_bracket()
+
+fn ids(cuts: [Cut]) -> List<Id> { cuts.map(cut => cut.id) }
+
+test "a changed cut keeps its place, and a new one goes last" {
+  changed = with_cut(bracket, Cut { ..bracket.cut(2), seconds: 1 })
+  expect ids(changed.cuts) == ids(bracket.cuts) and changed.cut(2).seconds == 1
+  expect ids(with_cut(bracket, Cut { ..bracket.cut(2), id: 14 }).cuts) == ids(bracket.cuts) + [14]
+}
+
+test "deleting a cut keeps the order of those on either side of it" {
+  expect without_cut(bracket, bracket.cut(5)).cut(7).after == [2, 3, 4]
+  expect without_cut(bracket, bracket.cut(7)).cut(12).after == [10, 5]
+}
+
+test "any cut can be deleted, even from a circle" (sketches: List<Sketch>, choice: Choice) {
+  sketched = job_of(sketches, 1)
+  gone = sketched.cuts.get(choice % 7) else return
+  expect ids(without_cut(sketched, gone).cuts) == ids(sketched.cuts).filter(id => id != gone.id)
+}
+
+test "nothing that's in use can be deleted" {
+  expect without_tool(bracket, 5) is none
+  expect without_tool(without_cut(bracket, bracket.cut(9)), 5)?.tools.size == 5
+  expect without_clamping(bracket, 2) is none
+  expect without_clamping(Job { ..bracket, cuts: bracket.cuts[..9] }, 2)?.clampings.size == 1
+  expect without_surface(Job { ..bracket, cuts: [] }, 2) is none
+  expect without_surface(with_surface(bracket, Surface { id: 3, name: "Lug" }), 3) == bracket
+}
+
+test "the last tool and the last clamping stay" {
+  expect without_tool(examples.blank(), 1) is none
+  expect without_clamping(examples.blank(), 1) is none
+}
+
+test "a cut can be moved before another, or to the end" {
+  clip = examples.faulty_clip()
+  expect ids(with_cut_before(clip, clip.cut(4), 2).cuts) == [1, 4, 2, 3, 5]
+  expect ids(with_cut_before(clip, clip.cut(1), none).cuts) == [2, 3, 4, 5, 1]
+  expect with_cut_before(clip, clip.cut(2), 2) == clip
+}
+
+test "a cut can't be told to wait for one that waits for it, however indirectly" {
+  expect ids(possible_predecessors(bracket, 3)) == [1, 2, 4, 10, 11, 13]
+}
+
+expect first_unused([1, 2, 4]) == 3
