@@ -50,3 +50,16 @@ main { padding: 12px 20px 16px; }
 .tint-7 { --tint: #b9855c; }
 
 .swatch { display: inline-block; flex: none; width: 10px; height: 10px; border-radius: 3px; background: var(--tint); print-color-adjust: exact; }
+
+dialog.editor {
+  width: min(34rem, 100vw - 24px);
+
+  h2 { font-size: 18px; }
+  form { max-width: none; }
+  .fields { display: grid; grid-template-columns: 1fr 1fr; align-items: start; gap: 12px; }
+  .fields :is(input, select) { width: 100%; min-width: 0; }
+  .boxes { display: flex; flex-flow: row wrap; gap: 6px 18px; }
+  .predecessors { display: grid; gap: 6px; }
+  footer { justify-content: end; }
+  .deleting { display: flex; align-items: center; gap: 6px; margin-right: auto; color: var(--muted-foreground); }
+}

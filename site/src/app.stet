@@ -1,8 +1,10 @@
 // Setups, Tools and Cuts: a machining outline that regroups cuts and shows the time saved.
 import icons { Icon }
+import widgets/toasts
 import widgets/tooltips
 import ./state/document
 import ./state/plan
+import ./views/forms { Forms }
 import ./views/plan_screen { PlanScreen }
 
 view Page() {
@@ -36,6 +38,8 @@ view Page() {
     <main>
       <PlanScreen/>
     </main>
+    <Forms/>
+    <toasts.ToastList/>
     <tooltips.Tooltips/>
   </div>
 }

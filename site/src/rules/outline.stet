@@ -45,6 +45,12 @@ fn step_line(steps: [Step], parent: Text?, at: Size) -> Line {
 
 pub fn step_id(step: Step) -> Text { "cut-{step.cut.id}-part-{step.part}" }
 
+// The levels that this line and the groups around it fix, for a cut that's put inside it.
+pub fn Line.levels_fixed(self, levels: [Level]) -> [Level] {
+  depth = levels.find_where(level => @level == level) else (levels.size - 1)
+  levels[..depth + 1]
+}
+
 pub fn Line.label(self, job: Job, steps: [Step]) -> Text {
   if @level is some(level) { group_name(job, level, steps[@from]) } else { steps[@from].cut.name }
 }

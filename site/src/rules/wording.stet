@@ -29,20 +29,20 @@ pub table headline(problem: Problem) -> Str {
 
 pub fn explain(job: Job, problem: Problem) -> Text {
   match problem {
-    :unreachable(cut) => explain_reach(job, job.cut(cut))
+    :unreachable(cut) => "“{job.cut(cut).name}” is {why_out_of_reach(job, job.cut(cut))}."
     :too_soon(cut, needed) =>
       "“{job.cut(cut).name}” is made before “{job.cut(needed).name}”, which has to come first."
     :loose(cut, surface, remover) => "“{job.cut(cut).name}” needs the part held by “{job.surface(surface).name}”, which “{job.cut(remover).name}” has already removed."
   }
 }
 
-pub fn explain_reach(job: Job, cut: Cut) -> Text {
+pub fn why_out_of_reach(job: Job, cut: Cut) -> Text {
   clamping = job.clamping(cut.clamping)
-  start = "“{cut.name}” is on the {unicode.lower(cut.face.label)}"
+  start = "on the {unicode.lower(cut.face.label)}"
   if clamping.seating.covered.has(cut.face) {
-    return "{start}, which the fixture covers in “{clamping.name}”."
+    return "{start}, which the fixture covers in “{clamping.name}”"
   }
 
   shown = unicode.lower(clamping.seating.facing_spindle(cut.position).label)
-  "{start}, but {cut.position.label} turns the {shown} to the spindle."
+  "{start}, but {cut.position.label} turns the {shown} to the spindle"
 }

@@ -12,3 +12,4 @@ header { display: flex; align-items: center; justify-content: space-between; min
 .change { display: flex; padding: 3px; border-radius: 4px; background: var(--steel); color: var(--panel); font-size: 10px; }
 .time { flex: none; min-width: 2.6em; text-align: end; }
 .line:not(.group) .time { color: var(--muted-foreground); }
+.nothing { max-width: 18rem; margin: auto; color: var(--muted-foreground); text-align: center; }

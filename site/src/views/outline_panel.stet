@@ -8,6 +8,7 @@ import ../rules/order { Step }
 import ../rules/outline { Line }
 import ../rules/timing { Spell }
 import ../rules/wording
+import ../state/editor
 import ../state/plan
 import ../state/playhead
 import ./symbols
@@ -37,15 +38,50 @@ pub view OutlinePanel() {
           "{plan.job.cuts.size.with_noun("cut", "cuts")} × {plan.job.parts.with_noun("part", "parts")}"
         </small>
       </h2>
+      <button class="small" on.click={editor.add_cut()}>
+        <Icon name={icons.plus}/>"Add a cut"
+      </button>
     </header>
-    <tree_view.Rows tree={@tree} label="Sequence" class="rows">
-      view row(row) {
-        <tree_view.TreeRow tree={@tree} row={row}>
-          if @lines_by_id.get(row.id) is some(line) { <LineText line={line} label={row.label}/> }
-        </tree_view.TreeRow>
-      }
-    </tree_view.Rows>
+    if @lines.is_empty() {
+      <p class="nothing">
+        "Add the first cut, and it will be made on every part. Tools and clampings are under Job."
+      </p>
+    } else {
+      <tree_view.Rows tree={@tree} label="Sequence" class="rows">
+        view row(row) {
+          line = @lines_by_id.get(row.id) else return
+          <tree_view.TreeRow tree={@tree} row={row}>
+            <LineText line={line} label={row.label}/>
+            view buttons() { <LineButton line={line} label={row.label}/> }
+          </tree_view.TreeRow>
+        }
+      </tree_view.Rows>
+    }
   </section>
+}
+
+view LineButton(line: Line, label: Str) {
+  cut = plan.schedule.steps.get(line.from)?.cut.value else return
+
+  if line.level is none {
+    <button
+      class="ghost icon small"
+      aria-label="Edit {label}"
+      data-tip="Edit this cut"
+      on.click={editor.open(:cut(cut))}
+    >
+      <Icon name={icons.pencil}/>
+    </button>
+  } else {
+    <button
+      class="ghost icon small"
+      aria-label="Add a cut under {label}"
+      data-tip="Add a cut here"
+      on.click={editor.add_cut(model: cut, levels: line.levels_fixed(plan.grouping.nesting))}
+    >
+      <Icon name={icons.plus}/>
+    </button>
+  }
 }
 
 view LineText(line: Line, label: Str) {

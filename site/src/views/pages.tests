@@ -16,3 +16,7 @@ pub fn open_job(job: Job, grouping: Grouping = by_tool) -> BrowserTab {
   )
   tab
 }
+
+pub fn saved_job(tab: BrowserTab) -> Job {
+  json.parse(tab.stored(:local, "document") else panic("nothing is saved")).at("job").decode<Job>()
+}

@@ -1,0 +1,61 @@
+// Which form is open. A form works on its own copy, and the job only changes when that's saved.
+import widgets/toasts
+import ../rules/editing
+import ../rules/job { Cut, Job }
+import ../rules/nesting { Level }
+import ./document
+import ./plan
+import ./playhead
+
+pub type Subject = cut(Cut)
+
+var opened: (Subject, Job)? = none
+
+// A form was filled in from one job, so it closes if another tab changes that.
+pub live subject: Subject? = if @opened is some((shown, from)) and from == plan.job {
+  shown
+} else {
+  none
+}
+
+task tell_of_closing {
+  run while @opened is not none and @subject is none
+
+  toasts.show("The job was changed in another tab, so the form was closed.", kind: :warning)
+  close()
+}
+
+pub fn open(chosen: Subject) {
+  playhead.pause()
+  @opened = (chosen, plan.job)
+}
+
+pub fn close() { @opened = none }
+
+pub fn save(changed: Job) {
+  close()
+  document.set_job(changed)
+}
+
+pub fn delete(name: Str, changed: Job) {
+  toasts.show("Deleted “{name}”. Undo brings it back.")
+  save(changed)
+}
+
+// The new cut begins in the same groups as `model`, at these levels, and otherwise as the job's
+// last.
+pub fn add_cut(model: Cut? = none, levels: [Level] = []) {
+  var cut = Cut {
+    id: editing.first_unused(plan.job.cuts.map(other => other.id)),
+    name: "New cut",
+    clamping: plan.job.cuts.last()?.clamping else plan.job.clampings[0].id,
+    position: :a0,
+    tool: plan.job.cuts.last()?.tool else plan.job.tools[0].id,
+    face: :top,
+    seconds: 30,
+  }
+
+  if model is some(neighbor) { cut = editing.nested_with(cut, neighbor, levels) }
+  cut.face = plan.job.clamping(cut.clamping).seating.facing_spindle(cut.position)
+  open(:cut(cut))
+}

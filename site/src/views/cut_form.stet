@@ -1,0 +1,91 @@
+import icons { Icon }
+import text_search
+import widgets/combobox { MultiSelect, Option }
+import ../rules/durations
+import ../rules/editing
+import ../rules/faces { Face, Position }
+import ../rules/job { Cut, Id }
+import ../rules/problems
+import ../rules/wording
+import ../state/editor
+import ../state/plan
+import ./form_parts { FaceField, FormDialog, NameField, SurfaceBoxes, TimeField }
+
+pub view CutForm(original: Cut) {
+  live is_new = not plan.job.cuts.any(cut => cut.id == original.id)
+  var draft = original
+  var name: Text = if @is_new { "" } else { original.name }
+  var time = durations.clock(original.seconds)
+  var was_tried = false
+
+  fn save() {
+    @was_tried = true
+    seconds = durations.read_clock(@time) else return
+    if @name.is_blank() { return }
+    editor.save(editing.with_cut(plan.job, Cut { ..@draft, name: @name.trim(), seconds }))
+  }
+
+  <FormDialog
+    noun="cut"
+    is_new={@is_new}
+    on.save={save()}
+    on.delete={editor.delete(original.name, editing.without_cut(plan.job, original))}
+  >
+    <div class="fields">
+      <NameField name={edit @name} was_tried={@was_tried} example="Rough the pocket"/>
+      <TimeField label="Time for one part" text={edit @time} was_tried={@was_tried}/>
+      <Placing cut={edit @draft}/>
+    </div>
+    if not problems.is_reachable(plan.job, @draft) {
+      <p class="alert warning" role="status">
+        <Icon name={icons.triangle_alert}/>
+        "This cut is {wording.why_out_of_reach(plan.job, @draft)}."
+      </p>
+    }
+    <Predecessors cut={original.id} chosen={edit @draft.after}/>
+    <SurfaceBoxes legend="Removes these clamping surfaces" chosen={edit @draft.removes}/>
+  </FormDialog>
+}
+
+view Placing(edit cut: Cut) {
+  <label>
+    "Clamping"
+    <select aria-label="Clamping" value={edit @cut.clamping}>
+      for clamping in plan.job.clampings { <option value="{clamping.id}">{clamping.name}</option> }
+    </select>
+  </label>
+  <label>
+    "Tool"
+    <select aria-label="Tool" value={edit @cut.tool}>
+      for tool in plan.job.tools { <option value="{tool.id}">{tool.label()}</option> }
+    </select>
+  </label>
+  <label>
+    "Table position"
+    <select aria-label="Table position" value={edit @cut.position}>
+      for position in Position.all { <option value={position.name}>{position.label}</option> }
+    </select>
+  </label>
+  <FaceField label="Face of the part" face={edit @cut.face} choices={Face.all}/>
+}
+
+view Predecessors(cut: Id, edit chosen: List<Id>) {
+  var search = ""
+  live offered = editing.possible_predecessors(plan.job, cut)
+    .filter(other => text_search.contains(other.name, @search))
+
+  <div class="predecessors">
+    <label for="after">"Must come after"</label>
+    <MultiSelect
+      id="after"
+      placeholder="Choose a cut"
+      no_options="No other cut can come first."
+      chosen={@chosen.map(id => option_of(plan.job.cut(id)))}
+      options={@offered.map(other => option_of(other))}
+      on.search={@search = value}
+      on.change={@chosen = value.filter_map(option => option.value.to_int())}
+    />
+  </div>
+}
+
+fn option_of(cut: Cut) -> Option { Option { value: "{cut.id}", label: cut.name } }

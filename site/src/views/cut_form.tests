@@ -1,0 +1,107 @@
+import test_tabs { BrowserTab, css, open_tab, role }
+import ../rules/examples
+import ../rules/job { Job }
+import ./pages { open_job, saved_job }
+
+with test_tabs
+
+const clip = Job { ..examples.faulty_clip(), parts: 1 }
+
+fn press_row_button(tab: BrowserTab, row: Str, button: Str) {
+  tab.hover(css(".line .name", text: row))
+  tab.click(button)
+}
+
+test "a new cut is made on every part" {
+  tab = open_job(examples.blank())
+  expect tab.is_visible("The machine has nothing to cut yet.")
+  tab.click("Add a cut")
+  tab.type("Name", " Face it ")
+  tab.type("Time for one part", "1:15")
+  tab.click("Save")
+  expect tab.texts(css(".line:not(.group) .name")) == ["Face it", "Face it"]
+  expect tab.texts(css("#run-time dd")) == ["4:13", "2:30 of it cutting"]
+}
+
+test "every field is saved" {
+  tab = open_job(examples.hinge_bracket())
+  tab.click("Add a cut")
+  tab.type("Name", "Spot")
+  tab.type("Time for one part", "8")
+  tab.type(css("select[aria-label=Clamping]"), "Op 10, on the stock")
+  tab.type(css("select[aria-label=Tool]"), "T4 Ø6.2 drill")
+  tab.type("Table position", "A270°")
+  tab.type("Face of the part", "Back")
+  tab.type("Must come after", "the back")
+  tab.click(role(:option, "Rough the back"))
+  tab.click("Tabs")
+  tab.click("Save")
+  expect saved_job(tab).cuts.last() == Cut {
+    id: 14,
+    name: "Spot",
+    clamping: 1,
+    position: :a270,
+    tool: 4,
+    face: :back,
+    seconds: 8,
+    after: [4],
+    removes: [2],
+  }
+}
+
+test "a half-filled form says what's missing, and Cancel changes nothing" {
+  tab = open_tab("/")
+  tab.click("Add a cut")
+  expect tab.count(css(".field-error")) == 0
+  tab.type("Time for one part", "1:5")
+  tab.click("Save")
+  expect tab.texts(css(".field-error"))
+    == ["Give it a name.", "Write it as 90 or 1:30, up to 24 hours."]
+  tab.click("Cancel")
+  expect tab.count(css("dialog")) == 0 and tab.is_disabled("Undo")
+}
+
+test "a cut that's added under a group begins in it" {
+  tab = open_job(clip)
+  press_row_button(tab, "T2 Ø4.9 drill", "Add a cut under T2 Ø4.9 drill")
+  tab.type("Name", "Pilot")
+  tab.click("Save")
+  expect saved_job(tab).cut(6).tool == 2
+}
+
+test "the form warns of a face that's out of reach until that's mended" {
+  tab = open_job(clip)
+  press_row_button(tab, "Drill the rivet holes", "Edit Drill the rivet holes")
+  expect tab.texts(css("dialog .alert"))
+    == ["This cut is on the back, but A90° turns the front to the spindle."]
+  tab.type("Table position", "A270°")
+  expect tab.count(css("dialog .alert")) == 0
+}
+
+test "taking away a requirement breaks the clip's circle" {
+  tab = open_job(clip)
+  press_row_button(tab, "Deburr the edges", "Edit Deburr the edges")
+  tab.click("Remove: Cut the tabs")
+  tab.click("Save")
+  expect tab.texts(css(".line:not(.group) .name")).last() == "Cut the tabs"
+  expect tab.texts(css(".problems strong")) == ["Unreachable face"]
+}
+
+test "a deleted cut comes back with Undo" {
+  tab = open_job(clip)
+  press_row_button(tab, "Cut the tabs", "Edit Cut the tabs")
+  tab.click("Delete")
+  expect saved_job(tab).cuts.map(cut => cut.id) == [1, 2, 3, 5]
+  tab.click("Undo")
+  expect saved_job(tab) == clip
+}
+
+test "a form closes, and says why, if another tab changes the job" {
+  (first, second) = (open_tab("/"), open_tab("/"))
+  first.click("Add a cut")
+  second.click("Swap Clamping and Part")
+  expect first.count(css("dialog")) == 1
+  second.click("One part more")
+  expect first.count(css("dialog")) == 0
+  expect first.is_visible("The job was changed in another tab, so the form was closed.")
+}
