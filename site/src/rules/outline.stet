@@ -1,6 +1,7 @@
 // Folds a sequence into an outline. The three outer levels become groups, and the innermost is
 // shown on each cut's own line, since its groups would mostly hold one cut.
-import ./job { Job }
+import ./editing
+import ./job { Cut, Job }
 import ./nesting { Level }
 import ./order { Step }
 
@@ -63,4 +64,31 @@ pub fn group_name(job: Job, level: Level, step: Step) -> Text {
     :tool => job.tool(step.cut.tool).label()
     :part => "Part {step.part}"
   }
+}
+
+// Where a line was dropped: inside `parent`, and just above `next`.
+pub data Drop { line: Line, parent: Line?, next: Line? }
+
+// The line's cuts take on the clamping, position and tool of the groups that they're dropped in,
+// and are written ahead of the next line's. That's on every part, since the parts are all alike.
+pub fn after_drop(job: Job, steps: [Step], levels: [Level], drop: Drop) -> Job {
+  moved = drop.line.cuts(job, steps)
+  next = drop.next?.cuts(job, steps).first_where(cut => not moved.has(cut))
+  keeps_place = drop.next is not none and next is none
+  var changed = copy job
+  for cut in moved {
+    nested = if drop.parent is some(parent) {
+      editing.nested_with(cut, steps[parent.from].cut.value, parent.levels_fixed(levels))
+    } else {
+      cut
+    }
+
+    changed = editing.with_cut_before(changed, nested, if keeps_place { cut.id } else { next?.id })
+  }
+
+  changed
+}
+
+fn Line.cuts(self, job: Job, steps: [Step]) -> List<Cut> {
+  job.cuts.filter(cut => steps[@from..@to].any(step => step.cut.id == cut.id))
 }

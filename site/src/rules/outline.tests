@@ -37,3 +37,35 @@ test "the outline has each step once, in order, under the groups that it belongs
     expect parent is none
   }
 }
+
+// Drops one line of the clip's outline, and returns each cut's id, tool and position in degrees.
+fn dropped(id: Str, parent: Str, next: Str) -> List<(Int, Int, Int)> {
+  clip = examples.faulty_clip()
+  grouping = Grouping { nesting: [:clamping, :tool, :position, :part], keeps_order: false }
+  steps = regroup(clip, grouping)
+  by_id = Map.of(lines(steps, grouping.nesting), line => (line.id, line))
+  line = by_id.get(id) else panic("no line has this id")
+  drop = Drop { line, parent: by_id.get(parent), next: by_id.get(next) }
+  after_drop(clip, steps, grouping.nesting, drop).cuts
+    .map(cut => (cut.id, cut.tool, cut.position.degrees))
+}
+
+test "a dropped cut takes on the groups around it" {
+  expect dropped("cut-4-part-2", "/clamping-1.1/tool-2.1/position-90.1", "cut-3-part-1")
+    == [(1, 1, 0), (2, 1, 90), (4, 2, 90), (3, 2, 90), (5, 3, 0)]
+}
+
+test "a cut that's dropped straight under a tool keeps its position" {
+  expect dropped("cut-2-part-1", "/clamping-1.1/tool-3.1", "")
+    == [(1, 1, 0), (3, 2, 90), (4, 1, 0), (5, 3, 0), (2, 3, 90)]
+}
+
+test "a dropped group takes all of its cuts along" {
+  expect dropped("/clamping-1.1/tool-1.1", "/clamping-1.1", "/clamping-1.1/tool-3.1")
+    == [(3, 2, 90), (1, 1, 0), (2, 1, 90), (4, 1, 0), (5, 3, 0)]
+}
+
+test "a cut that's dropped above itself on another part stays put" {
+  expect dropped("cut-1-part-3", "/clamping-1.1/tool-1.1/position-0.1", "cut-1-part-1")
+    == [(1, 1, 0), (2, 1, 90), (3, 2, 90), (4, 1, 0), (5, 3, 0)]
+}

@@ -1,13 +1,17 @@
 // The sequence as an outline, in the order that the machine runs it.
 import icons { Icon }
 import extra/tree_view
+import extra/tree_view/movable { Movable }
 import extra/viewers/trees
+import widgets/toasts
 import ../rules/durations { clock }
 import ../rules/nesting { Level }
 import ../rules/order { Step }
 import ../rules/outline { Line }
+import ../rules/regroup { regroup }
 import ../rules/timing { Spell }
 import ../rules/wording
+import ../state/document
 import ../state/editor
 import ../state/plan
 import ../state/playhead
@@ -23,6 +27,22 @@ fn item_of(line: Line) -> trees.Item {
 fn show_line(id: Str) {
   line = @lines_by_id.get(id) else return
   playhead.go_to_step(line.from)
+}
+
+fn drop_line(move: movable.Move) {
+  line = @lines_by_id.get(move.id) else return
+  drop = outline.Drop {
+    line,
+    parent: @lines_by_id.get(move.parent else ""),
+    next: @lines_by_id.get(move.before else ""),
+  }
+
+  changed = outline.after_drop(plan.job, plan.schedule.steps, plan.grouping.nesting, drop)
+  if regroup(changed, plan.grouping) == plan.schedule.steps {
+    toasts.show("That stays where it is, because the nesting or the required order puts it there.")
+  } else {
+    document.set_job(changed)
+  }
 }
 
 pub view OutlinePanel() {
@@ -47,15 +67,14 @@ pub view OutlinePanel() {
         "Add the first cut, and it will be made on every part. Tools and clampings are under Job."
       </p>
     } else {
-      <tree_view.Rows tree={@tree} label="Sequence" class="rows">
-        view row(row) {
-          line = @lines_by_id.get(row.id) else return
-          <tree_view.TreeRow tree={@tree} row={row}>
-            <LineText line={line} label={row.label}/>
-            view buttons() { <LineButton line={line} label={row.label}/> }
-          </tree_view.TreeRow>
+      <Movable tree={@tree} label="Sequence" class="rows" on.move={drop_line(value)}>
+        view text(row) {
+          if @lines_by_id.get(row.id) is some(line) { <LineText line={line} label={row.label}/> }
         }
-      </tree_view.Rows>
+        view buttons(row) {
+          if @lines_by_id.get(row.id) is some(line) { <LineButton line={line} label={row.label}/> }
+        }
+      </Movable>
     }
   </section>
 }

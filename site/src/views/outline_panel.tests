@@ -1,7 +1,7 @@
 import test_tabs { css }
 import ../rules/examples
-import ../rules/job { Job }
-import ./pages { open_job }
+import ../rules/job { Cut, Job }
+import ./pages { open_job, saved_job }
 
 with test_tabs
 
@@ -44,4 +44,21 @@ test "a flag shows on its cut and on the groups around it" {
   tab = open_job(Job { ..examples.faulty_clip(), parts: 1 })
   expect tab.texts(css(".line:has([aria-label='Clamping surface gone']) .name"))
     == ["T3 Deburring ball", "A0°", "Deburr the edges"]
+}
+
+test "a cut that's dragged under another tool is made with it" {
+  tab = open_job(Job { ..examples.faulty_clip(), parts: 1 })
+  tab.resize(1280, 800)
+  tab.drag(css(".line .name", text: "Mill the slot"), css(".line .name", text: "T2 Ø4.9 drill"))
+  expect saved_job(tab).cut(2).tool == 2
+}
+
+test "a cut can't be moved above one that it waits for, and the page says so" {
+  tab = open_job(Job { ..pair, parts: 1, cuts: [pair.cut(1), Cut { ..pair.cut(2), tool: 1 }] })
+  tab.click(css(".line .name", text: "Rough the pocket"))
+  tab.press("alt+shift+up")
+  expect tab.is_visible(
+    "That stays where it is, because the nesting or the required order puts it there."
+  )
+  expect tab.is_disabled("Undo")
 }
