@@ -32,10 +32,12 @@ h2 small { margin-left: 6px; color: var(--muted-foreground); font-size: 0.9em; f
   hgroup { display: block; min-width: 0; max-width: 22rem; }
   hgroup p { margin: 0; color: var(--primary-text); font-size: 11px; font-weight: 700; letter-spacing: 0.08em; text-transform: uppercase; }
   h1 { margin: 0; overflow: hidden; font-size: 18px; line-height: 1.25; text-overflow: ellipsis; white-space: nowrap; }
+  [role=tablist] { align-self: stretch; margin-block: -6px -7px; border: 0; box-shadow: none; }
   .actions { display: flex; align-items: center; gap: 4px; margin-left: auto; }
 }
 
 main { padding: 12px 20px 16px; }
+[role=tabpanel] { margin: 0; padding: 0; }
 
 .panel { min-width: 0; border: 1px solid var(--line); border-radius: 10px; background: var(--panel); }
 

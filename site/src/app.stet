@@ -1,42 +1,23 @@
 // Setups, Tools and Cuts: a machining outline that regroups cuts and shows the time saved.
-import icons { Icon }
+import widgets/tabs
 import widgets/toasts
 import widgets/tooltips
-import ./state/document
-import ./state/plan
+import ./state/screens
 import ./views/forms { Forms }
+import ./views/job_screen { JobScreen }
 import ./views/plan_screen { PlanScreen }
+import ./views/top_bar { TopBar }
 
 view Page() {
   <div class="app">
-    <header class="top-bar">
-      <hgroup>
-        <p>"Setups, Tools and Cuts"</p>
-        <h1>{plan.job.name}</h1>
-      </hgroup>
-      <div class="actions">
-        <button
-          class="ghost icon"
-          aria-label="Undo"
-          data-tip="Undo"
-          disabled={not document.can_undo}
-          on.click={document.step_back()}
-        >
-          <Icon name={icons.undo_2}/>
-        </button>
-        <button
-          class="ghost icon"
-          aria-label="Redo"
-          data-tip="Redo"
-          disabled={not document.can_redo}
-          on.click={document.step_forward()}
-        >
-          <Icon name={icons.redo_2}/>
-        </button>
-      </div>
-    </header>
+    <TopBar/>
     <main>
-      <PlanScreen/>
+      <tabs.Panel id="screens">
+        match screens.current {
+          :plan => <PlanScreen/>
+          :job => <JobScreen/>
+        }
+      </tabs.Panel>
     </main>
     <Forms/>
     <toasts.ToastList/>

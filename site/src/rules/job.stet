@@ -89,3 +89,5 @@ pub fn Job.cut(self, id: Id) -> read Cut {
 }
 
 pub fn Tool.label(self) -> Text { "T{@number} {@name}" }
+
+pub fn Job.surface_names(self, ids: [Id]) -> Text { ids.map(id => @surface(id).name).join(", ") }

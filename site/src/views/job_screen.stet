@@ -1,0 +1,12 @@
+// The screen on which the job itself is written.
+import ./cut_list { CutList }
+import ./job_settings { JobSettings }
+
+pub view JobScreen() {
+  <div class="job">
+    <CutList/>
+    <div class="side">
+      <JobSettings/>
+    </div>
+  </div>
+}

@@ -1,0 +1,52 @@
+import test_tabs { BrowserTab, css, role }
+import ../rules/examples
+import ./pages { open_job, saved_job }
+
+with test_tabs
+
+fn open_bracket() -> BrowserTab {
+  tab = open_job(examples.hinge_bracket())
+  tab.click(role(:tab, "Job"))
+  tab
+}
+
+fn enter(tab: BrowserTab, field: Str, text: Str) {
+  tab.type(field, text)
+  tab.press("enter")
+}
+
+test "each cut is listed with all that's known of it" {
+  tab = open_bracket()
+  expect tab.count(css("[aria-label=Cuts] .entry")) == 13
+  expect tab.texts(css("[aria-label=Cuts] .entry small"))[12]
+    == "Op 20, on tabs · bottom at A0° · T3 Ø8 finisher · after Finish the base · removes Tabs"
+  expect tab.texts(css("[aria-label=Cuts] .aside"))[..3] == ["0:25", "1:35", "0:45"]
+}
+
+test "a cut can be moved in the written order" {
+  tab = open_bracket()
+  tab.focus("Move Rough the back")
+  for key in ["space", "up", "space"] { tab.press(key) }
+  expect saved_job(tab).cuts[..5].map(cut => cut.id) == [1, 2, 4, 3, 5]
+}
+
+test "each of the machine's times changes its own share of the run" {
+  tab = open_bracket()
+  enter(tab, "Tool change", "1:00")
+  enter(tab, "Quarter turn", "2")
+  enter(tab, "Move to a part", "0")
+  tab.click(role(:tab, "Plan"))
+  expect tab.texts(css("#total-tool_change dd"))[1] == "7:00"
+  expect tab.texts(css("#total-rotation dd"))[1] == "0:14"
+  expect tab.texts(css("#total-travel dd"))[1] == "0:00"
+}
+
+test "a time that can't be read and a blank name are turned down" {
+  tab = open_bracket()
+  enter(tab, "Tool change", "slow")
+  enter(tab, "Job name", "  ")
+  expect tab.value("Tool change") == "0:14" and tab.is_disabled("Undo")
+  expect tab.is_visible("“slow” isn't a time. Write it as 90 or 1:30, up to 24 hours.")
+  enter(tab, "Job name", "Rib 7")
+  expect tab.texts(css("h1")) == ["Rib 7"]
+}
