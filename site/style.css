@@ -61,6 +61,8 @@ dialog.editor {
   .fields { display: grid; grid-template-columns: 1fr 1fr; align-items: start; gap: 12px; }
   .fields :is(input, select) { width: 100%; min-width: 0; }
   .boxes { display: flex; flex-flow: row wrap; gap: 6px 18px; }
+  .seating { display: grid; grid-template-columns: 84px 1fr; align-items: center; gap: 14px; }
+  .reach { grid-column: 1 / -1; color: var(--muted-foreground); }
   .predecessors { display: grid; gap: 6px; }
   footer { justify-content: end; }
   .deleting { display: flex; align-items: center; gap: 6px; margin-right: auto; color: var(--muted-foreground); }

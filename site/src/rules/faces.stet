@@ -61,6 +61,17 @@ pub fn Seating.position_for(self, face: Face) -> Position? {
   Position.all.first_where(position => @reaches(face, position))
 }
 
+// Turns the part so that another face is up. If it sat on a solid plate, it still does.
+pub fn Seating.with_up(self, up: Face) -> Seating {
+  (old_seat, seat) = (opposite(@up), opposite(up))
+  sides = @covered.filter(face => face != old_seat and face != seat and face != up)
+  Seating {
+    up,
+    forward: if are_adjacent(up, @forward) { @forward } else { @up },
+    covered: if @covered.has(old_seat) { [seat] + sides } else { sides },
+  }
+}
+
 // The table turns whichever way is shorter. A negative answer is a turn backward.
 pub fn degrees_between(from: Position, to: Position) -> Int {
   claim -90 <= result <= 180 and (from.degrees + result - to.degrees) % 360 == 0

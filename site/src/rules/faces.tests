@@ -18,3 +18,12 @@ expect quarter_turns(:a0, :a270) == 1
 expect quarter_turns(:a270, :a0) == 1
 expect quarter_turns(:a90, :a270) == 2
 expect degrees_between(:a0, :a270) == -90
+
+test "turning a part over covers its new seat, and frees the old one" {
+  expect upright.with_up(:bottom) == Seating { up: :bottom, forward: :front, covered: [:top] }
+  expect upright.with_up(:back) == Seating { up: :back, forward: :top, covered: [:front] }
+}
+
+test "any face can be turned up, and is then in reach" (seating: Seating, up: Face) {
+  expect seating.with_up(up).reaches(up, :a0)
+}

@@ -1,6 +1,7 @@
 // Says what's being done, and what's wrong, in a machinist's words.
 import unicode
-import ./job { Cut, Job }
+import ./faces { Position, Seating }
+import ./job { Clamping, Cut, Job }
 import ./order { Step }
 import ./problems { Problem }
 import ./timing { Spell }
@@ -45,4 +46,22 @@ pub fn why_out_of_reach(job: Job, cut: Cut) -> Text {
 
   shown = unicode.lower(clamping.seating.facing_spindle(cut.position).label)
   "{start}, but {cut.position.label} turns the {shown} to the spindle"
+}
+
+pub fn reach(seating: Seating) -> Text {
+  reached = Position.all.filter_map(position => {
+    face = seating.facing_spindle(position)
+    if seating.reaches(face, position) {
+      "{unicode.lower(face.label)} at {position.label}"
+    } else {
+      none
+    }
+  })
+
+  if reached.is_empty() { "nothing" } else { reached.join(", ") }
+}
+
+pub fn grip(job: Job, clamping: Clamping) -> Text {
+  if clamping.grips.is_empty() { return "No clamping surface named" }
+  "Held by {job.surface_names(clamping.grips)}"
 }

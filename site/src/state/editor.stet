@@ -1,13 +1,14 @@
 // Which form is open. A form works on its own copy, and the job only changes when that's saved.
 import widgets/toasts
 import ../rules/editing
-import ../rules/job { Cut, Job }
+import ../rules/faces
+import ../rules/job { Clamping, Cut, Job, Surface, Tool }
 import ../rules/nesting { Level }
 import ./document
 import ./plan
 import ./playhead
 
-pub type Subject = cut(Cut)
+pub type Subject = cut(Cut) | tool(Tool) | clamping(Clamping) | surface(Surface)
 
 var opened: (Subject, Job)? = none
 
@@ -58,4 +59,23 @@ pub fn add_cut(model: Cut? = none, levels: [Level] = []) {
   if model is some(neighbor) { cut = editing.nested_with(cut, neighbor, levels) }
   cut.face = plan.job.clamping(cut.clamping).seating.facing_spindle(cut.position)
   open(:cut(cut))
+}
+
+pub fn add_tool() {
+  id = editing.first_unused(plan.job.tools.map(tool => tool.id))
+  number = editing.first_unused(plan.job.tools.map(tool => tool.number))
+  open(:tool(Tool { id, number, name: "New tool" }))
+}
+
+pub fn add_surface() {
+  id = editing.first_unused(plan.job.surfaces.map(surface => surface.id))
+  open(:surface(Surface { id, name: "New surface" }))
+}
+
+// A new clamping is most often the last one, turned over.
+pub fn add_clamping() {
+  last = plan.job.clampings[plan.job.clampings.size - 1]
+  id = editing.first_unused(plan.job.clampings.map(clamping => clamping.id))
+  seating = last.seating.with_up(faces.opposite(last.seating.up))
+  open(:clamping(Clamping { ..last, id, name: "New clamping", seating, grips: [] }))
 }

@@ -66,7 +66,12 @@ view Placing(edit cut: Cut) {
       for position in Position.all { <option value={position.name}>{position.label}</option> }
     </select>
   </label>
-  <FaceField label="Face of the part" face={edit @cut.face} choices={Face.all}/>
+  <FaceField
+    label="Face of the part"
+    face={@cut.face}
+    choices={Face.all}
+    on.choose={@cut.face = value}
+  />
 }
 
 view Predecessors(cut: Id, edit chosen: List<Id>) {

@@ -43,6 +43,14 @@ pub view FormDialog(
   </dialog.AlertDialog>
 }
 
+pub fn why_kept(cuts_using_it: Int) -> Text {
+  if cuts_using_it == 0 {
+    "A job needs one."
+  } else {
+    "Used by {cuts_using_it.with_noun("cut", "cuts")}."
+  }
+}
+
 // Fields only complain once someone has tried to save.
 pub view NameField(edit name: Text, was_tried: Bool, example: Str) {
   live is_wrong = was_tried and @name.is_blank()
@@ -79,10 +87,10 @@ pub view TimeField(label: Str, edit text: Text, was_tried: Bool, hint: Str = "Se
   </label>
 }
 
-pub view FaceField(label: Str, edit face: Face, choices: [Face]) {
+pub view FaceField(label: Str, face: Face, choices: [Face], on.choose: Face) {
   <label>
     {label}
-    <select aria-label={label} value={edit @face}>
+    <select aria-label={label} value={face} on.change={on.choose(value)}>
       for choice in choices { <option value={choice.name}>{choice.label}</option> }
     </select>
   </label>

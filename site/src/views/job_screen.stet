@@ -1,5 +1,6 @@
 // The screen on which the job itself is written.
 import ./cut_list { CutList }
+import ./equipment { ClampingList, SurfaceList, ToolList }
 import ./job_settings { JobSettings }
 
 pub view JobScreen() {
@@ -7,6 +8,9 @@ pub view JobScreen() {
     <CutList/>
     <div class="side">
       <JobSettings/>
+      <ClampingList/>
+      <SurfaceList/>
+      <ToolList/>
     </div>
   </div>
 }

@@ -11,3 +11,4 @@ small { color: var(--muted-foreground); font-size: 12px; }
 
 .listing :global(ul) { gap: 4px; }
 .listing :global(li) { padding: 0 4px; }
+.entry > :global(svg) { width: 48px; }

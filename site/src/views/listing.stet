@@ -12,10 +12,12 @@ pub view Listing(title: Str, noun: Str, hint: Str, children: view(), on.add) {
   </section>
 }
 
-pub view Entry(name: Str, detail: Str, children: view(), aside: Str = "", on.edit) {
+pub view Entry(name: Str, detail: Str = "", children: view(), aside: Str = "", on.edit) {
   <div class="entry">
     children()
-    <div class="words"><strong>{name}</strong><small>{detail}</small></div>
+    <div class="words">
+      <strong>{name}</strong> if not detail.is_empty() { <small>{detail}</small> }
+    </div>
     if not aside.is_empty() { <span class="aside">{aside}</span> }
     <button class="ghost icon small" aria-label="Edit {name}" on.click={on.edit()}>
       <Icon name={icons.pencil}/>

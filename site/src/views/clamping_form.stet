@@ -1,0 +1,101 @@
+import ../rules/durations
+import ../rules/editing
+import ../rules/faces { Face, Seating }
+import ../rules/job { Clamping }
+import ../rules/wording
+import ../state/editor
+import ../state/plan
+import ./form_parts { FaceField, FormDialog, NameField, SurfaceBoxes, TimeField }
+import ./scene { SeatedPart }
+
+pub view ClampingForm(original: Clamping) {
+  live is_new = not plan.job.clampings.any(clamping => clamping.id == original.id)
+  live without = editing.without_clamping(plan.job, original.id)
+  var draft = original
+  var name: Text = if @is_new { "" } else { original.name }
+  var changeover_text = durations.clock(original.changeover)
+  var loading_text = durations.clock(original.loading)
+  var was_tried = false
+
+  fn save() {
+    @was_tried = true
+    changeover = durations.read_clock(@changeover_text) else return
+    loading = durations.read_clock(@loading_text) else return
+    if @name.is_blank() { return }
+    editor.save(editing.with_clamping(plan.job, Clamping {
+      ..@draft,
+      name: @name.trim(),
+      changeover,
+      loading,
+    }))
+  }
+
+  <FormDialog
+    noun="clamping"
+    is_new={@is_new}
+    kept_because={
+      if @without is none {
+        form_parts.why_kept(plan.job.cuts.count(cut => cut.clamping == original.id))
+      } else {
+        none
+      }
+    }
+    on.save={save()}
+    on.delete={editor.delete(original.name, @without else return)}
+  >
+    <NameField name={edit @name} was_tried={@was_tried} example="Op 20, in soft jaws"/>
+    <div class="fields">
+      <TimeField
+        label="Changeover"
+        text={edit @changeover_text}
+        was_tried={@was_tried}
+        hint="To get the fixture ready"
+      />
+      <TimeField
+        label="Loading"
+        text={edit @loading_text}
+        was_tried={@was_tried}
+        hint="For each part"
+      />
+    </div>
+    <SeatingFields seating={edit @draft.seating}/>
+    <SurfaceBoxes legend="Holds the part by" chosen={edit @draft.grips}/>
+  </FormDialog>
+}
+
+view SeatingFields(edit seating: Seating) {
+  <div class="seating">
+    <SeatedPart job={plan.job} seating={@seating}/>
+    <div class="fields">
+      <FaceField
+        label="Facing up"
+        face={@seating.up}
+        choices={Face.all}
+        on.choose={@seating = @seating.with_up(value)}
+      />
+      <FaceField
+        label="Facing you"
+        face={@seating.forward}
+        choices={Face.all.filter(face => faces.are_adjacent(face, @seating.up))}
+        on.choose={@seating = Seating { ..@seating, forward: value }}
+      />
+      <small class="reach">"Reaches {wording.reach(@seating)}."</small>
+    </div>
+  </div>
+  <fieldset class="boxes">
+    <legend>"Covered by the fixture"</legend>
+    for face in Face.all {
+      <label>
+        <input
+          type="checkbox"
+          checked={@seating.covered.has(face)}
+          on.change={@seating = Seating {
+            ..@seating,
+            covered: form_parts.ticked(@seating.covered, face, checked),
+          }}
+        />
+        {face.label}
+      </label>
+    }
+  </fieldset>
+}
