@@ -39,7 +39,7 @@ h2 small { margin-left: 6px; color: var(--muted-foreground); font-size: 0.9em; f
 main { padding: 12px 20px 16px; }
 [role=tabpanel] { margin: 0; padding: 0; }
 
-.panel { min-width: 0; border: 1px solid var(--line); border-radius: 10px; background: var(--panel); }
+.panel { --background: var(--panel); min-width: 0; border: 1px solid var(--line); border-radius: 10px; background: var(--panel); }
 
 /* Each tool has one of these colors. Red is left for problems. */
 .tint-0 { --tint: #3d8bf2; }

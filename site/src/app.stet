@@ -3,6 +3,7 @@ import widgets/tabs
 import widgets/toasts
 import widgets/tooltips
 import ./state/screens
+import ./views/compare_screen { CompareScreen }
 import ./views/forms { Forms }
 import ./views/job_screen { JobScreen }
 import ./views/plan_screen { PlanScreen }
@@ -15,6 +16,7 @@ view Page() {
       <tabs.Panel id="screens">
         match screens.current {
           :plan => <PlanScreen/>
+          :compare => <CompareScreen/>
           :job => <JobScreen/>
         }
       </tabs.Panel>

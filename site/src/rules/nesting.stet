@@ -24,6 +24,8 @@ pub Grouping is Json
 // Every saving is measured from this.
 pub const each_part_in_turn = Grouping { nesting: [:part, :clamping, :position, :tool] }
 
+pub const each_tool_on_all = Grouping { nesting: [:clamping, :tool, :position, :part] }
+
 // Two steps are in the same group of this level if their numbers are equal.
 pub fn Level.group_of(self, step: Step) -> Int {
   match self {

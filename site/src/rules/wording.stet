@@ -6,6 +6,8 @@ import ./order { Step }
 import ./problems { Problem }
 import ./timing { Spell }
 
+pub const no_safe_order = "No order of these cuts can work, because some of them wait for each other in a circle. Change what they come after, or what holds the part."
+
 pub fn doing(job: Job, steps: [Step], spell: Spell) -> Text {
   step = steps[spell.step]
   match spell.activity {

@@ -3,6 +3,7 @@ import ./playhead
 
 pub table Screen | label: Str {
   plan           | "Plan"
+  compare        | "Compare"
   job            | "Job"
 }
 

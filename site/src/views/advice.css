@@ -39,3 +39,8 @@ h2:not(:first-child) { margin-top: 4px; }
 .facts { color: var(--muted-foreground); font-size: 12px; }
 .difference { grid-area: 1 / 2 / 3; align-self: center; font-size: 16px; font-weight: 700; }
 .gain { color: var(--gain); }
+
+.usual-ways { display: grid; grid-template-columns: 1fr 1fr; gap: 6px; margin-top: auto; padding-top: 4px; }
+.usual-ways button { display: grid; justify-content: stretch; gap: 0; padding: 6px 10px; border-radius: 8px; background: var(--desk); text-align: start; }
+.usual-ways button:is(:hover, [aria-pressed=true]) { box-shadow: inset 0 0 0 1.5px var(--steel); }
+.usual-ways strong { font-size: 16px; }

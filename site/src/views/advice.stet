@@ -12,8 +12,13 @@ import ../state/plan
 
 pub view Advice() {
   <section class="advice panel" aria-label="Checks and suggestions" tabindex="-1">
-    <Checks/>
-    <Suggestions/>
+    if plan.job.cuts.is_empty() {
+      <p class="note">"Problems and quicker groupings will show here, once there are cuts."</p>
+    } else {
+      <Checks/>
+      <Suggestions/>
+      <UsualWays/>
+    }
   </section>
 }
 
@@ -66,9 +71,7 @@ view Suggestions() {
     if plan.is_out_of_order { "Safe groupings" } else { "Quicker groupings" }
   </h2>
   if plan.candidates.is_empty() {
-    <p class="note">
-      "No order of these cuts can work, because some of them wait for each other in a circle. Change what they come after, or what holds the part."
-    </p>
+    <p class="note">{wording.no_safe_order}</p>
   } else if plan.suggestions.is_empty() {
     <p class="note">"None of the 24 nestings is quicker than this one."</p>
   } else {
@@ -99,4 +102,26 @@ view Suggestion(candidate: Candidate) {
       </span>
     </button>
   </li>
+}
+
+// The question that the machinist came with.
+view UsualWays() {
+  <div class="usual-ways">
+    <UsualWay name="Each part in turn" grouping={nesting.each_part_in_turn}/>
+    <UsualWay name="Each tool on all" grouping={nesting.each_tool_on_all}/>
+  </div>
+}
+
+view UsualWay(name: Str, grouping: Grouping) {
+  candidate = plan.candidates.first_where(candidate => candidate.grouping == grouping) else return
+
+  <button
+    class="plain"
+    aria-label={name}
+    aria-pressed={grouping == plan.grouping}
+    on.click={document.set_grouping(grouping)}
+  >
+    <span class="facts">{name}</span>
+    <strong>{clock(candidate.seconds)}</strong>
+  </button>
 }

@@ -58,3 +58,12 @@ test "a covered face is sent to another clamping, and an end to none" {
   expect tab.is_visible("Make it in “Op 20, on tabs” at A0°")
   expect tab.is_visible("No clamping in this job reaches that face.")
 }
+
+test "the two usual ways are always at hand, with their times" {
+  tab = open_tab("/")
+  expect tab.texts(css(".usual-ways strong")) == ["58:42", "40:51"]
+  tab.click("Each part in turn")
+  expect tab.texts(css(".level")) == ["Part", "Clamping", "Position", "Tool"]
+  tab.click("Each tool on all")
+  expect tab.texts(css("#run-time .figure")) == ["40:51"]
+}

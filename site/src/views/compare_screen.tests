@@ -1,0 +1,31 @@
+import test_tabs { css, open_tab, role }
+import ../rules/examples
+import ./pages { open_job }
+
+with test_tabs
+
+test "all 24 nestings are listed, with the quickest first" {
+  tab = open_tab("/")
+  tab.click(role(:tab, "Compare"))
+  expect tab.count(css("tbody .shares")) == 24
+  expect tab.texts(css("tbody tr:first-child td"))
+    == ["Clamping › Tool › Position › Part", "", "40:51", "17:51", "7", "6", "2", "Use"]
+  expect tab.texts(css("tr:has([aria-pressed=true]) td"))
+    == ["Clamping › Part › Position › Tool", "", "48:30", "10:12", "43", "12", "2", "In use"]
+  expect tab.attribute(css("tbody tr:first-child .share-tool_change"), "data-tip")
+    == "Tool changes: 1:38"
+}
+
+test "a nesting can be chosen from the table" {
+  tab = open_tab("/")
+  tab.click(role(:tab, "Compare"))
+  tab.click("Use Position › Part › Tool › Clamping")
+  tab.click(role(:tab, "Plan"))
+  expect tab.texts(css(".level")) == ["Position", "Part", "Tool", "Clamping"]
+}
+
+test "a job that no order can finish has nothing to compare" {
+  tab = open_job(examples.faulty_clip())
+  tab.click(role(:tab, "Compare"))
+  expect tab.count(css("tbody .shares")) == 0 and tab.is_visible(wording.no_safe_order)
+}
