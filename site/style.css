@@ -39,7 +39,8 @@ h2 small { margin-left: 6px; color: var(--muted-foreground); font-size: 0.9em; f
 main { padding: 12px 20px 16px; }
 [role=tabpanel] { margin: 0; padding: 0; }
 
-.panel { --background: var(--panel); min-width: 0; border: 1px solid var(--line); border-radius: 10px; background: var(--panel); }
+.panel :is(tr, th, td) { --row-background: var(--panel); background-color: var(--panel); }
+.panel { min-width: 0; border: 1px solid var(--line); border-radius: 10px; background: var(--panel); }
 
 /* Each tool has one of these colors. Red is left for problems. */
 .tint-0 { --tint: #3d8bf2; }
@@ -66,4 +67,12 @@ dialog.editor {
   .predecessors { display: grid; gap: 6px; }
   footer { justify-content: end; }
   .deleting { display: flex; align-items: center; gap: 6px; margin-right: auto; color: var(--muted-foreground); }
+}
+
+@page { margin: 14mm; }
+
+@media print {
+  html { background: none; }
+  main { padding: 0; }
+  .top-bar, .toasts { display: none; }
 }

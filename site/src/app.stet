@@ -7,6 +7,7 @@ import ./views/compare_screen { CompareScreen }
 import ./views/forms { Forms }
 import ./views/job_screen { JobScreen }
 import ./views/plan_screen { PlanScreen }
+import ./views/sheet_screen { SheetScreen }
 import ./views/top_bar { TopBar }
 
 view Page() {
@@ -18,6 +19,7 @@ view Page() {
           :plan => <PlanScreen/>
           :compare => <CompareScreen/>
           :job => <JobScreen/>
+          :sheet => <SheetScreen/>
         }
       </tabs.Panel>
     </main>

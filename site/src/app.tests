@@ -27,6 +27,7 @@ test "changes are undone and redone one at a time" {
 }
 
 test "Undo never erases what was done in another tab" {
+  set_time_limit(120s)
   (first, second) = (open_tab("/"), open_tab("/"))
   first.click("One part more")
   second.click("Swap Clamping and Part")

@@ -50,10 +50,10 @@ pub fn why_out_of_reach(job: Job, cut: Cut) -> Text {
   "{start}, but {cut.position.label} turns the {shown} to the spindle"
 }
 
-pub fn reach(seating: Seating) -> Text {
+pub fn reach(seated: Seating) -> Text {
   reached = Position.all.filter_map(position => {
-    face = seating.facing_spindle(position)
-    if seating.reaches(face, position) {
+    face = seated.facing_spindle(position)
+    if seated.reaches(face, position) {
       "{unicode.lower(face.label)} at {position.label}"
     } else {
       none
@@ -66,4 +66,8 @@ pub fn reach(seating: Seating) -> Text {
 pub fn grip(job: Job, clamping: Clamping) -> Text {
   if clamping.grips.is_empty() { return "No clamping surface named" }
   "Held by {job.surface_names(clamping.grips)}"
+}
+
+pub fn seating(seated: Seating) -> Text {
+  "{seated.up.label} up, {unicode.lower(seated.forward.label)} toward you"
 }

@@ -39,6 +39,9 @@ pub view TopBar() {
       >
         <Icon name={icons.redo_2}/>
       </button>
+      <button class="primary" aria-label="Print the setup sheet" on.click={screens.print_sheet()}>
+        <Icon name={icons.printer}/><span class="wide-only">"Print sheet"</span>
+      </button>
     </div>
   </header>
 }

@@ -1,0 +1,140 @@
+// The setup sheet, which is laid out for paper.
+import extra/data_table { Query }
+import ../rules/durations { clock }
+import ../rules/job { Clamping }
+import ../rules/nesting
+import ../rules/sheet { StepRow }
+import ../rules/wording
+import ../state/plan
+import ./scene { SeatedPart }
+import ./symbols
+
+// Every row has to reach the paper, and in the order that it's run.
+const all_rows = Query { page_size: 1_000_000 }
+
+fn fixed_column(field: Str, label: Str) -> data_table.Column {
+  data_table.column(field, label, sortable: false)
+}
+
+pub view SheetScreen() {
+  <article class="sheet panel light" aria-label="Setup sheet">
+    <TitleBlock/>
+    if not plan.flagged.is_empty() { <Warnings/> }
+    <div class="equipment">
+      <div>
+        <h3>"Clampings"</h3>
+        for clamping in plan.job.clampings
+            if plan.job.cuts.any(cut => cut.clamping == clamping.id) {
+          <ClampingNote clamping={clamping}/>
+        }
+      </div>
+      <div><h3>"Tools"</h3><ToolTable/></div>
+    </div>
+    <h3>"Sequence"</h3>
+    <StepTable/>
+  </article>
+}
+
+view TitleBlock() {
+  <dl class="title-block">
+    <div class="title"><dt>"Setup sheet"</dt><dd>{plan.job.name}</dd></div>
+    <div class="nesting"><dt>"Nesting"</dt><dd>{nesting.describe(plan.grouping.nesting)}</dd></div>
+    <div><dt>"Parts"</dt><dd>"{plan.job.parts}"</dd></div>
+    <div><dt>"Run time"</dt><dd>{clock(plan.seconds)}</dd></div>
+    <div><dt>"Tool changes"</dt><dd>"{plan.schedule.times(:tool_change)}"</dd></div>
+    <div><dt>"Rotations"</dt><dd>"{plan.schedule.times(:rotation)}"</dd></div>
+    <div><dt>"Set up by"</dt><dd></dd></div>
+    <div><dt>"Date"</dt><dd></dd></div>
+  </dl>
+}
+
+view Warnings() {
+  <div class="warnings">
+    <strong>"Do not run this sequence"</strong>
+    <ul>
+      for i, problem in plan.flagged key i { <li>{wording.explain(plan.job, problem)}</li> }
+    </ul>
+  </div>
+}
+
+view ClampingNote(clamping: Clamping) {
+  <div class="clamping">
+    <SeatedPart job={plan.job} seating={clamping.seating}/>
+    <div>
+      <strong>{clamping.name}</strong>
+      <p>"{wording.seating(clamping.seating)}. {wording.grip(plan.job, clamping)}."</p>
+      <p>"Reaches {wording.reach(clamping.seating)}."</p>
+    </div>
+  </div>
+}
+
+view ToolTable() {
+  live rows = sheet.tool_rows(plan.job, plan.schedule)
+  live columns = [
+    fixed_column("label", "Tool"), fixed_column("cuts", "Cuts"), fixed_column("loads", "Loads"),
+    fixed_column("seconds", "In cut"),
+  ]
+  live table = data_table.table(@rows, row => "{row.id}", @columns, query: all_rows)
+
+  <data_table.Table
+    table={@table}
+    label="Tools"
+    empty="No tool is used yet."
+    cards={false}
+    class="tools"
+  >
+    view cell(row, field) {
+      match field {
+        "label" => {
+          <span class="swatch tint-{symbols.tint(plan.job, row.id)}"></span>
+          " {row.label}"
+        }
+        "seconds" => "{clock(row.seconds)}"
+        else => "{@table.cell_text(row, field)}"
+      }
+    }
+  </data_table.Table>
+}
+
+view StepTable() {
+  live rows = sheet.step_rows(plan.job, plan.schedule)
+  live columns = [
+    fixed_column("number", "Step"),
+    fixed_column("start", "From"),
+    data_table.column("before", "First", cell_class: "wrap", has_data: false),
+    data_table.column("cut", "Then cut", sortable: false, cell_class: "wrap"),
+    fixed_column("part", "Part"),
+    fixed_column("tool", "Tool"),
+    fixed_column("position", "Table"),
+    fixed_column("seconds", "In cut"),
+    data_table.column("done", "Done", has_data: false),
+  ]
+  live table = data_table.table(@rows, row => "{row.number}", @columns, query: all_rows)
+
+  <data_table.Table
+    table={@table}
+    label="Steps"
+    empty="There are no cuts yet."
+    cards={false}
+    class="steps"
+  >
+    view cell(row, field) {
+      match field {
+        "start" => "{clock(row.start)}"
+        "before" => for i, change in row.changes key i { <b>{change}</b> }
+        "cut" => <CutCell row={row}/>
+        "seconds" => "{clock(row.seconds)}"
+        "done" => <span class="tick-box"></span>
+        else => "{@table.cell_text(row, field)}"
+      }
+    }
+  </data_table.Table>
+}
+
+view CutCell(row: StepRow) {
+  {row.cut}
+  if not row.removes.is_empty() { <em>" (removes {row.removes})"</em> }
+  if plan.problems_by_step.get(row.number - 1)?.first() is some(problem) {
+    <b class="flag">" ⚠ {wording.headline(problem)}"</b>
+  }
+}

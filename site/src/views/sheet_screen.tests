@@ -1,0 +1,70 @@
+import test_tabs { BrowserTab, css, role }
+import ../rules/examples
+import ../rules/job { Job }
+import ./pages { open_job }
+
+with test_tabs
+
+fn open_sheet(job: Job) -> BrowserTab {
+  tab = open_job(job)
+  tab.click(role(:tab, "Setup sheet"))
+  tab
+}
+
+fn step_cells(tab: BrowserTab, number: Int) -> List<Text> {
+  tab.texts(css(".steps tbody tr:nth-child({number}) td"))
+}
+
+test "the sheet has the job's totals, clampings and tools" {
+  tab = open_sheet(examples.hinge_bracket())
+  expect tab.texts(css(".title-block dd"))
+    == ["Flap hinge bracket", "Clamping › Tool › Position › Part", "4", "40:51", "7", "6", "", ""]
+  expect tab.texts(css(".clamping p"))[2] == "Bottom up, back toward you. Held by Tabs."
+  expect tab.texts(css(".tools td")) == [
+    "T1 Ø50 face mill", "8", "2", "4:20",
+    "T2 Ø12 rougher", "12", "1", "11:40",
+    "T3 Ø8 finisher", "16", "2", "9:40",
+    "T4 Ø6.2 drill", "8", "1", "2:08",
+    "T5 Ø6.35 reamer", "4", "1", "1:12",
+    "T6 90° chamfer", "4", "1", "0:40",
+  ]
+  expect tab.count(css(".warnings")) == 0
+}
+
+test "every step is on the sheet, with what to do before it" {
+  tab = open_sheet(examples.hinge_bracket())
+  expect tab.count(css(".steps .tick-box")) == 52
+  expect step_cells(tab, 5)
+    == ["5", "4:59", "Change to T2 Ø12 rougher", "Rough the pocket", "4", "T2", "A0°", "1:35", ""]
+  expect step_cells(tab, 52)
+    == ["52", "40:31", "", "Cut the tabs (removes Tabs)", "4", "T3", "A0°", "0:20", ""]
+  expect tab.texts(css(".steps tbody tr:nth-child(37) b"))
+    == ["Clamp parts 1, 2, 3, 4 for Op 20, on tabs", "Change to T1 Ø50 face mill"]
+}
+
+test "a sheet with problems says not to run it, and marks the steps" {
+  tab = open_sheet(examples.faulty_clip())
+  expect tab.is_visible("Do not run this sequence") and tab.count(css(".warnings li")) == 2
+  expect tab.count(css(".steps .flag")) == 6
+}
+
+test "a job with no cuts has an empty sheet" {
+  tab = open_sheet(examples.blank())
+  expect tab.is_visible("There are no cuts yet.") and tab.is_visible("No tool is used yet.")
+}
+
+test "Print goes to the sheet from any screen" {
+  tab = open_job(examples.hinge_bracket())
+  tab.click("Print the setup sheet")
+  expect tab.count(css(".steps .tick-box")) == 52
+}
+
+test "on paper there's only the sheet, and no column is cut off" {
+  tab = open_sheet(examples.hinge_bracket())
+  tab.resize(680, 1000)
+  expect tab.is_visible("Undo")
+  tab.set_printing(true)
+  expect not tab.is_visible("Undo")
+  box = tab.bounding_box(css(".steps tbody tr:first-child .tick-box"))
+  expect box.x + box.width <= 680.0
+}
