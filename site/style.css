@@ -37,6 +37,7 @@ h2 small { margin-left: 6px; color: var(--muted-foreground); font-size: 0.9em; f
 }
 
 main { padding: 12px 20px 16px; }
+main > .alert { margin: 0 0 12px; }
 [role=tabpanel] { margin: 0; padding: 0; }
 
 .panel :is(tr, th, td) { --row-background: var(--panel); background-color: var(--panel); }

@@ -1,7 +1,9 @@
 // Setups, Tools and Cuts: a machining outline that regroups cuts and shows the time saved.
+import widgets/dialog
 import widgets/tabs
 import widgets/toasts
 import widgets/tooltips
+import ./state/document
 import ./state/screens
 import ./views/compare_screen { CompareScreen }
 import ./views/forms { Forms }
@@ -14,6 +16,11 @@ view Page() {
   <div class="app">
     <TopBar/>
     <main>
+      if document.is_unreadable {
+        <p class="alert warning" role="alert">
+          "The job that was saved in this browser can't be read, so this is the example."
+        </p>
+      }
       <tabs.Panel id="screens">
         match screens.current {
           :plan => <PlanScreen/>
@@ -24,6 +31,7 @@ view Page() {
       </tabs.Panel>
     </main>
     <Forms/>
+    <dialog.ConfirmDialog/>
     <toasts.ToastList/>
     <tooltips.Tooltips/>
   </div>

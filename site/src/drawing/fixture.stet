@@ -38,7 +38,7 @@ pub fn patches(parts: Int, seating: Seating, degrees: F64, loaded: [Station]) ->
   (table, end) = (Frame { degrees }, half_length(parts))
   work = loaded.flat_map(
     station => held_part(
-      Frame { seating, degrees, x: station_x(F64(station.number), parts) },
+      Frame { seating: copy seating, degrees, x: station_x(F64(station.number), parts) },
       station,
     )
   )

@@ -64,7 +64,7 @@ pub fn with_cut_before(job: Job, cut: Cut, next: Id?) -> Job {
 }
 
 // Returns the cut as it would be in the same group as `model`, at each of these levels.
-pub fn nested_with(cut: Cut, model: Cut, levels: [Level]) -> Cut {
+pub fn nested_with(take cut: Cut, model: Cut, levels: [Level]) -> Cut {
   Cut {
     ..cut,
     clamping: if levels.has(:clamping) { model.clamping } else { cut.clamping },

@@ -10,17 +10,20 @@ pub data Document is Json { job: Job, grouping: Grouping }
 
 // A job opens halfway between the two usual ways of working, so there's a saving to see and a
 // larger one to find.
-const first_grouping = Grouping { nesting: [:clamping, :part, :position, :tool] }
+pub fn starting_from(job: Job) -> Document {
+  Document { job, grouping: Grouping { nesting: [:clamping, :part, :position, :tool] } }
+}
 
 var history = undo.History<Document>.new(max_steps: 200)
 
 live slot = storage.slot(
   "document",
-  Document { job: examples.hinge_bracket(), grouping: first_grouping },
+  starting_from(examples.hinge_bracket()),
   on.outside_change: @history.clear(),
 )
 
 pub live current = @slot.value
+pub live is_unreadable = @slot.is_unreadable
 pub live can_undo = @history.can_undo()
 pub live can_redo = @history.can_redo()
 

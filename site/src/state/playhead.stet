@@ -68,6 +68,8 @@ pub fn toggle_speed() { @is_fast = not @is_fast }
 
 pub fn pause() { @is_playing = false }
 
+pub fn rewind() { (@mark, @progress, @is_playing) = (none, 0.0, false) }
+
 pub fn toggle_playing() {
   first = plan.schedule.spells.first() else return
   if not @is_playing and @is_at_end { go_to(first, 0.0) }

@@ -4,6 +4,7 @@ import widgets/tabs
 import ../state/document
 import ../state/plan
 import ../state/screens { Screen }
+import ./file_menu { FileMenu }
 
 pub view TopBar() {
   <header class="top-bar">
@@ -21,6 +22,7 @@ pub view TopBar() {
       view label(screen) { {screen.label} }
     </tabs.Tabs>
     <div class="actions">
+      <FileMenu/>
       <button
         class="ghost icon"
         aria-label="Undo"

@@ -1,0 +1,58 @@
+import test_tabs { BrowserTab, css, open_tab }
+
+with test_tabs
+
+fn open_file(tab: BrowserTab, text: [u8]) {
+  tab.add_file("job.json", "application/json", text)
+  tab.type(css("input[type=file]"), "job.json")
+}
+
+test "an example replaces an untouched one without asking" {
+  tab = open_tab("/")
+  tab.click("New job")
+  tab.click("Example: a clip with two mistakes")
+  expect tab.texts(css("h1")) == ["Seat rail clip"] and tab.is_visible("2 problems")
+}
+
+test "the page asks before it replaces someone's work" {
+  tab = open_tab("/")
+  tab.click("One part more")
+  for (answer, name) in [("Cancel", "Flap hinge bracket"), ("Replace", "Untitled job")] {
+    tab.click("New job")
+    tab.click("A blank job")
+    tab.click(answer)
+    expect tab.texts(css("h1")) == [name]
+  }
+
+  tab.click("Undo")
+  expect tab.is_visible("5 parts")
+}
+
+test "a downloaded job opens in another browser, with its grouping" {
+  tab = open_tab("/")
+  tab.click("One part fewer")
+  tab.click("Each tool on all")
+  tab.click("Download the job")
+  file = tab.downloads()[0]
+  expect file.name == "Flap hinge bracket.json"
+
+  other = open_tab("/", browser: "shop floor")
+  open_file(other, file.body)
+  expect other.is_visible("3 parts")
+  expect other.texts(css(".level")) == ["Clamping", "Tool", "Position", "Part"]
+}
+
+test "a file that isn't a job changes nothing" {
+  tab = open_tab("/")
+  open_file(tab, "G0 X0 Y0")
+  expect tab.has_text(css(".toasts"), "That file isn't a job") and tab.is_disabled("Undo")
+}
+
+test "a saved job that can't be read is reported" {
+  tab = open_tab("/")
+  tab.store(:local, "document", `{"job":7}`)
+  tab.reload()
+  expect tab.is_visible(
+    "The job that was saved in this browser can't be read, so this is the example."
+  )
+}
