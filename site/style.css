@@ -70,6 +70,14 @@ dialog.editor {
   .deleting { display: flex; align-items: center; gap: 6px; margin-right: auto; color: var(--muted-foreground); }
 }
 
+@media screen and (max-width: 700px) {
+  main { padding-inline: 12px; }
+  .top-bar { gap: 8px; padding: 8px 12px 6px; }
+  .top-bar hgroup { flex: 1 0 100%; max-width: 100%; }
+  .top-bar .actions { flex: 1 0 100%; justify-content: space-between; }
+  .top-bar [role=tablist] { order: 1; margin-top: 0; }
+}
+
 @page { margin: 14mm; }
 
 @media print {

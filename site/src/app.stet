@@ -3,17 +3,19 @@ import widgets/dialog
 import widgets/tabs
 import widgets/toasts
 import widgets/tooltips
+import ./state/commands
 import ./state/document
 import ./state/screens
 import ./views/compare_screen { CompareScreen }
 import ./views/forms { Forms }
+import ./views/help { Help }
 import ./views/job_screen { JobScreen }
 import ./views/plan_screen { PlanScreen }
 import ./views/sheet_screen { SheetScreen }
 import ./views/top_bar { TopBar }
 
 view Page() {
-  <div class="app">
+  <div class="app" on.keydown={commands.press(event)}>
     <TopBar/>
     <main>
       if document.is_unreadable {
@@ -31,6 +33,7 @@ view Page() {
       </tabs.Panel>
     </main>
     <Forms/>
+    if commands.shows_help { <Help/> }
     <dialog.ConfirmDialog/>
     <toasts.ToastList/>
     <tooltips.Tooltips/>

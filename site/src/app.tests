@@ -1,4 +1,4 @@
-import test_tabs { css, open_tab }
+import test_tabs { css, open_tab, role, wait }
 
 with test_tabs
 
@@ -33,4 +33,51 @@ test "Undo never erases what was done in another tab" {
   second.click("Swap Clamping and Part")
   expect first.is_disabled("Undo") and first.texts(css(".level"))[0] == "Part"
   expect second.is_visible("5 parts")
+}
+
+test "the keys step, undo and add a cut, but leave a field's typing alone" {
+  tab = open_tab("/")
+  tab.press(".")
+  expect tab.is_visible("Face the top on part 1")
+  tab.click("One part more")
+  tab.press("control+z")
+  expect tab.is_visible("4 parts")
+  tab.press("n")
+  expect tab.is_visible("New cut") and tab.value("Name") == ""
+  tab.press("p")
+  tab.press("escape")
+  expect tab.is_visible("Play") and not tab.is_visible("New cut")
+}
+
+test "Help says what's charged" {
+  tab = open_tab("/")
+  tab.click("Help")
+  expect tab.count(css(".charges dd")) == 5
+  tab.click("Close")
+  expect tab.count(css("dialog")) == 0
+}
+
+test "every screen fits a phone" {
+  tab = open_tab("/")
+  tab.resize(360, 740)
+  for screen in ["Plan", "Compare", "Job", "Setup sheet"] {
+    tab.click(role(:tab, screen))
+    expect not tab.overflows_horizontally(css("html"))
+  }
+}
+
+test "nothing breaks under random clicks and typing" {
+  set_time_limit(180s)
+  tab = open_tab("/")
+  tab.click(role(:tab, each("Plan", "Job")))
+  tab.run_random_steps(60)
+}
+
+test "on a phone, playing doesn't scroll the page away to the outline" {
+  tab = open_tab("/")
+  tab.resize(360, 740)
+  tab.click("Play")
+  before = tab.bounding_box(css(".machine")).y
+  wait(3s)
+  expect tab.bounding_box(css(".machine")).y == before
 }

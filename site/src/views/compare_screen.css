@@ -1,6 +1,10 @@
 .compare { max-width: 1400px; margin: auto; padding: 12px 14px; }
 header { display: flex; flex-wrap: wrap; justify-content: space-between; gap: 6px 20px; margin-bottom: 10px; }
-.legend { display: flex; align-items: center; gap: 12px; margin: 0; padding: 0; color: var(--muted-foreground); font-size: 12px; list-style: none; }
+.legend { flex-wrap: wrap; align-items: center; gap: 12px; margin: 0; padding: 0; color: var(--muted-foreground); font-size: 12px; list-style: none; }
+@media (min-width: 700px) {
+  .legend { display: flex; }
+}
+
 .legend li { margin: 0; }
 .legend i { display: inline-block; width: 10px; height: 10px; margin-right: 5px; border-radius: 3px; }
 

@@ -28,4 +28,16 @@
 .keep-order small { display: block; color: var(--muted-foreground); font-size: 12px; font-weight: 400; }
 
 .stepper { display: flex; align-items: center; gap: 4px; min-height: 40px; margin-left: auto; }
+.stepper button { border: 1px solid var(--line); background: var(--panel); }
 .stepper output { min-width: 4.5em; font-weight: 650; text-align: center; }
+
+/* On a phone the levels are tiles, with each one's handle above its name. */
+@media (max-width: 700px) {
+  .levels { --gap: 12px; width: calc(100vw - 24px); }
+  .levels :global(li) { flex-direction: column; padding: 2px 0 6px; }
+  .level { font-size: 13px; }
+  .level :global(svg) { display: none; }
+  .swap { top: 20px; width: 32px; height: 32px; }
+  .keep-order { flex: 1 1 10rem; }
+  .nesting-bar { align-items: center; column-gap: 8px; }
+}

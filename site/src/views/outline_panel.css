@@ -13,3 +13,4 @@ header { display: flex; align-items: center; justify-content: space-between; min
 .time { flex: none; min-width: 2.6em; text-align: end; }
 .line:not(.group) .time { color: var(--muted-foreground); }
 .nothing { max-width: 18rem; margin: auto; color: var(--muted-foreground); text-align: center; }
+.rows :global([role=treeitem]:has(.playing)) { background: color-mix(in srgb, #f28c28 18%, transparent); }

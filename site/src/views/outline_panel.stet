@@ -17,6 +17,10 @@ import ../state/plan
 import ../state/playhead
 import ./symbols
 
+// This is where plan_screen.css puts the outline in a column of its own.
+const wide_layout = "(min-width: 1100px)"
+
+live playing_id = playhead.step.map(step => outline.step_id(step))
 live lines = outline.lines(plan.schedule.steps, plan.grouping.nesting)
 live lines_by_id = Map.of(@lines, line => (line.id, line))
 
@@ -47,8 +51,19 @@ fn drop_line(move: movable.Move) {
 
 pub view OutlinePanel() {
   live content = trees.from_records(@lines, line => item_of(line), line => line.parent)
-  live selected = playhead.step.map(step => outline.step_id(step))
+
+  // The tree scrolls to its selection. Where it's below the machine and not beside it, that would
+  // drag the page away from the picture, so there it isn't told of the playhead.
+  var is_beside = Window.matches_media(wide_layout)
+  live selected = if @is_beside { @playing_id } else { none }
   live tree = tree_view.tree(@content, selected: @selected, on.select: show_line(value))
+
+  task watch_layout {
+    loop {
+      await Window.wait_for(["resize"])
+      @is_beside = Window.matches_media(wide_layout)
+    }
+  }
 
   <section class="outline panel" aria-label="Outline">
     <header>
@@ -106,7 +121,7 @@ view LineButton(line: Line, label: Str) {
 view LineText(line: Line, label: Str) {
   step = plan.schedule.steps.get(line.from) else return
 
-  <span class="line" class.group={line.level is not none}>
+  <span class="line" class.group={line.level is not none} class.playing={@playing_id == line.id}>
     if line.level is some(level) {
       <Symbol level={level} step={step}/>
       <span class="name">{label}</span>

@@ -36,8 +36,8 @@ test "the chosen cut stays chosen through a regrouping" {
   tab = open_job(pair)
   tab.click(css(".line:not(.group)", text: "Rough the lug Part 2 0:45"))
   tab.click("Swap Position and Part")
-  expect tab.texts(css("[aria-selected=true] .name")) == ["Rough the lug"]
-  expect tab.texts(css("[aria-selected=true] .tag")) == ["A90°"]
+  expect tab.texts(css(".playing .name")) == ["Rough the lug"]
+  expect tab.texts(css(".playing .tag")) == ["A90°"]
 }
 
 test "a flag shows on its cut and on the groups around it" {
@@ -61,4 +61,14 @@ test "a cut can't be moved above one that it waits for, and the page says so" {
     "That stays where it is, because the nesting or the required order puts it there."
   )
   expect tab.is_disabled("Undo")
+}
+
+test "on a wide screen the outline scrolls to follow the playhead" {
+  tab = open_job(examples.hinge_bracket())
+  tab.resize(1280, 800)
+  tab.point_at(css(".lanes"), tab.bounding_box(css(".lanes")).width - 2.0, 5.0)
+  tab.pointer_down()
+  tab.pointer_up()
+  expect tab.texts(css(".playing .name")) == ["Cut the tabs"]
+  expect tab.bounding_box(css(".playing")).y < 800.0
 }

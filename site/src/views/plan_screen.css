@@ -10,6 +10,10 @@
 .plan > :global(.machine) { grid-area: machine; }
 .plan > :global(.advice) { grid-area: advice; }
 
+@media (min-width: 760px) {
+  .plan { grid-template: "top top" "run run" "machine advice" minmax(340px, auto) "outline outline" 70vh / minmax(0, 3fr) minmax(300px, 2fr); }
+}
+
 /* On a wide screen it all fits in the window, and the outline and the advice scroll. */
 @media (min-width: 1100px) {
   .plan {

@@ -35,3 +35,7 @@ i { position: absolute; inset-block: 0; min-width: 1px; background: var(--tint, 
 @media (prefers-reduced-motion: no-preference) {
   i, .saving { transition: left 0.6s cubic-bezier(0.5, 0, 0.2, 1), width 0.6s; }
 }
+
+@media (max-width: 700px) {
+  .saving span { font-size: 11px; }
+}

@@ -1,6 +1,7 @@
 // The job's name, the screens' tabs, and the buttons that apply to the whole job.
 import icons { Icon }
 import widgets/tabs
+import ../state/commands
 import ../state/document
 import ../state/plan
 import ../state/screens { Screen }
@@ -40,6 +41,14 @@ pub view TopBar() {
         on.click={document.step_forward()}
       >
         <Icon name={icons.redo_2}/>
+      </button>
+      <button
+        class="ghost icon"
+        aria-label="Help"
+        data-tip="How it works"
+        on.click={commands.show_help(true)}
+      >
+        <Icon name={icons.info}/>
       </button>
       <button class="primary" aria-label="Print the setup sheet" on.click={screens.print_sheet()}>
         <Icon name={icons.printer}/><span class="wide-only">"Print sheet"</span>

@@ -6,3 +6,11 @@ dd { margin: 0; color: var(--muted-foreground); font-size: 12px; }
 .lead .figure { font-size: 32px; letter-spacing: -0.02em; line-height: 1.1; }
 .gain .figure { color: var(--gain); }
 .loss .figure { color: var(--loss); }
+
+@media (max-width: 700px) {
+  .totals { display: grid; grid-template-columns: repeat(4, auto); align-items: start; column-gap: 10px; }
+  .lead { grid-column: span 2; }
+  dt :global(svg) { display: none; }
+  dt { font-size: 11px; white-space: nowrap; }
+  .figure { font-size: 17px; }
+}
