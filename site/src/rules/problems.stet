@@ -7,6 +7,12 @@ pub type Problem =
   | too_soon(cut: Id, needed: Id)
   | loose(cut: Id, surface: Id, remover: Id)
 
+pub fn Problem.cut(self) -> Id {
+  match self {
+    :unreachable(cut) | :too_soon(cut, _) | :loose(cut, _, _) => cut
+  }
+}
+
 // Returns what's wrong with one step of a sequence. The claims say that each problem is flagged if
 // it's there, and only then.
 pub fn problems_at(job: Job, steps: [Step], at: Size) -> List<Problem> {

@@ -44,3 +44,6 @@ h2:not(:first-child) { margin-top: 4px; }
 .usual-ways button { display: grid; justify-content: stretch; gap: 0; padding: 6px 10px; border-radius: 8px; background: var(--desk); text-align: start; }
 .usual-ways button:is(:hover, [aria-pressed=true]) { box-shadow: inset 0 0 0 1.5px var(--steel); }
 .usual-ways strong { font-size: 16px; }
+
+.remedies { display: flex; flex-wrap: wrap; align-items: center; gap: 6px; margin-top: 2px; }
+.remedies button { height: auto; border: 1px solid var(--line); background: var(--panel); white-space: normal; }

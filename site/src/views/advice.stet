@@ -8,6 +8,7 @@ import ../rules/problems { Problem }
 import ../rules/suggest { Candidate }
 import ../rules/wording
 import ../state/document
+import ../state/editor
 import ../state/plan
 
 pub view Advice() {
@@ -45,10 +46,21 @@ view Checks() {
 }
 
 view ProblemCard(problem: Problem) {
+  live cut = plan.job.cut(problem.cut())
+
   <li>
     <strong><Icon name={icons.triangle_alert}/>{wording.headline(problem)}</strong>
     <p>{wording.explain(plan.job, problem)}</p>
-    if problem is :unreachable(id) { <Remedy cut={plan.job.cut(id)}/> }
+    <div class="remedies">
+      if problem is :unreachable(_) { <Remedy cut={@cut}/> }
+      <button
+        class="small"
+        aria-label="Edit the cut “{@cut.name}”"
+        on.click={editor.open(:cut(@cut))}
+      >
+        "Edit the cut"
+      </button>
+    </div>
   </li>
 }
 
@@ -68,7 +80,7 @@ view Remedy(cut: Cut) {
 
 view Suggestions() {
   <h2>
-    if plan.is_out_of_order { "Safe groupings" } else { "Quicker groupings" }
+    if plan.is_out_of_order { "Groupings that keep the order" } else { "Quicker groupings" }
   </h2>
   if plan.candidates.is_empty() {
     <p class="note">{wording.no_safe_order}</p>

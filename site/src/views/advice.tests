@@ -24,7 +24,7 @@ test "tabs that go too soon are flagged, and the safe groupings are offered even
   expect tab.texts(css(".problems p")) == [
     "“Chamfer the holes” needs the part held by “Tabs”, which “Cut the tabs” has already removed.",
   ]
-  expect tab.is_visible("Safe groupings") and tab.count(css(".suggestions li")) == 3
+  expect tab.is_visible("Groupings that keep the order") and tab.count(css(".suggestions li")) == 3
   tab.click("Make cuts wait their turn")
   expect tab.is_visible(all_clear) and tab.is_checked("Keep the required order")
 }
@@ -66,4 +66,10 @@ test "the two usual ways are always at hand, with their times" {
   expect tab.texts(css(".level")) == ["Part", "Clamping", "Position", "Tool"]
   tab.click("Each tool on all")
   expect tab.texts(css("#run-time .figure")) == ["40:51"]
+}
+
+test "a problem leads to the cut that has it" {
+  tab = open_job(examples.faulty_clip())
+  tab.click("Edit the cut “Deburr the edges”")
+  expect tab.value("Name") == "Deburr the edges"
 }

@@ -95,7 +95,7 @@ view Block(spell: Spell, ...i) {
 view Saving() {
   live saved = plan.baseline.total() - plan.seconds
 
-  if @saved > 0 {
+  if @saved > 0 and not plan.is_out_of_order {
     <div class="saving" style.left="{percent(plan.seconds)}%">
       if percent(@saved) > 9.0 { <span>"{clock(@saved)} saved"</span> }
     </div>

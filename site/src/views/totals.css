@@ -5,6 +5,8 @@ dd { margin: 0; color: var(--muted-foreground); font-size: 12px; }
 .figure small { color: var(--muted-foreground); font-size: 12px; font-weight: 400; }
 .lead .figure { font-size: 32px; letter-spacing: -0.02em; line-height: 1.1; }
 .gain .figure { color: var(--gain); }
+.gain.void .figure { color: var(--muted-foreground); text-decoration: line-through 2px; }
+.caveat { color: var(--loss); font-weight: 600; }
 .loss .figure { color: var(--loss); }
 
 @media (max-width: 700px) {

@@ -15,12 +15,22 @@ pub view Totals() {
       <dd class="figure">{clock(plan.seconds)}</dd>
       <dd>"{clock(plan.schedule.seconds_on(:cutting))} of it cutting"</dd>
     </div>
-    <div class="lead" id="saving" class.gain={@saved > 0} class.loss={@saved < 0}>
+    <div
+      class="lead"
+      id="saving"
+      class.gain={@saved > 0}
+      class.loss={@saved < 0}
+      class.void={plan.is_out_of_order}
+    >
       <dt>
         if @saved < 0 { "Time lost" } else { "Time saved" }
       </dt>
       <dd class="figure">{clock(@saved.abs())}</dd>
-      <dd>{compare(@saved, @before)}</dd>
+      if plan.is_out_of_order and @saved > 0 {
+        <dd class="caveat">"but the required order is broken"</dd>
+      } else {
+        <dd>{compare(@saved, @before)}</dd>
+      }
     </div>
     <Changes activity={:tool_change} label="Tool changes"/>
     <Changes activity={:rotation} label="Rotations"/>

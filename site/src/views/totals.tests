@@ -29,3 +29,12 @@ test "a slower nesting is said to lose time" {
   // takes 3522 s, and this takes 4 × (445 + 795 + 70 + 30) + 3 × 14 = 5402.
   expect tab.texts(css("#saving > *")) == ["Time lost", "31:20", "53% more than each part in turn"]
 }
+
+test "time that's gained by breaking the order isn't shown as a saving" {
+  tab = open_tab("/")
+  tab.click("Each tool on all")
+  expect tab.count(css(".timeline .saving")) == 1
+  tab.click("Keep the required order")
+  expect tab.texts(css("#saving dd"))[1] == "but the required order is broken"
+  expect tab.count(css(".timeline .saving")) == 0
+}
