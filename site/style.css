@@ -44,14 +44,14 @@ main > .alert { margin: 0 0 12px; }
 .panel { min-width: 0; border: 1px solid var(--line); border-radius: 10px; background: var(--panel); }
 
 /* Each tool has one of these colors. Red is left for problems. */
-.tint-0 { --tint: #3d8bf2; }
-.tint-1 { --tint: #f28c28; }
-.tint-2 { --tint: #14b3a1; }
-.tint-3 { --tint: #a374f0; }
-.tint-4 { --tint: #ee6bb0; }
-.tint-5 { --tint: #e3bd1a; }
-.tint-6 { --tint: #7cb832; }
-.tint-7 { --tint: #b9855c; }
+[data-tint="1"] { --tint: #3d8bf2; }
+[data-tint="2"] { --tint: #f28c28; }
+[data-tint="3"] { --tint: #14b3a1; }
+[data-tint="4"] { --tint: #a374f0; }
+[data-tint="5"] { --tint: #ee6bb0; }
+[data-tint="6"] { --tint: #e3bd1a; }
+[data-tint="7"] { --tint: #7cb832; }
+[data-tint="0"] { --tint: #b9855c; }
 
 .swatch { display: inline-block; flex: none; width: 10px; height: 10px; border-radius: 3px; background: var(--tint); print-color-adjust: exact; }
 

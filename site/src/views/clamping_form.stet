@@ -65,7 +65,7 @@ pub view ClampingForm(original: Clamping) {
 
 view SeatingFields(edit seating: Seating) {
   <div class="seating">
-    <SeatedPart job={plan.job} seating={@seating}/>
+    <SeatedPart seating={@seating}/>
     <div class="fields">
       <FaceField
         label="Facing up"

@@ -45,7 +45,7 @@ view CutEntry(cut: Cut) {
     aside={clock(cut.seconds)}
     on.edit={editor.open(:cut(cut))}
   >
-    <span class="swatch tint-{symbols.tint(plan.job, cut.tool)}"></span>
+    <span class="swatch" data-tint={symbols.tint(cut.tool)}></span>
   </Entry>
 }
 

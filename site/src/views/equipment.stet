@@ -21,7 +21,7 @@ pub view ClampingList() {
         detail="{wording.grip(plan.job, clamping)} · {clock(clamping.changeover)}, and {clock(clamping.loading)} a part · reaches {wording.reach(clamping.seating)}"
         on.edit={editor.open(:clamping(clamping))}
       >
-        <SeatedPart job={plan.job} seating={clamping.seating}/>
+        <SeatedPart seating={clamping.seating}/>
       </Entry>
     }
   </Listing>
@@ -62,7 +62,7 @@ pub view ToolList() {
         aside={plan.job.cuts.count(cut => cut.tool == tool.id).with_noun("cut", "cuts")}
         on.edit={editor.open(:tool(tool))}
       >
-        <span class="swatch tint-{symbols.tint(plan.job, tool.id)}"></span>
+        <span class="swatch" data-tint={symbols.tint(tool.id)}></span>
       </Entry>
     }
   </Listing>

@@ -1,7 +1,7 @@
 import test_tabs { BrowserTab, css, role }
 import ../rules/examples
 import ../rules/faces { Seating }
-import ../rules/job { Clamping, Tool }
+import ../rules/job { Clamping, Job, Tool }
 import ./pages { open_job, saved_job }
 
 with test_tabs
@@ -75,4 +75,15 @@ test "a new clamping can stand the part on its end, and hold it by a new surface
   seating = Seating { up: :left, forward: :top, covered: [:right, :bottom] }
   expect saved_job(tab).clampings.last()
     == Clamping { id: 3, name: "Op 30", seating, grips: [3], changeover: 45, loading: 65 }
+}
+
+test "a tool keeps its color when another is deleted" {
+  bracket = examples.hinge_bracket()
+  tab = open_job(Job { ..bracket, cuts: [] })
+  tab.click(role(:tab, "Job"))
+  last_swatch = css("[aria-label=Tools] .entry:last-child .swatch")
+  expect tab.attribute(last_swatch, "data-tint") == "6"
+  tab.click("Edit T1 Ø50 face mill")
+  tab.click("Delete")
+  expect tab.attribute(last_swatch, "data-tint") == "6"
 }

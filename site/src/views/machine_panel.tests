@@ -22,12 +22,13 @@ test "the buttons step from cut to cut, and stop at the first" {
 
 test "the picture has the tool that's in use, and colors the faces that it has cut" {
   tab = open_job(bracket)
-  expect tab.count(css("polygon.tint-0")) == 0
+  expect tab.count(css("polygon[data-tint='1']")) == 0
   for _ in 0..5 { tab.click("Next cut") }
 
   // All four have been faced, and the last has had its pocket roughed. Each shows two top facets.
-  expect tab.count(css(".spindle.tint-1")) == 1
-  expect (tab.count(css("polygon.tint-0")), tab.count(css("polygon.tint-1"))) == (6, 2)
+  expect tab.count(css(".spindle[data-tint='2']")) == 1
+  expect (tab.count(css("polygon[data-tint='1']")), tab.count(css("polygon[data-tint='2']")))
+    == (6, 2)
 }
 
 test "a run plays to its end, stops there, and can be played again" {

@@ -149,7 +149,7 @@ view LineText(line: Line, label: Str) {
 
 view Symbol(level: Level, step: Step) {
   if level == :tool {
-    <span class="swatch tint-{symbols.tint(plan.job, step.cut.tool)}"></span>
+    <span class="swatch" data-tint={symbols.tint(step.cut.tool)}></span>
   } else {
     <Icon name={symbols.of_level(level)}/>
   }

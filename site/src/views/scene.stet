@@ -28,7 +28,7 @@ pub view Scene(job: Job, schedule: Schedule, spell: Spell, progress: F64) {
     role="img"
     aria-label="The parts on the fixture, under the spindle"
   >
-    for i, patch in @patches key i { <Shape job={job} patch={patch}/> }
+    for i, patch in @patches key i { <Shape patch={patch}/> }
     for part in 1..=job.parts {
       (x, y) = space.project(Vector { x: fixture.station_x(F64(part), job.parts), z: -3.2 })
       <text x={x} y={y} class.current={part == @step.part}>"{part}"</text>
@@ -43,18 +43,19 @@ pub view Scene(job: Job, schedule: Schedule, spell: Spell, progress: F64) {
 }
 
 // One part by itself, to show how it's seated.
-pub view SeatedPart(job: Job, seating: Seating) {
+pub view SeatedPart(seating: Seating) {
   <svg class="seated" viewBox="-1.9 -1.8 3.8 3.6" aria-hidden="true">
     for i, facet in fixture.bracket(Frame { seating }) key i {
-      <Shape job={job} patch={Patch { facet, material: :part }}/>
+      <Shape patch={Patch { facet, material: :part }}/>
     }
   </svg>
 }
 
-view Shape(job: Job, patch: Patch) {
+view Shape(patch: Patch) {
   <polygon
     points="{patch.facet.corners.map(((x, y)) => "{x.to_fixed(3)},{y.to_fixed(3)}").join(" ")}"
-    class="material-{patch.material.name} tint-{if patch.tool is some(tool) { symbols.tint(job, tool) } else { -1 }}"
+    class="material-{patch.material.name}"
+    data-tint={patch.tool.map(tool => symbols.tint(tool))}
     style.--light="{(100.0 * patch.facet.light).round()}%"
   />
 }
@@ -71,7 +72,7 @@ view Spindle(job: Job, now: Pose, depth: F64, progress: F64) {
   live tip =
     space.project(Vector { x: fixture.station_x(now.station, job.parts) + @feed, z: @height })
 
-  <g class="spindle tint-{symbols.tint(job, now.tool)}" transform="translate({@tip.0} {@tip.1})">
+  <g class="spindle" data-tint={symbols.tint(now.tool)} transform="translate({@tip.0} {@tip.1})">
     <rect class="housing" x="-0.8" y="-40" width="1.6" height="37.3" rx="0.2"/>
     <path class="holder" d="M-0.6 -2.7h1.2v0.3l-0.25 0.15l-0.1 0.75h-0.5l-0.1 -0.75l-0.25 -0.15z"/>
     <rect class="cutter" x="-0.15" y="-1.5" width="0.3" height="1.5" rx="0.04"/>

@@ -59,7 +59,7 @@ view Warnings() {
 
 view ClampingNote(clamping: Clamping) {
   <div class="clamping">
-    <SeatedPart job={plan.job} seating={clamping.seating}/>
+    <SeatedPart seating={clamping.seating}/>
     <div>
       <strong>{clamping.name}</strong>
       <p>"{wording.seating(clamping.seating)}. {wording.grip(plan.job, clamping)}."</p>
@@ -86,7 +86,7 @@ view ToolTable() {
     view cell(row, field) {
       match field {
         "label" => {
-          <span class="swatch tint-{symbols.tint(plan.job, row.id)}"></span>
+          <span class="swatch" data-tint={symbols.tint(row.id)}></span>
           " {row.label}"
         }
         "seconds" => "{clock(row.seconds)}"

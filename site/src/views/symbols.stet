@@ -1,6 +1,6 @@
 // The icons and colors that stand for levels, activities and tools, wherever they're shown.
 import icons
-import ../rules/job { Id, Job }
+import ../rules/job { Id }
 import ../rules/nesting { Level }
 import ../rules/timing { Activity }
 
@@ -19,7 +19,5 @@ pub table of_activity(activity: Activity) -> icons.Drawing {
   :cutting     => icons.sparkles
 }
 
-// Which of style.css's `tint-` classes a tool has. They repeat after eight.
-pub fn tint(job: Job, tool: Id) -> Int {
-  (job.tools.find_where(other => other.id == tool) else panic("no tool has this id")) % 8
-}
+// Which of style.css's eight colors a tool has.
+pub fn tint(tool: Id) -> Int { tool.floor_mod(8) }

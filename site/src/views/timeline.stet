@@ -57,7 +57,8 @@ view PartLane(part: Int) {
     for (spell, cut, is_flagged) in @cuts key cut.id {
       <Block
         spell={spell}
-        class="cut tint-{symbols.tint(plan.job, cut.tool)}"
+        class="cut"
+        data-tint={symbols.tint(cut.tool)}
         class.flagged={is_flagged}
         data-tip="{cut.name} · {plan.job.tool(cut.tool).label()} · {clock(spell.start)} to {clock(spell.end())}"
       />
@@ -77,10 +78,7 @@ view BaselineLane() {
   <div class="lane baseline" id="lane-baseline">
     for i, spell in plan.baseline.spells key i {
       if spell.activity == :cutting {
-        <Block
-          spell={spell}
-          class="tint-{symbols.tint(plan.job, plan.baseline.steps[spell.step].cut.tool)}"
-        />
+        <Block spell={spell} data-tint={symbols.tint(plan.baseline.steps[spell.step].cut.tool)}/>
       } else {
         <Block spell={spell}/>
       }
