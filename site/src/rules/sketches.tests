@@ -2,7 +2,7 @@
 // often share them, and nothing stops the required order from going in a circle.
 import ./examples
 import ./faces { Position }
-import ./job { Cut, Job }
+import ./job { Cut, Job, Tool }
 import ./nesting { Grouping }
 import ./order { Step }
 
@@ -47,4 +47,22 @@ pub fn grouping_of(choice: Choice, keeps_order: Bool = true) -> Grouping {
 // Writes cut 4 on the second part as "4b".
 pub fn spelled(steps: [Step]) -> Text {
   steps.map(step => "{step.cut.id}{Char(u8(96 + step.part))}").join(" ")
+}
+
+// A job as large as a real one gets: 60 cuts by 15 tools on a full fixture, in chains of five.
+pub fn large_job() -> Job {
+  tools = List.filled_by(15, at => Tool { id: at + 1, number: at + 1, name: "Tool" })
+  cuts = List.filled_by(60, at => Cut {
+    id: at + 1,
+    name: "Cut {at + 1}",
+    clamping: if at < 40 { 1 } else { 2 },
+    position: if at < 40 and at % 3 == 1 { :a90 } else { :a0 },
+    tool: at * 7 % 15 + 1,
+    face: if at >= 40 { :bottom } else if at % 3 == 1 { :front } else { :top },
+    seconds: 20 + at,
+    after: if at % 5 == 0 { [] } else { [at] },
+    removes: if at == 40 { [1] } else if at == 59 { [2] } else { [] },
+  })
+
+  Job { ..examples.hinge_bracket(), parts: 12, tools, cuts }
 }
