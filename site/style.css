@@ -29,7 +29,7 @@ h2 small { margin-left: 6px; color: var(--muted-foreground); font-size: 0.9em; f
   border-bottom: 1px solid var(--line);
   background: var(--panel);
 
-  hgroup { display: block; min-width: 0; max-width: 22rem; }
+  hgroup { display: block; min-width: 0; max-width: min(22rem, 22vw); }
   hgroup p { margin: 0; color: var(--primary-text); font-size: 11px; font-weight: 700; letter-spacing: 0.08em; text-transform: uppercase; }
   h1 { margin: 0; overflow: hidden; font-size: 18px; line-height: 1.25; text-overflow: ellipsis; white-space: nowrap; }
   [role=tablist] { align-self: stretch; margin-block: -6px -7px; border: 0; box-shadow: none; }
@@ -68,6 +68,11 @@ dialog.editor {
   .predecessors { display: grid; gap: 6px; }
   footer { justify-content: end; }
   .deleting { display: flex; align-items: center; gap: 6px; margin-right: auto; color: var(--muted-foreground); }
+}
+
+@media (max-width: 1099px) {
+  .top-bar { column-gap: 16px; }
+  .top-bar .actions span { display: none; }
 }
 
 @media screen and (max-width: 700px) {

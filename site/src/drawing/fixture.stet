@@ -28,10 +28,12 @@ pub fn station_x(number: F64, parts: Int) -> F64 { (number - F64(parts + 1) / 2.
 
 pub fn half_length(parts: Int) -> F64 { F64(parts) * pitch / 2.0 + 0.3 }
 
-// The height of a face's middle while it's turned to the spindle. The top is down inside the
-// bracket's corner.
-pub fn depth_of(face: Face) -> F64 {
-  if face == :top { -0.55 } else { 1.0 }
+// The height at which the tool works on a face. The top and the front are inside the bracket's
+// corner.
+pub table depth_of(face: Face) -> F64 {
+  :top   => -0.55
+  :front => 0.5
+  else   => 1.0
 }
 
 pub fn patches(parts: Int, seating: Seating, degrees: F64, loaded: [Station]) -> List<Patch> {

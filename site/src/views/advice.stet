@@ -27,7 +27,7 @@ view Checks() {
   if plan.flagged.is_empty() {
     <p class="all-clear" role="status">
       <Icon name={icons.shield_check}/>
-      "Every face is in reach, the order is kept, and no part comes loose."
+      "Every face is in reach, the order is kept, and no clamping surface goes too soon."
     </p>
   } else {
     <h2 class="trouble" role="status">{plan.flagged.size.with_noun("problem", "problems")}</h2>

@@ -5,7 +5,8 @@ import ./pages { open_job }
 
 with test_tabs
 
-const all_clear = "Every face is in reach, the order is kept, and no part comes loose."
+const all_clear =
+  "Every face is in reach, the order is kept, and no clamping surface goes too soon."
 
 test "a suggestion gives the time that it promised" {
   tab = open_tab("/")

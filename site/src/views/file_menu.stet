@@ -8,7 +8,7 @@ pub view FileMenu() {
   <Menu class="ghost" aria-label="New job">
     view label() {
       <Icon name={icons.file_plus}/>
-      <span class="wide-only">"New"</span>
+      <span>"New"</span>
     }
     <MenuItem on.click={files.start(examples.blank())}>"A blank job"</MenuItem>
     <MenuItem on.click={files.start(examples.hinge_bracket())}>"Example: a hinge bracket"</MenuItem>
@@ -24,10 +24,10 @@ pub view FileMenu() {
     on.files={for file in value { files.open(file) }}
   >
     <Icon name={icons.folder_open}/>
-    <span class="wide-only">"Open"</span>
+    <span>"Open"</span>
   </uploads.FileButton>
   <button class="ghost" aria-label="Download the job" on.click={files.download()}>
     <Icon name={icons.download}/>
-    <span class="wide-only">"Download"</span>
+    <span>"Download"</span>
   </button>
 }

@@ -24,7 +24,7 @@
 
 .swap:hover { background: #9a3412; }
 
-.keep-order { display: flex; align-items: center; gap: 10px; min-height: 40px; font-weight: 600; line-height: 1.25; }
+.keep-order { display: flex; flex: 1 1 13rem; align-items: center; gap: 10px; min-height: 40px; font-weight: 600; line-height: 1.25; }
 .keep-order small { display: block; color: var(--muted-foreground); font-size: 12px; font-weight: 400; }
 
 .stepper { display: flex; align-items: center; gap: 4px; min-height: 40px; margin-left: auto; }

@@ -14,3 +14,8 @@ header { display: flex; align-items: center; justify-content: space-between; min
 .line:not(.group) .time { color: var(--muted-foreground); }
 .nothing { max-width: 18rem; margin: auto; color: var(--muted-foreground); text-align: center; }
 .rows :global([role=treeitem]:has(.playing)) { background: color-mix(in srgb, #f28c28 18%, transparent); }
+
+/* A row leaves room for its button, so that nothing shifts when that appears. */
+@media (hover: hover) {
+  .rows :global([role=treeitem]:not(:hover)) .line { margin-right: 26px; }
+}

@@ -22,8 +22,9 @@
       "outline run run" auto
       "outline machine advice" minmax(320px, 1fr)
       / minmax(380px, 4fr) minmax(0, 6fr) minmax(300px, 3.4fr);
-    height: calc(100dvh - 82px);
+    min-height: calc(100dvh - 82px);
   }
 
+  .plan > :global(:is(.outline, .advice)) { contain: size; }
   .plan > :global(.advice) { overflow: auto; }
 }

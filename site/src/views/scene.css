@@ -14,7 +14,7 @@ polygon {
 .material-grip { --paint: #d9b45b; }
 .material-part { --paint: color-mix(in srgb, var(--tint, #e6ebf1) 78%, #e6ebf1); }
 
-text { fill: #8894a5; font-size: 0.5px; font-weight: 600; text-anchor: middle; }
+text { fill: #8894a5; font-weight: 600; text-anchor: middle; }
 text.current { fill: #fff; }
 
 .housing { fill: #566272; stroke: #6d7b8d; stroke-width: 0.04; }

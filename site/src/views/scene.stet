@@ -24,14 +24,16 @@ pub view Scene(job: Job, schedule: Schedule, spell: Spell, progress: F64) {
 
   <svg
     class="scene"
-    viewBox="{-0.92 * @reach - 2.8} {-0.22 * @reach - 3.6} {1.84 * @reach + 4.1} {0.44 * @reach + 6.0}"
+    viewBox="{-0.92 * @reach - 2.8} {-0.22 * @reach - 3.6} {1.84 * @reach + 4.1} {0.44 * @reach + 6.3}"
     role="img"
     aria-label="The parts on the fixture, under the spindle"
   >
     for i, patch in @patches key i { <Shape patch={patch}/> }
     for part in 1..=job.parts {
       (x, y) = space.project(Vector { x: fixture.station_x(F64(part), job.parts), z: -3.2 })
-      <text x={x} y={y} class.current={part == @step.part}>"{part}"</text>
+      <text x={x} y={y} font-size={0.25 + 0.04 * @reach} class.current={part == @step.part}>
+        "{part}"
+      </text>
     }
     <Spindle
       job={job}

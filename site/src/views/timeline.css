@@ -10,7 +10,7 @@
 .lane.baseline { opacity: 0.6; }
 
 i { position: absolute; inset-block: 0; min-width: 1px; background: var(--tint, var(--steel)); }
-.cut { border-radius: 2px; box-shadow: inset -1px 0 var(--panel); }
+.cut { min-width: 2px; border-radius: 3px; }
 .flagged { z-index: 1; outline: 2px solid var(--loss); outline-offset: 1px; }
 
 .ruler { position: relative; height: 14px; overflow: hidden; }

@@ -28,6 +28,7 @@ pub view Timeline() {
       role="img"
       aria-label="Timeline"
       on.pointerdown={
+        if event.button != 0 { return }
         @is_scrubbing = true
         scrub(event)
       }

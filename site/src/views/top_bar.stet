@@ -51,7 +51,7 @@ pub view TopBar() {
         <Icon name={icons.info}/>
       </button>
       <button class="primary" aria-label="Print the setup sheet" on.click={screens.print_sheet()}>
-        <Icon name={icons.printer}/><span class="wide-only">"Print sheet"</span>
+        <Icon name={icons.printer}/><span>"Print sheet"</span>
       </button>
     </div>
   </header>
