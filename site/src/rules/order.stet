@@ -52,8 +52,6 @@ pub fn workable_order(job: Job) -> List<Cut> {
   var ordered = List<Cut>(), waiting = copy job.cuts
   while not waiting.is_empty() {
     invariant is_permutation(ordered + waiting, job.cuts)
-    invariant every cut in waiting { job.cuts.has(cut) }
-    invariant has_circle(job) or are_cuts_in_order(job, ordered)
     invariant has_circle(job) or every cut in ordered { is_free(job, cut, waiting) }
 
     ordered.push(waiting.remove(next_to_make(job, waiting)))
@@ -69,6 +67,8 @@ fn next_to_make(job: Job, waiting: List<Cut>) -> Size {
   claim result < waiting.size and (is_free(job, waiting[result], waiting) or has_circle(job))
 
   if waiting.find_where(cut => is_free(job, cut, waiting)) is some(at) { return at }
+
+  // None of them is free, so each waits for another.
   prove is_circle(job, waiting)
   waiting.find_where(cut => not waiting.any(other => cut.after.has(other.id))) else 0
 }

@@ -66,9 +66,7 @@ fn grips_lost(job: Job, step: Step, earlier: [Step]) -> List<Problem> {
   claim lists_lost_grips(job, step, earlier, result)
 
   var found = List<Problem>()
-  for at, other in earlier {
-    invariant lists_lost_grips(job, step, earlier[..at], found)
-
+  for other in earlier {
     if other.part != step.part { continue }
     spec before = found
     for done, surface in other.cut.removes {

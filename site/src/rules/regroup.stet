@@ -47,7 +47,6 @@ fn steps_of(job: Job, cuts: [Cut]) -> List<Step> {
       cuts[..at].has(step.cut.value) and 1 <= step.part <= job.parts
     }
 
-    invariant if order.are_cuts_in_order(job, cuts) { is_in_order(job, steps) }
     invariant every id: Int {
       every part in 1..=job.parts {
         times_made(steps, id, part) == cuts[..at].count(made => made.id == id)
@@ -69,15 +68,7 @@ fn on_each_part(cut: Cut, parts: PartCount) -> List<Step> {
 
   shared = Frozen.of(cut)
   var steps = List<Step>()
-  for at in 0..parts {
-    invariant every id: Int {
-      every part: Int {
-        times_made(steps, id, part) == Int(cut.id == id and 1 <= part <= at)
-      }
-    }
-
-    steps.push(Step { cut: shared, part: at + 1 })
-  }
+  for at in 0..parts { steps.push(Step { cut: shared, part: at + 1 }) }
 
   steps
 }
@@ -129,6 +120,8 @@ fn pull_group(
   var pulled = List<Step>(), left = List<Step>()
   for at, step in steps {
     invariant is_permutation(pulled + left, steps[..at])
+
+    // Each list keeps the order that it had, and nothing pulled has overtaken what it waits for.
     invariant if grouping.keeps_order and is_in_order(job, steps) {
       is_in_order(job, pulled) and is_in_order(job, left) and can_lead(job, pulled, left)
     }

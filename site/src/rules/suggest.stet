@@ -104,10 +104,7 @@ proof fn needed_cut_is_earlier(job: Job, steps: [Step], at: Int, needed: Int) {
   require 0 <= at < steps.size and steps[at].cut.after.has(needed)
   claim any earlier in steps[..at] { earlier.part == steps[at].part and earlier.cut.id == needed }
 
-  prove job.cuts.has(steps[at].cut.value)
-  prove needed != steps[at].cut.id and any cut in job.cuts { cut.id == needed }
   prove times_made(steps, needed, steps[at].part) == 1
-  prove any other in steps { other.cut.id == needed and other.part == steps[at].part }
 }
 
 proof fn made_only_once(job: Job, steps: [Step], earlier: Int, later: Int) {
@@ -116,9 +113,6 @@ proof fn made_only_once(job: Job, steps: [Step], earlier: Int, later: Int) {
 
   (id, part) = (steps[later].cut.id, steps[later].part)
   prove times_made(steps, id, part) == 1
-  prove steps == steps[..later] + steps[later..]
-  prove times_made(steps[later..], id, part) >= 1
-  prove times_made(steps[..later], id, part) == 0
 }
 
 // Picks the first few candidates that take less than `seconds`. Nestings often unroll into the

@@ -61,6 +61,7 @@ pub fn schedule(job: Job, steps: [Step]) -> Schedule {
 
   var spells = List<Spell>(), now = 0
   for at in 0..steps.size {
+    // The steps so far have been charged rightly, and the rest not at all.
     invariant every step: Int {
       tool_changes_at(spells, step) == Int(step < at and changes_tool(steps, step))
     }
