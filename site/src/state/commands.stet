@@ -7,7 +7,7 @@ import ./screens
 
 pub type Action = undo | redo | print | add_cut | help | play | next_cut | previous_cut
 
-pub const everywhere: List<Command<Action>> = [
+const everywhere: List<Command<Action>> = [
   Command { id: :add_cut, label: "Add a cut", keys: "n" },
   Command { id: :undo, label: "Undo", keys: "mod+z" },
   Command { id: :redo, label: "Redo", keys: "mod+shift+z" },
@@ -15,11 +15,13 @@ pub const everywhere: List<Command<Action>> = [
   Command { id: :help, label: "Help", keys: "?" },
 ]
 
-pub const on_the_plan: List<Command<Action>> = [
+const playback: List<Command<Action>> = [
   Command { id: :play, label: "Play or pause", keys: "p" },
   Command { id: :previous_cut, label: "Previous cut", keys: "," },
   Command { id: :next_cut, label: "Next cut", keys: "." },
 ]
+
+pub const all = playback + everywhere
 
 pub var shows_help = false
 
@@ -28,7 +30,7 @@ var listener = shortcuts.Listener()
 pub fn show_help(is_shown: Bool) { @shows_help = is_shown }
 
 pub fn press(event: KeyEvent) {
-  available = if screens.current == :plan { on_the_plan + everywhere } else { everywhere }
+  available = if screens.current == :plan { all } else { everywhere }
   chosen = @listener.press(event, available) else return
   match chosen {
     :undo => document.step_back()

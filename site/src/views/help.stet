@@ -31,7 +31,7 @@ pub view Help() {
       "The bracket in the picture is a stand-in, with each face in the color of the last tool that cut it. The page doesn't check tool paths or collisions."
     </p>
     <h3>"Keys"</h3>
-    <shortcuts.Sheet commands={commands.on_the_plan + commands.everywhere} class="keys"/>
+    <shortcuts.Sheet commands={commands.all} class="keys"/>
     <footer><button class="primary" on.click={commands.show_help(false)}>"Close"</button></footer>
   </dialog.Dialog>
 }
