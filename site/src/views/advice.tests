@@ -18,7 +18,7 @@ test "a suggestion gives the time that it promised" {
   expect tab.is_visible("None of the 24 nestings is quicker than this one.")
 }
 
-test "tabs that go too soon are flagged, and the safe groupings are offered even if no quicker" {
+test "tabs that go too soon are flagged, and one click puts that right" {
   tab = open_job(examples.hinge_bracket())
   tab.click("Keep the required order")
   expect tab.is_visible("1 problem") and not tab.is_visible(all_clear)
@@ -73,4 +73,16 @@ test "a problem leads to the cut that has it" {
   tab = open_job(examples.faulty_clip())
   tab.click("Edit the cut “Deburr the edges”")
   expect tab.value("Name") == "Deburr the edges"
+}
+
+test "a grouping that keeps the order is offered even if it's slower" {
+  bracket = examples.hinge_bracket()
+  cuts = [bracket.cut(1), bracket.cut(2), Cut { ..bracket.cut(1), id: 3, after: [2] }]
+  tab = open_job(Job { ..bracket, parts: 1, cuts }, grouping: Grouping {
+    ..pages.by_tool,
+    keeps_order: false,
+  })
+
+  // Going back to the face mill costs one more tool change.
+  expect tab.texts(css(".suggestions .difference")) == ["+0:14"]
 }

@@ -29,3 +29,17 @@ test "a job that no order can finish has nothing to compare" {
   tab.click(role(:tab, "Compare"))
   expect tab.count(css("tbody .shares")) == 0 and tab.is_visible(wording.no_safe_order)
 }
+
+test "the bars are all to one scale, on which the slowest fills the width" {
+  tab = open_tab("/")
+  tab.resize(1280, 800)
+  tab.click(role(:tab, "Compare"))
+  whole = tab.bounding_box(css("tbody tr:first-child .shares")).width
+  seconds = activities.map(activity => {
+    (
+      3522.0 * tab.bounding_box(css("tbody tr:first-child .share-{activity.name}")).width / whole
+    ).round()
+  })
+
+  expect seconds == [1780.0, 430.0, 98.0, 35.0, 108.0]
+}

@@ -69,3 +69,24 @@ test "the machine warns of a part that has come loose" {
   expect tab.count(css(".material-grip")) == 0
   expect tab.texts(css(".alarm")) == ["Clamping surface gone"]
 }
+
+test "only the parts that are loaded are drawn" {
+  tab = open_job(bracket)
+  all_four = tab.count(css(".material-part"))
+  tab.click("Each part in turn")
+  expect all_four > 0 and tab.count(css(".material-part")) * 4 == all_four
+}
+
+test "the table is drawn turned, and the spindle is over the part that's being cut" {
+  tab = open_job(bracket)
+  expect tab.count(css(".material-glass")) == 0
+  for _ in 0..11 { tab.click("Next cut") }
+  expect readout(tab)[0] == "Rough the lug on part 3"
+  expect tab.count(css(".material-glass")) > 0
+
+  cutter = tab.bounding_box(css(".cutter")).x
+  nearest = ["1", "2", "3", "4"].min_by(
+    number => (tab.bounding_box(css(".scene text", text: number)).x - cutter).abs()
+  )
+  expect nearest == "3" and tab.texts(css(".scene .current")) == ["3"]
+}

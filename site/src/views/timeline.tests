@@ -45,3 +45,13 @@ test "a cut with a problem is marked on every part" {
   expect tab.count(css(".lane .flagged")) == 4
   expect tab.count(css(".lane .flagged:nth-child(12)")) == 4
 }
+
+test "the playhead is drawn at its time" {
+  tab = open_job(examples.hinge_bracket())
+  tab.resize(1280, 800)
+  for _ in 0..8 { tab.click("Next cut") }
+
+  // Part 1's pocket is roughed from 607 s to 702 s, and the playhead is two pixels wide.
+  (left, width) = drawn(tab, ".playhead")
+  expect (2 * left + width - (607 + 702)).abs() <= 2
+}
