@@ -24,8 +24,9 @@ only been tried in Chromium.
 With **Keep the required order** on, a cut waits its turn, and a group is visited again if it has to
 be. With it off, groups run as they're written and whatever that breaks is flagged.
 
-The browser keeps one job, of 1 to 12 parts. Download and Open carry a job as a file, and every
-change can be undone. New has a blank job, and an example with two mistakes to find.
+The browser keeps one job, of 1 to 12 parts. Download and Open carry a job as a file. Undo
+goes back through the changes since the page was opened, unless another tab has made one. New has a
+blank job, and an example with two mistakes to find.
 
 ## The rules that it keeps
 
