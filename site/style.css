@@ -86,7 +86,7 @@ dialog.editor {
 @page { margin: 14mm; }
 
 @media print {
-  html { background: none; }
+  html { background: #fff; }
   main { padding: 0; }
   .top-bar, .toasts { display: none; }
 }

@@ -135,6 +135,6 @@ view CutCell(row: StepRow) {
   {row.cut}
   if not row.removes.is_empty() { <em>" (removes {row.removes})"</em> }
   if plan.problems_by_step.get(row.number - 1)?.first() is some(problem) {
-    <b class="flag">" ⚠ {wording.headline(problem)}"</b>
+    <b class="flag">"⚠ {wording.headline(problem)}"</b>
   }
 }
