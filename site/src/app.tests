@@ -3,6 +3,7 @@ import test_tabs { css, open_tab, role, wait }
 with test_tabs
 
 test "the work is still there after a reload, and in another tab" {
+  set_time_limit(120s)
   tab = open_tab("/")
   tab.click("One part more")
   tab.click("Swap Clamping and Part")

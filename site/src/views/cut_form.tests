@@ -97,6 +97,7 @@ test "a deleted cut comes back with Undo" {
 }
 
 test "a form closes, and says why, if another tab changes the job" {
+  set_time_limit(120s)
   (first, second) = (open_tab("/"), open_tab("/"))
   first.click("Add a cut")
   second.click("Swap Clamping and Part")

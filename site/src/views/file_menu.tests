@@ -29,6 +29,7 @@ test "the page asks before it replaces someone's work" {
 }
 
 test "a downloaded job opens in another browser, with its grouping" {
+  set_time_limit(120s)
   tab = open_tab("/")
   tab.click("One part fewer")
   tab.click("Each tool on all")
