@@ -16,9 +16,9 @@ test "deleting a cut keeps the order of those on either side of it" {
   expect without_cut(bracket, bracket.cut(7)).cut(12).after == [10, 5]
 }
 
-test "any cut can be deleted, even from a circle" (sketches: List<Sketch>, choice: Choice) {
-  sketched = job_of(sketches, 1)
-  gone = sketched.cuts.get(choice % 7) else return
+test "any cut can be deleted, even from a circle" (sketch: Sketch, choice: Choice) {
+  sketched = job_of(sketch)
+  gone = sketched.cuts.get(choice % 8) else return
   expect ids(without_cut(sketched, gone).cuts) == ids(sketched.cuts).filter(id => id != gone.id)
 }
 

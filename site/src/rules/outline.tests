@@ -1,7 +1,7 @@
 import ./examples
 import ./nesting { Grouping }
 import ./regroup { regroup }
-import ./sketches { Choice, Sketch, Small, grouping_of, job_of }
+import ./sketches { Choice, Sketch, grouping_of, job_of }
 
 test "a group that's gone back to gets a line of its own" {
   clip = Job { ..examples.faulty_clip(), parts: 1 }
@@ -13,12 +13,11 @@ test "a group that's gone back to gets a line of its own" {
 }
 
 test "the outline has each step once, in order, under the groups that it belongs to" (
-  sketches: List<Sketch>,
-  parts: Small,
+  sketch: Sketch,
   choice: Choice,
 ) {
   grouping = grouping_of(choice)
-  steps = regroup(job_of(sketches, parts), grouping)
+  steps = regroup(job_of(sketch), grouping)
   found = lines(steps, grouping.nesting)
   by_id = Map.of(found, line => (line.id, line))
   leaves = found.filter(line => line.level is none)

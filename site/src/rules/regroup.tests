@@ -1,5 +1,5 @@
 import ./examples
-import ./sketches { Choice, Sketch, Small, grouping_of, job_of, spelled }
+import ./sketches { Choice, Sketch, grouping_of, job_of, spelled }
 
 const pair = Job { ..examples.hinge_bracket(), parts: 2 }
 const by_tool = Grouping { nesting: [:clamping, :tool, :position, :part] }
@@ -33,24 +33,19 @@ test "a tool is visited again if one of its cuts has to wait" {
   expect steps.map(step => step.cut.tool) == [1, 2, 2, 2, 3, 3, 4, 4, 5, 1, 6, 3, 3]
 }
 
-test "any job is unrolled whole" (
-  sketches: List<Sketch>,
-  parts: Small,
-  choice: Choice,
-  keeps_order: Bool,
-) {
-  job = job_of(sketches, parts)
+test "any job is unrolled whole" (sketch: Sketch, choice: Choice, keeps_order: Bool) {
+  job = job_of(sketch)
   made = regroup(job, grouping_of(choice, keeps_order)).map(step => (step.cut.id, step.part))
-  expect made.sorted() == job.cuts.flat_map(cut => List.filled_by(parts, at => (cut.id, at + 1)))
+  wanted = job.cuts.flat_map(cut => List.filled_by(job.parts, at => (cut.id, at + 1)))
+  expect made.sorted() == wanted.sorted()
 }
 
 test "no group is visited twice unless the order needs it" (
-  sketches: List<Sketch>,
-  parts: Small,
+  sketch: Sketch,
   choice: Choice,
   keeps_order: Bool,
 ) {
-  sketched = job_of(sketches, parts)
+  sketched = job_of(sketch)
   free_cuts = sketched.cuts.map(cut => Cut { ..cut, after: [], removes: [] })
   job = if keeps_order { Job { ..sketched, cuts: free_cuts } } else { sketched }
   grouping = grouping_of(choice, keeps_order)

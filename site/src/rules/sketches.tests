@@ -1,43 +1,86 @@
-// Builds jobs from values that tests can generate. There are few tools and clampings, so that cuts
-// often share them, and nothing stops the required order from going in a circle.
+// Builds jobs from values that tests can generate. All that a rule reads is varied, but there are
+// few tools, surfaces and clampings, so that cuts often share them.
+import ./durations { Seconds }
 import ./examples
-import ./faces { Position }
-import ./job { Cut, Job, Tool }
+import ./faces { Face, Position, Seating }
+import ./job { Clamping, Cut, Id, Job, Machine, PartCount, Surface, Tool }
 import ./nesting { Grouping }
 import ./order { Step }
 
-pub type Small = Int where 1 <= it <= 3
 pub type Choice = Int where 0 <= it < 24
 
-pub data Sketch {
-  is_flipped: Bool,
+// Each u8 picks any number of cuts or surfaces, by its bits.
+pub data CutSketch {
+  place: Choice,
+  clamping: Choice,
+  tool: Choice,
   position: Position,
-  tool: Small,
-  after: Choice,
-  removes: Choice,
+  face: Face,
+  seconds: Seconds,
+  after: u8,
+  removes: u8,
 }
 
-const most_cuts = 7
+pub data ClampingSketch { seating: Seating, grips: u8, changeover: Seconds, loading: Seconds }
 
-pub fn job_of(sketches: [Sketch], parts: Small) -> Job {
-  count = min(sketches.size, most_cuts)
-  cuts = List.filled_by(count, at => {
-    sketch = sketches[at]
-    (id, needed) = (at + 1, sketch.after % (count + 3))
+pub data Sketch {
+  parts: PartCount,
+  machine: Machine,
+  clampings: [ClampingSketch; 4],
+  cuts: List<CutSketch>,
+  // Waits that are picked freely nearly always go in a circle, so otherwise they only go one way.
+  may_circle: Bool,
+}
+
+// No id is the same as a tool's number or a place in a list, so that a mix-up shows.
+const cut_ids = [31, 17, 52, 20, 44, 13, 68, 25]
+const surface_ids = [9, 5, 7]
+const clamping_ids = [12, 6, 10, 8]
+const tool_ids = [14, 11, 16, 15]
+
+pub fn job_of(sketch: Sketch, most_cuts: Size = 8) -> Job {
+  drawn = sketch.cuts[..min(sketch.cuts.size, most_cuts)]
+  clampings = List.filled_by(clamping_ids.size, at => Clamping {
+    id: clamping_ids[at],
+    name: "Clamping {clamping_ids[at]}",
+    seating: sketch.clampings[at].seating,
+    grips: picked(surface_ids, sketch.clampings[at].grips),
+    changeover: sketch.clampings[at].changeover,
+    loading: sketch.clampings[at].loading,
+  })
+
+  cuts = List.filled_by(drawn.size, at => {
+    (id, cut) = (cut_ids[at], drawn[at])
+    awaitable = cut_ids[..if sketch.may_circle { drawn.size } else { at }]
+    still_needed = drawn[at + 1..].flat_map(later => clampings[later.clamping % 4].grips)
     Cut {
       id,
       name: "Cut {id}",
-      clamping: if sketch.is_flipped { 2 } else { 1 },
-      position: sketch.position,
-      tool: sketch.tool,
-      face: :top,
-      seconds: 10 * id,
-      after: if 1 <= needed <= count and needed != id { [needed] } else { [] },
-      removes: if 1 <= sketch.removes <= 2 { [sketch.removes] } else { [] },
+      clamping: clamping_ids[cut.clamping % 4],
+      position: cut.position,
+      tool: tool_ids[cut.tool % 4],
+      face: cut.face,
+      seconds: cut.seconds,
+      after: picked(awaitable, cut.after).filter(needed => needed != id),
+      removes: picked(surface_ids, cut.removes)
+        .filter(surface => sketch.may_circle or not still_needed.has(surface)),
     }
   })
 
-  Job { ..examples.hinge_bracket(), parts, cuts }
+  Job {
+    name: "Sketch",
+    parts: sketch.parts,
+    machine: sketch.machine,
+    tools: List.filled_by(4, at => Tool { id: tool_ids[at], number: 4 - at, name: "Tool" }),
+    surfaces: surface_ids.map(id => Surface { id, name: "Surface {id}" }),
+    clampings,
+    // They're written in any order, and not the one in which they could be made.
+    cuts: List.filled_by(cuts.size, at => at).sorted_by(at => drawn[at].place).map(at => cuts[at]),
+  }
+}
+
+fn picked(ids: [Id], bits: u8) -> List<Id> {
+  List.filled_by(ids.size, at => at).filter(at => (bits >> at) & 1 == 1).map(at => ids[at])
 }
 
 pub fn grouping_of(choice: Choice, keeps_order: Bool = true) -> Grouping {

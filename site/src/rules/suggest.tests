@@ -1,7 +1,7 @@
 import ./examples
 import ./job { Cut }
 import ./problems
-import ./sketches { Sketch, Small, job_of }
+import ./sketches { Sketch, job_of }
 
 const bracket = examples.hinge_bracket()
 
@@ -35,11 +35,8 @@ fn can_be_finished(job: Job, made: [Cut]) -> Bool {
   })
 }
 
-test "every nesting is a candidate, unless no order at all would work" (
-  sketches: List<Sketch>,
-  parts: Small,
-) {
-  job = job_of(sketches[..min(sketches.size, 6)], parts)
+test "every nesting is a candidate, unless no order at all would work" (sketch: Sketch) {
+  job = job_of(sketch, most_cuts: 6)
   found = candidates(job)
   expect found.size == if can_be_finished(job, []) { 24 } else { 0 }
   for candidate in found {

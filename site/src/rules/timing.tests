@@ -1,7 +1,7 @@
 import ./examples
 import ./nesting { Grouping }
 import ./regroup { regroup }
-import ./sketches { Choice, Sketch, Small, grouping_of, job_of }
+import ./sketches { Choice, Sketch, grouping_of, job_of }
 
 const bracket = examples.hinge_bracket()
 
@@ -56,10 +56,10 @@ fn stopwatch(job: Job, steps: [Step]) -> Int {
 
     if not loaded.has(step.part) { seconds += held.loading }
     loaded.add(step.part)
-    if tool is some(old_tool) and old_tool != step.cut.tool { seconds += 14 }
-    if part is some(old_part) and old_part != step.part { seconds += 3 }
+    if tool is some(old_tool) and old_tool != step.cut.tool { seconds += job.machine.tool_change }
+    if part is some(old_part) and old_part != step.part { seconds += job.machine.travel }
     turn = (step.cut.position.degrees - degrees).abs()
-    seconds += 5 * min(turn, 360 - turn) / 90 + step.cut.seconds
+    seconds += job.machine.quarter_turn * min(turn, 360 - turn) / 90 + step.cut.seconds
     (tool, clamping, part, degrees) = (step.cut.tool, held.id, step.part, step.cut.position.degrees)
   }
 
@@ -67,12 +67,11 @@ fn stopwatch(job: Job, steps: [Step]) -> Int {
 }
 
 test "the total agrees with a stopwatch, and no time falls between spells" (
-  sketches: List<Sketch>,
-  parts: Small,
+  sketch: Sketch,
   choice: Choice,
   keeps_order: Bool,
 ) {
-  sketched = job_of(sketches, parts)
+  sketched = job_of(sketch)
   planned = schedule(sketched, regroup(sketched, grouping_of(choice, keeps_order)))
   expect planned.total() == stopwatch(sketched, planned.steps)
   for at, spell in planned.spells {
