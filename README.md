@@ -78,8 +78,10 @@ knows nothing of tool paths or collisions, and the bracket in the picture is a s
 - A cut may remove the surface that holds it, as cutting the tabs does. So if several cuts take the
   tabs away, mark only the last as removing them, and have it come after the others.
 - A part that has been cut free is taken to be lifted off, at no cost, before the table turns again.
-- Deleting a cut passes what it waited for to the cuts that waited for it. A tool, a clamping or a
-  surface can't be deleted while it's in use.
+- Deleting a cut passes what it waited for to the cuts that waited for it. A wait that came from a
+  clamping surface is passed on too, and then shows under "Must come after". The exception is a
+  surface's wait that would keep a circle going, so deleting a cut can still break one.
+- A tool, a clamping or a surface can't be deleted while it's in use.
 
 ## The code
 

@@ -1,6 +1,7 @@
 // Changes to a job. Each returns a new job, in which nothing refers to what has gone.
 import ./job { Clamping, Cut, Id, Job, Surface, Tool }
 import ./nesting { Level }
+import ./order { has_circle, must_precede }
 
 // Each `with_` function replaces the thing that has the same id, or else adds it at the end.
 pub fn with_cut(job: Job, cut: Cut) -> Job {
@@ -25,16 +26,65 @@ fn put<T: Copy + Owned>(items: [T], item: T, is_replaced: fn(T) -> Bool) -> List
   changed
 }
 
-// Whatever waited for this cut now waits for what it waited for. Otherwise deleting a semi-finish
-// would quietly let the finish run before the roughing.
+// Whatever waited for this cut now waits for what it waited for, whether those waits were written
+// or came from a surface. Otherwise deleting a semi-finish would quietly let the finish run before
+// the roughing, and deleting the cut that removes the stock would let Op 20 start during Op 10.
 pub fn without_cut(job: Job, gone: Cut) -> Job {
-  cuts = job.cuts.filter(cut => cut.id != gone.id).map(cut => {
-    if not cut.after.has(gone.id) { return cut }
-    inherited = gone.after.filter(id => id != cut.id and not cut.after.has(id))
-    Cut { ..cut, after: cut.after.filter(id => id != gone.id) + inherited }
-  })
+  require job.cuts.has(gone)
+  spec kept = job.cuts.filter(cut => cut.id != gone.id)
 
+  // Only that cut goes, and the others change in nothing but what they come after.
+  claim result == Job { ..job, cuts: result.cuts } and result.cuts.size == kept.size
+  claim every at, cut in result.cuts { Cut { ..cut, after: kept[at].after } == kept[at] }
+
+  // No wait is lost or made up.
+  claim every a, first in result.cuts {
+    every b, second in result.cuts {
+      is_rightly_bound(job, gone, kept[a], kept[b], must_precede(result, first, second))
+    }
+  }
+
+  behind = order.held_up_by(job, gone)
+  cuts = job.cuts.filter(cut => cut.id != gone.id).map(cut => rewired(job, gone, behind, cut))
   Job { ..job, cuts }
+}
+
+// `is_bound` is whether the second cut waits for the first, once `gone` has been deleted. It has to
+// if it did directly, or by way of `gone`, and otherwise it mustn't. That's left open only where
+// the job has a circle, and one of the two waits by way of `gone` came from a surface.
+spec fn is_rightly_bound(job: Job, gone: Cut, first: Cut, second: Cut, is_bound: Bool) -> Bool {
+  was_indirect =
+    first.id != second.id and must_precede(job, first, gone) and must_precede(job, gone, second)
+  was_written = gone.after.has(first.id) and second.after.has(gone.id)
+  is_bound == (must_precede(job, first, second) or was_indirect)
+    or (was_indirect
+      and not was_written
+      and not must_precede(job, first, second)
+      and has_circle(job))
+}
+
+fn rewired(job: Job, gone: Cut, behind: [Cut], cut: Cut) -> Cut {
+  claim result == Cut { ..cut, after: result.after }
+  claim every first in job.cuts {
+    if first.id != gone.id {
+      result.after.has(first.id)
+        == (cut.after.has(first.id) or inherits(job, gone, behind, cut, first))
+    }
+  }
+
+  inherited = job.cuts.filter(first => inherits(job, gone, behind, cut, first))
+  Cut { ..cut, after: cut.after.filter(id => id != gone.id) + inherited.map(first => first.id) }
+}
+
+// `behind` is all that the deleted cut held up. One of those that it also waited for was in a
+// circle with it, and writing that wait down would keep a circle that the deletion should break.
+fn inherits(job: Job, gone: Cut, behind: [Cut], cut: Cut, first: Cut) -> Bool {
+  if first.id == cut.id or cut.after.has(first.id) { return false }
+  if cut.after.has(gone.id) and gone.after.has(first.id) { return true }
+  must_precede(job, first, gone)
+    and must_precede(job, gone, cut)
+    and not must_precede(job, first, cut)
+    and not behind.has(first)
 }
 
 // These three return none while the thing is in use. A job keeps at least one tool and one

@@ -1,4 +1,7 @@
 import ./examples
+import ./nesting { Grouping }
+import ./regroup { regroup }
+import ./suggest
 import ./sketches { Choice, Sketch, job_of }
 
 const bracket = examples.hinge_bracket()
@@ -14,6 +17,67 @@ test "a changed cut keeps its place, and a new one goes last" {
 test "deleting a cut keeps the order of those on either side of it" {
   expect without_cut(bracket, bracket.cut(5)).cut(7).after == [2, 3, 4]
   expect without_cut(bracket, bracket.cut(7)).cut(12).after == [10, 5]
+}
+
+test "without the cut that faces off the stock, Op 20 still waits for Op 10 in every nesting" {
+  shorter = without_cut(bracket, bracket.cut(10))
+  steps = regroup(shorter, Grouping { nesting: each(nesting.all_nestings()) })
+  for part in 1..=4 {
+    clampings = steps.filter(step => step.part == part).map(step => step.cut.clamping)
+    expect clampings == List.filled(9, 1) + List.filled(3, 2)
+  }
+}
+
+test "a cut that waited by way of a surface inherits the waits too" {
+  // Cutting the tabs waited for the chamfer, which they hold. They hold cut 10 too, but not cut 7.
+  expect without_cut(bracket, bracket.cut(12)).cut(13).after == [11, 7]
+}
+
+test "deleting the cut that closes a circle leaves none behind" {
+  clip = examples.faulty_clip()
+  polish = Cut { ..clip.cut(5), id: 6, after: [5] }
+  mended = without_cut(with_cut(clip, polish), clip.cut(4))
+  expect mended.cut(5).after == [3, 1, 2]
+  expect suggest.candidates(mended).size == 24
+}
+
+test "a written wait is passed on even in a circle" {
+  clip = examples.faulty_clip()
+  polish = Cut { ..clip.cut(5), id: 6, after: [5] }
+  expect without_cut(with_cut(clip, polish), clip.cut(5)).cut(6).after == [3, 4]
+}
+
+// The pairs of cuts that can only be made one way round, however indirectly that comes about.
+fn forced_pairs(job: Job) -> List<(Id, Id)> {
+  var pairs = Set<(Id, Id)>()
+  for first in job.cuts {
+    for second in job.cuts {
+      is_loosened = job.clamping(first.clamping).grips.any(grip => second.removes.has(grip))
+      if second.after.has(first.id) or (is_loosened and first.id != second.id) {
+        pairs.add((first.id, second.id))
+      }
+    }
+  }
+
+  all = ids(job.cuts)
+  for middle in all {
+    for first in all {
+      for last in all {
+        if pairs.has((first, middle)) and pairs.has((middle, last)) { pairs.add((first, last)) }
+      }
+    }
+  }
+
+  var listed = List<(Id, Id)>()
+  for pair in pairs { listed.push(pair) }
+  listed.sorted()
+}
+
+test "deleting a cut leaves the others bound just as they were" (sketch: Sketch, choice: Choice) {
+  sketched = job_of(Sketch { ..sketch, may_circle: false })
+  gone = sketched.cuts.get(choice % 8) else return
+  expect forced_pairs(without_cut(sketched, gone))
+    == forced_pairs(sketched).filter(((first, last)) => first != gone.id and last != gone.id)
 }
 
 test "any cut can be deleted, even from a circle" (sketch: Sketch, choice: Choice) {

@@ -76,3 +76,24 @@ fn next_to_make(job: Job, waiting: List<Cut>) -> Size {
 fn is_free(job: Job, cut: Cut, waiting: [Cut]) -> Bool {
   not waiting.any(other => must_precede(job, other, cut))
 }
+
+// Returns this cut and all that wait for it, however indirectly.
+pub fn held_up_by(job: Job, start: Cut) -> List<Cut> {
+  proved require job.cuts.has(start)
+  claim result.has(start)
+  claim if not is_free(job, start, result) { has_circle(job) }
+
+  var found: List<Cut> = [start]
+  while job.cuts.first_where(cut => not found.has(cut) and not is_free(job, cut, found))
+      is some(cut) {
+    invariant found.has(start)
+    invariant every other in found {
+      job.cuts.has(other) and (other == start or not is_free(job, other, found))
+    }
+
+    found.push(cut)
+  }
+
+  prove if not is_free(job, start, found) { is_circle(job, found) }
+  found
+}

@@ -1,6 +1,7 @@
 import test_tabs { BrowserTab, css, open_tab, role }
 import ../rules/examples
 import ../rules/job { Job }
+import ../rules/nesting { Grouping }
 import ./pages { open_job, saved_job }
 
 with test_tabs
@@ -94,6 +95,17 @@ test "a deleted cut comes back with Undo" {
   expect saved_job(tab).cuts.map(cut => cut.id) == [1, 2, 3, 5]
   tab.click("Undo")
   expect saved_job(tab) == clip
+}
+
+test "Op 20 still follows Op 10 once the cut that faces off the stock is deleted" {
+  by_position = Grouping { nesting: [:position, :clamping, :tool, :part] }
+  tab = open_job(Job { ..examples.hinge_bracket(), parts: 1 }, grouping: by_position)
+  tab.click(role(:tab, "Job"))
+  tab.click("Edit Face off the stock")
+  tab.click("Delete")
+  tab.click(role(:tab, "Plan"))
+  expect tab.texts(css(".line:not(.group) .name"))[9..].sorted()
+    == ["Chamfer the holes", "Cut the tabs", "Finish the base"]
 }
 
 test "a form closes, and says why, if another tab changes the job" {
