@@ -3,20 +3,45 @@ import ./job { Clamping, Cut, Id, Job, Surface, Tool }
 import ./nesting { Level }
 import ./order { has_circle, must_precede }
 
+// The two jobs have the same cuts, and each waits for the same others.
+spec fn has_same_order(job: Job, changed: Job) -> Bool {
+  changed.cuts == job.cuts and every first in job.cuts {
+    every second in job.cuts {
+      must_precede(changed, first, second) == must_precede(job, first, second)
+    }
+  }
+}
+
+// This cut is as given, and the others are as they were, wherever each is written.
+pub spec fn has_just_put(job: Job, cut: Cut, changed: Job) -> Bool {
+  changed == Job { ..job, cuts: changed.cuts } and every other: Cut {
+    changed.cuts.has(other) == (other == cut or (other.id != cut.id and job.cuts.has(other)))
+  }
+}
+
 // Each `with_` function replaces the thing that has the same id, or else adds it at the end.
 pub fn with_cut(job: Job, cut: Cut) -> Job {
+  claim has_just_put(job, cut, result)
+
   Job { ..job, cuts: put(job.cuts, cut, other => other.id == cut.id) }
 }
 
 pub fn with_tool(job: Job, tool: Tool) -> Job {
+  claim has_same_order(job, result) and result.tools.has(tool)
+
   Job { ..job, tools: put(job.tools, tool, other => other.id == tool.id) }
 }
 
 pub fn with_clamping(job: Job, clamping: Clamping) -> Job {
+  claim result.cuts == job.cuts and result.clampings.has(clamping)
+  claim every other in job.clampings { other.id == clamping.id or result.clampings.has(other) }
+
   Job { ..job, clampings: put(job.clampings, clamping, other => other.id == clamping.id) }
 }
 
 pub fn with_surface(job: Job, surface: Surface) -> Job {
+  claim has_same_order(job, result) and result.surfaces.has(surface)
+
   Job { ..job, surfaces: put(job.surfaces, surface, other => other.id == surface.id) }
 }
 
@@ -90,16 +115,22 @@ fn inherits(job: Job, gone: Cut, behind: [Cut], cut: Cut, first: Cut) -> Bool {
 // These three return none while the thing is in use. A job keeps at least one tool and one
 // clamping, so that a cut can always be added.
 pub fn without_tool(job: Job, id: Id) -> Job? {
+  claim if result is some(changed) { has_same_order(job, changed) }
+
   if job.tools.size == 1 or job.cuts.any(cut => cut.tool == id) { return none }
   Job { ..job, tools: job.tools.filter(tool => tool.id != id) }
 }
 
 pub fn without_clamping(job: Job, id: Id) -> Job? {
+  claim if result is some(changed) { has_same_order(job, changed) }
+
   if job.clampings.size == 1 or job.cuts.any(cut => cut.clamping == id) { return none }
   Job { ..job, clampings: job.clampings.filter(clamping => clamping.id != id) }
 }
 
 pub fn without_surface(job: Job, id: Id) -> Job? {
+  claim if result is some(changed) { has_same_order(job, changed) }
+
   if job.clampings.any(clamping => clamping.grips.has(id)) { return none }
   if job.cuts.any(cut => cut.removes.has(id)) { return none }
   Job { ..job, surfaces: job.surfaces.filter(surface => surface.id != id) }
@@ -107,14 +138,23 @@ pub fn without_surface(job: Job, id: Id) -> Job? {
 
 // Moves a cut to just before another in the written order, or to the end.
 pub fn with_cut_before(job: Job, cut: Cut, next: Id?) -> Job {
+  claim has_just_put(job, cut, result)
+
   if next == cut.id { return with_cut(job, cut) }
   var cuts = job.cuts.filter(other => other.id != cut.id)
   cuts.insert(cuts.find_where(other => next == other.id) else cuts.size, cut)
   Job { ..job, cuts }
 }
 
+// They're the same cut, with the same written waits and removals, though it may be made elsewhere.
+pub spec fn is_same_work(cut: Cut, moved: Cut) -> Bool {
+  moved == Cut { ..cut, clamping: moved.clamping, position: moved.position, tool: moved.tool }
+}
+
 // Returns the cut as it would be in the same group as `model`, at each of these levels.
 pub fn nested_with(take cut: Cut, model: Cut, levels: [Level]) -> Cut {
+  claim is_same_work(cut, result)
+
   Cut {
     ..cut,
     clamping: if levels.has(:clamping) { model.clamping } else { cut.clamping },
@@ -125,6 +165,11 @@ pub fn nested_with(take cut: Cut, model: Cut, levels: [Level]) -> Cut {
 
 // Returns the cuts that this one could be told to wait for, which are those that don't wait for it.
 pub fn possible_predecessors(job: Job, id: Id) -> List<Cut> {
+  // All that an offered cut comes after is offered too, so no written wait leads back to this one.
+  claim every cut in result {
+    cut.id != id and every needed in cut.after { result.any(other => other.id == needed) }
+  }
+
   var followers: List<Id> = [id]
   while job.cuts.first_where(
     cut => not followers.has(cut.id) and cut.after.any(needed => followers.has(needed))

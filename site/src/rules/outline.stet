@@ -72,21 +72,44 @@ pub data Drop { line: Line, parent: Line?, next: Line? }
 // The line's cuts take on the clamping, position and tool of the groups that they're dropped in,
 // and are written ahead of the next line's. That's on every part, since the parts are all alike.
 pub fn after_drop(job: Job, steps: [Step], levels: [Level], drop: Drop) -> Job {
+  // No cut is lost or added, and each keeps what it comes after and what it removes.
+  claim has_same_work(job, result)
+
   moved = drop.line.cuts(job, steps)
   next = drop.next?.cuts(job, steps).first_where(cut => not moved.has(cut))
   keeps_place = drop.next is not none and next is none
   var changed = copy job
   for cut in moved {
+    invariant has_same_work(job, changed)
+
     nested = if drop.parent is some(parent) {
       editing.nested_with(cut, steps[parent.from].cut.value, parent.levels_fixed(levels))
     } else {
       cut
     }
 
+    spec before = changed
     changed = editing.with_cut_before(changed, nested, if keeps_place { cut.id } else { next?.id })
+    proof putting_keeps_the_work(job, cut, nested, before, changed)
   }
 
   changed
+}
+
+spec fn has_same_work(job: Job, changed: Job) -> Bool {
+  changed == Job { ..job, cuts: changed.cuts }
+    and (every cut in job.cuts { changed.cuts.any(other => editing.is_same_work(cut, other)) })
+    and every other in changed.cuts { job.cuts.any(cut => editing.is_same_work(cut, other)) }
+}
+
+proof fn putting_keeps_the_work(job: Job, cut: Cut, nested: Cut, before: Job, after: Job) {
+  require has_same_work(job, before) and editing.has_just_put(before, nested, after)
+  require job.cuts.has(cut) and editing.is_same_work(cut, nested)
+  claim has_same_work(job, after)
+
+  prove after.cuts.has(nested)
+  prove every other in job.cuts { other.id != cut.id or other == cut }
+  prove every other in before.cuts { other.id == cut.id or after.cuts.has(other) }
 }
 
 fn Line.cuts(self, job: Job, steps: [Step]) -> List<Cut> {

@@ -116,6 +116,9 @@ pub fn distinct(found: [List<Problem>]) -> List<Problem> {
 // own clamping if it can.
 pub fn within_reach(job: Job, cut: Cut) -> Cut? {
   claim if result is some(moved) { is_reachable(job, moved) and moved.face == cut.face }
+  claim if result is some(moved) {
+    moved == Cut { ..cut, clamping: moved.clamping, position: moved.position }
+  }
 
   for clamping in job.clampings.sorted_by(clamping => clamping.id != cut.clamping) {
     if clamping.seating.position_for(cut.face) is some(position) {
