@@ -45,7 +45,36 @@ pub fn Seating.facing_spindle(self, position: Position) -> Face {
   }
 }
 
+// The direction that a face looks in, on the part's own axes.
+spec fn normal(face: Face) -> (Int, Int, Int) {
+  match face {
+    :right => (1, 0, 0)
+    :left => (-1, 0, 0)
+    :back => (0, 1, 0)
+    :front => (0, -1, 0)
+    :top => (0, 0, 1)
+    :bottom => (0, 0, -1)
+  }
+}
+
+spec fn cosine_between(first: Face, second: Face) -> Int {
+  (a, b) = (normal(first), normal(second))
+  a.0 * b.0 + a.1 * b.1 + a.2 * b.2
+}
+
+spec fn cosine(degrees: Int) -> Int { Int(degrees % 360 == 0) - Int((degrees + 180) % 360 == 0) }
+
+// Works it out by geometry, and not by `facing_spindle` or `opposite`. The table turns the side
+// that's toward you upward.
+spec fn looks_up(seating: Seating, face: Face, position: Position) -> Bool {
+  cosine_between(face, seating.up) * cosine(position.degrees)
+      + cosine_between(face, seating.forward) * cosine(position.degrees - 90)
+    == 1
+}
+
 pub fn Seating.reaches(self, face: Face, position: Position) -> Bool {
+  claim result == (looks_up(self, face, position) and not @covered.has(face))
+
   // A tool is never sent through the fixture, or at a face that lies along the table's axis.
   claim if result { not @covered.has(face) }
   claim if result {
@@ -57,6 +86,11 @@ pub fn Seating.reaches(self, face: Face, position: Position) -> Bool {
 
 pub fn Seating.position_for(self, face: Face) -> Position? {
   claim every position: Position { @reaches(face, position) == (result == position) }
+
+  // Every face around the table's axis can be reached, unless it's covered.
+  claim (result is none)
+    == (@covered.has(face)
+      or (cosine_between(face, @up) == 0 and cosine_between(face, @forward) == 0))
 
   Position.all.first_where(position => @reaches(face, position))
 }

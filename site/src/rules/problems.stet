@@ -1,4 +1,5 @@
 // Finds what would go wrong at the machine.
+import ./faces { Position }
 import ./job { Cut, Id, Job }
 import ./order { Step, is_held_by }
 
@@ -90,6 +91,11 @@ fn grips_lost(job: Job, step: Step, earlier: [Step]) -> List<Problem> {
 }
 
 pub fn is_reachable(job: Job, cut: Cut) -> Bool {
+  // It's the cut's own clamping that decides, with the table where the cut has it.
+  claim every clamping in job.clampings {
+    if clamping.id == cut.clamping { result == clamping.seating.reaches(cut.face, cut.position) }
+  }
+
   job.clampings.any(
     clamping => clamping.id == cut.clamping and clamping.seating.reaches(cut.face, cut.position)
   )
@@ -118,6 +124,12 @@ pub fn within_reach(job: Job, cut: Cut) -> Cut? {
   claim if result is some(moved) { is_reachable(job, moved) and moved.face == cut.face }
   claim if result is some(moved) {
     moved == Cut { ..cut, clamping: moved.clamping, position: moved.position }
+  }
+
+  claim if result is none {
+    every clamping in job.clampings {
+      every position: Position { not clamping.seating.reaches(cut.face, position) }
+    }
   }
 
   for clamping in job.clampings.sorted_by(clamping => clamping.id != cut.clamping) {
