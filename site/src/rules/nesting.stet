@@ -36,7 +36,14 @@ pub fn Level.group_of(self, step: Step) -> Int {
   }
 }
 
-pub fn all_nestings() -> List<Nesting> { arrangements(Level.all).map(levels => Nesting(levels)) }
+const nestings: List<Nesting> = arrangements(Level.all).map(levels => Nesting(levels))
+
+pub fn all_nestings() -> List<Nesting> {
+  claim result.size == 24
+  claim every levels: Nesting { result.has(levels) }
+
+  nestings
+}
 
 fn arrangements(levels: [Level]) -> List<List<Level>> {
   if levels.is_empty() { return [[]] }

@@ -28,7 +28,7 @@ pub spec fn is_in_order(job: Job, steps: [Step]) -> Bool {
 }
 
 // Each of these cuts waits for another of them, so none can go first.
-spec fn is_circle(job: Job, cuts: [Cut]) -> Bool {
+pub spec fn is_circle(job: Job, cuts: [Cut]) -> Bool {
   cuts.size > 0 and every cut in cuts {
     job.cuts.has(cut) and any other in cuts { must_precede(job, other, cut) }
   }
