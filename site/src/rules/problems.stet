@@ -2,6 +2,8 @@
 import ./faces { Position }
 import ./job { Cut, Id, Job }
 import ./order { Step, is_held_by }
+import ./regroup { is_complete }
+import ./safety { is_safe }
 
 pub type Problem =
   | unreachable(cut: Id)
@@ -30,6 +32,8 @@ pub fn problems_at(job: Job, steps: [Step], at: Size) -> List<Problem> {
         == has_lost_grip(job, steps[at], surface, remover, steps[..at])
     }
   }
+
+  claim every problem in result { problem.cut() == cut.id }
 
   step = steps[at]
   var found = List<Problem>()
@@ -101,21 +105,149 @@ pub fn is_reachable(job: Job, cut: Cut) -> Bool {
   )
 }
 
+// All that the page says about a sequence's problems.
+pub data Review {
+  by_step: List<List<Problem>>,
+  flagged: List<Problem>,
+  // An unreachable face doesn't count. It's a fault of one cut, which no grouping causes or cures.
+  is_out_of_order: Bool,
+}
+
+pub fn review(job: Job, steps: [Step]) -> Review {
+  claim lists_by_step(job, steps, result.by_step)
+  claim lists_each_once(result.by_step, result.flagged)
+
+  // The all-clear is given exactly when the sequence is safe and every face is in reach.
+  claim if is_complete(job, steps) {
+    result.flagged.is_empty()
+      == (is_safe(job, steps) and every cut in job.cuts { is_reachable(job, cut) })
+  }
+
+  claim if is_complete(job, steps) { result.is_out_of_order == not is_safe(job, steps) }
+
+  found = by_step(job, steps)
+  flagged = distinct(found)
+  proof flags_tell_safety(job, steps, found, flagged)
+  Review {
+    by_step: found,
+    flagged,
+    is_out_of_order: flagged.any(problem => problem is not :unreachable(_)),
+  }
+}
+
+spec fn is_problem(job: Job, steps: [Step], at: Int, problem: Problem) -> Bool {
+  require 0 <= at < steps.size
+
+  step = steps[at]
+  problem.cut() == step.cut.id and match problem {
+    :unreachable(_) => not is_reachable(job, step.cut.value)
+    :too_soon(_, needed) => is_still_to_come(step, needed, steps[at + 1..])
+    :loose(_, surface, remover) => has_lost_grip(job, step, surface, remover, steps[..at])
+  }
+}
+
+spec fn lists_by_step(job: Job, steps: [Step], found: [List<Problem>]) -> Bool {
+  found.size == steps.size and every at in 0..steps.size {
+    every problem: Problem {
+      found[at].has(problem) == is_problem(job, steps, at, problem)
+    }
+  }
+}
+
+spec fn lists_each_once(found: [List<Problem>], told: [Problem]) -> Bool {
+  every problem: Problem {
+    told.count_of(problem) == Int(found.any(problems => problems.has(problem)))
+  }
+}
+
 // Returns the problems of each step, in the steps' order.
-pub fn by_step(job: Job, steps: [Step]) -> List<List<Problem>> {
+fn by_step(job: Job, steps: [Step]) -> List<List<Problem>> {
+  claim lists_by_step(job, steps, result)
+
   List.filled_by(steps.size, at => problems_at(job, steps, at))
 }
 
 // A problem comes up on every part, but only needs to be told once.
-pub fn distinct(found: [List<Problem>]) -> List<Problem> {
+fn distinct(found: [List<Problem>]) -> List<Problem> {
+  claim lists_each_once(found, result)
+
   var told = List<Problem>()
-  for problems in found {
-    for problem in problems {
+  for at, problems in found {
+    invariant lists_each_once(found[..at], told)
+
+    for done, problem in problems {
+      invariant every other: Problem {
+        told.count_of(other)
+          == Int(found[..at].any(earlier => earlier.has(other)) or problems[..done].has(other))
+      }
+
       if not told.has(problem) { told.push(problem) }
     }
   }
 
   told
+}
+
+proof fn flags_tell_safety(job: Job, steps: [Step], found: [List<Problem>], flagged: [Problem]) {
+  require lists_by_step(job, steps, found) and lists_each_once(found, flagged)
+  claim if is_complete(job, steps) {
+    flagged.any(problem => problem is :unreachable(_))
+      == job.cuts.any(cut => not is_reachable(job, cut))
+  }
+
+  claim if is_complete(job, steps) {
+    flagged.all(problem => problem is :unreachable(_)) == is_safe(job, steps)
+  }
+
+  if is_complete(job, steps) {
+    prove every problem: Problem {
+      flagged.has(problem) == any at in 0..steps.size { is_problem(job, steps, at, problem) }
+    }
+
+    prove every cut in job.cuts { is_reachable(job, cut) or flagged.has(:unreachable(cut.id)) } by {
+      safety.is_made(job, steps, cut)
+    }
+
+    if is_safe(job, steps) {
+      prove every at in 0..steps.size {
+        every problem: Problem {
+          problem is :unreachable(_) or not is_problem(job, steps, at, problem)
+        }
+      } by {
+        safe_step_has_no_flag(job, steps, at, problem)
+      }
+    }
+
+    if flagged.all(problem => problem is :unreachable(_)) {
+      prove every later in 0..steps.size {
+        every earlier in 0..later { not order.waits_for(job, steps[earlier], steps[later]) }
+      } by {
+        broken_wait_is_flagged(job, steps, earlier, later)
+      }
+
+      safety.order_makes_safe(job, steps)
+    }
+  }
+}
+
+proof fn safe_step_has_no_flag(job: Job, steps: [Step], at: Int, problem: Problem) {
+  require is_safe(job, steps) and 0 <= at < steps.size
+  claim problem is :unreachable(_) or not is_problem(job, steps, at, problem)
+
+  safety.safe_is_in_order(job, steps)
+}
+
+proof fn broken_wait_is_flagged(job: Job, steps: [Step], earlier: Int, later: Int) {
+  require 0 <= earlier < later < steps.size
+
+  spec first = steps[earlier].cut.value
+  spec second = steps[later].cut.value
+  claim if order.waits_for(job, steps[earlier], steps[later]) {
+    is_problem(job, steps, earlier, :too_soon(first.id, second.id))
+      or any surface in first.removes {
+        is_problem(job, steps, later, :loose(second.id, surface, first.id))
+      }
+  }
 }
 
 // Returns the cut as it would be in a clamping and a position that reach its face. It stays in its

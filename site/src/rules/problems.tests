@@ -6,7 +6,7 @@ const bracket = examples.hinge_bracket()
 const clip = examples.faulty_clip()
 
 fn problems_of(job: Job, grouping: Grouping) -> List<Problem> {
-  distinct(by_step(job, regroup(job, grouping)))
+  review(job, regroup(job, grouping)).flagged
 }
 
 test "the bracket has no problem in any nesting, so long as its order is kept" {

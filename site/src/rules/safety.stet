@@ -111,7 +111,7 @@ proof fn breaks_circle(job: Job, steps: [Step], cuts: [Cut]) {
   }
 }
 
-proof fn is_made(job: Job, steps: [Step], cut: Cut) {
+pub proof fn is_made(job: Job, steps: [Step], cut: Cut) {
   require is_complete(job, steps) and job.cuts.has(cut)
   claim steps.any(step => step.part == 1 and step.cut.value == cut)
 

@@ -40,7 +40,7 @@ test "every nesting is a candidate, unless no order at all would work" (sketch: 
   found = candidates(job)
   expect found.size == if can_be_finished(job, []) { 24 } else { 0 }
   for candidate in found {
-    flagged = problems.distinct(problems.by_step(job, candidate.schedule.steps))
+    flagged = problems.review(job, candidate.schedule.steps).flagged
     expect flagged.all(problem => problem is :unreachable(_))
   }
 }

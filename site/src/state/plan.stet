@@ -13,11 +13,10 @@ pub live schedule = timing.schedule(@job, regroup(@job, @grouping))
 pub live seconds = @schedule.total()
 pub live baseline = timing.schedule(@job, regroup(@job, nesting.each_part_in_turn))
 
-pub live problems_by_step = problems.by_step(@job, @schedule.steps)
-pub live flagged = problems.distinct(@problems_by_step)
-
-// An unreachable face is a fault of one cut, which no grouping causes or cures.
-pub live is_out_of_order = @flagged.any(problem => problem is not :unreachable(_))
+live review = problems.review(@job, @schedule.steps)
+pub live problems_by_step = @review.by_step
+pub live flagged = @review.flagged
+pub live is_out_of_order = @review.is_out_of_order
 
 pub live candidates = suggest.candidates(@job)
 

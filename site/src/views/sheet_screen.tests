@@ -1,6 +1,8 @@
 import test_tabs { BrowserTab, css, role }
 import ../rules/examples
-import ../rules/job { Job }
+import ../rules/faces { Face }
+import ../rules/job { Cut, Job }
+import ../rules/nesting { Grouping }
 import ./pages { open_job }
 
 with test_tabs
@@ -46,6 +48,22 @@ test "a sheet with problems says not to run it, and marks the steps" {
   tab = open_sheet(examples.faulty_clip())
   expect tab.is_visible("Do not run this sequence") and tab.count(css(".warnings li")) == 2
   expect tab.count(css(".steps .flag")) == 6
+}
+
+test "any one problem takes away the all-clear, and puts the warning on the sheet" {
+  bracket = examples.hinge_bracket()
+  (ids, face, headline, marked_steps) = each(
+    ([1, 2], Face.front, "Unreachable face", "3 4"),
+    ([2, 1], Face.top, "Out of order", "1 2"),
+    ([10, 1], Face.top, "Clamping surface gone", "3 4"),
+  )
+  cuts = [bracket.cut(ids[0]), Cut { ..bracket.cut(ids[1]), face }]
+  literal = Grouping { ..pages.by_tool, keeps_order: false }
+  tab = open_job(Job { ..bracket, parts: 2, cuts }, grouping: literal)
+  expect tab.count(css(".all-clear")) == 0 and tab.texts(css(".problems strong")) == [headline]
+  tab.click(role(:tab, "Setup sheet"))
+  expect tab.is_visible("Do not run this sequence") and tab.count(css(".warnings li")) == 1
+  expect tab.texts(css(".steps tr:has(.flag) td:first-child")).join(" ") == marked_steps
 }
 
 test "a job with no cuts has an empty sheet" {
