@@ -1,9 +1,9 @@
 // The order that work has to follow. A cut comes before another if the machinist says so, or if
 // the other takes away a surface that the part is held by while this one is made.
-import ./job { Cut, Id, Job }
+import ./job { Cut, Id, Job, PartCount }
 
 // One cut on one part. Parts are numbered from 1. The cut is shared, since steps are copied often.
-pub data Step { cut: Frozen<Cut>, part: Int }
+pub data Step { cut: Frozen<Cut>, part: PartCount }
 
 // Whether the part is held by this surface while the cut is made.
 pub fn is_held_by(job: Job, cut: Cut, surface: Id) -> Bool {

@@ -31,6 +31,8 @@ spec fn can_lead(job: Job, first: [Step], rest: [Step]) -> Bool {
 pub fn regroup(job: Job, grouping: Grouping) -> List<Step> {
   claim is_complete(job, result)
   claim if grouping.keeps_order { is_in_order(job, result) or has_circle(job) }
+  claim terminates
+  claim never panics except ["deep recursion"]
 
   cuts = if grouping.keeps_order { order.workable_order(job) } else { job.cuts }
   arrange(job, grouping, 0, steps_of(job, cuts), none)
@@ -84,6 +86,7 @@ fn arrange(
 ) -> List<Step> {
   claim is_permutation(result, steps)
   claim if grouping.keeps_order and is_in_order(job, steps) { is_in_order(job, result) }
+  decreases max(grouping.nesting.size - depth, 0)
 
   if steps.size <= 1 or depth >= grouping.nesting.size { return steps }
   level = grouping.nesting[depth]
@@ -93,6 +96,8 @@ fn arrange(
     invariant if grouping.keeps_order and is_in_order(job, steps) {
       is_in_order(job, done) and is_in_order(job, waiting) and can_lead(job, done, waiting)
     }
+
+    decreases waiting.size
 
     last = if done.is_empty() { previous } else { done.last() }
     group = choose_group(job, grouping, level, waiting, last)
@@ -104,6 +109,14 @@ fn arrange(
   done
 }
 
+// Some step of the group has nothing to wait for, so pulling the group leaves less to arrange.
+spec fn can_start(job: Job, grouping: Grouping, level: Level, group: Int, steps: [Step]) -> Bool {
+  any at in 0..steps.size {
+    level.group_of(steps[at]) == group
+      and not (grouping.keeps_order and steps[..at].any(other => waits_for(job, steps[at], other)))
+  }
+}
+
 // Returns the steps of a group that can be made now, and then all the others.
 fn pull_group(
   job: Job,
@@ -113,6 +126,7 @@ fn pull_group(
   steps: [Step],
 ) -> (List<Step>, List<Step>) {
   claim is_permutation(result.0 + result.1, steps)
+  claim (result.0.size > 0) == can_start(job, grouping, level, group, steps)
   claim if grouping.keeps_order and is_in_order(job, steps) {
     is_in_order(job, result.0) and is_in_order(job, result.1) and can_lead(job, result.0, result.1)
   }
@@ -120,6 +134,8 @@ fn pull_group(
   var pulled = List<Step>(), left = List<Step>()
   for at, step in steps {
     invariant is_permutation(pulled + left, steps[..at])
+    invariant (pulled.size > 0) == can_start(job, grouping, level, group, steps[..at])
+    invariant pulled.size > 0 or left == steps[..at]
 
     // Each list keeps the order that it had, and nothing pulled has overtaken what it waits for.
     invariant if grouping.keeps_order and is_in_order(job, steps) {
@@ -141,6 +157,8 @@ fn pull_group(
 // Prefers a group that can be finished in one visit, and of those the one that the machine is
 // nearest to. Otherwise it's the first step's group, in which at least that step can be made.
 fn choose_group(job: Job, grouping: Grouping, level: Level, steps: [Step], previous: Step?) -> Int {
+  claim can_start(job, grouping, level, result, steps)
+
   if grouping.keeps_order {
     for first in first_of_each_group(level, steps)
         .sorted_by(step => distance(level, previous, step)) {
@@ -154,6 +172,8 @@ fn choose_group(job: Job, grouping: Grouping, level: Level, steps: [Step], previ
 }
 
 fn first_of_each_group(level: Level, steps: [Step]) -> List<Step> {
+  claim every first in result { steps.has(first) }
+
   var firsts = List<Step>()
   for step in steps {
     if not firsts.any(first => level.group_of(first) == level.group_of(step)) { firsts.push(step) }

@@ -35,7 +35,7 @@ test "a tool is visited again if one of its cuts has to wait" {
 
 test "any job is unrolled whole" (sketch: Sketch, choice: Choice, keeps_order: Bool) {
   job = job_of(sketch)
-  made = regroup(job, grouping_of(choice, keeps_order)).map(step => (step.cut.id, step.part))
+  made = regroup(job, grouping_of(choice, keeps_order)).map(step => (step.cut.id, Int(step.part)))
   wanted = job.cuts.flat_map(cut => List.filled_by(job.parts, at => (cut.id, at + 1)))
   expect made.sorted() == wanted.sorted()
 }

@@ -27,6 +27,7 @@ pub fn candidates(job: Job) -> List<Candidate> {
   claim every candidate in result { candidate.schedule.steps == regroup(job, candidate.grouping) }
   claim every candidate in result { candidate.seconds == candidate.schedule.total() }
   claim every at in 1..result.size { result[at - 1].seconds <= result[at].seconds }
+  claim terminates
 
   prove every steps: List<Step> { not (has_circle(job) and is_safe(job, steps)) } by {
     safety.circle_is_never_safe(job, steps)
