@@ -21,6 +21,8 @@ pub spec fn is_complete(job: Job, steps: [Step]) -> Bool {
     }
 }
 
+spec fn cutting_time(steps: [Step]) -> Int { steps.sum(step => step.cut.seconds) }
+
 // None of the first steps waits for any of the rest.
 spec fn can_lead(job: Job, first: [Step], rest: [Step]) -> Bool {
   every step in first {
@@ -31,6 +33,7 @@ spec fn can_lead(job: Job, first: [Step], rest: [Step]) -> Bool {
 pub fn regroup(job: Job, grouping: Grouping) -> List<Step> {
   claim is_complete(job, result)
   claim if grouping.keeps_order { is_in_order(job, result) or has_circle(job) }
+  claim cutting_time(result) == job.parts * job.cuts.sum(cut => cut.seconds)
   claim terminates
   claim never panics except ["deep recursion"]
 
@@ -41,10 +44,12 @@ pub fn regroup(job: Job, grouping: Grouping) -> List<Step> {
 fn steps_of(job: Job, cuts: [Cut]) -> List<Step> {
   proved require is_permutation(cuts, job.cuts)
   claim is_complete(job, result)
+  claim cutting_time(result) == job.parts * cuts.sum(cut => cut.seconds)
   claim if order.are_cuts_in_order(job, cuts) { is_in_order(job, result) }
 
   var steps = List<Step>()
   for at, cut in cuts {
+    invariant cutting_time(steps) == job.parts * cuts[..at].sum(made => made.seconds)
     invariant every step in steps {
       cuts[..at].has(step.cut.value) and 1 <= step.part <= job.parts
     }
@@ -62,7 +67,7 @@ fn steps_of(job: Job, cuts: [Cut]) -> List<Step> {
 }
 
 fn on_each_part(cut: Cut, parts: PartCount) -> List<Step> {
-  claim result.size == parts
+  claim result.size == parts and cutting_time(result) == parts * cut.seconds
   claim every at, step in result { step.cut.value == cut and step.part == at + 1 }
   claim every id: Int {
     every part in 1..=parts { times_made(result, id, part) == Int(cut.id == id) }

@@ -1,4 +1,5 @@
 // Tries every nesting, and suggests those that are safe and quicker.
+import ./charges { run_time }
 import ./job { Job }
 import ./nesting { Grouping, Nesting }
 import ./order { Step, has_circle, is_in_order }
@@ -26,6 +27,7 @@ pub fn candidates(job: Job) -> List<Candidate> {
   claim every candidate in result { is_safe(job, candidate.schedule.steps) }
   claim every candidate in result { candidate.schedule.steps == regroup(job, candidate.grouping) }
   claim every candidate in result { candidate.seconds == candidate.schedule.total() }
+  claim every candidate in result { candidate.seconds == run_time(job, candidate.schedule.steps) }
   claim every at in 1..result.size { result[at - 1].seconds <= result[at].seconds }
   claim terminates
 
@@ -54,6 +56,7 @@ fn try_grouping(job: Job, grouping: Grouping) -> Candidate? {
       and is_safe(job, candidate.schedule.steps)
       and candidate.schedule.steps == regroup(job, candidate.grouping)
       and candidate.seconds == candidate.schedule.total()
+      and candidate.seconds == run_time(job, candidate.schedule.steps)
   }
 
   steps = regroup(job, grouping)

@@ -1,17 +1,17 @@
 // All that follows from the job and its grouping.
 import ../rules/nesting
 import ../rules/problems
-import ../rules/regroup { regroup }
+import ../rules/savings
 import ../rules/suggest
-import ../rules/timing
 import ./document
 
 pub live job = document.current.job
 pub live grouping = document.current.grouping
 
-pub live schedule = timing.schedule(@job, regroup(@job, @grouping))
+pub live schedule = savings.schedule_of(@job, @grouping)
 pub live seconds = @schedule.total()
-pub live baseline = timing.schedule(@job, regroup(@job, nesting.each_part_in_turn))
+pub live baseline = savings.schedule_of(@job, nesting.each_part_in_turn)
+pub live saved = savings.seconds_saved(@baseline, @schedule)
 
 live review = problems.review(@job, @schedule.steps)
 pub live problems_by_step = @review.by_step

@@ -5,6 +5,7 @@ import ../rules/editing
 import ../rules/job { Cut }
 import ../rules/nesting { Grouping }
 import ../rules/problems { Problem }
+import ../rules/savings
 import ../rules/suggest { Candidate }
 import ../rules/wording
 import ../state/document
@@ -97,7 +98,7 @@ view Suggestions() {
 
 view Suggestion(candidate: Candidate) {
   live name = nesting.describe(candidate.grouping.nesting)
-  live saved = plan.seconds - candidate.seconds
+  live saved = savings.seconds_saved(plan.schedule, candidate.schedule.value)
 
   <li>
     <button

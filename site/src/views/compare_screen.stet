@@ -3,6 +3,7 @@ import fields
 import extra/data_table
 import ../rules/durations { clock }
 import ../rules/nesting
+import ../rules/savings
 import ../rules/suggest { Candidate }
 import ../rules/timing { Activity }
 import ../rules/wording
@@ -31,7 +32,7 @@ fn comparison_of(name: Str, candidate: Candidate) -> Comparison {
   Comparison {
     name,
     seconds: candidate.seconds,
-    saved: plan.baseline.total() - candidate.seconds,
+    saved: savings.seconds_saved(plan.baseline, candidate.schedule.value),
     tool_changes: candidate.schedule.times(:tool_change),
     rotations: candidate.schedule.times(:rotation),
     clampings: candidate.schedule.times(:clamping),

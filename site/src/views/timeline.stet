@@ -92,7 +92,7 @@ view Block(spell: Spell, ...i) {
 }
 
 view Saving() {
-  live saved = plan.baseline.total() - plan.seconds
+  live saved = plan.saved
 
   if @saved > 0 and not plan.is_out_of_order {
     <div class="saving" style.left="{percent(plan.seconds)}%">

@@ -6,8 +6,7 @@ import ../state/plan
 import ./symbols
 
 pub view Totals() {
-  live before = plan.baseline.total()
-  live saved = @before - plan.seconds
+  live saved = plan.saved
 
   <dl class="totals">
     <div class="lead" id="run-time">
@@ -29,7 +28,7 @@ pub view Totals() {
       if plan.is_out_of_order and @saved > 0 {
         <dd class="caveat">"but the required order is broken"</dd>
       } else {
-        <dd>{compare(@saved, @before)}</dd>
+        <dd>{compare(@saved, plan.baseline.total())}</dd>
       }
     </div>
     <Changes activity={:tool_change} label="Tool changes"/>
