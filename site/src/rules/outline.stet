@@ -15,17 +15,57 @@ pub data Line {
   visit: Int = 1,  // More than 1 if the group had to be left and is now being gone back to.
 }
 
+// The steps that have a line to themselves, from top to bottom.
+spec fn steps_shown(found: [Line]) -> List<Int> {
+  found.filter(line => line.level is none).map(line => Int(line.from))
+}
+
+// Each line stands for some of the steps in `from..to`: for one, or for a run of one group's.
+spec fn are_within(steps: [Step], from: Int, to: Int, found: [Line]) -> Bool {
+  every line in found {
+    from <= line.from < line.to <= min(to, steps.size) and match line.level {
+      none => line.to == line.from + 1
+      some(level) => every at in line.from..line.to {
+        level.group_of(steps[at]) == level.group_of(steps[line.from])
+      }
+    }
+  }
+}
+
+// Each line is at the top, or else names as its parent a group that has all of its steps.
+spec fn are_nested(top: Text?, found: [Line]) -> Bool {
+  every line in found {
+    line.parent == top or any group in found {
+      line.parent == group.id
+        and group.level is not none
+        and group.from <= line.from
+        and line.to <= group.to
+    }
+  }
+}
+
 // Returns the lines from top to bottom.
 pub fn lines(steps: [Step], levels: [Level]) -> List<Line> {
+  claim steps_shown(result) == range_list(0, steps.size)
+  claim are_within(steps, 0, steps.size, result) and are_nested(none, result)
+  claim terminates
+
   lines_within(steps, levels[..levels.size - 1], none, 0, steps.size)
 }
 
 fn lines_within(steps: [Step], levels: [Level], parent: Text?, from: Size, to: Size) -> List<Line> {
+  proved require from <= to <= steps.size
+  claim steps_shown(result) == range_list(from, to)
+  claim are_within(steps, from, to, result) and are_nested(parent, result)
+
   level =
     levels.first() else return List.filled_by(to - from, i => step_line(steps, parent, from + i))
 
   var found = List<Line>(), visits = Map<Int, Int>(), start = from
   while start < to {
+    invariant from <= start <= to and steps_shown(found) == range_list(from, start)
+    invariant are_within(steps, from, to, found) and are_nested(parent, found)
+
     group = level.group_of(steps[start])
     end = start
       + (steps[start..to].find_where(step => level.group_of(step) != group) else (to - start))
