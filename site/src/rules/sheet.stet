@@ -1,6 +1,8 @@
 // The rows of the setup sheet's tables.
 import fields
-import ./job { Id, Job }
+import ./charges { changes_tool, is_needed }
+import ./job { Id, Job, Tool }
+import ./order { Step }
 import ./timing { Schedule }
 import ./wording
 
@@ -23,32 +25,57 @@ pub StepRow is fields.Fields
 
 // Lists the tools that have to be in the machine. Its first tool counts as loaded once.
 pub fn tool_rows(job: Job, schedule: Schedule) -> List<ToolRow> {
-  loaded = schedule.spells
-    .filter(
-      spell => spell.activity == :tool_change or (spell.step == 0 and spell.activity == :cutting)
-    )
-    .map(spell => schedule.steps[spell.step].cut.tool)
-  job.tools.sorted_by(tool => tool.number).filter(tool => loaded.has(tool.id)).map(tool => {
-    steps = schedule.steps.filter(step => step.cut.tool == tool.id)
-    ToolRow {
-      id: tool.id,
-      label: tool.label(),
-      cuts: steps.size,
-      loads: loaded.count(id => id == tool.id),
-      seconds: steps.sum(step => step.cut.seconds),
-    }
-  })
+  claim every tool in job.tools {
+    result.any(row => row.id == tool.id) == schedule.steps.any(step => step.cut.tool == tool.id)
+  }
+
+  claim every row in result {
+    row.loads == loads_needed(schedule.steps, row.id, schedule.steps.size)
+  }
+
+  job.tools
+    .sorted_by(tool => tool.number)
+    .filter(tool => schedule.steps.any(step => step.cut.tool == tool.id))
+    .map(tool => tool_row(tool, schedule.steps))
 }
 
-// A move between parts isn't spelled out, since the part's number shows it.
+spec fn loads_needed(steps: [Step], tool: Id, end: Int) -> Int {
+  require end <= steps.size
+
+  range_list(0, end)
+    .count(at => steps[at].cut.tool == tool and (at == 0 or changes_tool(steps, at)))
+}
+
+fn tool_row(tool: Tool, steps: [Step]) -> ToolRow {
+  claim result.id == tool.id and result.loads == loads_needed(steps, tool.id, steps.size)
+
+  var row = ToolRow { id: tool.id, label: tool.label(), cuts: 0, loads: 0, seconds: 0 }
+  for at, step in steps {
+    invariant row.id == tool.id and row.loads == loads_needed(steps, tool.id, at)
+
+    if step.cut.tool != tool.id { continue }
+    row.cuts += 1
+    row.seconds += step.cut.seconds
+    if at == 0 or steps[at - 1].cut.tool != tool.id { row.loads += 1 }
+  }
+
+  row
+}
+
 pub fn step_rows(job: Job, schedule: Schedule) -> List<StepRow> {
+  claim result.size == schedule.steps.size
+  claim every at, row in result {
+    row.number == at + 1
+      and shows(job, row, schedule.steps[at])
+      and tells_changes(job, schedule.steps, at, row.changes)
+  }
+
   List.filled_by(schedule.steps.size, at => {
-    (step, spells) = (schedule.steps[at], schedule.spells_of(at))
-    changes = spells.filter(spell => spell.activity is :clamping | :tool_change | :rotation)
+    step = schedule.steps[at]
     StepRow {
       number: at + 1,
-      start: spells[0].start,
-      changes: changes.map(spell => wording.doing(job, schedule.steps, spell)),
+      start: schedule.spells_of(at)[0].start,
+      changes: changes_before(job, schedule, at),
       cut: step.cut.name,
       removes: job.surface_names(step.cut.removes),
       part: step.part,
@@ -57,4 +84,50 @@ pub fn step_rows(job: Job, schedule: Schedule) -> List<StepRow> {
       seconds: step.cut.seconds,
     }
   })
+}
+
+// A move between parts isn't spelled out, since the part's number shows it.
+fn changes_before(job: Job, schedule: Schedule, at: Size) -> List<Text> {
+  require at < schedule.steps.size
+  claim tells_changes(job, schedule.steps, at, result)
+
+  spells = schedule.spells_of(at)
+  changes = spells.filter(spell => spell.activity is :clamping | :tool_change | :rotation)
+  prove changes.size
+    == spells.count(spell => spell.activity == :clamping)
+      + spells.count(spell => spell.activity == :tool_change)
+      + spells.count(spell => spell.activity == :rotation)
+  prove spells.count(spell => spell.activity == :clamping)
+    == Int(is_needed(schedule.steps, at, :clamping))
+  prove spells.count(spell => spell.activity == :tool_change)
+    == Int(is_needed(schedule.steps, at, :tool_change))
+  prove spells.count(spell => spell.activity == :rotation)
+    == Int(is_needed(schedule.steps, at, :rotation))
+  prove if changes_tool(schedule.steps, at) {
+    changes.any(spell => spell.activity == :tool_change and spell.step == at)
+  }
+
+  changes.map(spell => wording.doing(job, schedule.steps, spell))
+}
+
+// There's an instruction for each change that the step needs, and one for a tool names that tool.
+spec fn tells_changes(job: Job, steps: [Step], at: Int, told: [Text]) -> Bool {
+  told.size
+      == Int(is_needed(steps, at, :clamping))
+        + Int(changes_tool(steps, at))
+        + Int(is_needed(steps, at, :rotation))
+    and if changes_tool(steps, at) {
+      any tool in job.tools {
+        tool.id == steps[at].cut.tool
+          and told.any(words => words == "Change to T{tool.number} {tool.name}")
+      }
+    }
+}
+
+spec fn shows(job: Job, row: StepRow, step: Step) -> Bool {
+  row.cut == step.cut.name
+    and row.part == step.part
+    and row.position == step.cut.position.label
+    and row.seconds == step.cut.seconds
+    and any tool in job.tools { tool.id == step.cut.tool and row.tool == "T{tool.number}" }
 }

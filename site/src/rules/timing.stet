@@ -57,6 +57,11 @@ pub fn Schedule.seconds_between(self, from: Size, to: Size) -> Int {
 
 // The changes that get a step ready, and then its cut.
 pub fn Schedule.spells_of(self, step: Size) -> [Spell] {
+  claim result == @spells.filter(spell => spell.step == step)
+  claim every activity: Activity {
+    result.count(spell => spell.activity == activity) == Int(is_needed(@steps, step, activity))
+  }
+
   from = @spells.partition_point(spell => spell.step < step)
   @spells[from..@spells.partition_point(spell => spell.step <= step)]
 }
