@@ -1,6 +1,7 @@
 import ./examples
 import ./nesting { Grouping }
 import ./regroup { regroup }
+import ./savings
 import ./sketches { Choice, Sketch, grouping_of, job_of }
 
 test "a group that's gone back to gets a line of its own" {
@@ -67,4 +68,37 @@ test "a dropped group takes all of its cuts along" {
 test "a cut that's dropped above itself on another part stays put" {
   expect dropped("cut-1-part-3", "/clamping-1.1/tool-1.1/position-0.1", "cut-1-part-1")
     == [(1, 1, 0), (2, 1, 90), (3, 2, 90), (4, 1, 0), (5, 3, 0)]
+}
+
+test "a group takes as long as its steps, from the end of the cut before it" (
+  sketch: Sketch,
+  choice: Choice,
+) {
+  grouping = grouping_of(choice)
+  schedule = savings.schedule_of(job_of(sketch), grouping)
+  ends = [0] + schedule.spells.filter(spell => spell.activity == :cutting).map(spell => spell.end())
+  for line in lines(schedule.steps, grouping.nesting) {
+    expect schedule.seconds_between(line.from, line.to) == ends[line.to] - ends[line.from]
+  }
+}
+
+test "any line can be dropped in any group, and changes no cut but its own" (
+  sketch: Sketch,
+  choice: Choice,
+  picks: [u16; 3],
+) {
+  (job, grouping) = (job_of(sketch), grouping_of(choice))
+  steps = regroup(job, grouping)
+  found = lines(steps, grouping.nesting)
+  if found.is_empty() { return }
+  groups = found.filter(line => line.level is not none)
+  drop = Drop {
+    line: found[picks[0] % found.size],
+    parent: groups.get(picks[1] % (groups.size + 1)),
+    next: found.get(picks[2] % (found.size + 1)),
+  }
+
+  moved = steps[drop.line.from..drop.line.to].map(step => step.cut.id)
+  expect after_drop(job, steps, grouping.nesting, drop).cuts.filter(cut => not moved.has(cut.id))
+    == job.cuts.filter(cut => not moved.has(cut.id))
 }
