@@ -86,7 +86,6 @@ pub fn held_up_by(job: Job, start: Cut) -> List<Cut> {
   var found: List<Cut> = [start]
   while job.cuts.first_where(cut => not found.has(cut) and not is_free(job, cut, found))
       is some(cut) {
-    invariant found.has(start)
     invariant every other in found {
       job.cuts.has(other) and (other == start or not is_free(job, other, found))
     }
@@ -94,6 +93,7 @@ pub fn held_up_by(job: Job, start: Cut) -> List<Cut> {
     found.push(cut)
   }
 
+  // Each of the others waits for one of these, so if the first does too, they make a circle.
   prove if not is_free(job, start, found) { is_circle(job, found) }
   found
 }

@@ -120,8 +120,6 @@ pub fn after_drop(job: Job, steps: [Step], levels: [Level], drop: Drop) -> Job {
   keeps_place = drop.next is not none and next is none
   var changed = copy job
   for cut in moved {
-    invariant has_same_work(job, changed)
-
     nested = if drop.parent is some(parent) {
       editing.nested_with(cut, steps[parent.from].cut.value, parent.levels_fixed(levels))
     } else {

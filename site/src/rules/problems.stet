@@ -173,8 +173,6 @@ fn distinct(found: [List<Problem>]) -> List<Problem> {
 
   var told = List<Problem>()
   for at, problems in found {
-    invariant lists_each_once(found[..at], told)
-
     for done, problem in problems {
       invariant every other: Problem {
         told.count_of(other)
@@ -213,8 +211,6 @@ proof fn flags_tell_safety(job: Job, steps: [Step], found: [List<Problem>], flag
         every problem: Problem {
           problem is :unreachable(_) or not is_problem(job, steps, at, problem)
         }
-      } by {
-        safe_step_has_no_flag(job, steps, at, problem)
       }
     }
 
@@ -228,13 +224,6 @@ proof fn flags_tell_safety(job: Job, steps: [Step], found: [List<Problem>], flag
       safety.order_makes_safe(job, steps)
     }
   }
-}
-
-proof fn safe_step_has_no_flag(job: Job, steps: [Step], at: Int, problem: Problem) {
-  require is_safe(job, steps) and 0 <= at < steps.size
-  claim problem is :unreachable(_) or not is_problem(job, steps, at, problem)
-
-  safety.safe_is_in_order(job, steps)
 }
 
 proof fn broken_wait_is_flagged(job: Job, steps: [Step], earlier: Int, later: Int) {

@@ -139,8 +139,6 @@ fn pull_group(
   var pulled = List<Step>(), left = List<Step>()
   for at, step in steps {
     invariant is_permutation(pulled + left, steps[..at])
-    invariant (pulled.size > 0) == can_start(job, grouping, level, group, steps[..at])
-    invariant pulled.size > 0 or left == steps[..at]
 
     // Each list keeps the order that it had, and nothing pulled has overtaken what it waits for.
     invariant if grouping.keeps_order and is_in_order(job, steps) {

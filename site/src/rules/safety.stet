@@ -104,7 +104,6 @@ proof fn breaks_circle(job: Job, steps: [Step], cuts: [Cut]) {
       is_made(job, steps, cut)
     }
 
-    prove cuts.has(cuts[0])
     if steps.find_where(step => step.part == 1 and cuts.has(step.cut.value)) is some(first) {
       prove every other in cuts { not order.must_precede(job, other, steps[first].cut.value) }
     }

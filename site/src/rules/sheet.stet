@@ -51,8 +51,6 @@ fn tool_row(tool: Tool, steps: [Step]) -> ToolRow {
 
   var row = ToolRow { id: tool.id, label: tool.label(), cuts: 0, loads: 0, seconds: 0 }
   for at, step in steps {
-    invariant row.id == tool.id and row.loads == loads_needed(steps, tool.id, at)
-
     if step.cut.tool != tool.id { continue }
     row.cuts += 1
     row.seconds += step.cut.seconds

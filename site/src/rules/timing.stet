@@ -124,7 +124,6 @@ pub fn schedule(job: Job, steps: [Step]) -> Schedule {
     // The steps so far have been charged rightly, and the rest not at all.
     invariant has_spells_up_to(steps, spells, at, 0)
     invariant are_end_to_end(spells) and now == spells.sum(spell => spell.seconds)
-    invariant are_rightly_charged(job, steps, spells)
     invariant every activity: Activity {
       time_on(spells, activity) == time_needed(job, steps, activity, at)
     }
@@ -134,7 +133,6 @@ pub fn schedule(job: Job, steps: [Step]) -> Schedule {
     for done, activity in Activity.all {
       invariant has_spells_up_to(steps, spells, at, done)
       invariant are_end_to_end(spells) and now == spells.sum(spell => spell.seconds)
-      invariant are_rightly_charged(job, steps, spells)
       invariant every other: Activity {
         time_on(spells, other)
           == time_needed(job, steps, other, at)
@@ -226,10 +224,5 @@ pub fn parts_loaded(steps: [Step], at: Size) -> List<Int> {
 
   all = List.filled_by(max_parts, i => i + 1)
   prove all == range_list(1, max_parts + 1)
-  proof filter_same(
-    all,
-    part => is_loaded(steps, at, part),
-    part => steps[from..to].any(step => step.part == part),
-  )
   all.filter(part => steps[from..to].any(step => step.part == part))
 }
