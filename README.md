@@ -30,37 +30,62 @@ blank job, and an example with two mistakes to find.
 
 ## The rules that it keeps
 
-These are proved for every job. The claims are in site/src/rules/.
+These are proved for every job. The claims are in site/src/rules/, where safety.stet says what makes
+a sequence safe, and charges.stet what it should be charged.
 
 1. **Regrouping keeps every cut exactly once for each part,** and adds none, in any nesting and with
-   the switch on or off (`regroup`).
+   the switch on or off. It always ends (`regroup`).
 2. **No suggested sequence breaks a required order, or uses a clamping surface after it has been
-   removed** (`candidates`). That covers the Compare table too. Each candidate is checked by a
-   proved check before it's offered, and is the very sequence that its grouping unrolls to.
+   removed.** That covers the Compare table too. All 24 nestings are candidates, unless cuts wait
+   for each other in a circle, and then no sequence at all would be safe. Each candidate is the very
+   sequence that its grouping unrolls to (`candidates`).
 3. **A tool change is charged only when the tool actually changes,** and then exactly once, at the
-   machine's time for it. The cutting time is the sum of the cuts (`schedule`).
-4. With the switch on, any nesting keeps the required order and the clamping surfaces, unless some
+   machine's time for it (`schedule`). The count of tool changes is the number of steps whose tool
+   isn't the one before (`Schedule.times`).
+4. Clamping, rotating and moving are counted and charged as the next section says, and the run time
+   is all of that and the cuts (`schedule`). A saving is the difference of two run times, and none
+   of it comes from cutting less (`saving_is_between_the_cuts`).
+5. With the switch on, any nesting keeps the required order and the clamping surfaces, unless some
    cuts wait for each other in a circle (`regroup`).
-5. A step is flagged for coming before a cut that it needs, or after the removal of a surface that
-   it's held by, exactly when that's so (`problems_at`).
-6. A face is never counted as in reach if the fixture covers it, or if it lies along the table's
-   axis (`reaches`).
-7. Suggestions take less than the time that they're asked to beat, and the quickest candidate is
-   the first of them (`quicker_than`).
+6. A step is flagged for an unreachable face, for coming before a cut that it needs, or for coming
+   after the removal of a surface that it's held by, exactly when that's so. Each problem is listed
+   once. The list is empty exactly when the sequence is safe and every face is in reach, and that
+   list decides between the all-clear and "Do not run this sequence" (`review`).
+7. A face is in reach exactly when the table's position turns it up to the spindle, and the cut's
+   clamping doesn't cover it (`reaches`, `is_reachable`).
+8. Suggestions take less than the time that they're asked to beat, and if any candidate does, the
+   quickest is the first of them (`quicker_than`).
+9. The outline's lines have each step once and in order, and a group has only steps that belong in
+   it (`lines`). The sheet's rows have each step once and in order too, with its cut, part, tool,
+   position and time, and as many instructions as it needs. A change of tool names the right one
+   (`step_rows`). The sheet has the tools that are used, and how often each is loaded (`tool_rows`).
+10. Deleting a cut leaves the others in the order that they had to follow, and makes up no wait. If
+    the job has a circle, that's proved for all but the waits that a surface passed through the
+    deleted cut (`without_cut`). Saving or moving a cut changes no other, and a drop in the outline
+    changes nothing that a cut comes after or removes (`with_cut`, `with_cut_before`, `after_drop`).
+    Editing a tool or a surface leaves the order as it was.
+
+The proofs stop at what the rules return, and say nothing of a call that panics. Regrouping is
+proved not to, given the stack for its four levels. The rest are only tested for that.
 
 These are only tested:
 
-- That all 24 nestings are candidates whenever any order would work. That's compared with a search
-  of every order, on small generated jobs.
-- The times for clamping, rotating and moving, and so the totals and savings. They're compared with
-  a separate stopwatch on generated jobs, and with sums done by hand.
-- Which face each table position turns to the spindle, and that groups stay together.
-- That regrouping ends. The proofs are about calls that return.
-- Editing, files, Undo, and all that's drawn or printed, including that the page passes the right
-  job to the rules. The sheet's print styles are tested, but not how it breaks into pages.
+- All that's drawn or printed, including that the page passes the right job to the rules, and the
+  right schedule to measure a saving from. One test reads a whole sequence back from the outline,
+  the totals and the sheet. The sheet's print styles are tested, but not how it breaks into pages.
+- That groups stay together, and that the outline's lines have different ids, which its tree needs.
+- A group's time, a saving as a percentage, and how a time is written and read.
+- On the sheet: when a step starts, each tool's cuts and time, and the words for clamping and
+  rotating. A test follows those instructions on generated jobs.
+- Where a moved cut lands, that a drop leaves the other cuts' tools and clampings alone, and which
+  waits are dropped when a cut is deleted from a job with a circle.
+- That the forms pass on what was typed, and files and Undo.
 
-That a job's cuts name only tools, clampings, surfaces and cuts that it has is checked at each
-change, and when a job is read.
+The generated jobs have up to 8 cuts and 12 parts, with four clampings, four tools and three
+surfaces, and any waits, grips, faces and times.
+
+That a job's cuts name only tools, clampings, surfaces and cuts that it has is checked at run time,
+at each change and when a job is read.
 
 The page looks for the quickest of 24 nestings, and not the quickest of all possible orders. It
 knows nothing of tool paths or collisions, and the bracket in the picture is a stand-in.
@@ -79,8 +104,11 @@ knows nothing of tool paths or collisions, and the bracket in the picture is a s
   tabs away, mark only the last as removing them, and have it come after the others.
 - A part that has been cut free is taken to be lifted off, at no cost, before the table turns again.
 - Deleting a cut passes what it waited for to the cuts that waited for it. A wait that came from a
-  clamping surface is passed on too, and then shows under "Must come after". The exception is a
-  surface's wait that would keep a circle going, so deleting a cut can still break one.
+  clamping surface is passed on too, and then shows under "Must come after". But a wait for a cut
+  that was in a circle with the deleted one is passed on only if it was written on both sides, so
+  that deleting a cut can still break a circle.
+- Any other wait that comes from a surface follows the job. It goes if the cut moves to a clamping
+  that doesn't grip that surface, or if the surface is no longer gripped or removed.
 - A tool, a clamping or a surface can't be deleted while it's in use.
 
 ## The code

@@ -186,6 +186,7 @@ fn distinct(found: [List<Problem>]) -> List<Problem> {
   told
 }
 
+// A safe sequence has no flag but for a face, and each wait that's broken gets one.
 proof fn flags_tell_safety(job: Job, steps: [Step], found: [List<Problem>], flagged: [Problem]) {
   require lists_by_step(job, steps, found) and lists_each_once(found, flagged)
   claim if is_complete(job, steps) {

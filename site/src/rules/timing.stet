@@ -66,6 +66,8 @@ pub fn Schedule.spells_of(self, step: Size) -> [Spell] {
   @spells[from..@spells.partition_point(spell => spell.step <= step)]
 }
 
+// The steps before `at` have the spells that they need, step `at` has those of its first `done`
+// activities, and there are no others.
 spec fn has_spells_up_to(steps: [Step], spells: [Spell], at: Int, done: Int) -> Bool {
   (every spell in spells {
     spell.step < at or (spell.step == at and Int(spell.activity) < done)
