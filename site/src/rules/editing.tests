@@ -41,6 +41,19 @@ test "deleting the cut that closes a circle leaves none behind" {
   expect suggest.candidates(mended).size == 24
 }
 
+test "Op 20 still waits for all of Op 10 when the deleted cut was in a circle with some of it" {
+  // Finishing the pocket is told to wait for the cut that faces off the stock, which holds it.
+  tangled = with_cut(bracket, Cut { ..bracket.cut(5), after: [2, 3, 4, 10] })
+  steps = regroup(without_cut(tangled, tangled.cut(10)), Grouping {
+    nesting: each(nesting.all_nestings()),
+  })
+
+  for part in 1..=4 {
+    clampings = steps.filter(step => step.part == part).map(step => step.cut.clamping)
+    expect clampings == List.filled(9, 1) + List.filled(3, 2)
+  }
+}
+
 test "a written wait is passed on even in a circle" {
   clip = examples.faulty_clip()
   polish = Cut { ..clip.cut(5), id: 6, after: [5] }
