@@ -1,7 +1,7 @@
 // Changes to a job. Each returns a new job, in which nothing refers to what has gone.
 import ./job { Clamping, Cut, Id, Job, Surface, Tool }
 import ./nesting { Level }
-import ./order { has_circle, must_precede }
+import ./order { holds_up, must_precede }
 
 // The two jobs have the same cuts, and each waits for the same others.
 spec fn has_same_order(job: Job, changed: Job) -> Bool {
@@ -75,17 +75,15 @@ pub fn without_cut(job: Job, gone: Cut) -> Job {
 }
 
 // `is_bound` is whether the second cut waits for the first, once `gone` has been deleted. It has to
-// if it did directly, or by way of `gone`, and otherwise it mustn't. That's left open only where
-// the job has a circle, and one of the two waits by way of `gone` came from a surface.
+// if it did directly, or by way of `gone`, and otherwise it mustn't. But two cuts that each waited
+// for the other were in no order, so they keep a wait by way of `gone` only if it was all written.
 spec fn is_rightly_bound(job: Job, gone: Cut, first: Cut, second: Cut, is_bound: Bool) -> Bool {
   was_indirect =
     first.id != second.id and must_precede(job, first, gone) and must_precede(job, gone, second)
   was_written = gone.after.has(first.id) and second.after.has(gone.id)
-  is_bound == (must_precede(job, first, second) or was_indirect)
-    or (was_indirect
-      and not was_written
-      and not must_precede(job, first, second)
-      and has_circle(job))
+  is_bound
+    == (must_precede(job, first, second)
+      or (was_indirect and (was_written or not holds_up(job, second, first))))
 }
 
 fn rewired(job: Job, gone: Cut, behind: [Cut], cut: Cut) -> Cut {

@@ -60,8 +60,7 @@ test "a written wait is passed on even in a circle" {
   expect without_cut(with_cut(clip, polish), clip.cut(5)).cut(6).after == [3, 4]
 }
 
-// The pairs of cuts that can only be made one way round, however indirectly that comes about.
-fn forced_pairs(job: Job) -> List<(Id, Id)> {
+fn direct_pairs(job: Job) -> Set<(Id, Id)> {
   var pairs = Set<(Id, Id)>()
   for first in job.cuts {
     for second in job.cuts {
@@ -72,6 +71,12 @@ fn forced_pairs(job: Job) -> List<(Id, Id)> {
     }
   }
 
+  pairs
+}
+
+// The pairs of cuts that can only be made one way round, however indirectly that comes about.
+fn forced_pairs(job: Job) -> List<(Id, Id)> {
+  var pairs = direct_pairs(job)
   all = ids(job.cuts)
   for middle in all {
     for first in all {
@@ -91,6 +96,22 @@ test "deleting a cut leaves the others bound just as they were" (sketch: Sketch,
   gone = sketched.cuts.get(choice % 8) else return
   expect forced_pairs(without_cut(sketched, gone))
     == forced_pairs(sketched).filter(((first, last)) => first != gone.id and last != gone.id)
+}
+
+// Generated circles nearly always take in every cut, so these come of one wrong wait in a real job.
+test "with a circle too, a deletion frees no two cuts that had an order, and ties no others" {
+  (mistaken, awaited) = (bracket.cut(each(1..=9)), bracket.cut(each(10..=13)))
+  tangled = with_cut(bracket, Cut { ..mistaken, after: mistaken.after + [awaited.id] })
+  (waits, before) = (direct_pairs(tangled), forced_pairs(tangled))
+  for gone in tangled.cuts {
+    after = forced_pairs(without_cut(tangled, gone))
+    expect after.all(pair => before.has(pair))
+    for (first, last) in before {
+      if waits.has((first, gone.id)) and waits.has((gone.id, last)) {
+        expect after.has((first, last)) or before.has((last, first))
+      }
+    }
+  }
 }
 
 test "any cut can be deleted, even from a circle" (sketch: Sketch, choice: Choice) {

@@ -77,9 +77,24 @@ fn is_free(job: Job, cut: Cut, waiting: [Cut]) -> Bool {
   not waiting.any(other => must_precede(job, other, cut))
 }
 
+// Whatever waits for one of these cuts is among them.
+spec fn has_all_that_wait(job: Job, cuts: [Cut]) -> Bool {
+  every cut in job.cuts {
+    cuts.has(cut) or every other in cuts { not must_precede(job, other, cut) }
+  }
+}
+
+// The last cut is the first, or waits for it, however indirectly.
+pub spec fn holds_up(job: Job, first: Cut, last: Cut) -> Bool {
+  every cuts: List<Cut> {
+    if cuts.has(first) and has_all_that_wait(job, cuts) { cuts.has(last) }
+  }
+}
+
 // Returns this cut and all that wait for it, however indirectly.
 pub fn held_up_by(job: Job, start: Cut) -> List<Cut> {
   proved require job.cuts.has(start)
+  claim every cut in job.cuts { result.has(cut) == holds_up(job, start, cut) }
   claim result.has(start)
   claim if not is_free(job, start, result) { has_circle(job) }
 
@@ -90,8 +105,12 @@ pub fn held_up_by(job: Job, start: Cut) -> List<Cut> {
       job.cuts.has(other) and (other == start or not is_free(job, other, found))
     }
 
+    invariant found.has(start) and every other in found { holds_up(job, start, other) }
+
     found.push(cut)
   }
+
+  prove has_all_that_wait(job, found)
 
   // Each of the others waits for one of these, so if the first does too, they make a circle.
   prove if not is_free(job, start, found) { is_circle(job, found) }
