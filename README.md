@@ -59,11 +59,11 @@ a sequence safe, and charges.stet what it should be charged.
    it (`lines`). The sheet's rows have each step once and in order too, with its cut, part, tool,
    position and time, and as many instructions as it needs. A change of tool names the right one
    (`step_rows`). The sheet has the tools that are used, and how often each is loaded (`tool_rows`).
-10. Deleting a cut leaves the others in the order that they had to follow, and makes up no wait. If
-    the job has a circle, that's proved for all but the waits that a surface passed through the
-    deleted cut (`without_cut`). Saving or moving a cut changes no other, and a drop in the outline
-    changes nothing that a cut comes after or removes (`with_cut`, `with_cut_before`, `after_drop`).
-    Editing a tool or a surface leaves the order as it was.
+10. Deleting a cut leaves the others in the order that they had to follow, and makes up no wait. A wait
+    is dropped only between two cuts that each waited for the other, as the next section says
+    (`without_cut`). Saving or moving a cut changes no other, and a drop in the outline changes
+    nothing that a cut comes after or removes (`with_cut`, `with_cut_before`, `after_drop`). Editing
+    a tool or a surface leaves the order as it was.
 
 The proofs stop at what the rules return, and say nothing of a call that panics. Regrouping is
 proved not to, given the stack for its four levels. The rest are only tested for that.
@@ -77,8 +77,7 @@ These are only tested:
 - A group's time, a saving as a percentage, and how a time is written and read.
 - On the sheet: when a step starts, each tool's cuts and time, and the words for clamping and
   rotating. A test follows those instructions on generated jobs.
-- Where a moved cut lands, that a drop leaves the other cuts' tools and clampings alone, and which
-  waits are dropped when a cut is deleted from a job with a circle.
+- Where a moved cut lands, and that a drop leaves the other cuts' tools and clampings alone.
 - That the forms pass on what was typed, and files and Undo.
 
 The generated jobs have up to 8 cuts and 12 parts, with four clampings, four tools and three
@@ -104,9 +103,9 @@ knows nothing of tool paths or collisions, and the bracket in the picture is a s
   tabs away, mark only the last as removing them, and have it come after the others.
 - A part that has been cut free is taken to be lifted off, at no cost, before the table turns again.
 - Deleting a cut passes what it waited for to the cuts that waited for it. A wait that came from a
-  clamping surface is passed on too, and then shows under "Must come after". But a wait for a cut
-  that was in a circle with the deleted one is passed on only if it was written on both sides, so
-  that deleting a cut can still break a circle.
+  clamping surface is passed on too, and then shows under "Must come after". But between two cuts
+  that were both in a circle with the deleted one, a wait is passed on only if it was written on
+  both sides, so that deleting a cut can still break a circle.
 - Any other wait that comes from a surface follows the job. It goes if the cut moves to a clamping
   that doesn't grip that surface, or if the surface is no longer gripped or removed.
 - A tool, a clamping or a surface can't be deleted while it's in use.

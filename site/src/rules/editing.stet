@@ -69,8 +69,7 @@ pub fn without_cut(job: Job, gone: Cut) -> Job {
     }
   }
 
-  behind = order.held_up_by(job, gone)
-  cuts = job.cuts.filter(cut => cut.id != gone.id).map(cut => rewired(job, gone, behind, cut))
+  cuts = job.cuts.filter(cut => cut.id != gone.id).map(cut => rewired(job, gone, cut))
   Job { ..job, cuts }
 }
 
@@ -86,28 +85,30 @@ spec fn is_rightly_bound(job: Job, gone: Cut, first: Cut, second: Cut, is_bound:
       or (was_indirect and (was_written or not holds_up(job, second, first))))
 }
 
-fn rewired(job: Job, gone: Cut, behind: [Cut], cut: Cut) -> Cut {
+fn rewired(job: Job, gone: Cut, cut: Cut) -> Cut {
   claim result == Cut { ..cut, after: result.after }
   claim every first in job.cuts {
     if first.id != gone.id {
       result.after.has(first.id)
-        == (cut.after.has(first.id) or inherits(job, gone, behind, cut, first))
+        == (cut.after.has(first.id) or inherits(job, gone, cut, first, holds_up(job, cut, first)))
     }
   }
 
-  inherited = job.cuts.filter(first => inherits(job, gone, behind, cut, first))
+  if not must_precede(job, gone, cut) { return cut }
+  behind = order.held_up_by(job, cut)
+  inherited = job.cuts.filter(first => inherits(job, gone, cut, first, behind.has(first)))
   Cut { ..cut, after: cut.after.filter(id => id != gone.id) + inherited.map(first => first.id) }
 }
 
-// `behind` is all that the deleted cut held up. One of those that it also waited for was in a
-// circle with it, and writing that wait down would keep a circle that the deletion should break.
-fn inherits(job: Job, gone: Cut, behind: [Cut], cut: Cut, first: Cut) -> Bool {
+// `is_mutual` is whether `first` also waits for `cut`, however indirectly. Writing the wait down
+// would then keep a circle that the deletion should break.
+fn inherits(job: Job, gone: Cut, cut: Cut, first: Cut, is_mutual: Bool) -> Bool {
   if first.id == cut.id or cut.after.has(first.id) { return false }
   if cut.after.has(gone.id) and gone.after.has(first.id) { return true }
   must_precede(job, first, gone)
     and must_precede(job, gone, cut)
     and not must_precede(job, first, cut)
-    and not behind.has(first)
+    and not is_mutual
 }
 
 // These three return none while the thing is in use. A job keeps at least one tool and one

@@ -93,26 +93,16 @@ pub spec fn holds_up(job: Job, first: Cut, last: Cut) -> Bool {
 
 // Returns this cut and all that wait for it, however indirectly.
 pub fn held_up_by(job: Job, start: Cut) -> List<Cut> {
-  proved require job.cuts.has(start)
   claim every cut in job.cuts { result.has(cut) == holds_up(job, start, cut) }
-  claim result.has(start)
-  claim if not is_free(job, start, result) { has_circle(job) }
+  claim result.has(start) and has_all_that_wait(job, result)
 
   var found: List<Cut> = [start]
   while job.cuts.first_where(cut => not found.has(cut) and not is_free(job, cut, found))
       is some(cut) {
-    invariant every other in found {
-      job.cuts.has(other) and (other == start or not is_free(job, other, found))
-    }
-
     invariant found.has(start) and every other in found { holds_up(job, start, other) }
 
     found.push(cut)
   }
 
-  prove has_all_that_wait(job, found)
-
-  // Each of the others waits for one of these, so if the first does too, they make a circle.
-  prove if not is_free(job, start, found) { is_circle(job, found) }
   found
 }
