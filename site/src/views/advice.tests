@@ -60,6 +60,17 @@ test "a covered face is sent to another clamping, and an end to none" {
   expect tab.is_visible("No clamping in this job reaches that face.")
 }
 
+test "a cut isn't sent back to a clamping whose surface has gone by then" {
+  // Only Op 10 reaches the top, but the chamfer has to wait until the stock has been faced off.
+  bracket = examples.hinge_bracket()
+  cuts = bracket.cuts.map(cut => if cut.id == 12 { Cut { ..cut, face: :top } } else { cut })
+  tab = open_job(Job { ..bracket, cuts })
+  expect tab.texts(css(".remedies > *")) == [
+    "In any clamping that reaches that face, no order of these cuts could work.",
+    "Edit the cut",
+  ]
+}
+
 test "the two usual ways are always at hand, with their times" {
   tab = open_tab("/")
   expect tab.texts(css(".usual-ways strong")) == ["58:42", "40:51"]
