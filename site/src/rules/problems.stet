@@ -1,7 +1,8 @@
 // Finds what would go wrong at the machine.
+import ./editing { with_cut }
 import ./faces { Position }
 import ./job { Cut, Id, Job }
-import ./order { Step, is_held_by }
+import ./order { Step, has_circle, is_held_by }
 import ./regroup { is_complete }
 import ./safety { is_safe }
 
@@ -246,6 +247,11 @@ pub fn within_reach(job: Job, cut: Cut) -> Cut? {
   claim if result is some(moved) { is_reachable(job, moved) and moved.face == cut.face }
   claim if result is some(moved) {
     moved == Cut { ..cut, clamping: moved.clamping, position: moved.position }
+  }
+
+  // A cut is never sent to a clamping that would leave the job with no safe sequence.
+  claim if result is some(moved) and moved.clamping != cut.clamping {
+    not has_circle(with_cut(job, moved))
   }
 
   claim if result is none {

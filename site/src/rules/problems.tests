@@ -1,6 +1,7 @@
 import ./examples
 import ./nesting { Grouping }
 import ./regroup { regroup }
+import ./sketches { Sketch, job_of }
 
 const bracket = examples.hinge_bracket()
 const clip = examples.faulty_clip()
@@ -43,4 +44,13 @@ test "a cut is brought within reach by turning the table, or else by another cla
   flipped_lug = Cut { ..bracket.cut(3), clamping: 2 }
   expect within_reach(bracket, flipped_lug) == Cut { ..flipped_lug, position: :a270 }
   expect within_reach(bracket, Cut { ..underside, face: :left }) is none
+}
+
+test "no remedy spoils a job that could be made safely" (sketch: Sketch) {
+  job = job_of(Sketch { ..sketch, parts: 1, may_circle: false })
+  for cut in job.cuts {
+    moved = within_reach(job, cut) else continue
+    expect problems_of(with_cut(job, moved), nesting.each_part_in_turn)
+      .all(problem => problem is :unreachable(other) and other != cut.id)
+  }
 }
