@@ -52,7 +52,9 @@ a sequence safe, and charges.stet what it should be charged.
    once. The list is empty exactly when the sequence is safe and every face is in reach, and that
    list decides between the all-clear and "Do not run this sequence" (`review`).
 7. A face is in reach exactly when the table's position turns it up to the spindle, and the cut's
-   clamping doesn't cover it (`reaches`, `is_reachable`).
+   clamping doesn't cover it (`reaches`, `is_reachable`). The remedy that's offered brings the face
+   within reach, and moves the cut to another clamping only if some sequence would then be safe.
+   There's a remedy whenever those two allow one (`within_reach`).
 8. Suggestions take less than the time that they're asked to beat, and if any candidate does, the
    quickest is the first of them (`quicker_than`).
 9. The outline's lines have each step once and in order, and a group has only steps that belong in

@@ -77,6 +77,27 @@ fn is_free(job: Job, cut: Cut, waiting: [Cut]) -> Bool {
   not waiting.any(other => must_precede(job, other, cut))
 }
 
+pub fn can_be_ordered(job: Job) -> Bool {
+  claim result == not has_circle(job)
+
+  var waiting = copy job.cuts
+  while waiting.find_where(cut => is_free(job, cut, waiting)) is some(at) {
+    invariant every cut in waiting { job.cuts.has(cut) }
+
+    // No cut of a circle ever comes free.
+    invariant every cuts: List<Cut> {
+      if is_circle(job, cuts) {
+        every cut in cuts { waiting.has(cut) }
+      }
+    }
+
+    _ = waiting.remove(at)
+  }
+
+  prove waiting.is_empty() or is_circle(job, waiting)
+  waiting.is_empty()
+}
+
 // Whatever waits for one of these cuts is among them.
 spec fn has_all_that_wait(job: Job, cuts: [Cut]) -> Bool {
   every cut in job.cuts {

@@ -256,14 +256,21 @@ pub fn within_reach(job: Job, cut: Cut) -> Cut? {
 
   claim if result is none {
     every clamping in job.clampings {
-      every position: Position { not clamping.seating.reaches(cut.face, position) }
+      every position: Position {
+        if with_cut(job, Cut { ..cut, clamping: clamping.id, position }) returns changed {
+          not clamping.seating.reaches(cut.face, position)
+            or (clamping.id != cut.clamping and has_circle(changed))
+        }
+      }
     }
   }
 
   for clamping in job.clampings.sorted_by(clamping => clamping.id != cut.clamping) {
-    if clamping.seating.position_for(cut.face) is some(position) {
-      return Cut { ..cut, clamping: clamping.id, position }
-    }
+    position = clamping.seating.position_for(cut.face) else continue
+    moved = Cut { ..cut, clamping: clamping.id, position }
+
+    // Turning the table changes no wait, but another clamping holds the part by other surfaces.
+    if clamping.id == cut.clamping or order.can_be_ordered(with_cut(job, moved)) { return moved }
   }
 
   none

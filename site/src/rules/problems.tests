@@ -1,4 +1,5 @@
 import ./examples
+import ./job { Clamping }
 import ./nesting { Grouping }
 import ./regroup { regroup }
 import ./sketches { Sketch, job_of }
@@ -44,6 +45,13 @@ test "a cut is brought within reach by turning the table, or else by another cla
   flipped_lug = Cut { ..bracket.cut(3), clamping: 2 }
   expect within_reach(bracket, flipped_lug) == Cut { ..flipped_lug, position: :a270 }
   expect within_reach(bracket, Cut { ..underside, face: :left }) is none
+}
+
+test "a remedy passes over a clamping whose surface has gone, for one that still holds the part" {
+  chamfer = Cut { ..bracket.cut(12), face: :top }
+  upright_on_tabs = Clamping { ..bracket.clamping(1), id: 3, grips: bracket.clamping(2).grips }
+  job = editing.with_clamping(with_cut(bracket, chamfer), upright_on_tabs)
+  expect within_reach(job, chamfer) == Cut { ..chamfer, clamping: 3 }
 }
 
 test "no remedy spoils a job that could be made safely" (sketch: Sketch) {

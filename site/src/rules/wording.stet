@@ -50,6 +50,14 @@ pub fn why_out_of_reach(job: Job, cut: Cut) -> Text {
   "{start}, but {cut.position.label} turns the {shown} to the spindle"
 }
 
+pub fn why_no_remedy(job: Job, cut: Cut) -> Str {
+  if job.clampings.any(clamping => clamping.seating.position_for(cut.face) is not none) {
+    "In any clamping that reaches that face, no order of these cuts could work."
+  } else {
+    "No clamping in this job reaches that face."
+  }
+}
+
 pub fn reach(seated: Seating) -> Text {
   reached = Position.all.filter_map(position => {
     face = seated.facing_spindle(position)

@@ -75,7 +75,7 @@ view Remedy(cut: Cut) {
       }
     </button>
   } else {
-    <p>"No clamping in this job reaches that face."</p>
+    <p>{wording.why_no_remedy(plan.job, cut)}</p>
   }
 }
 
