@@ -50,3 +50,12 @@ test "a time that can't be read and a blank name are turned down" {
   enter(tab, "Job name", "Rib 7")
   expect tab.texts(css("h1")) == ["Rib 7"]
 }
+
+test "a time that has just been typed is on the sheet that the keyboard prints" {
+  tab = open_bracket()
+  tab.type("Tool change", "1:00")
+  tab.press("control+p")
+
+  // The run was 40:51, and each of its seven tool changes takes 46 s more.
+  expect tab.texts(css(".title-block dd"))[3] == "46:13"
+}
