@@ -1,5 +1,7 @@
 import test_tabs { BrowserTab, css, role }
 import ../rules/examples
+import ../rules/job { Machine }
+import ../state/commands
 import ./pages { open_job, saved_job }
 
 with test_tabs
@@ -58,4 +60,24 @@ test "a time that has just been typed is on the sheet that the keyboard prints" 
 
   // The run was 40:51, and each of its seven tool changes takes 46 s more.
   expect tab.texts(css(".title-block dd"))[3] == "46:13"
+}
+
+test "no shortcut or button loses what's being typed in a setting" {
+  set_time_limit(180s)
+  chords = commands.all.filter_map(command => command.keys.strip_prefix("mod+"))
+
+  // In a field, Undo and Redo are the field's own.
+  keys = chords.filter(chord => not chord.ends_with("z")).map(chord => "control+{chord}")
+  way = each(keys + ["Plan", "Print the setup sheet", "Download the job", "Add a cut"])
+  tab = open_job(examples.blank())
+  for field in ["Job name", "Tool change", "Quarter turn", "Move to a part"] {
+    tab.reload()
+    tab.click(role(:tab, "Job"))
+    tab.type(field, "41")
+    if keys.has(way) { tab.press(way) } else { tab.click(way) }
+  }
+
+  job = saved_job(tab)
+  expect job.name == "41"
+  expect job.machine == Machine { tool_change: 41, quarter_turn: 41, travel: 41 }
 }
