@@ -8,6 +8,8 @@ pub table Screen | label: Str {
   sheet          | "Setup sheet"
 }
 
+pub const print_button = "print"
+
 pub var current = Screen.plan
 
 pub fn show(screen: Screen) {
@@ -18,6 +20,9 @@ pub fn show(screen: Screen) {
 pub action print_sheet() {
   skip if running
 
+  // A setting is saved as its field is left, which doesn't happen if the field is just removed.
+  Window.focus(print_button)
+  await next_draw()
   show(:sheet)
   await next_draw()
   Window.print()

@@ -71,10 +71,10 @@ test "no shortcut or button loses what's being typed in a setting" {
   way = each(keys + ["Plan", "Print the setup sheet", "Download the job", "Add a cut"])
   tab = open_job(examples.blank())
   for field in ["Job name", "Tool change", "Quarter turn", "Move to a part"] {
-    tab.reload()
     tab.click(role(:tab, "Job"))
     tab.type(field, "41")
     if keys.has(way) { tab.press(way) } else { tab.click(way) }
+    if tab.is_visible("Cancel") { tab.click("Cancel") }
   }
 
   job = saved_job(tab)
