@@ -44,6 +44,16 @@ test "every step is on the sheet, with what to do before it" {
     == ["Clamp parts 1, 2, 3, 4 for Op 20, on tabs", "Change to T1 Ø50 face mill"]
 }
 
+test "the sheet says to lift off a part that has been cut free, before the table turns" {
+  clip = examples.faulty_clip()
+  cuts: List<Cut> = [clip.cut(1), clip.cut(2), clip.cut(4)]
+  tab = open_job(Job { ..clip, parts: 2, cuts }, grouping: nesting.each_part_in_turn)
+  tab.click(role(:tab, "Setup sheet"))
+  expect step_cells(tab, 5)[2..5] == ["Rotate to A90°", "Mill the slot", "2"]
+  expect step_cells(tab, 3)[3]
+    == "Cut the tabs (removes Tabs) Part 1 is now loose. Lift it off before the table turns."
+}
+
 test "a sheet with problems says not to run it, and marks the steps" {
   tab = open_sheet(examples.faulty_clip())
   expect tab.is_visible("Do not run this sequence") and tab.count(css(".warnings li")) == 2
