@@ -1,7 +1,7 @@
 import test_tabs { BrowserTab, css, role }
 import ../rules/examples
 import ../rules/faces { Face }
-import ../rules/job { Cut, Job }
+import ../rules/job { Clamping, Cut, Job }
 import ../rules/nesting { Grouping }
 import ./pages { open_job }
 
@@ -52,6 +52,30 @@ test "the sheet says to lift off a part that has been cut free, before the table
   expect step_cells(tab, 5)[2..5] == ["Rotate to A90°", "Mill the slot", "2"]
   expect step_cells(tab, 3)[3]
     == "Cut the tabs (removes Tabs) Part 1 is now loose. Lift it off before the table turns."
+}
+
+test "a part is called loose at just the steps that take away any of what holds it" {
+  bracket = examples.hinge_bracket()
+  choices: List<List<Int>> = [[], [1], [2], [1, 2]]
+  clampings =
+    List.filled_by(4, at => Clamping { ..bracket.clamping(1), id: at, grips: choices[at] })
+  cuts = List.filled_by(16, at => Cut {
+    ..bracket.cut(1),
+    id: at,
+    name: "Cut {at}",
+    clamping: at / 4,
+    removes: choices[at % 4],
+  })
+
+  tab = open_sheet(Job { ..bracket, parts: 2, clampings, cuts })
+  (cells, parts) =
+    (tab.texts(css(".steps td:nth-child(4)")), tab.texts(css(".steps td:nth-child(5)")))
+  expect cells.size == 32
+  for at, cell in cells {
+    id = cell.split(' ').list()[1].to_int() else panic("this isn't a cut's name")
+    is_freed = choices[id / 4].any(grip => choices[id % 4].has(grip))
+    expect cell.contains("Part {parts[at]} is now loose.") == is_freed
+  }
 }
 
 test "a sheet with problems says not to run it, and marks the steps" {
