@@ -59,8 +59,9 @@ a sequence safe, and charges.stet what it should be charged.
    quickest is the first of them (`quicker_than`).
 9. The outline's lines have each step once and in order, and a group has only steps that belong in
    it (`lines`). The sheet's rows have each step once and in order too, with its cut, part, tool,
-   position and time, and as many instructions as it needs. A change of tool names the right one
-   (`step_rows`). The sheet has the tools that are used, and how often each is loaded (`tool_rows`).
+   position and time, and as many instructions as it needs. A change of tool names the right one,
+   and a row is marked exactly when its cut frees the part (`step_rows`). The sheet has the tools
+   that are used, and how often each is loaded (`tool_rows`).
 10. Deleting a cut leaves the others in the order that they had to follow, and makes up no wait. A wait
     is dropped only between two cuts that each waited for the other, as the next section says
     (`without_cut`). Saving or moving a cut changes no other, and a drop in the outline changes
@@ -103,7 +104,8 @@ knows nothing of tool paths or collisions, and the bracket in the picture is a s
 - A required order holds within each part. One part never waits for another.
 - A cut may remove the surface that holds it, as cutting the tabs does. So if several cuts take the
   tabs away, mark only the last as removing them, and have it come after the others.
-- A part that has been cut free is taken to be lifted off, at no cost, before the table turns again.
+- When a cut frees its part, the sheet says to lift that off before the table turns. That's not
+  charged any time.
 - Deleting a cut passes what it waited for to the cuts that waited for it. A wait that came from a
   clamping surface is passed on too, and then shows under "Must come after". But between two cuts
   that were both in a circle with the deleted one, a wait is passed on only if it was written on

@@ -14,6 +14,7 @@ pub data StepRow {
   changes: List<Text>,
   cut: Text,
   removes: Text,
+  frees_part: Bool,  // The cut takes away some of what holds the part while it's made.
   part: Int,
   tool: Text,
   position: Text,
@@ -68,6 +69,14 @@ pub fn step_rows(job: Job, schedule: Schedule) -> List<StepRow> {
       and tells_changes(job, schedule.steps, at, row.changes)
   }
 
+  // No part comes loose without a warning, and no other step has one.
+  claim every at, row in result {
+    row.frees_part == any clamping in job.clampings {
+      clamping.id == schedule.steps[at].cut.clamping
+        and clamping.grips.any(grip => schedule.steps[at].cut.removes.has(grip))
+    }
+  }
+
   List.filled_by(schedule.steps.size, at => {
     step = schedule.steps[at]
     StepRow {
@@ -76,6 +85,7 @@ pub fn step_rows(job: Job, schedule: Schedule) -> List<StepRow> {
       changes: changes_before(job, schedule, at),
       cut: step.cut.name,
       removes: job.surface_names(step.cut.removes),
+      frees_part: step.cut.removes.any(surface => order.is_held_by(job, step.cut.value, surface)),
       part: step.part,
       tool: "T{job.tool(step.cut.tool).number}",
       position: step.cut.position.label,

@@ -134,6 +134,9 @@ view StepTable() {
 view CutCell(row: StepRow) {
   {row.cut}
   if not row.removes.is_empty() { <em>" (removes {row.removes})"</em> }
+  if row.frees_part {
+    <b>"Part {row.part} is now loose. Lift it off before the table turns."</b>
+  }
   if plan.problems_by_step.get(row.number - 1)?.first() is some(problem) {
     <b class="flag">"⚠ {wording.headline(problem)}"</b>
   }

@@ -38,8 +38,8 @@ test "every step is on the sheet, with what to do before it" {
   expect tab.count(css(".steps .tick-box")) == 52
   expect step_cells(tab, 5)
     == ["5", "4:59", "Change to T2 Ø12 rougher", "Rough the pocket", "4", "T2", "A0°", "1:35", ""]
-  expect step_cells(tab, 52)
-    == ["52", "40:31", "", "Cut the tabs (removes Tabs)", "4", "T3", "A0°", "0:20", ""]
+  last_cut = "Cut the tabs (removes Tabs) Part 4 is now loose. Lift it off before the table turns."
+  expect step_cells(tab, 52) == ["52", "40:31", "", last_cut, "4", "T3", "A0°", "0:20", ""]
   expect tab.texts(css(".steps tbody tr:nth-child(37) b"))
     == ["Clamp parts 1, 2, 3, 4 for Op 20, on tabs", "Change to T1 Ø50 face mill"]
 }
