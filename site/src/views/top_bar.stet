@@ -50,7 +50,12 @@ pub view TopBar() {
       >
         <Icon name={icons.info}/>
       </button>
-      <button id={screens.print_button} class="primary" aria-label="Print the setup sheet" on.click={screens.print_sheet()}>
+      <button
+        id={screens.print_button}
+        class="primary"
+        aria-label="Print the setup sheet"
+        on.click={screens.print_sheet()}
+      >
         <Icon name={icons.printer}/><span>"Print sheet"</span>
       </button>
     </div>
