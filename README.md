@@ -58,15 +58,17 @@ a sequence safe, and charges.stet what it should be charged.
 8. Suggestions take less than the time that they're asked to beat, and if any candidate does, the
    quickest is the first of them (`quicker_than`).
 9. The outline's lines have each step once and in order, and a group has only steps that belong in
-   it (`lines`). The sheet's rows have each step once and in order too, with its cut, part, tool,
-   position and time, and as many instructions as it needs. A change of tool names the right one,
-   and a row is marked exactly when its cut frees the part (`step_rows`). The sheet has the tools
-   that are used, and how often each is loaded (`tool_rows`).
+   it (`lines`, `groups_go_by_their_level`). The sheet's rows have each step once and in order too,
+   with its cut, part, tool, position and time, and as many instructions as it needs. A change of
+   tool names the right one, and a row is marked exactly when its cut frees the part (`step_rows`).
+   The sheet has the tools that are used, each by its own number and name, and how often each is
+   loaded (`tool_rows`).
 10. Deleting a cut leaves the others in the order that they had to follow, and makes up no wait. A wait
     is dropped only between two cuts that each waited for the other, as the next section says
     (`without_cut`). Saving or moving a cut changes no other, and a drop in the outline changes
-    nothing that a cut comes after or removes (`with_cut`, `with_cut_before`, `after_drop`). Editing
-    a tool or a surface leaves the order as it was.
+    nothing that a cut comes after or removes (`with_cut`, `with_cut_before`, `after_drop`). Saving
+    a tool, a clamping or a surface leaves the rest of the job as it was, and only a clamping can
+    change the order.
 
 The proofs stop at what the rules return, and say nothing of a call that panics. Regrouping is
 proved not to, given the stack for its four levels. The rest are only tested for that.

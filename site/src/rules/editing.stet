@@ -28,12 +28,14 @@ pub fn with_cut(job: Job, cut: Cut) -> Job {
 
 pub fn with_tool(job: Job, tool: Tool) -> Job {
   claim has_same_order(job, result) and result.tools.has(tool)
+  claim result == Job { ..job, tools: result.tools }
+  claim every other in job.tools { other.id == tool.id or result.tools.has(other) }
 
   Job { ..job, tools: put(job.tools, tool, other => other.id == tool.id) }
 }
 
 pub fn with_clamping(job: Job, clamping: Clamping) -> Job {
-  claim result.cuts == job.cuts and result.clampings.has(clamping)
+  claim result == Job { ..job, clampings: result.clampings } and result.clampings.has(clamping)
   claim every other in job.clampings { other.id == clamping.id or result.clampings.has(other) }
 
   Job { ..job, clampings: put(job.clampings, clamping, other => other.id == clamping.id) }
@@ -41,6 +43,8 @@ pub fn with_clamping(job: Job, clamping: Clamping) -> Job {
 
 pub fn with_surface(job: Job, surface: Surface) -> Job {
   claim has_same_order(job, result) and result.surfaces.has(surface)
+  claim result == Job { ..job, surfaces: result.surfaces }
+  claim every other in job.surfaces { other.id == surface.id or result.surfaces.has(other) }
 
   Job { ..job, surfaces: put(job.surfaces, surface, other => other.id == surface.id) }
 }

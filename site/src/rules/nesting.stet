@@ -36,6 +36,17 @@ pub fn Level.group_of(self, step: Step) -> Int {
   }
 }
 
+pub proof fn groups_go_by_their_level(first: Step, second: Step) {
+  claim every level: Level {
+    (level.group_of(first) == level.group_of(second)) == match level {
+      :clamping => first.cut.clamping == second.cut.clamping
+      :position => first.cut.position == second.cut.position
+      :tool => first.cut.tool == second.cut.tool
+      :part => first.part == second.part
+    }
+  }
+}
+
 const nestings: List<Nesting> = arrangements(Level.all).map(levels => Nesting(levels))
 
 pub fn all_nestings() -> List<Nesting> {

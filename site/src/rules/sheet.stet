@@ -34,6 +34,12 @@ pub fn tool_rows(job: Job, schedule: Schedule) -> List<ToolRow> {
     row.loads == loads_needed(schedule.steps, row.id, schedule.steps.size)
   }
 
+  claim every row in result {
+    any tool in job.tools {
+      tool.id == row.id and row.label == "T{tool.number} {tool.name}"
+    }
+  }
+
   job.tools
     .sorted_by(tool => tool.number)
     .filter(tool => schedule.steps.any(step => step.cut.tool == tool.id))
@@ -49,6 +55,7 @@ spec fn loads_needed(steps: [Step], tool: Id, end: Int) -> Int {
 
 fn tool_row(tool: Tool, steps: [Step]) -> ToolRow {
   claim result.id == tool.id and result.loads == loads_needed(steps, tool.id, steps.size)
+  claim result.label == "T{tool.number} {tool.name}"
 
   var row = ToolRow { id: tool.id, label: tool.label(), cuts: 0, loads: 0, seconds: 0 }
   for at, step in steps {
