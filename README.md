@@ -12,6 +12,30 @@ only been tried in Chromium.
     stet test           # runs the tests, most of the page's in Chromium
     stet release        # writes the site to site/dist
 
+## Open questions for the owner
+
+The brief doesn't settle these. The first could spoil a part, so answer it before a release.
+
+1. **Should clampings have an order of their own?** They have none, and no cut is known to make a
+   surface. Add a cut to the example's Op 20 with nothing under "Must come after", and four nestings
+   make it before any of Op 10, held by tabs that may not exist yet, with the all-clear. The same
+   goes for a cut that's moved to Op 20. A surface could name the cut that makes it, or each
+   clamping could wait for the one above it, which would rule out going back to one.
+2. **Should several cuts be able to remove one surface?** If "Cut the left tab" and "Cut the right
+   tab" both remove Tabs, the page says that no order can work. Only the last may be marked, and
+   the form doesn't say so. A surface could instead last until all its removers are done.
+3. **Should lifting off a loose part, and turning back to A0° to clamp, take time?** Neither is
+   charged, which flatters a nesting that needs more of them.
+4. **Should a circle be named?** The page says only that there is one. The sequence that it shows
+   may then break waits outside the circle too, and so flag cuts that aren't at fault.
+5. **Should the search go beyond the 24 nestings?** When every group that's left has to wait, the
+   first as written is split, though another choice may save a change: a job that could run T2 T1
+   T3 T2 gets T1 T2 T1 T3 T2. For a like reason, dragging a cut within its group can move the group.
+6. **Is it all right to lose work in these ways?** What's being typed is lost on a reload, and a
+   form's contents when another tab changes the job. A browser that's killed can lose its last
+   minute of saves. A file with a misspelled "after" or "removes" opens without those waits. Drafts
+   could be kept, and such files refused.
+
 ## Using it
 
 - **Plan.** Swap or drag the four levels, and the outline, the timeline and the totals follow. Press
@@ -21,8 +45,8 @@ only been tried in Chromium.
 - **Job** has the cuts, clampings, clamping surfaces (such as tabs), tools and the machine's times.
 - **Setup sheet** is what gets printed. A sheet that has a problem says not to run it.
 
-With **Keep the required order** on, a cut waits its turn, and a group is visited again if it has to
-be. With it off, groups run as they're written and whatever that breaks is flagged.
+With **Keep the required order** on, a cut waits its turn, and a group is visited again for the cuts
+that had to wait. With it off, groups run as they're written and whatever that breaks is flagged.
 
 The browser keeps one job, of 1 to 12 parts. Download and Open carry a job as a file. Undo
 goes back through the changes since the page was opened, unless another tab has made one. New has a
@@ -49,8 +73,7 @@ a sequence safe, and charges.stet what it should be charged.
    cuts wait for each other in a circle (`regroup`).
 6. A step is flagged for an unreachable face, for coming before a cut that it needs, or for coming
    after the removal of a surface that it's held by, exactly when that's so. Each problem is listed
-   once. The list is empty exactly when the sequence is safe and every face is in reach, and that
-   list decides between the all-clear and "Do not run this sequence" (`review`).
+   once. The list is empty exactly when the sequence is safe and every face is in reach (`review`).
 7. A face is in reach exactly when the table's position turns it up to the spindle, and the cut's
    clamping doesn't cover it (`reaches`, `is_reachable`). The remedy that's offered brings the face
    within reach, and moves the cut to another clamping only if some sequence would then be safe.
@@ -76,12 +99,14 @@ proved not to, given the stack for its four levels. The rest are only tested for
 These are only tested:
 
 - All that's drawn or printed, including that the page passes the right job to the rules, and the
-  right schedule to measure a saving from. One test reads a whole sequence back from the outline,
+  right schedule to measure a saving from, and that the list of problems decides between the
+  all-clear and "Do not run this sequence". One test reads a whole sequence back from the outline,
   the totals and the sheet. The sheet's print styles are tested, but not how it breaks into pages.
-- That groups stay together, and that the outline's lines have different ids, which its tree needs.
+- That groups stay together: on generated jobs where no cut has to wait, and otherwise only on the
+  examples. That the outline's lines have different ids, which its tree needs.
 - A group's time, a saving as a percentage, and how a time is written and read.
-- On the sheet: when a step starts, each tool's cuts and time, and the words for clamping and
-  rotating. A test follows those instructions on generated jobs.
+- On the sheet: when a step starts, each tool's cuts and time, the surfaces that a step removes, and
+  the words for clamping and rotating. A test follows those instructions on generated jobs.
 - Where a moved cut lands, and that a drop leaves the other cuts' tools and clampings alone.
 - That the forms pass on what was typed, and files and Undo.
 
