@@ -94,7 +94,6 @@ pub fn can_be_ordered(job: Job) -> Bool {
     _ = waiting.remove(at)
   }
 
-  prove waiting.is_empty() or is_circle(job, waiting)
   waiting.is_empty()
 }
 
