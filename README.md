@@ -86,8 +86,8 @@ a sequence safe, and charges.stet what it should be charged.
    tool names the right one, and a row is marked exactly when its cut frees the part (`step_rows`).
    The sheet has the tools that are used, each by its own number and name, and how often each is
    loaded (`tool_rows`).
-10. Deleting a cut leaves the others in the order that they had to follow, and makes up no wait. A wait
-    is dropped only between two cuts that each waited for the other, as the next section says
+10. Deleting a cut leaves the others in the order that they had to follow, and makes up no wait. A
+    wait is dropped only between two cuts that each waited for the other, as the next section says
     (`without_cut`). Saving or moving a cut changes no other, and a drop in the outline changes
     nothing that a cut comes after or removes (`with_cut`, `with_cut_before`, `after_drop`). Saving
     a tool, a clamping or a surface leaves the rest of the job as it was, and only a clamping can
