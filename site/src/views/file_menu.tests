@@ -49,6 +49,16 @@ test "a file that isn't a job changes nothing" {
   expect tab.has_text(css(".toasts"), "That file isn't a job") and tab.is_disabled("Undo")
 }
 
+test "a file with a misspelled name is refused, and the message has the name" {
+  tab = open_tab("/")
+  tab.click("Download the job")
+  text = tab.downloads()[0].body.utf8_lossy()
+  (above, some(below)) = text.cut_text("Ream the hinge bore") else panic("there's no such cut")
+  (fields, some(rest)) = below.cut_text("after") else panic("it has no waits")
+  open_file(tab, "{above}Ream the hinge bore{fields}afetr{rest}")
+  expect tab.is_disabled("Undo") and tab.has_text(css(".toasts"), "afetr")
+}
+
 test "a saved job that can't be read is reported" {
   tab = open_tab("/")
   tab.store(:local, "document", `{"job":7}`)
