@@ -14,6 +14,8 @@ pub fn starting_from(job: Job) -> Document {
   Document { job, grouping: Grouping { nesting: [:clamping, :part, :position, :tool] } }
 }
 
+pub fn from_file(text: Str) -> Document { json.decode<Document>(text) }
+
 var history = undo.History<Document>.new(max_steps: 200)
 
 live slot = storage.slot(

@@ -22,7 +22,7 @@ pub action open(file: File) {
   queue if running
 
   text = await Files.read_text(file) else ""
-  opened = json.decode<Document>(text) catch error {
+  opened = document.from_file(text) catch error {
     return toasts.show(
       "That file isn't a job that this page can open: {error}",
       kind: :error,

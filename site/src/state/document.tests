@@ -1,0 +1,21 @@
+fn why_refused(text: Str) -> Text {
+  _ = from_file(text) catch error { return "{error}" }
+  "It was accepted."
+}
+
+test "a file is refused if any one of its names is unknown, and the reason has that name" {
+  written = starting_from(each(examples.hinge_bracket(), examples.faulty_clip()))
+  text = json.encode(written)
+  expect from_file(text) == written
+
+  // Each piece but the last ends in a name.
+  pieces = text.split_text(`":`).map(piece => Text(piece))
+  for at in 0..pieces.size - 1 {
+    (start, some(name)) = pieces[at].cut_last('"') else panic("this isn't a name")
+    for wrong in ["{name}x", "mes étapes"] {
+      var changed = copy pieces
+      changed[at] = "{start}\"{wrong}"
+      expect why_refused(changed.join(`":`)).contains(wrong)
+    }
+  }
+}
