@@ -33,8 +33,7 @@ The brief doesn't settle these. The first could spoil a part, so answer it befor
    T3 T2 gets T1 T2 T1 T3 T2. For a like reason, dragging a cut within its group can move the group.
 6. **Is it all right to lose work in these ways?** What's being typed is lost on a reload, and a
    form's contents when another tab changes the job. A browser that's killed can lose its last
-   minute of saves. A file with a misspelled "after" or "removes" opens without those waits. Drafts
-   could be kept, and such files refused.
+   minute of saves. Drafts could be kept.
 
 ## Using it
 
@@ -140,6 +139,8 @@ knows nothing of tool paths or collisions, and the bracket in the picture is a s
 - Any other wait that comes from a surface follows the job. It goes if the cut moves to a clamping
   that doesn't grip that surface, or if the surface is no longer gripped or removed.
 - A tool, a clamping or a surface can't be deleted while it's in use.
+- A file is refused if it has a name that the page doesn't know. The message says which, and the
+  open job is left alone.
 
 ## The code
 

@@ -14,7 +14,34 @@ pub fn starting_from(job: Job) -> Document {
   Document { job, grouping: Grouping { nesting: [:clamping, :part, :position, :tool] } }
 }
 
-pub fn from_file(text: Str) -> Document { json.decode<Document>(text) }
+pub data UnknownName { name: Text }
+
+UnknownName is Shown {
+  fn text(self) -> LogLine { "it has the unknown name “{@name}”." }
+}
+
+// An unknown name could be a misspelled "after", whose waits would be lost. json.decode_strict
+// refuses such names too, but only says which it was if that's close to a known one.
+pub fn from_file(text: Str) -> Document {
+  model = json.parse(json.encode(starting_from(examples.hinge_bracket())))
+
+  // A repeated name is left for `decode` to refuse, since that says where it is.
+  given = json.parse_with(text, json.Options { allow_duplicates: true })
+  refuse_unknown_names(given.root(), model.root())
+  json.decode<Document>(text)
+}
+
+// The model has every name that's known, in the first item of each of its lists.
+fn refuse_unknown_names(given: json.Node, model: json.Node) fails UnknownName {
+  match given.value() {
+    :object(members) => for member in members {
+      known = model.get(member.name) else fail UnknownName { name: member.name }
+      refuse_unknown_names(member.value, known)
+    }
+    :list(items) => for item in items { refuse_unknown_names(item, model.item(0)) }
+    else => {}
+  }
+}
 
 var history = undo.History<Document>.new(max_steps: 200)
 

@@ -19,3 +19,8 @@ test "a file is refused if any one of its names is unknown, and the reason has t
     }
   }
 }
+
+test "a file is refused if a second list of waits would replace the first" {
+  text = json.encode(starting_from(examples.hinge_bracket()))
+  expect why_refused(text.replace(`"after":[8]`, `"after":[8],"after":[]`)).contains("after")
+}
