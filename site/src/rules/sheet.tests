@@ -55,3 +55,14 @@ test "a row starts when the one above it ends, and the tools share out all the c
     expect row.seconds == job.parts * cuts.sum(cut => cut.seconds)
   }
 }
+
+test "a part with two tabs is called loose once, at the later of them" {
+  job = sketches.two_tab_bracket()
+  rows = step_rows(job, savings.schedule_of(job, grouping_of(each(0..24))))
+  for part in 1..=4 {
+    tabs = rows.filter(row => row.part == part and row.cut.ends_with(" tab"))
+    expect tabs.map(row => row.frees_part) == [false, true]
+  }
+
+  expect rows.count(row => row.frees_part) == 4
+}

@@ -6,6 +6,7 @@ import ./faces { Face, Position, Seating }
 import ./job { Clamping, Cut, Id, Job, Machine, PartCount, Surface, Tool }
 import ./nesting { Grouping }
 import ./order { Step }
+import ./suggest
 
 pub type Choice = Int where 0 <= it < 24
 
@@ -108,4 +109,20 @@ pub fn large_job() -> Job {
   })
 
   Job { ..examples.hinge_bracket(), parts: 12, tools, cuts }
+}
+
+// The bracket, with its tabs taken away by two cuts, 13 and 14.
+pub fn two_tab_bracket() -> Job {
+  bracket = examples.hinge_bracket()
+  left = Cut { ..bracket.cut(13), name: "Cut the left tab", seconds: 10 }
+  right = Cut { ..left, id: 14, name: "Cut the right tab" }
+  Job { ..bracket, cuts: bracket.cuts[..12] + [left, right] }
+}
+
+// Each part in turn, Clamping › Part › Position › Tool, and the quickest nesting.
+pub fn three_times(job: Job) -> List<Text> {
+  found = suggest.candidates(job)
+  usual = [nesting.each_part_in_turn, Grouping { nesting: [:clamping, :part, :position, :tool] }]
+  picked = usual.filter_map(grouping => found.first_where(one => one.grouping == grouping))
+  (picked + found[..min(found.size, 1)]).map(candidate => durations.clock(candidate.seconds))
 }

@@ -44,3 +44,15 @@ test "every nesting is a candidate, unless no order at all would work" (sketch: 
     expect flagged.all(problem => problem is :unreachable(_))
   }
 }
+
+test "two cuts can share the removal of the tabs, and both follow the chamfer" {
+  job = sketches.two_tab_bracket()
+  expect sketches.three_times(job) == ["58:42", "48:30", "40:51"]
+  for candidate in candidates(job) {
+    expect problems.review(job, candidate.schedule.steps).flagged == []
+    for part in 1..=4 {
+      made = candidate.schedule.steps.filter(step => step.part == part).map(step => step.cut.id)
+      expect made[12..].sorted() == [13, 14]
+    }
+  }
+}
