@@ -64,10 +64,10 @@ fn direct_pairs(job: Job) -> Set<(Id, Id)> {
   var pairs = Set<(Id, Id)>()
   for first in job.cuts {
     for second in job.cuts {
-      is_loosened = job.clamping(first.clamping).grips.any(grip => second.removes.has(grip))
-      if second.after.has(first.id) or (is_loosened and first.id != second.id) {
-        pairs.add((first.id, second.id))
-      }
+      shared = if first.clamping == second.clamping { first.removes } else { [] }
+      is_loosened = job.clamping(first.clamping).grips
+        .any(grip => second.removes.has(grip) and not shared.has(grip))
+      if second.after.has(first.id) or is_loosened { pairs.add((first.id, second.id)) }
     }
   }
 

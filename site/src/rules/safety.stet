@@ -13,12 +13,16 @@ spec fn makes_needed_cuts_first(steps: [Step]) -> Bool {
   }
 }
 
+// Once a surface's removal has begun, it only holds the part for the rest of that removal.
 spec fn never_grips_what_is_gone(job: Job, steps: [Step]) -> Bool {
   every at, step in steps {
     every earlier in steps[..at] {
       every clamping in job.clampings {
         if earlier.part == step.part and clamping.id == step.cut.clamping {
-          every surface in earlier.cut.removes { not clamping.grips.has(surface) }
+          every surface in earlier.cut.removes {
+            not clamping.grips.has(surface)
+              or (step.cut.removes.has(surface) and earlier.cut.clamping == clamping.id)
+          }
         }
       }
     }

@@ -76,11 +76,12 @@ pub fn step_rows(job: Job, schedule: Schedule) -> List<StepRow> {
       and tells_changes(job, schedule.steps, at, row.changes)
   }
 
-  // No part comes loose without a warning, and no other step has one.
+  // No part comes loose without a warning, and no other step has one. That's at the last of the
+  // cuts that its clamping makes to remove a surface that it grips.
   claim every at, row in result {
     row.frees_part == any clamping in job.clampings {
       clamping.id == schedule.steps[at].cut.clamping
-        and clamping.grips.any(grip => schedule.steps[at].cut.removes.has(grip))
+        and any grip in clamping.grips { is_last_to_remove(schedule.steps, at, grip) }
     }
   }
 
@@ -99,6 +100,16 @@ pub fn step_rows(job: Job, schedule: Schedule) -> List<StepRow> {
       seconds: step.cut.seconds,
     }
   })
+}
+
+spec fn is_last_to_remove(steps: [Step], at: Int, surface: Id) -> Bool {
+  require 0 <= at < steps.size
+
+  steps[at].cut.removes.has(surface) and every later in steps[at + 1..] {
+    later.part != steps[at].part
+      or later.cut.clamping != steps[at].cut.clamping
+      or not later.cut.removes.has(surface)
+  }
 }
 
 // A move between parts isn't spelled out, since the part's number shows it.

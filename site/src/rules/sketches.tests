@@ -53,7 +53,12 @@ pub fn job_of(sketch: Sketch, most_cuts: Size = 8) -> Job {
   cuts = List.filled_by(drawn.size, at => {
     (id, cut) = (cut_ids[at], drawn[at])
     awaitable = cut_ids[..if sketch.may_circle { drawn.size } else { at }]
-    still_needed = drawn[at + 1..].flat_map(later => clampings[later.clamping % 4].grips)
+    still_needed = drawn[at + 1..].flat_map(later => {
+      shared =
+        picked(surface_ids, if later.clamping % 4 == cut.clamping % 4 { later.removes } else { 0 })
+      clampings[later.clamping % 4].grips.filter(grip => not shared.has(grip))
+    })
+
     Cut {
       id,
       name: "Cut {id}",

@@ -30,7 +30,10 @@ fn can_be_finished(job: Job, made: [Cut]) -> Bool {
     grips = job.clamping(cut.clamping).grips
     not made.has(cut)
       and cut.after.all(id => made.any(earlier => earlier.id == id))
-      and not made.any(earlier => earlier.removes.any(surface => grips.has(surface)))
+      and not made.any(earlier => {
+        finished = if earlier.clamping == cut.clamping { cut.removes } else { [] }
+        earlier.removes.any(surface => grips.has(surface) and not finished.has(surface))
+      })
       and can_be_finished(job, made + [cut])
   })
 }
