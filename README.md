@@ -21,9 +21,6 @@ The brief doesn't settle these. The first could spoil a part, so answer it befor
    make it before any of Op 10, held by tabs that may not exist yet, with the all-clear. The same
    goes for a cut that's moved to Op 20. A surface could name the cut that makes it, or each
    clamping could wait for the one above it, which would rule out going back to one.
-2. **Should several cuts be able to remove one surface?** If "Cut the left tab" and "Cut the right
-   tab" both remove Tabs, the page says that no order can work. Only the last may be marked, and
-   the form doesn't say so. A surface could instead last until all its removers are done.
 3. **Should lifting off a loose part, and turning back to A0° to clamp, take time?** Neither is
    charged, which flatters a nesting that needs more of them.
 4. **Should a circle be named?** The page says only that there is one. The sequence that it shows
@@ -128,10 +125,12 @@ knows nothing of tool paths or collisions, and the bracket in the picture is a s
 - The first tool is already in the spindle, and a tool stays there through a change of clamping.
 - The table turns the shorter way. Moving to another part costs the same however far it is.
 - A required order holds within each part. One part never waits for another.
-- A cut may remove the surface that holds it, as cutting the tabs does. So if several cuts take the
-  tabs away, mark only the last as removing them, and have it come after the others.
-- When a cut frees its part, the sheet says to lift that off before the table turns. That's not
-  charged any time.
+- A cut may remove the surface that holds it, as cutting the tabs does. Cuts in one clamping that
+  remove the same surface are one removal, and that surface makes none of them wait for another.
+  Every other cut that's held by it comes before all of them, even one that removes it too from
+  another clamping.
+- The last cut of such a removal frees its part, and the sheet says to lift that off before the
+  table turns. That's not charged any time.
 - Deleting a cut passes what it waited for to the cuts that waited for it. A wait that came from a
   clamping surface is passed on too, and then shows under "Must come after". But between two cuts
   that were both in a circle with the deleted one, a wait is passed on only if it was written on

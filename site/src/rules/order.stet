@@ -10,10 +10,19 @@ pub fn is_held_by(job: Job, cut: Cut, surface: Id) -> Bool {
   job.clampings.any(clamping => clamping.id == cut.clamping and clamping.grips.has(surface))
 }
 
-// A cut may remove what it's held by itself, as the one that cuts the tabs does.
+// The cuts in one clamping that remove a surface are one removal, as two that cut the tabs are.
+pub fn shares_removal(cut: Cut, other: Cut, surface: Id) -> Bool {
+  cut.clamping == other.clamping and cut.removes.has(surface) and other.removes.has(surface)
+}
+
+// Whether the cut can only be made until `remover` starts to take this surface away.
+pub fn needs_intact(job: Job, cut: Cut, surface: Id, remover: Cut) -> Bool {
+  is_held_by(job, cut, surface) and not shares_removal(cut, remover, surface)
+}
+
 pub fn must_precede(job: Job, first: Cut, second: Cut) -> Bool {
   second.after.has(first.id)
-    or (first.id != second.id and second.removes.any(surface => is_held_by(job, first, surface)))
+    or second.removes.any(surface => needs_intact(job, first, surface, second))
 }
 
 pub fn waits_for(job: Job, step: Step, other: Step) -> Bool {

@@ -2,7 +2,7 @@
 import ./editing { with_cut }
 import ./faces { Position }
 import ./job { Cut, Id, Job }
-import ./order { Step, has_circle, is_held_by }
+import ./order { Step, has_circle, needs_intact }
 import ./regroup { is_complete }
 import ./safety { is_safe }
 
@@ -48,8 +48,11 @@ spec fn is_still_to_come(step: Step, needed: Id, later: [Step]) -> Bool {
 }
 
 spec fn has_lost_grip(job: Job, step: Step, surface: Id, remover: Id, earlier: [Step]) -> Bool {
-  is_held_by(job, step.cut.value, surface) and any other in earlier {
-    other.part == step.part and other.cut.id == remover and other.cut.removes.has(surface)
+  any other in earlier {
+    other.part == step.part
+      and other.cut.id == remover
+      and other.cut.removes.has(surface)
+      and needs_intact(job, step.cut.value, surface, other.cut.value)
   }
 }
 
@@ -83,10 +86,10 @@ fn grips_lost(job: Job, step: Step, earlier: [Step]) -> List<Problem> {
               and cut == step.cut.id
               and remover == other.cut.id
               and other.cut.removes[..done].has(lost)
-              and is_held_by(job, step.cut.value, lost)))
+              and needs_intact(job, step.cut.value, lost, other.cut.value)))
       }
 
-      if is_held_by(job, step.cut.value, surface) {
+      if needs_intact(job, step.cut.value, surface, other.cut.value) {
         found.push(:loose(step.cut.id, surface, other.cut.id))
       }
     }

@@ -62,3 +62,9 @@ test "no remedy spoils a job that could be made safely" (sketch: Sketch) {
       .all(problem => problem is :unreachable(other) and other != cut.id)
   }
 }
+
+test "a cut that comes between the two tabs is flagged, and the second tab isn't" {
+  job = sketches.two_tab_bracket()
+  steps = [13, 12, 14].map(id => Step { cut: Frozen.of(job.cut(id)), part: 1 })
+  expect by_step(job, steps) == [[], [:loose(12, 2, 13)], []]
+}

@@ -14,7 +14,7 @@ pub data StepRow {
   changes: List<Text>,
   cut: Text,
   removes: Text,
-  frees_part: Bool,  // The cut takes away some of what holds the part while it's made.
+  frees_part: Bool,  // The cut finishes removing a surface that holds the part while it's made.
   part: Int,
   tool: Text,
   position: Text,
@@ -76,14 +76,8 @@ pub fn step_rows(job: Job, schedule: Schedule) -> List<StepRow> {
       and tells_changes(job, schedule.steps, at, row.changes)
   }
 
-  // No part comes loose without a warning, and no other step has one. That's at the last of the
-  // cuts that its clamping makes to remove a surface that it grips.
-  claim every at, row in result {
-    row.frees_part == any clamping in job.clampings {
-      clamping.id == schedule.steps[at].cut.clamping
-        and any grip in clamping.grips { is_last_to_remove(schedule.steps, at, grip) }
-    }
-  }
+  // No part comes loose without a warning, and no other step has one.
+  claim every at, row in result { row.frees_part == comes_loose(job, schedule.steps, at) }
 
   List.filled_by(schedule.steps.size, at => {
     step = schedule.steps[at]
@@ -93,7 +87,7 @@ pub fn step_rows(job: Job, schedule: Schedule) -> List<StepRow> {
       changes: changes_before(job, schedule, at),
       cut: step.cut.name,
       removes: job.surface_names(step.cut.removes),
-      frees_part: step.cut.removes.any(surface => order.is_held_by(job, step.cut.value, surface)),
+      frees_part: frees_part(job, schedule.steps, at),
       part: step.part,
       tool: "T{job.tool(step.cut.tool).number}",
       position: step.cut.position.label,
@@ -102,13 +96,34 @@ pub fn step_rows(job: Job, schedule: Schedule) -> List<StepRow> {
   })
 }
 
-spec fn is_last_to_remove(steps: [Step], at: Int, surface: Id) -> Bool {
+fn frees_part(job: Job, steps: [Step], at: Size) -> Bool {
+  require at < steps.size
+  claim result == comes_loose(job, steps, at)
+
+  (step, later) = (steps[at], steps[at + 1..])
+  step.cut.removes.any(surface => {
+    order.is_held_by(job, step.cut.value, surface)
+      and not later.any(
+        other => other.part == step.part
+          and order.shares_removal(step.cut.value, other.cut.value, surface)
+      )
+  })
+}
+
+// Of the cuts that its clamping makes on this part to remove one of its grips, the step is the
+// last.
+spec fn comes_loose(job: Job, steps: [Step], at: Int) -> Bool {
   require 0 <= at < steps.size
 
-  steps[at].cut.removes.has(surface) and every later in steps[at + 1..] {
-    later.part != steps[at].part
-      or later.cut.clamping != steps[at].cut.clamping
-      or not later.cut.removes.has(surface)
+  step = steps[at]
+  any clamping in job.clampings {
+    clamping.id == step.cut.clamping and any grip in clamping.grips {
+      step.cut.removes.has(grip) and every later in steps[at + 1..] {
+        later.part != step.part
+          or later.cut.clamping != clamping.id
+          or not later.cut.removes.has(grip)
+      }
+    }
   }
 }
 

@@ -54,7 +54,7 @@ test "the sheet says to lift off a part that has been cut free, before the table
     == "Cut the tabs (removes Tabs) Part 1 is now loose. Lift it off before the table turns."
 }
 
-test "a part is called loose at just the steps that take away any of what holds it" {
+test "a part is called loose at just the steps that finish taking away any of what holds it" {
   bracket = examples.hinge_bracket()
   choices: List<List<Int>> = [[], [1], [2], [1, 2]]
   clampings =
@@ -71,10 +71,16 @@ test "a part is called loose at just the steps that take away any of what holds 
   (cells, parts) =
     (tab.texts(css(".steps td:nth-child(4)")), tab.texts(css(".steps td:nth-child(5)")))
   expect cells.size == 32
-  for at, cell in cells {
-    id = cell.split(' ').list()[1].to_int() else panic("this isn't a cut's name")
-    is_freed = choices[id / 4].any(grip => choices[id % 4].has(grip))
-    expect cell.contains("Part {parts[at]} is now loose.") == is_freed
+  ids = cells.map(cell => cell.split(' ').list()[1].to_int() else panic("this isn't a cut's name"))
+  for at, id in ids {
+    var last_of = choices[id / 4].filter(grip => choices[id % 4].has(grip))
+    for later in at + 1..32 {
+      if parts[later] == parts[at] and ids[later] / 4 == id / 4 {
+        last_of.retain(grip => not choices[ids[later] % 4].has(grip))
+      }
+    }
+
+    expect cells[at].contains("Part {parts[at]} is now loose.") == not last_of.is_empty()
   }
 }
 
