@@ -131,3 +131,10 @@ pub fn three_times(job: Job) -> List<Text> {
   picked = usual.filter_map(grouping => found.first_where(one => one.grouping == grouping))
   (picked + found[..min(found.size, 1)]).map(candidate => durations.clock(candidate.seconds))
 }
+
+// The bracket, with one more cut in Op 20 that has no waits of its own.
+pub fn engraved_bracket() -> Job {
+  bracket = examples.hinge_bracket()
+  engraving = Cut { ..bracket.cut(12), id: 14, name: "Engrave the number", seconds: 15, after: [] }
+  Job { ..bracket, cuts: bracket.cuts + [engraving] }
+}

@@ -59,3 +59,15 @@ test "two cuts can share the removal of the tabs, and both follow the chamfer" {
     }
   }
 }
+
+test "a cut that's added to Op 20 with no waits follows all of Op 10 on its part" {
+  job = sketches.engraved_bracket()
+  for candidate in candidates(job) {
+    for part in 1..=4 {
+      made = candidate.schedule.steps.filter(step => step.part == part)
+      expect made.map(step => step.cut.clamping) == List.filled(9, 1) + List.filled(5, 2)
+    }
+  }
+
+  expect sketches.three_times(job) == ["59:42", "49:30", "41:51"]
+}
