@@ -67,7 +67,8 @@ fn direct_pairs(job: Job) -> Set<(Id, Id)> {
       shared = if first.clamping == second.clamping { first.removes } else { [] }
       is_loosened = job.clamping(first.clamping).grips
         .any(grip => second.removes.has(grip) and not shared.has(grip))
-      if second.after.has(first.id) or is_loosened { pairs.add((first.id, second.id)) }
+      is_later = sketches.clampings_before(job, second.clamping).has(first.clamping)
+      if second.after.has(first.id) or is_loosened or is_later { pairs.add((first.id, second.id)) }
     }
   }
 

@@ -44,6 +44,7 @@ pub fn hinge_bracket() -> Job {
         grips: [tabs],
         changeover: 120,
         loading: 30,
+        after: [op_10],
       },
     ],
     cuts: [

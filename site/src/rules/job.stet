@@ -19,9 +19,10 @@ pub data Clamping {
   key id: Id,
   name: Name,
   seating: Seating,
-  grips: List<Id>,      // The surfaces that it needs, all of them.
-  changeover: Seconds,  // To get the fixture ready, however many parts go in it.
-  loading: Seconds,     // For each part.
+  grips: List<Id>,       // The surfaces that it needs, all of them.
+  changeover: Seconds,   // To get the fixture ready, however many parts go in it.
+  loading: Seconds,      // For each part.
+  after: List<Id> = [],  // The clampings that must be finished first on the same part.
 }
 
 pub data Cut {
@@ -60,7 +61,12 @@ pub data Job {
     cuts.all(cut => cut.after.all(id => id != cut.id and cuts.any(other => other.id == id))),
     "a cut waits for itself, or for one that's missing",
     cuts.all(cut => are_listed(cut.removes, surfaces)), "a removed surface is missing",
-    clampings.all(clamping => are_listed(clamping.grips, surfaces)), "a gripped surface is missing"
+    clampings.all(clamping => are_listed(clamping.grips, surfaces)), "a gripped surface is missing",
+    clampings.all(
+      clamping => clamping.after.all(
+        id => id != clamping.id and clampings.any(other => other.id == id)
+      )
+    ), "a clamping waits for itself, or for one that's missing"
 
 pub Job is Json
 

@@ -14,6 +14,8 @@ test "a file whose parts don't fit together is refused, with the reason" {
     (`"after":[11]`, `"after":[14]`, "one that's missing"),
     (`"removes":[2]`, `"removes":[3]`, "a removed surface is missing"),
     (`"grips":[2]`, `"grips":[3]`, "a gripped surface is missing"),
+    (`"loading":30,"after":[1]`, `"loading":30,"after":[2]`, "a clamping waits for itself"),
+    (`"loading":30,"after":[1]`, `"loading":30,"after":[3]`, "one that's missing"),
     (`"number":6`, `"number":5`, "two tools have the same number"),
     (`"id":12`, `"id":11`, "two cuts have the same id"),
     (`"forward":"back"`, `"forward":"top"`, "must be next to the upper one"),

@@ -1,14 +1,25 @@
 // What makes a sequence safe to run, and how that relates to the order that the code keeps. None of
 // this runs: it's what the suggestions and the flags are proved against.
+import ./clamping_order { comes_after }
 import ./job { Cut, Job }
 import ./order { Step, has_circle, is_circle, is_in_order }
 import ./regroup { is_complete, times_made }
 
-// These two say what would spoil a part, in terms of the job alone, and not by `must_precede`.
+// These three say what would spoil a part, in terms of the job alone, and not by `must_precede`.
 spec fn makes_needed_cuts_first(steps: [Step]) -> Bool {
   every at, step in steps {
     every needed in step.cut.after {
       any earlier in steps[..at] { earlier.part == step.part and earlier.cut.id == needed }
+    }
+  }
+}
+
+// No clamping's work starts on a part until the clampings that it comes after are finished there.
+spec fn finishes_earlier_clampings(job: Job, steps: [Step]) -> Bool {
+  every at, step in steps {
+    every later in steps[at + 1..] {
+      later.part != step.part
+        or not comes_after(job.clampings, step.cut.clamping, later.cut.clamping)
     }
   }
 }
@@ -32,12 +43,14 @@ spec fn never_grips_what_is_gone(job: Job, steps: [Step]) -> Bool {
 pub spec fn is_safe(job: Job, steps: [Step]) -> Bool {
   is_complete(job, steps)
     and makes_needed_cuts_first(steps)
+    and finishes_earlier_clampings(job, steps)
     and never_grips_what_is_gone(job, steps)
 }
 
 pub proof fn order_makes_safe(job: Job, steps: [Step]) {
   require is_complete(job, steps) and is_in_order(job, steps)
   claim makes_needed_cuts_first(steps)
+  claim finishes_earlier_clampings(job, steps)
   claim never_grips_what_is_gone(job, steps)
 
   prove every at, step in steps {

@@ -10,7 +10,7 @@ import ./suggest
 
 pub type Choice = Int where 0 <= it < 24
 
-// Each u8 picks any number of cuts or surfaces, by its bits.
+// Each u8 picks any number of cuts, clampings or surfaces, by its bits.
 pub data CutSketch {
   place: Choice,
   clamping: Choice,
@@ -22,7 +22,13 @@ pub data CutSketch {
   removes: u8,
 }
 
-pub data ClampingSketch { seating: Seating, grips: u8, changeover: Seconds, loading: Seconds }
+pub data ClampingSketch {
+  seating: Seating,
+  grips: u8,
+  changeover: Seconds,
+  loading: Seconds,
+  after: u8,
+}
 
 pub data Sketch {
   parts: PartCount,
@@ -31,6 +37,8 @@ pub data Sketch {
   cuts: List<CutSketch>,
   // Waits that are picked freely nearly always go in a circle, so otherwise they only go one way.
   may_circle: Bool,
+  // Without this no clamping waits for another, so that cuts can go back and forth between them.
+  orders_clampings: Bool,
 }
 
 // No id is the same as a tool's number or a place in a list, so that a mix-up shows.
@@ -40,7 +48,9 @@ const clamping_ids = [12, 6, 10, 8]
 const tool_ids = [14, 11, 16, 15]
 
 pub fn job_of(sketch: Sketch, most_cuts: Size = 8) -> Job {
-  drawn = sketch.cuts[..min(sketch.cuts.size, most_cuts)]
+  drawn = sketch.cuts[..min(sketch.cuts.size, most_cuts)].sorted_by(
+    cut => if sketch.orders_clampings { cut.clamping % 4 } else { 0 }
+  )
   clampings = List.filled_by(clamping_ids.size, at => Clamping {
     id: clamping_ids[at],
     name: "Clamping {clamping_ids[at]}",
@@ -48,6 +58,10 @@ pub fn job_of(sketch: Sketch, most_cuts: Size = 8) -> Job {
     grips: picked(surface_ids, sketch.clampings[at].grips),
     changeover: sketch.clampings[at].changeover,
     loading: sketch.clampings[at].loading,
+    after: picked(
+      clamping_ids[..if sketch.may_circle { 4 } else { at }],
+      sketch.clampings[at].after,
+    ).filter(id => sketch.orders_clampings and id != clamping_ids[at]),
   })
 
   cuts = List.filled_by(drawn.size, at => {
@@ -87,6 +101,18 @@ pub fn job_of(sketch: Sketch, most_cuts: Size = 8) -> Job {
 
 fn picked(ids: [Id], bits: u8) -> List<Id> {
   List.filled_by(ids.size, at => at).filter(at => (bits >> at) & 1 == 1).map(at => ids[at])
+}
+
+// Follows the written waits for as many steps as there are clampings.
+pub fn clampings_before(job: Job, id: Id) -> List<Id> {
+  var found = copy job.clamping(id).after
+  for _ in job.clampings {
+    further = found.flat_map(earlier => job.clamping(earlier).after)
+    found =
+      job.clampings.map(other => other.id).filter(other => found.has(other) or further.has(other))
+  }
+
+  found.filter(earlier => earlier != id)
 }
 
 pub fn grouping_of(choice: Choice, keeps_order: Bool = true) -> Grouping {

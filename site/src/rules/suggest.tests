@@ -28,8 +28,10 @@ test "nothing is suggested for a job that needs its tabs after they're cut" {
 fn can_be_finished(job: Job, made: [Cut]) -> Bool {
   made.size == job.cuts.size or job.cuts.any(cut => {
     grips = job.clamping(cut.clamping).grips
+    awaited = sketches.clampings_before(job, cut.clamping)
     not made.has(cut)
       and cut.after.all(id => made.any(earlier => earlier.id == id))
+      and job.cuts.all(other => made.has(other) or not awaited.has(other.clamping))
       and not made.any(earlier => {
         finished = if earlier.clamping == cut.clamping { cut.removes } else { [] }
         earlier.removes.any(surface => grips.has(surface) and not finished.has(surface))
