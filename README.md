@@ -14,13 +14,8 @@ only been tried in Chromium.
 
 ## Open questions for the owner
 
-The brief doesn't settle these. The first could spoil a part, so answer it before a release.
+The brief doesn't settle these.
 
-1. **Should clampings have an order of their own?** They have none, and no cut is known to make a
-   surface. Add a cut to the example's Op 20 with nothing under "Must come after", and four nestings
-   make it before any of Op 10, held by tabs that may not exist yet, with the all-clear. The same
-   goes for a cut that's moved to Op 20. A surface could name the cut that makes it, or each
-   clamping could wait for the one above it, which would rule out going back to one.
 3. **Should lifting off a loose part, and turning back to A0° to clamp, take time?** Neither is
    charged, which flatters a nesting that needs more of them.
 4. **Should a circle be named?** The page says only that there is one. The sequence that it shows
@@ -125,6 +120,10 @@ knows nothing of tool paths or collisions, and the bracket in the picture is a s
 - The first tool is already in the spindle, and a tool stays there through a change of clamping.
 - The table turns the shorter way. Moving to another part costs the same however far it is.
 - A required order holds within each part. One part never waits for another.
+- A clamping can come after other clampings. All its cuts then wait for all of theirs, and for those
+  of any that they come after, even by way of an empty one. A cut that doesn't is flagged once for
+  each such clamping. A new clamping starts out after the last one listed, and deleting one passes
+  its waits on. A job that was saved before clampings had an order opens with none.
 - A cut may remove the surface that holds it, as cutting the tabs does. Cuts in one clamping that
   remove the same surface are one removal, and that surface makes none of them wait for another.
   Every other cut that's held by it comes before all of them, even one that removes it too from

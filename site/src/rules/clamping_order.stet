@@ -23,3 +23,38 @@ pub proof fn waits_carry_through(clampings: [Clamping], last: Clamping, middle: 
     last.id == first or comes_after(clampings, last.id, first)
   }
 }
+
+pub fn is_after(clampings: [Clamping], later: Id, earlier: Id) -> Bool {
+  claim result == comes_after(clampings, later, earlier)
+
+  // This is asked of every pair of cuts, and most need no search.
+  if later == earlier { return false }
+  if not clampings.any(clamping => clamping.id == later and clamping.after.size > 0) {
+    return false
+  }
+
+  var found: List<Id> = [earlier]
+  while clampings.first_where(
+    clamping => not found.has(clamping.id) and clamping.after.any(id => found.has(id))
+  ) is some(follower) {
+    invariant found.has(earlier) and not found.has(later)
+    invariant every id in found { id == earlier or comes_after(clampings, id, earlier) }
+    decreases clampings.count(clamping => not found.has(clamping.id))
+
+    if follower.id == later { return true }
+    found.push(follower.id)
+  }
+
+  false
+}
+
+// Leaves out one clamping, and passes its waits on to those that came after it.
+pub fn without(clampings: [Clamping], gone: Clamping) -> List<Clamping> {
+  clampings.filter(clamping => clamping.id != gone.id).map(clamping => bypassing(gone, clamping))
+}
+
+fn bypassing(gone: Clamping, clamping: Clamping) -> Clamping {
+  if not clamping.after.has(gone.id) { return clamping }
+  inherited = gone.after.filter(id => id != clamping.id and not clamping.after.has(id))
+  Clamping { ..clamping, after: clamping.after.filter(id => id != gone.id) + inherited }
+}

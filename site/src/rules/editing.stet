@@ -1,4 +1,5 @@
 // Changes to a job. Each returns a new job, in which nothing refers to what has gone.
+import ./clamping_order { comes_after }
 import ./job { Clamping, Cut, Id, Job, Surface, Tool }
 import ./nesting { Level }
 import ./order { holds_up, must_precede }
@@ -56,8 +57,9 @@ fn put<T: Copy + Owned>(items: [T], item: T, is_replaced: fn(T) -> Bool) -> List
 }
 
 // Whatever waited for this cut now waits for what it waited for, whether those waits were written
-// or came from a surface. Otherwise deleting a semi-finish would quietly let the finish run before
-// the roughing, and deleting the cut that removes the stock would let Op 20 start during Op 10.
+// or came from a surface or a clamping. Otherwise deleting a semi-finish would quietly let the
+// finish run before the roughing, and deleting the cut that removes the stock could let Op 20 start
+// during Op 10.
 pub fn without_cut(job: Job, gone: Cut) -> Job {
   require job.cuts.has(gone)
   spec kept = job.cuts.filter(cut => cut.id != gone.id)
@@ -124,11 +126,25 @@ pub fn without_tool(job: Job, id: Id) -> Job? {
   Job { ..job, tools: job.tools.filter(tool => tool.id != id) }
 }
 
+// The clampings that came after this one now come after those that it did.
 pub fn without_clamping(job: Job, id: Id) -> Job? {
   claim if result is some(changed) { has_same_order(job, changed) }
 
+  // That holds for a clamping that has no cuts yet, too.
+  claim if result is some(changed) {
+    every later: Id {
+      every earlier: Id {
+        later == id
+          or earlier == id
+          or comes_after(changed.clampings, later, earlier)
+            == comes_after(job.clampings, later, earlier)
+      }
+    }
+  }
+
   if job.clampings.size == 1 or job.cuts.any(cut => cut.clamping == id) { return none }
-  Job { ..job, clampings: job.clampings.filter(clamping => clamping.id != id) }
+  gone = job.clampings.first_where(clamping => clamping.id == id) else return job
+  Job { ..job, clampings: clamping_order.without(job.clampings, gone) }
 }
 
 pub fn without_surface(job: Job, id: Id) -> Job? {

@@ -5,6 +5,7 @@ import ./suggest
 import ./sketches { Choice, Sketch, job_of }
 
 const bracket = examples.hinge_bracket()
+const unordered = sketches.unordered_bracket()
 
 fn ids(cuts: [Cut]) -> List<Id> { cuts.map(cut => cut.id) }
 
@@ -20,7 +21,7 @@ test "deleting a cut keeps the order of those on either side of it" {
 }
 
 test "without the cut that faces off the stock, Op 20 still waits for Op 10 in every nesting" {
-  shorter = without_cut(bracket, bracket.cut(10))
+  shorter = without_cut(each(bracket, unordered), bracket.cut(10))
   steps = regroup(shorter, Grouping { nesting: each(nesting.all_nestings()) })
   for part in 1..=4 {
     clampings = steps.filter(step => step.part == part).map(step => step.cut.clamping)
@@ -30,7 +31,14 @@ test "without the cut that faces off the stock, Op 20 still waits for Op 10 in e
 
 test "a cut that waited by way of a surface inherits the waits too" {
   // Cutting the tabs waited for the chamfer, which they hold. They hold cut 10 too, but not cut 7.
-  expect without_cut(bracket, bracket.cut(12)).cut(13).after == [11, 7]
+  expect without_cut(unordered, unordered.cut(12)).cut(13).after == [11, 7]
+}
+
+test "a wait that wasn't written isn't written out if the clampings' order gives it" {
+  expect without_cut(bracket, bracket.cut(12)).cut(13).after == [11]
+
+  job = sketches.engraved_bracket()
+  expect without_cut(job, job.cut(10)).cuts[9..].map(cut => cut.after) == [[], [7], [11], []]
 }
 
 test "deleting the cut that closes a circle leaves none behind" {
@@ -43,7 +51,7 @@ test "deleting the cut that closes a circle leaves none behind" {
 
 test "Op 20 still waits for all of Op 10 when the deleted cut was in a circle with some of it" {
   // Finishing the pocket is told to wait for the cut that faces off the stock, which holds it.
-  tangled = with_cut(bracket, Cut { ..bracket.cut(5), after: [2, 3, 4, 10] })
+  tangled = with_cut(each(bracket, unordered), Cut { ..bracket.cut(5), after: [2, 3, 4, 10] })
   steps = regroup(without_cut(tangled, tangled.cut(10)), Grouping {
     nesting: each(nesting.all_nestings()),
   })
@@ -102,7 +110,8 @@ test "deleting a cut leaves the others bound just as they were" (sketch: Sketch,
 // Generated circles nearly always take in every cut, so these come of one wrong wait in a real job.
 test "with a circle too, a deletion frees no two cuts that had an order, and ties no others" {
   (mistaken, awaited) = (bracket.cut(each(1..=9)), bracket.cut(each(10..=13)))
-  tangled = with_cut(bracket, Cut { ..mistaken, after: mistaken.after + [awaited.id] })
+  tangled =
+    with_cut(each(bracket, unordered), Cut { ..mistaken, after: mistaken.after + [awaited.id] })
   (waits, before) = (direct_pairs(tangled), forced_pairs(tangled))
   for gone in tangled.cuts {
     after = forced_pairs(without_cut(tangled, gone))
@@ -128,6 +137,25 @@ test "nothing that's in use can be deleted" {
   expect without_clamping(Job { ..bracket, cuts: bracket.cuts[..9] }, 2)?.clampings.size == 1
   expect without_surface(Job { ..bracket, cuts: [] }, 2) is none
   expect without_surface(with_surface(bracket, Surface { id: 3, name: "Lug" }), 3) == bracket
+}
+
+test "deleting a clamping passes its waits on" {
+  shorter = without_clamping(sketches.three_ops(), 2) else panic("Op 20 is empty")
+  expect shorter.clampings.map(clamping => clamping.after) == [[], [1]]
+}
+
+test "deleting a clamping leaves the others bound just as they were" (
+  sketch: Sketch,
+  choice: Choice,
+) {
+  sketched = job_of(Sketch { ..sketch, cuts: [], orders_clampings: true })
+  gone = sketched.clampings[choice % 4].id
+  shorter = without_clamping(sketched, gone) else panic("it has no cuts")
+  expect shorter.clampings.size == 3
+  for clamping in shorter.clampings {
+    expect sketches.clampings_before(shorter, clamping.id)
+      == sketches.clampings_before(sketched, clamping.id).filter(id => id != gone)
+  }
 }
 
 test "the last tool and the last clamping stay" {

@@ -1,5 +1,7 @@
-// The order that work has to follow. A cut comes before another if the machinist says so, or if
-// the other takes away a surface that the part is held by while this one is made.
+// The order that work has to follow. A cut comes before another if the machinist says so, of the
+// cuts or of their clampings, or if the other takes away a surface that the part is held by while
+// this one is made.
+import ./clamping_order { is_after }
 import ./job { Cut, Id, Job, PartCount }
 
 // One cut on one part. Parts are numbered from 1. The cut is shared, since steps are copied often.
@@ -23,6 +25,7 @@ pub fn needs_intact(job: Job, cut: Cut, surface: Id, remover: Cut) -> Bool {
 pub fn must_precede(job: Job, first: Cut, second: Cut) -> Bool {
   second.after.has(first.id)
     or second.removes.any(surface => needs_intact(job, first, surface, second))
+    or is_after(job.clampings, second.clamping, first.clamping)
 }
 
 pub fn waits_for(job: Job, step: Step, other: Step) -> Bool {

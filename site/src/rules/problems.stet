@@ -1,4 +1,5 @@
 // Finds what would go wrong at the machine.
+import ./clamping_order { comes_after, is_after }
 import ./editing { with_cut }
 import ./faces { Position }
 import ./job { Cut, Id, Job }
@@ -9,11 +10,12 @@ import ./safety { is_safe }
 pub type Problem =
   | unreachable(cut: Id)
   | too_soon(cut: Id, needed: Id)
+  | unfinished(cut: Id, clamping: Id)
   | loose(cut: Id, surface: Id, remover: Id)
 
 pub fn Problem.cut(self) -> Id {
   match self {
-    :unreachable(cut) | :too_soon(cut, _) | :loose(cut, _, _) => cut
+    :unreachable(cut) | :too_soon(cut, _) | :unfinished(cut, _) | :loose(cut, _, _) => cut
   }
 }
 
@@ -25,6 +27,11 @@ pub fn problems_at(job: Job, steps: [Step], at: Size) -> List<Problem> {
   claim result.has(:unreachable(cut.id)) == not is_reachable(job, cut)
   claim every needed: Id {
     result.has(:too_soon(cut.id, needed)) == is_still_to_come(steps[at], needed, steps[at + 1..])
+  }
+
+  claim every clamping: Id {
+    result.has(:unfinished(cut.id, clamping))
+      == is_unfinished(job, steps[at], clamping, steps[at + 1..])
   }
 
   claim every surface: Id {
@@ -39,12 +46,20 @@ pub fn problems_at(job: Job, steps: [Step], at: Size) -> List<Problem> {
   step = steps[at]
   var found = List<Problem>()
   if not is_reachable(job, step.cut.value) { found.push(:unreachable(step.cut.id)) }
-  found + cuts_missed(step, steps[at + 1..]) + grips_lost(job, step, steps[..at])
+  found
+    + cuts_missed(step, steps[at + 1..])
+    + clampings_missed(job, step, steps[at + 1..])
+    + grips_lost(job, step, steps[..at])
 }
 
 spec fn is_still_to_come(step: Step, needed: Id, later: [Step]) -> Bool {
   step.cut.after.has(needed)
     and any other in later { other.part == step.part and other.cut.id == needed }
+}
+
+spec fn is_unfinished(job: Job, step: Step, clamping: Id, later: [Step]) -> Bool {
+  comes_after(job.clampings, step.cut.clamping, clamping)
+    and any other in later { other.part == step.part and other.cut.clamping == clamping }
 }
 
 spec fn has_lost_grip(job: Job, step: Step, surface: Id, remover: Id, earlier: [Step]) -> Bool {
@@ -69,6 +84,22 @@ fn cuts_missed(step: Step, later: [Step]) -> List<Problem> {
   later
     .filter(other => other.part == step.part and step.cut.after.has(other.cut.id))
     .map(other => Problem.too_soon(step.cut.id, other.cut.id))
+}
+
+fn clampings_missed(job: Job, step: Step, later: [Step]) -> List<Problem> {
+  claim every problem: Problem {
+    result.has(problem)
+      == (problem is :unfinished(cut, clamping)
+        and cut == step.cut.id
+        and is_unfinished(job, step, clamping, later))
+  }
+
+  job.clampings
+    .filter(clamping => {
+      is_after(job.clampings, step.cut.clamping, clamping.id)
+        and later.any(other => other.part == step.part and other.cut.clamping == clamping.id)
+    })
+    .map(clamping => Problem.unfinished(step.cut.id, clamping.id))
 }
 
 fn grips_lost(job: Job, step: Step, earlier: [Step]) -> List<Problem> {
@@ -146,6 +177,7 @@ spec fn is_problem(job: Job, steps: [Step], at: Int, problem: Problem) -> Bool {
   problem.cut() == step.cut.id and match problem {
     :unreachable(_) => not is_reachable(job, step.cut.value)
     :too_soon(_, needed) => is_still_to_come(step, needed, steps[at + 1..])
+    :unfinished(_, clamping) => is_unfinished(job, step, clamping, steps[at + 1..])
     :loose(_, surface, remover) => has_lost_grip(job, step, surface, remover, steps[..at])
   }
 }
@@ -238,6 +270,7 @@ proof fn broken_wait_is_flagged(job: Job, steps: [Step], earlier: Int, later: In
   spec second = steps[later].cut.value
   claim if order.waits_for(job, steps[earlier], steps[later]) {
     is_problem(job, steps, earlier, :too_soon(first.id, second.id))
+      or is_problem(job, steps, earlier, :unfinished(first.id, second.clamping))
       or any surface in first.removes {
         is_problem(job, steps, later, :loose(second.id, surface, first.id))
       }
@@ -272,7 +305,7 @@ pub fn within_reach(job: Job, cut: Cut) -> Cut? {
     position = clamping.seating.position_for(cut.face) else continue
     moved = Cut { ..cut, clamping: clamping.id, position }
 
-    // Turning the table changes no wait, but another clamping holds the part by other surfaces.
+    // Turning the table changes no wait, but another clamping has its own waits and surfaces.
     if clamping.id == cut.clamping or order.can_be_ordered(with_cut(job, moved)) { return moved }
   }
 

@@ -40,7 +40,10 @@ test "a cut is brought within reach by turning the table, or else by another cla
   expect within_reach(clip, clip.cut(3)) == Cut { ..clip.cut(3), position: :a270 }
 
   underside = Cut { ..bracket.cut(1), face: :bottom }
-  expect within_reach(bracket, underside) == Cut { ..underside, clamping: 2 }
+  expect within_reach(sketches.unordered_bracket(), underside) == Cut { ..underside, clamping: 2 }
+
+  // The rest of Op 10 waits for that cut, so it can't go to a clamping that comes after Op 10.
+  expect within_reach(bracket, underside) is none
 
   flipped_lug = Cut { ..bracket.cut(3), clamping: 2 }
   expect within_reach(bracket, flipped_lug) == Cut { ..flipped_lug, position: :a270 }
@@ -67,4 +70,22 @@ test "a cut that comes between the two tabs is flagged, and the second tab isn't
   job = sketches.two_tab_bracket()
   steps = [13, 12, 14].map(id => Step { cut: Frozen.of(job.cut(id)), part: 1 })
   expect by_step(job, steps) == [[], [:loose(12, 2, 13)], []]
+}
+
+test "a clamping waits by way of an empty one, and is flagged if it's made not to" {
+  job = sketches.three_ops()
+  kept = Grouping { nesting: [:tool, :clamping, :part, :position] }
+  expect sketches.spelled(regroup(job, kept)) == "1a 2a 3a" and problems_of(job, kept) == []
+
+  literal = Grouping { ..kept, keeps_order: false }
+  expect sketches.spelled(regroup(job, literal)) == "1a 3a 2a"
+  expect problems_of(job, literal) == [:unfinished(3, 1)]
+}
+
+test "a cut is flagged once for each clamping that it didn't wait for" {
+  ops = sketches.three_ops()
+  cuts = [ops.cut(3), ops.cut(1), ops.cut(2), Cut { ..ops.cut(3), id: 4, clamping: 2 }]
+  literal = Grouping { ..nesting.each_part_in_turn, keeps_order: false }
+  expect problems_of(Job { ..ops, parts: 2, cuts }, literal)
+    == [:unfinished(3, 1), :unfinished(3, 2)]
 }

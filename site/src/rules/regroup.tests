@@ -45,7 +45,8 @@ test "no group is visited twice unless the order needs it" (
   choice: Choice,
   keeps_order: Bool,
 ) {
-  sketched = job_of(sketch)
+  sketched =
+    job_of(Sketch { ..sketch, orders_clampings: sketch.orders_clampings and not keeps_order })
   free_cuts = sketched.cuts.map(cut => Cut { ..cut, after: [], removes: [] })
   job = if keeps_order { Job { ..sketched, cuts: free_cuts } } else { sketched }
   grouping = grouping_of(choice, keeps_order)

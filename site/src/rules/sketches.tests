@@ -164,3 +164,33 @@ pub fn engraved_bracket() -> Job {
   engraving = Cut { ..bracket.cut(12), id: 14, name: "Engrave the number", seconds: 15, after: [] }
   Job { ..bracket, cuts: bracket.cuts + [engraving] }
 }
+
+// The bracket as it was saved before clampings had an order, so that only its cuts give one.
+pub fn unordered_bracket() -> Job {
+  bracket = examples.hinge_bracket()
+  Job {
+    ..bracket,
+    clampings: bracket.clampings.map(clamping => Clamping { ..clamping, after: [] }),
+  }
+}
+
+// Op 30 comes after Op 10, by way of an Op 20 that has no cuts.
+pub fn three_ops() -> Job {
+  bracket = examples.hinge_bracket()
+  (upright, flipped) = (bracket.clamping(1), bracket.clamping(2))
+  (top, base) = (bracket.cut(1), bracket.cut(10))
+  Job {
+    ..bracket,
+    parts: 1,
+    clampings: [
+      Clamping { ..upright, name: "Op 10" },
+      Clamping { ..flipped, name: "Op 20" },
+      Clamping { ..flipped, id: 3, name: "Op 30", after: [2] },
+    ],
+    cuts: [
+      Cut { ..top, name: "Mill the top" },
+      Cut { ..top, id: 2, name: "Drill", tool: 2, after: [1] },
+      Cut { ..base, id: 3, name: "Mill the base", clamping: 3, removes: [] },
+    ],
+  }
+}

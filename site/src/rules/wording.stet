@@ -25,9 +25,9 @@ fn parts(numbers: [Int]) -> Text {
 }
 
 pub table headline(problem: Problem) -> Str {
-  :unreachable(_) => "Unreachable face"
-  :too_soon(_, _) => "Out of order"
-  :loose(_, _, _) => "Clamping surface gone"
+  :unreachable(_)                      => "Unreachable face"
+  :too_soon(_, _) or :unfinished(_, _) => "Out of order"
+  :loose(_, _, _)                      => "Clamping surface gone"
 }
 
 pub fn explain(job: Job, problem: Problem) -> Text {
@@ -35,6 +35,7 @@ pub fn explain(job: Job, problem: Problem) -> Text {
     :unreachable(cut) => "“{job.cut(cut).name}” is {why_out_of_reach(job, job.cut(cut))}."
     :too_soon(cut, needed) =>
       "“{job.cut(cut).name}” is made before “{job.cut(needed).name}”, which has to come first."
+    :unfinished(cut, clamping) => "“{job.cut(cut).name}” is made in “{job.clamping(job.cut(cut).clamping).name}” before “{job.clamping(clamping).name}” is finished."
     :loose(cut, surface, remover) => "“{job.cut(cut).name}” needs the part held by “{job.surface(surface).name}”, which “{job.cut(remover).name}” has already removed."
   }
 }

@@ -1,3 +1,7 @@
+import ../rules/sketches
+
+const old_download: [u8] = embed "bracket_before_clamping_order.json"
+
 fn why_refused(text: Str) -> Text {
   _ = from_file(text) catch error { return "{error}" }
   "It was accepted."
@@ -23,4 +27,11 @@ test "a file is refused if any one of its names is unknown, and the reason has t
 test "a file is refused if a second list of waits would replace the first" {
   text = json.encode(starting_from(examples.hinge_bracket()))
   expect why_refused(text.replace(`"after":[8]`, `"after":[8],"after":[]`)).contains("after")
+}
+
+test "a bracket from before clampings had an order opens with none, and with the same times" {
+  opened = from_file(old_download.utf8_lossy()).job
+  expect opened == sketches.unordered_bracket()
+  expect sketches.three_times(opened) == ["58:42", "48:30", "40:51"]
+  expect sketches.three_times(examples.hinge_bracket()) == ["58:42", "48:30", "40:51"]
 }

@@ -72,10 +72,10 @@ pub fn add_surface() {
   open(:surface(Surface { id, name: "New surface" }))
 }
 
-// A new clamping is most often the last one, turned over.
+// A new clamping is most often the last one, turned over, and comes after it.
 pub fn add_clamping() {
   last = plan.job.clampings[plan.job.clampings.size - 1]
   id = editing.first_unused(plan.job.clampings.map(clamping => clamping.id))
   seating = last.seating.with_up(faces.opposite(last.seating.up))
-  open(:clamping(Clamping { ..last, id, name: "New clamping", seating, grips: [] }))
+  open(:clamping(Clamping { ..last, id, name: "New clamping", seating, grips: [], after: [last.id] }))
 }

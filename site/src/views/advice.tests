@@ -1,6 +1,7 @@
 import test_tabs { css, open_tab }
 import ../rules/examples
 import ../rules/job { Job }
+import ../rules/sketches
 import ./pages { open_job }
 
 with test_tabs
@@ -37,6 +38,17 @@ test "a cut that's made too soon is flagged" {
     == "“Finish the pocket” is made before “Rough the lug”, which has to come first."
 }
 
+test "a cut that doesn't wait for a clamping is flagged, with both names" {
+  literal = Grouping { nesting: [:tool, :clamping, :part, :position], keeps_order: false }
+  tab = open_job(sketches.three_ops(), grouping: literal)
+  expect tab.texts(css(".problems strong")) == ["Out of order"]
+  expect tab.texts(css(".problems p"))
+    == ["“Mill the base” is made in “Op 30” before “Op 10” is finished."]
+  tab.click("Make cuts wait their turn")
+  expect tab.is_visible(all_clear)
+  expect tab.texts(css(".line:not(.group) .name")) == ["Mill the top", "Drill", "Mill the base"]
+}
+
 test "an unreachable face is mended by one click, and a circle gets no suggestions" {
   tab = open_job(examples.faulty_clip())
   expect tab.texts(css(".problems strong")) == ["Unreachable face", "Clamping surface gone"]
@@ -50,7 +62,7 @@ test "an unreachable face is mended by one click, and a circle gets no suggestio
 }
 
 test "a covered face is sent to another clamping, and an end to none" {
-  bracket = examples.hinge_bracket()
+  bracket = sketches.unordered_bracket()
   cuts = [Cut { ..bracket.cut(1), face: :bottom }, Cut { ..bracket.cut(2), face: :left }]
   tab = open_job(Job { ..bracket, cuts })
   expect tab.is_visible(

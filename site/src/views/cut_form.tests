@@ -2,6 +2,7 @@ import test_tabs { BrowserTab, css, open_tab, role }
 import ../rules/examples
 import ../rules/job { Job }
 import ../rules/nesting { Grouping }
+import ../rules/sketches
 import ./pages { open_job, saved_job }
 
 with test_tabs
@@ -99,7 +100,8 @@ test "a deleted cut comes back with Undo" {
 
 test "Op 20 still follows Op 10 once the cut that faces off the stock is deleted" {
   by_position = Grouping { nesting: [:position, :clamping, :tool, :part] }
-  tab = open_job(Job { ..examples.hinge_bracket(), parts: 1 }, grouping: by_position)
+  bracket = each(examples.hinge_bracket(), sketches.unordered_bracket())
+  tab = open_job(Job { ..bracket, parts: 1 }, grouping: by_position)
   tab.click(role(:tab, "Job"))
   tab.click("Edit Face off the stock")
   tab.click("Delete")

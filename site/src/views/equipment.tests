@@ -73,8 +73,15 @@ test "a new clamping can stand the part on its end, and hold it by a new surface
   expect tab.is_visible("Reaches left end at A0°, top at A90°.")
   tab.click("Save")
   seating = Seating { up: :left, forward: :top, covered: [:right, :bottom] }
-  expect saved_job(tab).clampings.last()
-    == Clamping { id: 3, name: "Op 30", seating, grips: [3], changeover: 45, loading: 65 }
+  expect saved_job(tab).clampings.last() == Clamping {
+    id: 3,
+    name: "Op 30",
+    seating,
+    grips: [3],
+    changeover: 45,
+    loading: 65,
+    after: [2],
+  }
 }
 
 test "a tool keeps its color when another is deleted" {

@@ -3,6 +3,7 @@ import ../rules/examples
 import ../rules/faces { Face }
 import ../rules/job { Clamping, Cut, Job }
 import ../rules/nesting { Grouping }
+import ../rules/sketches
 import ./pages { open_job }
 
 with test_tabs
@@ -91,11 +92,18 @@ test "a sheet with problems says not to run it, and marks the steps" {
 }
 
 test "any one problem takes away the all-clear, and puts the warning on the sheet" {
-  bracket = examples.hinge_bracket()
-  (ids, face, headline, marked_steps) = each(
-    ([1, 2], Face.front, "Unreachable face", "3 4"),
-    ([2, 1], Face.top, "Out of order", "1 2"),
-    ([10, 1], Face.top, "Clamping surface gone", "3 4"),
+  (ordered, unordered) = (examples.hinge_bracket(), sketches.unordered_bracket())
+  (bracket, ids, face, headline, marked_steps) = each(
+    (ordered, [1, 2], Face.front, "Unreachable face", "3 4"),
+    (ordered, [2, 1], Face.top, "Out of order", "1 2"),
+    (unordered, [10, 1], Face.top, "Clamping surface gone", "3 4"),
+    (
+      Job { ..ordered, clampings: ordered.clampings.map(one => Clamping { ..one, grips: [] }) },
+      [10, 1],
+      Face.top,
+      "Out of order",
+      "1 2",
+    ),
   )
   cuts = [bracket.cut(ids[0]), Cut { ..bracket.cut(ids[1]), face }]
   literal = Grouping { ..pages.by_tool, keeps_order: false }
