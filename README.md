@@ -124,6 +124,9 @@ knows nothing of tool paths or collisions, and the bracket in the picture is a s
   of any that they come after, even by way of an empty one. A cut that doesn't is flagged once for
   each such clamping. A new clamping starts out after the last one listed, and deleting one passes
   its waits on. A job that was saved before clampings had an order opens with none.
+- A clamping's form offers no clamping that comes after it, though a file can still put clampings in
+  a circle. The Job screen shows a clamping's waits as they're written, and the sheet adds the
+  indirect ones.
 - A cut may remove the surface that holds it, as cutting the tabs does. Cuts in one clamping that
   remove the same surface are one removal, and that surface makes none of them wait for another.
   Every other cut that's held by it comes before all of them, even one that removes it too from

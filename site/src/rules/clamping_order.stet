@@ -58,3 +58,13 @@ fn bypassing(gone: Clamping, clamping: Clamping) -> Clamping {
   inherited = gone.after.filter(id => id != clamping.id and not clamping.after.has(id))
   Clamping { ..clamping, after: clamping.after.filter(id => id != gone.id) + inherited }
 }
+
+// Returns the clampings that this one could be told to come after: those that don't wait for it.
+pub fn possible_predecessors(clampings: [Clamping], id: Id) -> List<Clamping> {
+  claim every clamping: Clamping {
+    result.has(clamping)
+      == (clampings.has(clamping) and clamping.id != id and not comes_after(clampings, clamping.id, id))
+  }
+
+  clampings.filter(clamping => clamping.id != id and not is_after(clampings, clamping.id, id))
+}

@@ -1,3 +1,5 @@
+import widgets/combobox { Option }
+import ../rules/clamping_order
 import ../rules/durations
 import ../rules/editing
 import ../rules/faces { Face, Seating }
@@ -5,7 +7,7 @@ import ../rules/job { Clamping }
 import ../rules/wording
 import ../state/editor
 import ../state/plan
-import ./form_parts { FaceField, FormDialog, NameField, SurfaceBoxes, TimeField }
+import ./form_parts { FaceField, FormDialog, NameField, Predecessors, SurfaceBoxes, TimeField }
 import ./scene { SeatedPart }
 
 pub view ClampingForm(original: Clamping) {
@@ -58,10 +60,18 @@ pub view ClampingForm(original: Clamping) {
         hint="For each part"
       />
     </div>
+    <Predecessors
+      noun="clamping"
+      chosen={@draft.after.map(id => option_of(plan.job.clamping(id)))}
+      offered={clamping_order.possible_predecessors(plan.job.clampings, original.id).map(option_of)}
+      on.change={@draft.after = value}
+    />
     <SeatingFields seating={edit @draft.seating}/>
     <SurfaceBoxes legend="Holds the part by" chosen={edit @draft.grips}/>
   </FormDialog>
 }
+
+fn option_of(clamping: Clamping) -> Option { Option { value: "{clamping.id}", label: clamping.name } }
 
 view SeatingFields(edit seating: Seating) {
   <div class="seating">

@@ -1,15 +1,14 @@
 import icons { Icon }
-import text_search
-import widgets/combobox { MultiSelect, Option }
+import widgets/combobox { Option }
 import ../rules/durations
 import ../rules/editing
 import ../rules/faces { Face, Position }
-import ../rules/job { Cut, Id }
+import ../rules/job { Cut }
 import ../rules/problems
 import ../rules/wording
 import ../state/editor
 import ../state/plan
-import ./form_parts { FaceField, FormDialog, NameField, SurfaceBoxes, TimeField }
+import ./form_parts { FaceField, FormDialog, NameField, Predecessors, SurfaceBoxes, TimeField }
 
 pub view CutForm(original: Cut) {
   live is_new = not plan.job.cuts.any(cut => cut.id == original.id)
@@ -42,7 +41,12 @@ pub view CutForm(original: Cut) {
         "This cut is {wording.why_out_of_reach(plan.job, @draft)}."
       </p>
     }
-    <Predecessors cut={original.id} chosen={edit @draft.after}/>
+    <Predecessors
+      noun="cut"
+      chosen={@draft.after.map(id => option_of(plan.job.cut(id)))}
+      offered={editing.possible_predecessors(plan.job, original.id).map(option_of)}
+      on.change={@draft.after = value}
+    />
     <SurfaceBoxes legend="Removes these clamping surfaces" chosen={edit @draft.removes}/>
   </FormDialog>
 }
@@ -72,25 +76,6 @@ view Placing(edit cut: Cut) {
     choices={Face.all}
     on.choose={@cut.face = value}
   />
-}
-
-view Predecessors(cut: Id, edit chosen: List<Id>) {
-  var search = ""
-  live offered = editing.possible_predecessors(plan.job, cut)
-    .filter(other => text_search.contains(other.name, @search))
-
-  <div class="predecessors">
-    <label for="after">"Must come after"</label>
-    <MultiSelect
-      id="after"
-      placeholder="Choose a cut"
-      no_options="No other cut can come first."
-      chosen={@chosen.map(id => option_of(plan.job.cut(id)))}
-      options={@offered.map(other => option_of(other))}
-      on.search={@search = value}
-      on.change={@chosen = value.filter_map(option => option.value.to_int())}
-    />
-  </div>
 }
 
 fn option_of(cut: Cut) -> Option { Option { value: "{cut.id}", label: cut.name } }

@@ -1,6 +1,6 @@
 // The lists of clampings, tools and clamping surfaces.
 import ../rules/durations { clock }
-import ../rules/job { Surface }
+import ../rules/job { Clamping, Surface }
 import ../rules/wording
 import ../state/editor
 import ../state/plan
@@ -18,13 +18,26 @@ pub view ClampingList() {
     for clamping in plan.job.clampings {
       <Entry
         name={clamping.name}
-        detail="{wording.grip(plan.job, clamping)} · {clock(clamping.changeover)}, and {clock(clamping.loading)} a part · reaches {wording.reach(clamping.seating)}"
+        detail={describe(clamping)}
         on.edit={editor.open(:clamping(clamping))}
       >
         <SeatedPart seating={clamping.seating}/>
       </Entry>
     }
   </Listing>
+}
+
+fn describe(clamping: Clamping) -> Text {
+  var facts: List<Text> = [
+    wording.grip(plan.job, clamping),
+    "{clock(clamping.changeover)}, and {clock(clamping.loading)} a part",
+    "reaches {wording.reach(clamping.seating)}",
+  ]
+  if not clamping.after.is_empty() {
+    facts.push("after {clamping.after.map(id => "“{plan.job.clamping(id).name}”").join(", ")}")
+  }
+
+  facts.join(" · ")
 }
 
 pub view SurfaceList() {

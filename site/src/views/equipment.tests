@@ -2,6 +2,7 @@ import test_tabs { BrowserTab, css, role }
 import ../rules/examples
 import ../rules/faces { Seating }
 import ../rules/job { Clamping, Job, Tool }
+import ../rules/sketches
 import ./pages { open_job, saved_job }
 
 with test_tabs
@@ -15,7 +16,7 @@ fn open_bracket() -> BrowserTab {
 test "the lists say how each thing is used" {
   tab = open_bracket()
   expect tab.texts(css("[aria-label=Clampings] small"))[1]
-    == "Held by Tabs · 2:00, and 0:30 a part · reaches bottom at A0°, back at A90°, front at A270°"
+    == "Held by Tabs · 2:00, and 0:30 a part · reaches bottom at A0°, back at A90°, front at A270° · after “Op 10, on the stock”"
   expect tab.texts(css("[aria-label='Clamping surfaces'] small"))
     == ["Removed by “Face off the stock”", "Removed by “Cut the tabs”"]
   expect tab.texts(css("[aria-label=Tools] .aside"))
@@ -82,6 +83,41 @@ test "a new clamping can stand the part on its end, and hold it by a new surface
     loading: 65,
     after: [2],
   }
+}
+
+test "a clamping's form offers no clamping that waits for it, however indirectly" {
+  tab = open_job(sketches.three_ops())
+  tab.click(role(:tab, "Job"))
+  (name, chosen, offered) =
+    each(("Op 10", "", ""), ("Op 20", "Op 10", "Op 10"), ("Op 30", "Op 20", "Op 10, Op 20"))
+  tab.click("Edit {name}")
+
+  // The list leaves out what's already chosen.
+  if not chosen.is_empty() { tab.click("Remove: {chosen}") }
+  tab.type("Must come after", "Op")
+  expect tab.texts(css("[role=option]")).join(", ") == offered
+  expect tab.is_visible("No other clamping can come first.") == offered.is_empty()
+}
+
+test "a new clamping can be made to come after another than the last" {
+  tab = open_bracket()
+  tab.click("Add a clamping")
+  tab.type("Name", "Op 15")
+  tab.click("Remove: Op 20, on tabs")
+  tab.type("Must come after", "stock")
+  tab.click(role(:option, "Op 10, on the stock"))
+  tab.click("Save")
+  expect saved_job(tab).clamping(3).after == [1]
+}
+
+test "once an empty Op 20 is deleted, Op 30 comes after Op 10" {
+  tab = open_job(sketches.three_ops())
+  tab.click(role(:tab, "Job"))
+  tab.click("Edit Op 20")
+  tab.click("Delete")
+  expect tab.texts(css("[aria-label=Clampings] small"))
+      .map(detail => Text(detail.cut_text(" · after ").1 else ""))
+    == ["", "“Op 10”"]
 }
 
 test "a tool keeps its color when another is deleted" {

@@ -1,4 +1,6 @@
 // The pieces that the forms share.
+import text_search
+import widgets/combobox { MultiSelect, Option }
 import widgets/dialog
 import ../rules/durations
 import ../rules/faces { Face }
@@ -94,6 +96,24 @@ pub view FaceField(label: Str, face: Face, choices: [Face], on.choose: Face) {
       for choice in choices { <option value={choice.name}>{choice.label}</option> }
     </select>
   </label>
+}
+
+// Each option's value is the id of a cut, or of a clamping.
+pub view Predecessors(noun: Str, chosen: [Option], offered: [Option], on.change: List<Id>) {
+  var search = ""
+
+  <div class="predecessors">
+    <label for="after">"Must come after"</label>
+    <MultiSelect
+      id="after"
+      placeholder="Choose a {noun}"
+      no_options="No other {noun} can come first."
+      chosen={chosen}
+      options={offered.filter(option => text_search.contains(option.label, @search))}
+      on.search={@search = value}
+      on.change={on.change(value.filter_map(option => option.value.to_int()))}
+    />
+  </div>
 }
 
 pub view SurfaceBoxes(legend: Str, edit chosen: List<Id>) {

@@ -1,5 +1,6 @@
 // The setup sheet, which is laid out for paper.
 import extra/data_table { Query }
+import ../rules/clamping_order { is_after }
 import ../rules/durations { clock }
 import ../rules/job { Clamping }
 import ../rules/nesting
@@ -58,12 +59,19 @@ view Warnings() {
 }
 
 view ClampingNote(clamping: Clamping) {
+  // Indirect waits are spelled out, since the clamping in between may be empty and so not shown.
+  live awaited =
+    plan.job.clampings.filter(other => is_after(plan.job.clampings, clamping.id, other.id))
+
   <div class="clamping">
     <SeatedPart seating={clamping.seating}/>
     <div>
       <strong>{clamping.name}</strong>
       <p>"{wording.seating(clamping.seating)}. {wording.grip(plan.job, clamping)}."</p>
       <p>"Reaches {wording.reach(clamping.seating)}."</p>
+      if not @awaited.is_empty() {
+        <p>"Comes after {@awaited.map(other => "“{other.name}”").join(", ")}."</p>
+      }
     </div>
   </div>
 }

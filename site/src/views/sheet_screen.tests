@@ -34,6 +34,14 @@ test "the sheet has the job's totals, clampings and tools" {
   expect tab.count(css(".warnings")) == 0
 }
 
+test "the sheet says what a clamping comes after, even by way of one that isn't on it" {
+  tab = open_sheet(sketches.three_ops())
+  expect tab.texts(css(".clamping strong")) == ["Op 10", "Op 30"]
+  expect tab.texts(css(".clamping p")).filter(words => words.starts_with("Comes after"))
+    == ["Comes after “Op 10”, “Op 20”."]
+  expect tab.has_text(css(".clamping:last-child"), "Comes after")
+}
+
 test "every step is on the sheet, with what to do before it" {
   tab = open_sheet(examples.hinge_bracket())
   expect tab.count(css(".steps .tick-box")) == 52
