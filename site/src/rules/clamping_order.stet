@@ -8,10 +8,13 @@ spec fn has_all_followers(clampings: [Clamping], ids: [Id]) -> Bool {
   }
 }
 
+// Unlike a list that code could hold, this always has room for one more.
+spec data Ids { all: List<Id> }
+
 // The one clamping comes after the other, directly or by way of any others.
 pub spec fn comes_after(clampings: [Clamping], later: Id, earlier: Id) -> Bool {
-  later != earlier and every ids: List<Id> {
-    if ids.has(earlier) and has_all_followers(clampings, ids) { ids.has(later) }
+  later != earlier and every ids: Ids {
+    if ids.all.has(earlier) and has_all_followers(clampings, ids.all) { ids.all.has(later) }
   }
 }
 
@@ -26,34 +29,153 @@ pub proof fn waits_carry_through(clampings: [Clamping], last: Clamping, middle: 
 
 pub fn is_after(clampings: [Clamping], later: Id, earlier: Id) -> Bool {
   claim result == comes_after(clampings, later, earlier)
+  claim terminates
+  claim never panics
 
-  // This is asked of every pair of cuts, and most need no search.
   if later == earlier { return false }
-  if not clampings.any(clamping => clamping.id == later and clamping.after.size > 0) {
-    return false
-  }
-
-  var found: List<Id> = [earlier]
+  var found = List<Id>()
   while clampings.first_where(
-    clamping => not found.has(clamping.id) and clamping.after.any(id => found.has(id))
+    clamping => not found.has(clamping.id)
+      and clamping.after.any(id => id == earlier or found.has(id))
   ) is some(follower) {
-    invariant found.has(earlier) and not found.has(later)
+    invariant not found.has(later)
     invariant every id in found { id == earlier or comes_after(clampings, id, earlier) }
+    invariant found.size + clampings.count(clamping => not found.has(clamping.id)) <= clampings.size
     decreases clampings.count(clamping => not found.has(clamping.id))
 
     if follower.id == later { return true }
     found.push(follower.id)
   }
 
+  proof is_not_after(clampings, Ids { all: found + [earlier] }, later, earlier)
   false
+}
+
+proof fn is_not_after(clampings: [Clamping], ids: Ids, later: Id, earlier: Id) {
+  require ids.all.has(earlier) and has_all_followers(clampings, ids.all) and not ids.all.has(later)
+  claim not comes_after(clampings, later, earlier)
+}
+
+// No wait comes from nowhere.
+pub proof fn is_written_somewhere(clampings: [Clamping], later: Id, earlier: Id) {
+  require comes_after(clampings, later, earlier)
+  claim clampings.any(clamping => clamping.after.has(earlier))
+
+  if has_all_followers(clampings, [earlier]) {
+    is_not_after(clampings, Ids { all: [earlier] }, later, earlier)
+  }
 }
 
 // Leaves out one clamping, and passes its waits on to those that came after it.
 pub fn without(clampings: [Clamping], gone: Clamping) -> List<Clamping> {
-  clampings.filter(clamping => clamping.id != gone.id).map(clamping => bypassing(gone, clamping))
+  proved require clampings.has(gone) and not gone.after.has(gone.id)
+  proved require every clamping in clampings { clamping.id != gone.id or clamping == gone }
+  claim keeps_order(clampings, gone.id, result)
+  claim every kept in result {
+    clampings.any(
+      clamping => clamping.id != gone.id and kept == Clamping { ..clamping, after: kept.after }
+    )
+  }
+
+  claim every clamping in clampings {
+    clamping.id == gone.id or result.any(kept => kept == Clamping { ..clamping, after: kept.after })
+  }
+
+  kept =
+    clampings.filter(clamping => clamping.id != gone.id).map(clamping => bypassing(gone, clamping))
+  proof bypassing_keeps_order(clampings, gone, kept)
+  kept
+}
+
+// Any two clampings but the one that has gone are in the order that they were, or still in none.
+pub spec fn keeps_order(clampings: [Clamping], gone: Id, kept: [Clamping]) -> Bool {
+  every later: Id {
+    every earlier: Id {
+      later == gone
+        or earlier == gone
+        or comes_after(kept, later, earlier) == comes_after(clampings, later, earlier)
+    }
+  }
+}
+
+spec fn bypasses(gone: Clamping, clamping: Clamping, kept: Clamping) -> Bool {
+  kept.id == clamping.id and every id: Id {
+    kept.after.has(id)
+      == ((id != gone.id and clamping.after.has(id))
+        or (clamping.after.has(gone.id) and id != clamping.id and gone.after.has(id)))
+  }
+}
+
+spec fn all_bypass(clampings: [Clamping], gone: Clamping, kept: [Clamping]) -> Bool {
+  clampings.has(gone)
+    and not gone.after.has(gone.id)
+    and (every clamping in clampings {
+      if clamping.id == gone.id {
+        clamping == gone
+      } else {
+        any one in kept { bypasses(gone, clamping, one) }
+      }
+    })
+    and every one in kept {
+      any clamping in clampings { bypasses(gone, clamping, one) }
+    }
+}
+
+proof fn bypassing_keeps_order(clampings: [Clamping], gone: Clamping, kept: [Clamping]) {
+  require all_bypass(clampings, gone, kept)
+  claim keeps_order(clampings, gone.id, kept)
+
+  prove every ids: Ids {
+    if has_all_followers(clampings, ids.all) { has_all_followers(kept, ids.all) }
+  }
+
+  prove every later: Id {
+    every earlier: Id {
+      if later != gone.id and earlier != gone.id and comes_after(clampings, later, earlier) {
+        every ids: Ids {
+          if ids.all.has(earlier) and has_all_followers(kept, ids.all) { ids.all.has(later) }
+        }
+      }
+    }
+  } by {
+    prove every ids: Ids {
+      if ids.all.has(earlier) and has_all_followers(kept, ids.all) { ids.all.has(later) }
+    } by {
+      wait_is_passed_on(clampings, gone, kept, ids, later, earlier)
+    }
+  }
+}
+
+// With the deleted clamping put back where it belongs, these ids have all their followers again.
+proof fn wait_is_passed_on(
+  clampings: [Clamping],
+  gone: Clamping,
+  kept: [Clamping],
+  ids: Ids,
+  later: Id,
+  earlier: Id,
+) {
+  require all_bypass(clampings, gone, kept) and has_all_followers(kept, ids.all)
+  require later != gone.id and earlier != gone.id and ids.all.has(earlier)
+  claim ids.all.has(later) or not comes_after(clampings, later, earlier)
+
+  others = ids.all.filter(id => id != gone.id)
+  restored = if gone.after.any(id => ids.all.has(id)) { others + [gone.id] } else { others }
+  prove every id: Id {
+    restored.has(id)
+      == if id == gone.id { gone.after.any(one => ids.all.has(one)) } else { ids.all.has(id) }
+  }
+
+  prove has_all_followers(clampings, restored)
+  if not ids.all.has(later) {
+    is_not_after(clampings, Ids { all: restored }, later, earlier)
+  }
 }
 
 fn bypassing(gone: Clamping, clamping: Clamping) -> Clamping {
+  claim result == Clamping { ..clamping, after: result.after }
+  claim gone.after.has(gone.id) or bypasses(gone, clamping, result)
+
   if not clamping.after.has(gone.id) { return clamping }
   inherited = gone.after.filter(id => id != clamping.id and not clamping.after.has(id))
   Clamping { ..clamping, after: clamping.after.filter(id => id != gone.id) + inherited }
@@ -63,7 +185,9 @@ fn bypassing(gone: Clamping, clamping: Clamping) -> Clamping {
 pub fn possible_predecessors(clampings: [Clamping], id: Id) -> List<Clamping> {
   claim every clamping: Clamping {
     result.has(clamping)
-      == (clampings.has(clamping) and clamping.id != id and not comes_after(clampings, clamping.id, id))
+      == (clampings.has(clamping)
+        and clamping.id != id
+        and not comes_after(clampings, clamping.id, id))
   }
 
   clampings.filter(clamping => clamping.id != id and not is_after(clampings, clamping.id, id))

@@ -1,5 +1,5 @@
 // Changes to a job. Each returns a new job, in which nothing refers to what has gone.
-import ./clamping_order { comes_after }
+import ./clamping_order
 import ./job { Clamping, Cut, Id, Job, Surface, Tool }
 import ./nesting { Level }
 import ./order { holds_up, must_precede }
@@ -132,14 +132,7 @@ pub fn without_clamping(job: Job, id: Id) -> Job? {
 
   // That holds for a clamping that has no cuts yet, too.
   claim if result is some(changed) {
-    every later: Id {
-      every earlier: Id {
-        later == id
-          or earlier == id
-          or comes_after(changed.clampings, later, earlier)
-            == comes_after(job.clampings, later, earlier)
-      }
-    }
+    clamping_order.keeps_order(job.clampings, id, changed.clampings)
   }
 
   if job.clampings.size == 1 or job.cuts.any(cut => cut.clamping == id) { return none }

@@ -128,12 +128,22 @@ pub fn held_up_by(job: Job, start: Cut) -> List<Cut> {
   claim every cut in job.cuts { result.has(cut) == holds_up(job, start, cut) }
   claim result.has(start) and has_all_that_wait(job, result)
 
-  var found: List<Cut> = [start]
-  while job.cuts.first_where(cut => not found.has(cut) and not is_free(job, cut, found))
-      is some(cut) {
-    invariant found.has(start) and every other in found { holds_up(job, start, other) }
+  var found: List<Cut> = [start], rest = job.cuts.filter(cut => cut != start), done = 0
+  while done < found.size {
+    invariant found.has(start) and every cut in found { holds_up(job, start, cut) }
+    invariant every cut in job.cuts { found.has(cut) or rest.has(cut) }
+    invariant 0 <= done <= found.size and every cut in rest { job.cuts.has(cut) }
+    invariant every at in 0..done {
+      every cut in rest { not must_precede(job, found[at], cut) }
+    }
 
-    found.push(cut)
+    decreases found.size + rest.size - done
+
+    first = found[done]
+    followers = rest.filter(cut => must_precede(job, first, cut))
+    if not followers.is_empty() { rest.retain(cut => not must_precede(job, first, cut)) }
+    found.append(followers)
+    done += 1
   }
 
   found

@@ -94,6 +94,14 @@ fn clampings_missed(job: Job, step: Step, later: [Step]) -> List<Problem> {
         and is_unfinished(job, step, clamping, later))
   }
 
+  prove every id: Id {
+    if comes_after(job.clampings, step.cut.clamping, id) {
+      job.clampings.any(clamping => clamping.id == id)
+    }
+  } by {
+    clamping_order.is_written_somewhere(job.clampings, step.cut.clamping, id)
+  }
+
   job.clampings
     .filter(clamping => {
       is_after(job.clampings, step.cut.clamping, clamping.id)

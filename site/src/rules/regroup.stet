@@ -38,6 +38,13 @@ pub fn regroup(job: Job, grouping: Grouping) -> List<Step> {
   claim never panics except ["deep recursion"]
 
   cuts = if grouping.keeps_order { order.workable_order(job) } else { job.cuts }
+  unroll(job, grouping, cuts)
+}
+
+// Regroups the job's cuts, starting from this order of them, which many nestings can share.
+pub fn unroll(job: Job, grouping: Grouping, cuts: [Cut]) -> List<Step> {
+  proved require is_permutation(cuts, job.cuts)
+
   arrange(job, grouping, 0, steps_of(job, cuts), none)
 }
 

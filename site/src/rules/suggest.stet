@@ -1,9 +1,9 @@
 // Tries every nesting, and suggests those that are safe and quicker.
 import ./charges { run_time }
-import ./job { Job }
+import ./job { Cut, Job }
 import ./nesting { Grouping, Nesting }
-import ./order { Step, has_circle, is_in_order }
-import ./regroup { regroup }
+import ./order { Step, has_circle }
+import ./regroup { regroup, unroll }
 import ./safety { is_safe }
 import ./timing { Schedule }
 
@@ -35,46 +35,37 @@ pub fn candidates(job: Job) -> List<Candidate> {
     safety.circle_is_never_safe(job, steps)
   }
 
+  if not order.can_be_ordered(job) { return [] }
+  cuts = order.workable_order(job)
   var found = List<Candidate>()
   nestings = nesting.all_nestings()
   for at, levels in nestings {
-    invariant found.size == if has_circle(job) { 0 } else { at }
+    invariant found.size == at
     invariant every i, candidate in found {
       candidate.grouping == Grouping { nesting: nestings[i] }
+        and candidate.seconds == candidate.schedule.total()
+        and candidate.seconds == run_time(job, candidate.schedule.steps)
     }
 
-    if try_grouping(job, Grouping { nesting: levels }) is some(candidate) { found.push(candidate) }
+    found.push(candidate_for(job, Grouping { nesting: levels }, cuts))
   }
 
   found.sorted_by(candidate => candidate.seconds)
 }
 
-fn try_grouping(job: Job, grouping: Grouping) -> Candidate? {
-  claim if grouping.keeps_order { (result is none) == has_circle(job) }
-  claim if result is some(candidate) {
-    candidate.grouping == grouping
-      and is_safe(job, candidate.schedule.steps)
-      and candidate.schedule.steps == regroup(job, candidate.grouping)
-      and candidate.seconds == candidate.schedule.total()
-      and candidate.seconds == run_time(job, candidate.schedule.steps)
-  }
+fn candidate_for(job: Job, grouping: Grouping, cuts: List<Cut>) -> Candidate {
+  proved require grouping.keeps_order and not has_circle(job) and cuts == order.workable_order(job)
+  proved require is_permutation(cuts, job.cuts) and order.are_cuts_in_order(job, cuts)
+  claim result.grouping == grouping
+    and is_safe(job, result.schedule.steps)
+    and result.schedule.steps == regroup(job, grouping)
+    and result.seconds == result.schedule.total()
+    and result.seconds == run_time(job, result.schedule.steps)
 
-  steps = regroup(job, grouping)
-  if not keeps_order(job, steps) { return none }
+  steps = unroll(job, grouping, cuts)
   proof safety.order_makes_safe(job, steps)
-  proof safety.circle_is_never_safe(job, steps)
   schedule = timing.schedule(job, steps)
   Candidate { grouping, seconds: schedule.total(), schedule: Frozen.of(schedule) }
-}
-
-fn keeps_order(job: Job, steps: [Step]) -> Bool {
-  claim result == is_in_order(job, steps)
-
-  for at, step in steps {
-    if steps[..at].any(earlier => order.waits_for(job, earlier, step)) { return false }
-  }
-
-  true
 }
 
 // Picks the first few candidates that take less than `seconds`. Nestings often unroll into the

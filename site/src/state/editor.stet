@@ -77,5 +77,12 @@ pub fn add_clamping() {
   last = plan.job.clampings[plan.job.clampings.size - 1]
   id = editing.first_unused(plan.job.clampings.map(clamping => clamping.id))
   seating = last.seating.with_up(faces.opposite(last.seating.up))
-  open(:clamping(Clamping { ..last, id, name: "New clamping", seating, grips: [], after: [last.id] }))
+  open(:clamping(Clamping {
+    ..last,
+    id,
+    name: "New clamping",
+    seating,
+    grips: [],
+    after: [last.id],
+  }))
 }

@@ -71,7 +71,9 @@ pub view ClampingForm(original: Clamping) {
   </FormDialog>
 }
 
-fn option_of(clamping: Clamping) -> Option { Option { value: "{clamping.id}", label: clamping.name } }
+fn option_of(clamping: Clamping) -> Option {
+  Option { value: "{clamping.id}", label: clamping.name }
+}
 
 view SeatingFields(edit seating: Seating) {
   <div class="seating">
