@@ -89,3 +89,8 @@ test "a cut is flagged once for each clamping that it didn't wait for" {
   expect problems_of(Job { ..ops, parts: 2, cuts }, literal)
     == [:unfinished(3, 1), :unfinished(3, 2)]
 }
+
+test "a circle of two cuts gets no other cut flagged" {
+  flagged = problems_of(sketches.circular_bracket(), sketches.grouping_of(each(0..24)))
+  expect flagged == [:too_soon(1, 2)] or flagged == [:too_soon(2, 1)]
+}

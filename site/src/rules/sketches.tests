@@ -194,3 +194,9 @@ pub fn three_ops() -> Job {
     ],
   }
 }
+
+// "Face the top" comes after "Rough the pocket", which comes after it.
+pub fn circular_bracket() -> Job {
+  bracket = examples.hinge_bracket()
+  Job { ..bracket, cuts: [Cut { ..bracket.cut(1), after: [2] }] + bracket.cuts[1..] }
+}

@@ -109,3 +109,16 @@ test "a grouping that keeps the order is offered even if it's slower" {
   // Going back to the face mill costs one more tool change.
   expect tab.texts(css(".suggestions .difference")) == ["+0:14"]
 }
+
+test "a circle is named, and each of its cuts can be opened from there" {
+  tab = open_job(sketches.circular_bracket())
+  expect tab.texts(css(".circle p")) == [
+    "“Face the top” waits for “Rough the pocket”, because that's written on “Face the top”.",
+    "“Rough the pocket” waits for “Face the top”, because that's written on “Rough the pocket”.",
+  ]
+  for name in ["Face the top", "Rough the pocket"] {
+    tab.click("Edit “{name}”")
+    expect tab.value("Name") == name
+    tab.click("Cancel")
+  }
+}
