@@ -2,7 +2,7 @@ import ./examples
 import ./nesting { Grouping }
 import ./regroup { regroup }
 import ./suggest
-import ./sketches { Choice, Sketch, job_of }
+import ./sketches { Choice, Sketch, direct_pairs, forced_pairs, job_of }
 
 const bracket = examples.hinge_bracket()
 const unordered = sketches.unordered_bracket()
@@ -66,38 +66,6 @@ test "a written wait is passed on even in a circle" {
   clip = examples.faulty_clip()
   polish = Cut { ..clip.cut(5), id: 6, after: [5] }
   expect without_cut(with_cut(clip, polish), clip.cut(5)).cut(6).after == [3, 4]
-}
-
-fn direct_pairs(job: Job) -> Set<(Id, Id)> {
-  var pairs = Set<(Id, Id)>()
-  for first in job.cuts {
-    for second in job.cuts {
-      shared = if first.clamping == second.clamping { first.removes } else { [] }
-      is_loosened = job.clamping(first.clamping).grips
-        .any(grip => second.removes.has(grip) and not shared.has(grip))
-      is_later = sketches.clampings_before(job, second.clamping).has(first.clamping)
-      if second.after.has(first.id) or is_loosened or is_later { pairs.add((first.id, second.id)) }
-    }
-  }
-
-  pairs
-}
-
-// The pairs of cuts that can only be made one way round, however indirectly that comes about.
-fn forced_pairs(job: Job) -> List<(Id, Id)> {
-  var pairs = direct_pairs(job)
-  all = ids(job.cuts)
-  for middle in all {
-    for first in all {
-      for last in all {
-        if pairs.has((first, middle)) and pairs.has((middle, last)) { pairs.add((first, last)) }
-      }
-    }
-  }
-
-  var listed = List<(Id, Id)>()
-  for pair in pairs { listed.push(pair) }
-  listed.sorted()
 }
 
 test "deleting a cut leaves the others bound just as they were" (sketch: Sketch, choice: Choice) {

@@ -123,6 +123,22 @@ pub spec fn holds_up(job: Job, first: Cut, last: Cut) -> Bool {
   }
 }
 
+// The second cut waits for the first, and the first doesn't wait for it, however indirectly. No
+// circle is a reason to break such a wait.
+pub spec fn is_one_way(job: Job, first: Cut, second: Cut) -> Bool {
+  must_precede(job, first, second) and not holds_up(job, second, first)
+}
+
+pub spec fn waits_one_way(job: Job, step: Step, other: Step) -> Bool {
+  step.part == other.part and is_one_way(job, other.cut.value, step.cut.value)
+}
+
+pub spec fn breaks_only_circles(job: Job, steps: [Step]) -> Bool {
+  every later in 0..steps.size {
+    every earlier in 0..later { not waits_one_way(job, steps[earlier], steps[later]) }
+  }
+}
+
 // Returns this cut and all that wait for it, however indirectly.
 pub fn held_up_by(job: Job, start: Cut) -> List<Cut> {
   claim every cut in job.cuts { result.has(cut) == holds_up(job, start, cut) }

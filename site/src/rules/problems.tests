@@ -2,7 +2,7 @@ import ./examples
 import ./job { Clamping }
 import ./nesting { Grouping }
 import ./regroup { regroup }
-import ./sketches { Sketch, job_of }
+import ./sketches { Choice, Sketch, job_of }
 
 const bracket = examples.hinge_bracket()
 const clip = examples.faulty_clip()
@@ -93,4 +93,25 @@ test "a cut is flagged once for each clamping that it didn't wait for" {
 test "a circle of two cuts gets no other cut flagged" {
   flagged = problems_of(sketches.circular_bracket(), sketches.grouping_of(each(0..24)))
   expect flagged == [:too_soon(1, 2)] or flagged == [:too_soon(2, 1)]
+}
+
+test "with the order kept, a wait is only flagged between cuts that each wait for the other" (
+  sketch: Sketch,
+  mistakes: List<(Choice, Choice)>,
+  choice: Choice,
+) {
+  job = each(job_of(sketch), sketches.tangled_job(sketch, mistakes))
+  forced = sketches.forced_pairs(job)
+  for problem in problems_of(job, sketches.grouping_of(choice)) {
+    others: List<Id> = match problem {
+      :unreachable(_) => continue
+      :too_soon(_, other) | :loose(_, _, other) => [other]
+      :unfinished(_, clamping) =>
+        job.cuts.filter(cut => cut.clamping == clamping).map(cut => cut.id)
+    }
+
+    expect others.any(
+      other => forced.has((problem.cut(), other)) and forced.has((other, problem.cut()))
+    )
+  }
 }

@@ -7,7 +7,7 @@
 import ./faces
 import ./job { Cut, Job, PartCount }
 import ./nesting { Grouping, Level }
-import ./order { Step, has_circle, is_in_order, waits_for }
+import ./order { Step, breaks_only_circles, has_circle, is_in_order, waits_for }
 
 pub spec fn times_made(steps: [Step], cut: Int, part: Int) -> Int {
   steps.count(step => step.cut.id == cut and step.part == part)
@@ -33,6 +33,7 @@ spec fn can_lead(job: Job, first: [Step], rest: [Step]) -> Bool {
 pub fn regroup(job: Job, grouping: Grouping) -> List<Step> {
   claim is_complete(job, result)
   claim if grouping.keeps_order { is_in_order(job, result) or has_circle(job) }
+  claim if grouping.keeps_order { breaks_only_circles(job, result) }
   claim cutting_time(result) == job.parts * job.cuts.sum(cut => cut.seconds)
   claim terminates
   claim never panics except ["deep recursion"]

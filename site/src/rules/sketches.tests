@@ -99,6 +99,20 @@ pub fn job_of(sketch: Sketch, most_cuts: Size = 8) -> Job {
   }
 }
 
+// Waits that are picked freely make one circle of nearly every cut. So this thins out the waits of
+// a job that has none, and then adds up to three wrong ones.
+pub fn tangled_job(sketch: Sketch, mistakes: [(Choice, Choice)]) -> Job {
+  thinned = sketch.cuts.map(cut => CutSketch { ..cut, after: cut.after & (cut.after >> 1) })
+  job = job_of(Sketch { ..sketch, cuts: thinned, may_circle: false })
+  var cuts = copy job.cuts
+  for (from, to) in mistakes[..min(mistakes.size, min(cuts.size, 3))] {
+    (at, awaited) = (from % cuts.size, cuts[to % cuts.size].id)
+    if cuts[at].id != awaited { cuts[at].after.push(awaited) }
+  }
+
+  Job { ..job, cuts }
+}
+
 fn picked(ids: [Id], bits: u8) -> List<Id> {
   List.filled_by(ids.size, at => at).filter(at => (bits >> at) & 1 == 1).map(at => ids[at])
 }
@@ -113,6 +127,39 @@ pub fn clampings_before(job: Job, id: Id) -> List<Id> {
   }
 
   found.filter(earlier => earlier != id)
+}
+
+// The pairs of cuts in which the second waits for the first. This knows nothing of `must_precede`.
+pub fn direct_pairs(job: Job) -> Set<(Id, Id)> {
+  var pairs = Set<(Id, Id)>()
+  for first in job.cuts {
+    for second in job.cuts {
+      shared = if first.clamping == second.clamping { first.removes } else { [] }
+      is_loosened = job.clamping(first.clamping).grips
+        .any(grip => second.removes.has(grip) and not shared.has(grip))
+      is_later = clampings_before(job, second.clamping).has(first.clamping)
+      if second.after.has(first.id) or is_loosened or is_later { pairs.add((first.id, second.id)) }
+    }
+  }
+
+  pairs
+}
+
+// The pairs of cuts that can only be made one way round, however indirectly that comes about.
+pub fn forced_pairs(job: Job) -> List<(Id, Id)> {
+  var pairs = direct_pairs(job)
+  all = job.cuts.map(cut => cut.id)
+  for middle in all {
+    for first in all {
+      for last in all {
+        if pairs.has((first, middle)) and pairs.has((middle, last)) { pairs.add((first, last)) }
+      }
+    }
+  }
+
+  var listed = List<(Id, Id)>()
+  for pair in pairs { listed.push(pair) }
+  listed.sorted()
 }
 
 pub fn grouping_of(choice: Choice, keeps_order: Bool = true) -> Grouping {
