@@ -18,8 +18,7 @@ The brief doesn't settle these.
 
 3. **Should lifting off a loose part, and turning back to A0° to clamp, take time?** Neither is
    charged, which flatters a nesting that needs more of them.
-4. **Should a circle be named?** The page says only that there is one. The sequence that it shows
-   may then break waits outside the circle too, and so flag cuts that aren't at fault.
+4. **Should a circle be named?** The page says only that there is one.
 5. **Should the search go beyond the 24 nestings?** When every group that's left has to wait, the
    first as written is split, though another choice may save a change: a job that could run T2 T1
    T3 T2 gets T1 T2 T1 T3 T2. For a like reason, dragging a cut within its group can move the group.

@@ -92,6 +92,7 @@ spec fn is_rightly_bound(job: Job, gone: Cut, first: Cut, second: Cut, is_bound:
 }
 
 fn rewired(job: Job, gone: Cut, cut: Cut) -> Cut {
+  proved require job.cuts.has(cut)
   claim result == Cut { ..cut, after: result.after }
   claim every first in job.cuts {
     if first.id != gone.id {

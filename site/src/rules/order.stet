@@ -22,10 +22,14 @@ pub fn needs_intact(job: Job, cut: Cut, surface: Id, remover: Cut) -> Bool {
   is_held_by(job, cut, surface) and not shares_removal(cut, remover, surface)
 }
 
+// The wait is the machinist's own, written on the cut or on a clamping.
+fn is_told_to_follow(job: Job, cut: Cut, other: Cut) -> Bool {
+  cut.after.has(other.id) or is_after(job.clampings, cut.clamping, other.clamping)
+}
+
 pub fn must_precede(job: Job, first: Cut, second: Cut) -> Bool {
-  second.after.has(first.id)
+  is_told_to_follow(job, second, first)
     or second.removes.any(surface => needs_intact(job, first, surface, second))
-    or is_after(job.clampings, second.clamping, first.clamping)
 }
 
 pub fn waits_for(job: Job, step: Step, other: Step) -> Bool {
@@ -50,21 +54,23 @@ pub spec fn has_circle(job: Job) -> Bool {
   any cuts: List<Cut> { is_circle(job, cuts) }
 }
 
+// The same as `breaks_only_circles`, for the cuts of one part.
 pub spec fn are_cuts_in_order(job: Job, cuts: [Cut]) -> Bool {
   every later in 0..cuts.size {
-    every earlier in 0..later { not must_precede(job, cuts[later], cuts[earlier]) }
+    every earlier in 0..later { not is_one_way(job, cuts[later], cuts[earlier]) }
   }
 }
 
 // Returns the cuts as they're written, except that each is held back until its turn.
 pub fn workable_order(job: Job) -> List<Cut> {
   claim is_permutation(result, job.cuts)
-  claim are_cuts_in_order(job, result) or has_circle(job)
+  claim are_cuts_in_order(job, result)
 
   var ordered = List<Cut>(), waiting = copy job.cuts
   while not waiting.is_empty() {
     invariant is_permutation(ordered + waiting, job.cuts)
-    invariant has_circle(job) or every cut in ordered { is_free(job, cut, waiting) }
+    invariant are_cuts_in_order(job, ordered)
+    invariant every cut in ordered { may_go_before(job, cut, waiting) }
 
     ordered.push(waiting.remove(next_to_make(job, waiting)))
   }
@@ -72,17 +78,57 @@ pub fn workable_order(job: Job) -> List<Cut> {
   ordered
 }
 
-// In a circle something has to give. The machinist's own order is kept if it can be, so that what's
-// flagged is the surface that goes too soon.
+spec fn may_go_before(job: Job, cut: Cut, others: [Cut]) -> Bool {
+  every other in others { not is_one_way(job, other, cut) }
+}
+
 fn next_to_make(job: Job, waiting: List<Cut>) -> Size {
   proved require waiting.size > 0 and every cut in waiting { job.cuts.has(cut) }
-  claim result < waiting.size and (is_free(job, waiting[result], waiting) or has_circle(job))
+  claim result < waiting.size and may_go_before(job, waiting[result], waiting)
 
   if waiting.find_where(cut => is_free(job, cut, waiting)) is some(at) { return at }
 
-  // None of them is free, so each waits for another.
-  prove is_circle(job, waiting)
-  waiting.find_where(cut => not waiting.any(other => cut.after.has(other.id))) else 0
+  // In a circle something has to give. The machinist's own order is kept if it can be, so that
+  // what's flagged is the surface that goes too soon.
+  if waiting.find_where(cut => {
+    not waiting.any(other => is_told_to_follow(job, cut, other))
+      and only_waits_in_circle(job, cut, waiting)
+  }) is some(at) {
+    return at
+  }
+
+  proof some_cut_is_foremost(job, waiting)
+  waiting.find_where(cut => only_waits_in_circle(job, cut, waiting))
+    else panic("some cut is always foremost")
+}
+
+fn only_waits_in_circle(job: Job, cut: Cut, waiting: [Cut]) -> Bool {
+  proved require job.cuts.has(cut) and every other in waiting { job.cuts.has(other) }
+  claim result == may_go_before(job, cut, waiting)
+
+  behind = held_up_by(job, cut)
+  waiting.all(other => not must_precede(job, other, cut) or behind.has(other))
+}
+
+// Among any cuts, there's one that holds up all those that hold it up.
+proof fn some_cut_is_foremost(job: Job, cuts: [Cut]) {
+  require cuts.size > 0
+  claim any cut in cuts { is_foremost(job, cut, cuts) }
+
+  if cuts.size == 1 {
+    prove is_foremost(job, cuts[0], cuts)
+  } else {
+    some_cut_is_foremost(job, cuts[1..])
+    prove every cut in cuts[1..] {
+      if is_foremost(job, cut, cuts[1..]) {
+        is_foremost(job, cut, cuts) or is_foremost(job, cuts[0], cuts)
+      }
+    }
+  }
+}
+
+spec fn is_foremost(job: Job, cut: Cut, cuts: [Cut]) -> Bool {
+  every other in cuts { not holds_up(job, other, cut) or holds_up(job, cut, other) }
 }
 
 fn is_free(job: Job, cut: Cut, waiting: [Cut]) -> Bool {
@@ -139,25 +185,64 @@ pub spec fn breaks_only_circles(job: Job, steps: [Step]) -> Bool {
   }
 }
 
+// With no circle, every wait goes one way, so none is broken.
+pub proof fn no_circle_breaks_nothing(job: Job, steps: [Step]) {
+  require every step in steps { job.cuts.has(step.cut.value) }
+  claim if breaks_only_circles(job, steps) { is_in_order(job, steps) or has_circle(job) }
+
+  prove every first in job.cuts {
+    every second in job.cuts {
+      if must_precede(job, first, second) and holds_up(job, second, first) { has_circle(job) }
+    }
+  } by {
+    mutual_wait_is_a_circle(job, first, second)
+  }
+}
+
+// Each cut that the second holds up waits for another of them.
+proof fn mutual_wait_is_a_circle(job: Job, first: Cut, second: Cut) {
+  require job.cuts.has(first) and job.cuts.has(second)
+  require must_precede(job, first, second) and holds_up(job, second, first)
+  claim has_circle(job)
+
+  behind = job.cuts.filter(cut => holds_up(job, second, cut))
+  prove every cut in job.cuts {
+    every other in behind {
+      not must_precede(job, other, cut) or holds_up(job, second, cut)
+    }
+  }
+
+  waiting = behind.filter(cut => not is_free(job, cut, behind))
+  prove waiting.has(second)
+  prove has_all_that_wait(job, waiting)
+  prove is_circle(job, behind)
+}
+
 // Returns this cut and all that wait for it, however indirectly.
 pub fn held_up_by(job: Job, start: Cut) -> List<Cut> {
+  proved require job.cuts.has(start)
   claim every cut in job.cuts { result.has(cut) == holds_up(job, start, cut) }
   claim result.has(start) and has_all_that_wait(job, result)
+  claim terminates
+  claim never panics
 
   var found: List<Cut> = [start], rest = job.cuts.filter(cut => cut != start), done = 0
   while done < found.size {
     invariant found.has(start) and every cut in found { holds_up(job, start, cut) }
     invariant every cut in job.cuts { found.has(cut) or rest.has(cut) }
+    invariant found.size + rest.size <= job.cuts.size
     invariant 0 <= done <= found.size and every cut in rest { job.cuts.has(cut) }
     invariant every at in 0..done {
       every cut in rest { not must_precede(job, found[at], cut) }
     }
 
-    decreases found.size + rest.size - done
+    decreases job.cuts.size - done
 
     first = found[done]
     followers = rest.filter(cut => must_precede(job, first, cut))
+    spec before = rest
     if not followers.is_empty() { rest.retain(cut => not must_precede(job, first, cut)) }
+    prove followers.size + rest.size == before.size
     found.append(followers)
     done += 1
   }

@@ -23,10 +23,10 @@ pub spec fn is_complete(job: Job, steps: [Step]) -> Bool {
 
 spec fn cutting_time(steps: [Step]) -> Int { steps.sum(step => step.cut.seconds) }
 
-// None of the first steps waits for any of the rest.
+// None of the first steps waits for any of the rest, except in a circle.
 spec fn can_lead(job: Job, first: [Step], rest: [Step]) -> Bool {
   every step in first {
-    every other in rest { not waits_for(job, step, other) }
+    every other in rest { not order.waits_one_way(job, step, other) }
   }
 }
 
@@ -46,14 +46,16 @@ pub fn regroup(job: Job, grouping: Grouping) -> List<Step> {
 pub fn unroll(job: Job, grouping: Grouping, cuts: [Cut]) -> List<Step> {
   proved require is_permutation(cuts, job.cuts)
 
-  arrange(job, grouping, 0, steps_of(job, cuts), none)
+  steps = arrange(job, grouping, 0, steps_of(job, cuts), none)
+  proof order.no_circle_breaks_nothing(job, steps)
+  steps
 }
 
 fn steps_of(job: Job, cuts: [Cut]) -> List<Step> {
   proved require is_permutation(cuts, job.cuts)
   claim is_complete(job, result)
   claim cutting_time(result) == job.parts * cuts.sum(cut => cut.seconds)
-  claim if order.are_cuts_in_order(job, cuts) { is_in_order(job, result) }
+  claim if order.are_cuts_in_order(job, cuts) { breaks_only_circles(job, result) }
 
   var steps = List<Step>()
   for at, cut in cuts {
@@ -98,7 +100,10 @@ fn arrange(
   previous: Step?,
 ) -> List<Step> {
   claim is_permutation(result, steps)
-  claim if grouping.keeps_order and is_in_order(job, steps) { is_in_order(job, result) }
+  claim if grouping.keeps_order and breaks_only_circles(job, steps) {
+    breaks_only_circles(job, result)
+  }
+
   decreases max(grouping.nesting.size - depth, 0)
 
   if steps.size <= 1 or depth >= grouping.nesting.size { return steps }
@@ -106,8 +111,10 @@ fn arrange(
   var done = List<Step>(), waiting: List<Step> = steps
   while not waiting.is_empty() {
     invariant is_permutation(done + waiting, steps)
-    invariant if grouping.keeps_order and is_in_order(job, steps) {
-      is_in_order(job, done) and is_in_order(job, waiting) and can_lead(job, done, waiting)
+    invariant if grouping.keeps_order and breaks_only_circles(job, steps) {
+      breaks_only_circles(job, done)
+        and breaks_only_circles(job, waiting)
+        and can_lead(job, done, waiting)
     }
 
     decreases waiting.size
@@ -140,8 +147,10 @@ fn pull_group(
 ) -> (List<Step>, List<Step>) {
   claim is_permutation(result.0 + result.1, steps)
   claim (result.0.size > 0) == can_start(job, grouping, level, group, steps)
-  claim if grouping.keeps_order and is_in_order(job, steps) {
-    is_in_order(job, result.0) and is_in_order(job, result.1) and can_lead(job, result.0, result.1)
+  claim if grouping.keeps_order and breaks_only_circles(job, steps) {
+    breaks_only_circles(job, result.0)
+      and breaks_only_circles(job, result.1)
+      and can_lead(job, result.0, result.1)
   }
 
   var pulled = List<Step>(), left = List<Step>()
@@ -149,11 +158,13 @@ fn pull_group(
     invariant is_permutation(pulled + left, steps[..at])
 
     // Each list keeps the order that it had, and nothing pulled has overtaken what it waits for.
-    invariant if grouping.keeps_order and is_in_order(job, steps) {
-      is_in_order(job, pulled) and is_in_order(job, left) and can_lead(job, pulled, left)
+    invariant if grouping.keeps_order and breaks_only_circles(job, steps) {
+      breaks_only_circles(job, pulled)
+        and breaks_only_circles(job, left)
+        and can_lead(job, pulled, left)
     }
 
-    invariant if is_in_order(job, steps) {
+    invariant if breaks_only_circles(job, steps) {
       can_lead(job, pulled, steps[at..]) and can_lead(job, left, steps[at..])
     }
 
