@@ -111,7 +111,7 @@ fn only_waits_in_circle(job: Job, cut: Cut, waiting: [Cut]) -> Bool {
 }
 
 // Among any cuts, there's one that holds up all those that hold it up.
-proof fn some_cut_is_foremost(job: Job, cuts: [Cut]) {
+pub proof fn some_cut_is_foremost(job: Job, cuts: [Cut]) {
   require cuts.size > 0
   claim any cut in cuts { is_foremost(job, cut, cuts) }
 
@@ -127,7 +127,7 @@ proof fn some_cut_is_foremost(job: Job, cuts: [Cut]) {
   }
 }
 
-spec fn is_foremost(job: Job, cut: Cut, cuts: [Cut]) -> Bool {
+pub spec fn is_foremost(job: Job, cut: Cut, cuts: [Cut]) -> Bool {
   every other in cuts { not holds_up(job, other, cut) or holds_up(job, cut, other) }
 }
 
@@ -156,7 +156,7 @@ pub fn can_be_ordered(job: Job) -> Bool {
 }
 
 // Whatever waits for one of these cuts is among them.
-spec fn has_all_that_wait(job: Job, cuts: [Cut]) -> Bool {
+pub spec fn has_all_that_wait(job: Job, cuts: [Cut]) -> Bool {
   every cut in job.cuts {
     cuts.has(cut) or every other in cuts { not must_precede(job, other, cut) }
   }

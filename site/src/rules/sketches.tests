@@ -247,3 +247,10 @@ pub fn circular_bracket() -> Job {
   bracket = examples.hinge_bracket()
   Job { ..bracket, cuts: [Cut { ..bracket.cut(1), after: [2] }] + bracket.cuts[1..] }
 }
+
+// The right tab is left for an Op 30, which holds the part by the tabs too.
+pub fn tabs_in_two_clampings() -> Job {
+  job = two_tab_bracket()
+  op_30 = Clamping { ..job.clamping(2), id: 3, name: "Op 30", after: [2] }
+  Job { ..job, clampings: job.clampings + [op_30], cuts: job.cuts[..13] + [Cut { ..job.cut(14), clamping: 3 }] }
+}
