@@ -18,7 +18,6 @@ The brief doesn't settle these.
 
 3. **Should lifting off a loose part, and turning back to A0° to clamp, take time?** Neither is
    charged, which flatters a nesting that needs more of them.
-4. **Should a circle be named?** The page says only that there is one.
 5. **Should the search go beyond the 24 nestings?** When every group that's left has to wait, the
    first as written is split, though another choice may save a change: a job that could run T2 T1
    T3 T2 gets T1 T2 T1 T3 T2. For a like reason, dragging a cut within its group can move the group.
@@ -132,6 +131,9 @@ knows nothing of tool paths or collisions, and the bracket in the picture is a s
   another clamping.
 - The last cut of such a removal frees its part, and the sheet says to lift that off before the
   table turns. That's not charged any time.
+- If cuts wait for each other in a circle, nothing is suggested. The Plan screen and the sheet name
+  the cuts of one shortest circle, with every reason for each wait. With the switch on, only waits
+  between cuts that each wait for the other are broken, and a surface's wait gives way first.
 - Deleting a cut passes what it waited for to the cuts that waited for it. A wait that came from a
   clamping surface is passed on too, and then shows under "Must come after". But between two cuts
   that were both in a circle with the deleted one, a wait is passed on only if it was written on

@@ -1,5 +1,6 @@
 // Says what's being done, and what's wrong, in a machinist's words.
 import unicode
+import ./circles { Wait }
 import ./faces { Position, Seating }
 import ./job { Clamping, Cut, Job }
 import ./order { Step }
@@ -38,6 +39,17 @@ pub fn explain(job: Job, problem: Problem) -> Text {
     :unfinished(cut, clamping) => "“{job.cut(cut).name}” is made in “{job.clamping(job.cut(cut).clamping).name}” before “{job.clamping(clamping).name}” is finished."
     :loose(cut, surface, remover) => "“{job.cut(cut).name}” needs the part held by “{job.surface(surface).name}”, which “{job.cut(remover).name}” has already removed."
   }
+}
+
+pub fn explain_wait(job: Job, wait: Wait) -> Text {
+  (cut, awaited) = (wait.cut, wait.awaited)
+  reasons = wait.reasons.map(reason => match reason {
+    :written => "that's written on “{cut.name}”"
+    :clamping => "“{job.clamping(cut.clamping).name}” comes after “{job.clamping(awaited.clamping).name}”"
+    :surface(surface) => "it removes “{job.surface(surface).name}”, which must still hold the part for that cut"
+  })
+
+  "“{cut.name}” waits for “{awaited.name}”, because {reasons.join(", and because ")}."
 }
 
 pub fn why_out_of_reach(job: Job, cut: Cut) -> Text {

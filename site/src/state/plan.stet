@@ -1,4 +1,5 @@
 // All that follows from the job and its grouping.
+import ../rules/circles
 import ../rules/nesting
 import ../rules/problems
 import ../rules/savings
@@ -18,6 +19,7 @@ pub live problems_by_step = @review.by_step
 pub live flagged = @review.flagged
 pub live is_out_of_order = @review.is_out_of_order
 
+pub live circle = circles.shortest(@job)
 pub live candidates = suggest.candidates(@job)
 
 // A sequence that would spoil the parts has no time worth beating.

@@ -9,7 +9,7 @@ h2:not(:first-child) { margin-top: 4px; }
 .trouble { color: var(--loss); }
 .note { color: var(--muted-foreground); font-size: 13px; }
 
-.problems li {
+.problems li, .circle li {
   display: grid;
   justify-items: start;
   gap: 4px;
@@ -46,4 +46,4 @@ h2:not(:first-child) { margin-top: 4px; }
 .usual-ways strong { font-size: 16px; }
 
 .remedies { display: flex; flex-wrap: wrap; align-items: center; gap: 6px; margin-top: 2px; }
-.remedies button { height: auto; border: 1px solid var(--line); background: var(--panel); white-space: normal; }
+.remedies button, .circle button { height: auto; border: 1px solid var(--line); background: var(--panel); white-space: normal; }

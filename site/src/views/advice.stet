@@ -17,11 +17,27 @@ pub view Advice() {
     if plan.job.cuts.is_empty() {
       <p class="note">"Problems and quicker groupings will show here, once there are cuts."</p>
     } else {
+      if not plan.circle.is_empty() { <Circle/> }
       <Checks/>
       <Suggestions/>
       <UsualWays/>
     }
   </section>
+}
+
+// This comes before the problems, since it's the cause of those that are about the order.
+view Circle() {
+  <h2 class="trouble">"These cuts wait for each other in a circle"</h2>
+  <ol class="circle">
+    for wait in plan.circle key wait.cut.id {
+      <li>
+        <p>{wording.explain_wait(plan.job, wait)}</p>
+        <button class="small" on.click={editor.open(:cut(wait.cut))}>
+          "Edit “{wait.cut.name}”"
+        </button>
+      </li>
+    }
+  </ol>
 }
 
 view Checks() {

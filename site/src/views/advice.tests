@@ -122,3 +122,23 @@ test "a circle is named, and each of its cuts can be opened from there" {
     tab.click("Cancel")
   }
 }
+
+test "the clip's circle has one wait that's written and one from its tabs, with the switch on or off" {
+  grouping = Grouping { ..pages.by_tool, keeps_order: each(true, false) }
+  tab = open_job(examples.faulty_clip(), grouping: grouping)
+  expect tab.texts(css(".circle p")) == [
+    "“Cut the tabs” waits for “Deburr the edges”, because it removes “Tabs”, which must still hold the part for that cut.",
+    "“Deburr the edges” waits for “Cut the tabs”, because that's written on “Deburr the edges”.",
+  ]
+  tab.click("Edit “Deburr the edges”")
+  tab.click("Remove: Cut the tabs")
+  tab.click("Save")
+  expect tab.count(css(".circle")) == 0 and tab.count(css(".usual-ways button")) == 2
+}
+
+test "a wait in a circle is given all of its reasons" {
+  tab = open_job(sketches.tabs_in_two_clampings())
+  expect tab.count(css(".suggestions li")) == 0
+  expect tab.texts(css(".circle p"))[1]
+    == "“Cut the right tab” waits for “Cut the left tab”, because “Op 30” comes after “Op 20, on tabs”, and because it removes “Tabs”, which must still hold the part for that cut."
+}

@@ -12,7 +12,8 @@ dd { min-height: 1.5em; margin: 0; font-size: 15px; font-weight: 650; overflow-w
 .warnings { margin-top: 14px; padding: 8px 12px; border: 2px solid var(--loss); }
 .warnings strong, .flag { color: var(--loss); }
 .warnings strong { font-size: 15px; text-transform: uppercase; }
-.warnings ul { margin: 2px 0 0; }
+.warnings :is(ul, ol) { margin: 2px 0 0; }
+.warnings b { margin-top: 6px; }
 
 .equipment { display: grid; grid-template-columns: repeat(auto-fit, minmax(260px, 1fr)); gap: 0 28px; }
 .clamping { display: flex; align-items: center; gap: 10px; margin-top: 6px; break-inside: avoid; }

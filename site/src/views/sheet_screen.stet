@@ -55,6 +55,12 @@ view Warnings() {
     <ul>
       for i, problem in plan.flagged key i { <li>{wording.explain(plan.job, problem)}</li> }
     </ul>
+    if not plan.circle.is_empty() {
+      <b>"These cuts wait for each other in a circle:"</b>
+      <ol class="circle">
+        for wait in plan.circle key wait.cut.id { <li>{wording.explain_wait(plan.job, wait)}</li> }
+      </ol>
+    }
   </div>
 }
 

@@ -95,8 +95,17 @@ test "a part is called loose at just the steps that finish taking away any of wh
 
 test "a sheet with problems says not to run it, and marks the steps" {
   tab = open_sheet(examples.faulty_clip())
-  expect tab.is_visible("Do not run this sequence") and tab.count(css(".warnings li")) == 2
+  expect tab.is_visible("Do not run this sequence") and tab.count(css(".warnings ul li")) == 2
   expect tab.count(css(".steps .flag")) == 6
+}
+
+test "the sheet names the cuts of a circle" {
+  tab = open_sheet(sketches.circular_bracket())
+  expect tab.texts(css(".warnings li")) == [
+    "“Face the top” is made before “Rough the pocket”, which has to come first.",
+    "“Face the top” waits for “Rough the pocket”, because that's written on “Face the top”.",
+    "“Rough the pocket” waits for “Face the top”, because that's written on “Rough the pocket”.",
+  ]
 }
 
 test "any one problem takes away the all-clear, and puts the warning on the sheet" {
