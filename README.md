@@ -134,10 +134,11 @@ knows nothing of tool paths or collisions, and the bracket in the picture is a s
 - If cuts wait for each other in a circle, nothing is suggested. The Plan screen and the sheet name
   the cuts of one shortest circle, with every reason for each wait. With the switch on, only waits
   between cuts that each wait for the other are broken, and a surface's wait gives way first.
-- Deleting a cut passes what it waited for to the cuts that waited for it. A wait that came from a
-  clamping surface is passed on too, and then shows under "Must come after". But between two cuts
-  that were both in a circle with the deleted one, a wait is passed on only if it was written on
-  both sides, so that deleting a cut can still break a circle.
+- Deleting a cut passes what it waited for to the cuts that waited for it, and the message says when
+  that has written waits onto them. A wait that came from a surface or a clamping is passed on too,
+  and then shows under "Must come after", unless a surface or the clampings' order still gives it.
+  But between two cuts that were both in a circle with the deleted one, a wait is passed on only if
+  it was written on both sides, so that deleting a cut can still break a circle.
 - Any other wait that comes from a surface follows the job. It goes if the cut moves to a clamping
   that doesn't grip that surface, or if the surface is no longer gripped or removed.
 - A tool, a clamping or a surface can't be deleted while it's in use.

@@ -118,6 +118,19 @@ fn inherits(job: Job, gone: Cut, cut: Cut, first: Cut, is_mutual: Bool) -> Bool 
     and not is_mutual
 }
 
+// Returns the cuts on which a change has written a wait that they didn't have.
+pub fn given_waits(job: Job, changed: Job) -> List<Cut> {
+  claim every cut in changed.cuts {
+    every before in job.cuts {
+      if before.id == cut.id { result.has(cut) == any id in cut.after { not before.after.has(id) } }
+    }
+  }
+
+  changed.cuts.filter(cut => {
+    job.cuts.any(before => before.id == cut.id and cut.after.any(id => not before.after.has(id)))
+  })
+}
+
 // These three return none while the thing is in use. A job keeps at least one tool and one
 // clamping, so that a cut can always be added.
 pub fn without_tool(job: Job, id: Id) -> Job? {

@@ -1,3 +1,4 @@
+import ./editing
 import ./examples
 import ./job { Cut }
 import ./problems
@@ -63,13 +64,17 @@ test "two cuts can share the removal of the tabs, and both follow the chamfer" {
 }
 
 test "a cut that's added to Op 20 with no waits follows all of Op 10 on its part" {
-  job = sketches.engraved_bracket()
+  engraved = sketches.engraved_bracket()
+  expect sketches.three_times(engraved) == ["59:42", "49:30", "41:51"]
+
+  // That doesn't rest on the cut that faces off the stock.
+  job = each(engraved, editing.without_cut(engraved, engraved.cut(10)))
+  expect candidates(job).size == 24
   for candidate in candidates(job) {
     for part in 1..=4 {
       made = candidate.schedule.steps.filter(step => step.part == part)
-      expect made.map(step => step.cut.clamping) == List.filled(9, 1) + List.filled(5, 2)
+      expect made.map(step => step.cut.clamping)
+        == List.filled(9, 1) + List.filled(job.cuts.size - 9, 2)
     }
   }
-
-  expect sketches.three_times(job) == ["59:42", "49:30", "41:51"]
 }

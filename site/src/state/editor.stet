@@ -39,7 +39,13 @@ pub fn save(changed: Job) {
 }
 
 pub fn delete(name: Str, changed: Job) {
-  toasts.show("Deleted “{name}”. Undo brings it back.")
+  passed_on = match editing.given_waits(plan.job, changed) {
+    [] => ""
+    [cut] => " Its waits were passed on to “{cut.name}”."
+    cuts => " Its waits were passed on to {cuts.size} cuts."
+  }
+
+  toasts.show("Deleted “{name}”.{passed_on} Undo brings it back.")
   save(changed)
 }
 

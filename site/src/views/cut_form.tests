@@ -98,6 +98,22 @@ test "a deleted cut comes back with Undo" {
   expect saved_job(tab) == clip
 }
 
+test "the message says when deleting a cut has written waits onto others" {
+  set_time_limit(120s)
+  (name, message) = each(
+    ("Drill the hinge bore", " Its waits were passed on to “Ream the hinge bore”."),
+    ("Rough the lug", " Its waits were passed on to 2 cuts."),
+    ("Ream the hinge bore", ""),
+    ("Face off the stock", ""),
+  )
+  tab = open_job(Job { ..examples.hinge_bracket(), parts: 1 })
+  tab.click(role(:tab, "Job"))
+  tab.click("Edit {name}")
+  tab.click("Delete")
+  expect tab.is_visible("Deleted “{name}”.{message} Undo brings it back.")
+  if name == "Drill the hinge bore" { expect saved_job(tab).cut(9).after == [6] }
+}
+
 test "Op 20 still follows Op 10 once the cut that faces off the stock is deleted" {
   by_position = Grouping { nesting: [:position, :clamping, :tool, :part] }
   bracket = each(examples.hinge_bracket(), sketches.unordered_bracket())
