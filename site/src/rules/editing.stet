@@ -1,5 +1,5 @@
 // Changes to a job. Each returns a new job, in which nothing refers to what has gone.
-import ./clamping_order
+import ./clamping_order { comes_after }
 import ./job { Clamping, Cut, Id, Job, Surface, Tool }
 import ./nesting { Level }
 import ./order { holds_up, must_precede }
@@ -75,6 +75,15 @@ pub fn without_cut(job: Job, gone: Cut) -> Job {
     }
   }
 
+  // A wait that the clampings' order gives is only written out if it was written on both sides.
+  claim every at, cut in result.cuts {
+    every first in kept {
+      if cut.after.has(first.id) and comes_after(job.clampings, cut.clamping, first.clamping) {
+        kept[at].after.has(first.id) or (kept[at].after.has(gone.id) and gone.after.has(first.id))
+      }
+    }
+  }
+
   cuts = job.cuts.filter(cut => cut.id != gone.id).map(cut => rewired(job, gone, cut))
   Job { ..job, cuts }
 }
@@ -122,7 +131,9 @@ fn inherits(job: Job, gone: Cut, cut: Cut, first: Cut, is_mutual: Bool) -> Bool 
 pub fn given_waits(job: Job, changed: Job) -> List<Cut> {
   claim every cut in changed.cuts {
     every before in job.cuts {
-      if before.id == cut.id { result.has(cut) == any id in cut.after { not before.after.has(id) } }
+      if before.id == cut.id {
+        result.has(cut) == any id in cut.after { not before.after.has(id) }
+      }
     }
   }
 

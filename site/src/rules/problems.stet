@@ -3,7 +3,7 @@ import ./clamping_order { comes_after, is_after }
 import ./editing { with_cut }
 import ./faces { Position }
 import ./job { Cut, Id, Job }
-import ./order { Step, has_circle, needs_intact }
+import ./order { Step, has_circle, holds_up, must_precede, needs_intact }
 import ./regroup { is_complete }
 import ./safety { is_safe }
 
@@ -282,6 +282,17 @@ proof fn broken_wait_is_flagged(job: Job, steps: [Step], earlier: Int, later: In
       or any surface in first.removes {
         is_problem(job, steps, later, :loose(second.id, surface, first.id))
       }
+  }
+}
+
+// With the order kept, a step is only flagged for its order if its cut is in a circle.
+pub proof fn only_a_circle_is_blamed(job: Job, steps: [Step], at: Int, problem: Problem) {
+  require order.breaks_only_circles(job, steps) and 0 <= at < steps.size
+  require is_problem(job, steps, at, problem) and problem is not :unreachable(_)
+  claim any other in steps {
+    (first, second) = (steps[at].cut.value, other.cut.value)
+    (must_precede(job, first, second) and holds_up(job, second, first))
+      or (must_precede(job, second, first) and holds_up(job, first, second))
   }
 }
 

@@ -252,5 +252,9 @@ pub fn circular_bracket() -> Job {
 pub fn tabs_in_two_clampings() -> Job {
   job = two_tab_bracket()
   op_30 = Clamping { ..job.clamping(2), id: 3, name: "Op 30", after: [2] }
-  Job { ..job, clampings: job.clampings + [op_30], cuts: job.cuts[..13] + [Cut { ..job.cut(14), clamping: 3 }] }
+  Job {
+    ..job,
+    clampings: job.clampings + [op_30],
+    cuts: job.cuts[..13] + [Cut { ..job.cut(14), clamping: 3 }],
+  }
 }

@@ -45,8 +45,10 @@ pub fn explain_wait(job: Job, wait: Wait) -> Text {
   (cut, awaited) = (wait.cut, wait.awaited)
   reasons = wait.reasons.map(reason => match reason {
     :written => "that's written on “{cut.name}”"
-    :clamping => "“{job.clamping(cut.clamping).name}” comes after “{job.clamping(awaited.clamping).name}”"
-    :surface(surface) => "it removes “{job.surface(surface).name}”, which must still hold the part for that cut"
+    :clamping =>
+      "“{job.clamping(cut.clamping).name}” comes after “{job.clamping(awaited.clamping).name}”"
+    :surface(surface) =>
+      "it removes “{job.surface(surface).name}”, which must still hold the part for that cut"
   })
 
   "“{cut.name}” waits for “{awaited.name}”, because {reasons.join(", and because ")}."
