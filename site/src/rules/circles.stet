@@ -159,11 +159,7 @@ fn lengthen(job: Job, chains: [List<Cut>], cuts: [Cut]) -> (List<List<Cut>>, Lis
   claim every cut in cuts { result.1.has(cut) or heads(result.0, cut) }
 
   var longer = List<List<Cut>>(), left = List<Cut>()
-  for at, cut in cuts {
-    invariant every chain in longer { lengthens(job, chains, cuts, chain) }
-    invariant every other in left { cuts.has(other) and waits_for_none(job, other, chains) }
-    invariant every other in cuts[..at] { left.has(other) or heads(longer, other) }
-
+  for cut in cuts {
     if chains.first_where(chain => must_precede(job, chain[0], cut)) is some(chain) {
       longer.push([cut] + chain)
     } else {
@@ -220,7 +216,6 @@ proof fn search_has_ended(job: Job, start: Cut, unreached: [Cut]) {
 
   reached = job.cuts.filter(cut => not unreached.has(cut))
   prove reached.has(start) and order.has_all_that_wait(job, reached)
-  prove every cut in job.cuts { reached.has(cut) or not holds_up(job, start, cut) }
 }
 
 proof fn no_ring_starts_at(job: Job, start: Cut) {

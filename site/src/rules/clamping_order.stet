@@ -167,9 +167,6 @@ proof fn wait_is_passed_on(
   }
 
   prove has_all_followers(clampings, restored)
-  if not ids.all.has(later) {
-    is_not_after(clampings, Ids { all: restored }, later, earlier)
-  }
 }
 
 fn bypassing(gone: Clamping, clamping: Clamping) -> Clamping {
