@@ -12,19 +12,6 @@ only been tried in Chromium.
     stet test           # runs the tests, most of the page's in Chromium
     stet release        # writes the site to site/dist
 
-## Open questions for the owner
-
-The brief doesn't settle these.
-
-3. **Should lifting off a loose part, and turning back to A0° to clamp, take time?** Neither is
-   charged, which flatters a nesting that needs more of them.
-5. **Should the search go beyond the 24 nestings?** When every group that's left has to wait, the
-   first as written is split, though another choice may save a change: a job that could run T2 T1
-   T3 T2 gets T1 T2 T1 T3 T2. For a like reason, dragging a cut within its group can move the group.
-6. **Is it all right to lose work in these ways?** What's being typed is lost on a reload, and a
-   form's contents when another tab changes the job. A browser that's killed can lose its last
-   minute of saves. Drafts could be kept.
-
 ## Using it
 
 - **Plan.** Swap or drag the four levels, and the outline, the timeline and the totals follow. Press
@@ -32,6 +19,7 @@ The brief doesn't settle these.
   it. In the outline, point at a row to edit it or add a cut under it, or drag it to another group.
 - **Compare** has all 24 nestings, and where each one's time goes.
 - **Job** has the cuts, clampings, clamping surfaces (such as tabs), tools and the machine's times.
+  A cut can be told to come after other cuts, and a clamping after other clampings.
 - **Setup sheet** is what gets printed. A sheet that has a problem says not to run it.
 
 With **Keep the required order** on, a cut waits its turn, and a group is visited again for the cuts
@@ -49,20 +37,25 @@ a sequence safe, and charges.stet what it should be charged.
 1. **Regrouping keeps every cut exactly once for each part,** and adds none, in any nesting and with
    the switch on or off. It always ends (`regroup`).
 2. **No suggested sequence breaks a required order, or uses a clamping surface after it has been
-   removed.** That covers the Compare table too. All 24 nestings are candidates, unless cuts wait
-   for each other in a circle, and then no sequence at all would be safe. Each candidate is the very
-   sequence that its grouping unrolls to (`candidates`).
+   removed.** None starts a clamping's work on a part before the clampings that it comes after are
+   finished on that part. Once a surface's removal has begun on a part, none holds that part by it,
+   except to finish that removal in the same clamping. That covers the Compare table too. All 24
+   nestings are candidates, unless cuts wait for each other in a circle, and then no sequence at all
+   would be safe. Each candidate is the very sequence that its grouping unrolls to (`candidates`).
 3. **A tool change is charged only when the tool actually changes,** and then exactly once, at the
    machine's time for it (`schedule`). The count of tool changes is the number of steps whose tool
    isn't the one before (`Schedule.times`).
 4. Clamping, rotating and moving are counted and charged as the next section says, and the run time
    is all of that and the cuts (`schedule`). A saving is the difference of two run times, and none
    of it comes from cutting less (`saving_is_between_the_cuts`).
-5. With the switch on, any nesting keeps the required order and the clamping surfaces, unless some
-   cuts wait for each other in a circle (`regroup`).
-6. A step is flagged for an unreachable face, for coming before a cut that it needs, or for coming
-   after the removal of a surface that it's held by, exactly when that's so. Each problem is listed
-   once. The list is empty exactly when the sequence is safe and every face is in reach (`review`).
+5. With the switch on, any nesting keeps every wait, except between two cuts that each wait for the
+   other, however indirectly (`regroup`). No other wait is flagged (`only_a_circle_is_blamed`). A
+   circle is found exactly when there is one. **Its cuts really do each wait for the next,** for
+   just the reasons that are given, and no circle has fewer (`circles.shortest`).
+6. A step is flagged for an unreachable face, for coming before a cut that it needs, for each
+   clamping that it didn't wait for, or for being held by a surface whose removal has begun and
+   which it isn't finishing, exactly when that's so. Each problem is listed once. The list is empty
+   exactly when the sequence is safe and every face is in reach (`review`).
 7. A face is in reach exactly when the table's position turns it up to the spindle, and the cut's
    clamping doesn't cover it (`reaches`, `is_reachable`). The remedy that's offered brings the face
    within reach, and moves the cut to another clamping only if some sequence would then be safe.
@@ -72,15 +65,18 @@ a sequence safe, and charges.stet what it should be charged.
 9. The outline's lines have each step once and in order, and a group has only steps that belong in
    it (`lines`, `groups_go_by_their_level`). The sheet's rows have each step once and in order too,
    with its cut, part, tool, position and time, and as many instructions as it needs. A change of
-   tool names the right one, and a row is marked exactly when its cut frees the part (`step_rows`).
-   The sheet has the tools that are used, each by its own number and name, and how often each is
-   loaded (`tool_rows`).
+   tool names the right one, and a row is marked exactly when its cut is the last on that part to
+   remove a surface that holds it, in that clamping (`step_rows`). The sheet has the tools that are
+   used, each by its own number and name, and how often each is loaded (`tool_rows`).
 10. Deleting a cut leaves the others in the order that they had to follow, and makes up no wait. A
     wait is dropped only between two cuts that each waited for the other, as the next section says
     (`without_cut`). Saving or moving a cut changes no other, and a drop in the outline changes
     nothing that a cut comes after or removes (`with_cut`, `with_cut_before`, `after_drop`). Saving
     a tool, a clamping or a surface leaves the rest of the job as it was, and only a clamping can
     change the order.
+11. Deleting a clamping leaves the other clampings in just the order that they had, even those with
+    no cuts (`without_clamping`). A clamping may be told to come after exactly those others that
+    don't come after it (`clamping_order.possible_predecessors`).
 
 The proofs stop at what the rules return, and say nothing of a call that panics. Regrouping is
 proved not to, given the stack for its four levels. The rest are only tested for that.
@@ -97,16 +93,28 @@ These are only tested:
 - On the sheet: when a step starts, each tool's cuts and time, the surfaces that a step removes, and
   the words for clamping and rotating. A test follows those instructions on generated jobs.
 - Where a moved cut lands, and that a drop leaves the other cuts' tools and clampings alone.
-- That the forms pass on what was typed, and files and Undo.
+- Which wait of a circle gives way, and the words for a problem, a circle or a deletion.
+- That the forms pass on what was typed, and files and Undo. A test changes each name in a file.
 
 The generated jobs have up to 8 cuts and 12 parts, with four clampings, four tools and three
-surfaces, and any waits, grips, faces and times.
+surfaces, and any waits between cuts or clampings, grips, faces and times.
 
-That a job's cuts name only tools, clampings, surfaces and cuts that it has is checked at run time,
-at each change and when a job is read.
+That a job's cuts and clampings name only tools, clampings, surfaces and cuts that it has is checked
+at run time, at each change and when a job is read.
 
-The page looks for the quickest of 24 nestings, and not the quickest of all possible orders. It
-knows nothing of tool paths or collisions, and the bracket in the picture is a stand-in.
+## Its limits
+
+- The page looks for the quickest of 24 nestings, and not the quickest of all possible orders. When
+  every group that's left has to wait, the first as written is split, though another choice may save
+  a change: a job that could run T2 T1 T3 T2 gets T1 T2 T1 T3 T2. For a like reason, dragging a cut
+  within its group can move the group.
+- Lifting off a loose part, and turning back to A0° to clamp, aren't charged. That flatters a
+  nesting that needs more of them.
+- What's still being typed is lost on a reload, and a form's contents when another tab changes the
+  job. A browser that's killed can lose its last minute of saves.
+- The cuts of one removal aren't kept together. Other work may come between a part's two tabs, and
+  the fixture may even go to another clamping and back.
+- It knows nothing of tool paths or collisions, and the bracket in the picture is a stand-in.
 
 ## Where the brief was silent
 
@@ -130,10 +138,10 @@ knows nothing of tool paths or collisions, and the bracket in the picture is a s
   Every other cut that's held by it comes before all of them, even one that removes it too from
   another clamping.
 - The last cut of such a removal frees its part, and the sheet says to lift that off before the
-  table turns. That's not charged any time.
+  table turns.
 - If cuts wait for each other in a circle, nothing is suggested. The Plan screen and the sheet name
   the cuts of one shortest circle, with every reason for each wait. With the switch on, only waits
-  between cuts that each wait for the other are broken, and a surface's wait gives way first.
+  between cuts that each wait for the other are broken, and where it can be, that's a surface's.
 - Deleting a cut passes what it waited for to the cuts that waited for it, and the message says when
   that has written waits onto them. A wait that came from a surface or a clamping is passed on too,
   and then shows under "Must come after", unless a surface or the clampings' order still gives it.
