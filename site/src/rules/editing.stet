@@ -113,6 +113,12 @@ fn rewired(job: Job, gone: Cut, cut: Cut) -> Cut {
   if not must_precede(job, gone, cut) { return cut }
   behind = order.held_up_by(job, cut)
   inherited = job.cuts.filter(first => inherits(job, gone, cut, first, behind.has(first)))
+
+  // No two cuts have the same id, so passing on one's id passes on no other.
+  prove every first in job.cuts {
+    inherited.map(other => other.id).has(first.id) == inherited.has(first)
+  }
+
   Cut { ..cut, after: cut.after.filter(id => id != gone.id) + inherited.map(first => first.id) }
 }
 
