@@ -18,9 +18,14 @@ only been tried in Chromium.
   Play, or drag along the timeline, to watch the machine. Problems and quicker groupings are beside
   it. In the outline, point at a row to edit it or add a cut under it, or drag it to another group.
 - **Compare** has all 24 nestings, and where each one's time goes.
+- **Batch** plans a quantity of parts, in as many loads as it takes. It has both ways of running
+  them side by side, lists the chosen way's cycles, worn tools and tools to draw, and offers the
+  quickest nesting and way.
 - **Job** has the cuts, clampings, clamping surfaces (such as tabs), tools and the machine's times.
-  A cut can be told to come after other cuts, and a clamping after other clampings.
-- **Setup sheet** is what gets printed. A sheet that has a problem says not to run it.
+  A cut can be told to come after other cuts, and a clamping after other clampings. A tool can be
+  given a life.
+- **Setup sheet** is what gets printed. A sheet that has a problem says not to run it. It has the
+  batch too, if there's a quantity or a tool to replace.
 
 With **Keep the required order** on, a cut waits its turn, and a group is visited again for the cuts
 that had to wait. With it off, groups run as they're written and whatever that breaks is flagged.
@@ -28,6 +33,26 @@ that had to wait. With it off, groups run as they're written and whatever that b
 The browser keeps one job, of 1 to 12 parts. Download and Open carry a job as a file. Undo
 goes back through the changes since the page was opened, unless another tab has made one. New has a
 blank job, and an example with two mistakes to find.
+
+## How a batch is planned
+
+- **Loads.** The quantity is from 1 to 500, or blank for one full load. Parts are numbered from 1
+  and fill the loads in turn. Every load runs the Plan's sequence, and a short last load skips the
+  steps of its empty, highest places. Each unbroken stretch of what's left in one clamping is a
+  cycle.
+- **Ways.** Load by load finishes each load before the next. Clamping by clamping runs every load's
+  first cycle, then every load's second, and so on.
+- **Charges.** A cycle costs a loading for each part that it cuts, and starts at A0° with no move.
+  It costs a changeover only if it's the first, or the cycle before was in another clamping. The
+  tool stays in the spindle between cycles.
+- **Wear.** A tool's life is its time in cut, from 0:01 to 24 hours, or blank if it never wears.
+  Tools start fresh, and one is replaced just before a cut that would take it past its life. That
+  costs the machine's time for it, on top of any tool change. A cut that's longer than its tool's
+  whole life is a problem, and the batch then has no times and no offer.
+- **The offer** is the quickest of the 24 nestings in either way, with the order kept, if that's
+  quicker than yours or yours is out of order. Ties go to the earlier in Compare's starting order,
+  then to load by load.
+- The Plan, Compare and the sheet's sequence time one full load, without wear.
 
 ## The rules that it keeps
 
