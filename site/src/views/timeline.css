@@ -14,7 +14,11 @@ i { position: absolute; inset-block: 0; min-width: 1px; background: var(--tint, 
 .flagged { z-index: 1; outline: 2px solid var(--loss); outline-offset: 1px; }
 
 .ruler { position: relative; height: 14px; overflow: hidden; }
-.ruler span { position: absolute; padding-left: 3px; border-left: 1px solid var(--line); color: var(--muted-foreground); font-size: 10px; line-height: 14px; }
+.ruler span { padding-left: 3px; color: var(--muted-foreground); font-size: 10px; line-height: 14px; }
+
+/* A label with no room before the ruler's end wraps to below its mark, where the ruler hides all of it. */
+.tick { position: absolute; right: 0; display: flex; flex-wrap: wrap; }
+.tick::before { content: ""; height: 14px; border-left: 1px solid var(--line); }
 
 .saving {
   position: absolute;

@@ -106,7 +106,7 @@ view Ruler() {
 
   <div class="ruler">
     for tick in 0..=@span / @gap {
-      <span style.left="{percent(tick * @gap)}%">{clock(tick * @gap)}</span>
+      <div class="tick" style.left="{percent(tick * @gap)}%"><span>{clock(tick * @gap)}</span></div>
     }
   </div>
 }

@@ -1,5 +1,6 @@
 import test_tabs { BrowserTab, css, wait }
 import ../rules/examples
+import ../rules/job { Cut, Job }
 import ./pages { open_job }
 
 with test_tabs
@@ -54,4 +55,24 @@ test "the playhead is drawn at its time" {
   // Part 1's pocket is roughed from 607 s to 702 s, and the playhead is two pixels wide.
   (left, width) = drawn(tab, ".playhead")
   expect (2 * left + width - (607 + 702)).abs() <= 2
+}
+
+test "the last time label is shown whole, or not at all" {
+  set_time_limit(120s)
+  bracket = examples.hinge_bracket()
+
+  // The clamping adds 1:55, so these runs end 0:00, 0:20, 4:00 and 9:00 after the label "50:00".
+  (seconds, on_desk, on_phone) =
+    each((2885, false, false), (2905, false, false), (3125, true, false), (3425, true, true))
+  tab = open_job(Job { ..bracket, parts: 1, cuts: [Cut { ..bracket.cut(1), seconds }] })
+  for (width, is_shown) in [(1280, on_desk), (360, on_phone)] {
+    tab.resize(width, 800)
+    ruler = tab.bounding_box(css(".ruler"))
+    label = tab.bounding_box(css(".ruler span", text: "50:00"))
+    if is_shown {
+      expect label.y == ruler.y and label.x + label.width <= ruler.x + ruler.width
+    } else {
+      expect label.y >= ruler.y + ruler.height
+    }
+  }
 }
