@@ -1,6 +1,6 @@
 // A job: the cuts that every part needs, and the tools, clampings and machine that make them.
 import json { Json }
-import ./durations { Seconds }
+import ./durations { Seconds, seconds_in_a_day }
 import ./faces { Face, Position, Seating }
 
 pub const max_parts = 12
@@ -9,8 +9,14 @@ pub type Id = Int
 pub type Name = Text where not it.is_blank(), "can't be blank"
 pub type PartCount = Int where 1 <= it <= max_parts, "must be from 1 to 12"
 pub type ToolNumber = Int where it >= 1, "must be 1 or more"
+pub type Life = Int where 1 <= it <= seconds_in_a_day, "must be from 1 second to 24 hours"
 
-pub data Tool { key id: Id, number: ToolNumber, name: Name }
+pub data Tool {
+  key id: Id,
+  number: ToolNumber,
+  name: Name,
+  life: Life? = none,  // Its seconds in cut. Without one it never wears.
+}
 
 // Material that a clamping holds the part by, and that a cut may take away, such as tabs.
 pub data Surface { key id: Id, name: Name }

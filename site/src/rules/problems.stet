@@ -6,18 +6,24 @@ import ./job { Cut, Id, Job }
 import ./order { Step, has_circle, holds_up, must_precede, needs_intact }
 import ./regroup { is_complete }
 import ./safety { is_safe }
+import ./wear { outlasts_tool }
 
 pub type Problem =
   | unreachable(cut: Id)
+  | too_long(cut: Id)
   | too_soon(cut: Id, needed: Id)
   | unfinished(cut: Id, clamping: Id)
   | loose(cut: Id, surface: Id, remover: Id)
 
 pub fn Problem.cut(self) -> Id {
   match self {
-    :unreachable(cut) | :too_soon(cut, _) | :unfinished(cut, _) | :loose(cut, _, _) => cut
+    :unreachable(cut) | :too_long(cut) => cut
+    :too_soon(cut, _) | :unfinished(cut, _) | :loose(cut, _, _) => cut
   }
 }
+
+// It's a fault of one cut, which no grouping causes or cures.
+pub fn Problem.is_in_the_cut(self) -> Bool { self is :unreachable(_) | :too_long(_) }
 
 // Returns what's wrong with one step of a sequence. The claims say that each problem is flagged if
 // it's there, and only then.
@@ -25,6 +31,7 @@ pub fn problems_at(job: Job, steps: [Step], at: Size) -> List<Problem> {
   require at < steps.size
   spec cut = steps[at].cut.value
   claim result.has(:unreachable(cut.id)) == not is_reachable(job, cut)
+  claim result.has(:too_long(cut.id)) == outlasts_tool(job, cut)
   claim every needed: Id {
     result.has(:too_soon(cut.id, needed)) == is_still_to_come(steps[at], needed, steps[at + 1..])
   }
@@ -46,6 +53,7 @@ pub fn problems_at(job: Job, steps: [Step], at: Size) -> List<Problem> {
   step = steps[at]
   var found = List<Problem>()
   if not is_reachable(job, step.cut.value) { found.push(:unreachable(step.cut.id)) }
+  if outlasts_tool(job, step.cut.value) { found.push(:too_long(step.cut.id)) }
   found
     + cuts_missed(step, steps[at + 1..])
     + clampings_missed(job, step, steps[at + 1..])
@@ -152,18 +160,19 @@ pub fn is_reachable(job: Job, cut: Cut) -> Bool {
 pub data Review {
   by_step: List<List<Problem>>,
   flagged: List<Problem>,
-  // An unreachable face doesn't count. It's a fault of one cut, which no grouping causes or cures.
-  is_out_of_order: Bool,
+  is_out_of_order: Bool,  // A fault of one cut doesn't count.
 }
 
 pub fn review(job: Job, steps: [Step]) -> Review {
   claim lists_by_step(job, steps, result.by_step)
   claim lists_each_once(result.by_step, result.flagged)
 
-  // The all-clear is given exactly when the sequence is safe and every face is in reach.
+  // The all-clear is given exactly when the sequence is safe, every face is in reach, and every cut
+  // is within its tool's life.
   claim if is_complete(job, steps) {
     result.flagged.is_empty()
-      == (is_safe(job, steps) and every cut in job.cuts { is_reachable(job, cut) })
+      == (is_safe(job, steps)
+        and every cut in job.cuts { is_reachable(job, cut) and not outlasts_tool(job, cut) })
   }
 
   claim if is_complete(job, steps) { result.is_out_of_order == not is_safe(job, steps) }
@@ -174,7 +183,7 @@ pub fn review(job: Job, steps: [Step]) -> Review {
   Review {
     by_step: found,
     flagged,
-    is_out_of_order: flagged.any(problem => problem is not :unreachable(_)),
+    is_out_of_order: flagged.any(problem => not problem.is_in_the_cut()),
   }
 }
 
@@ -184,6 +193,7 @@ spec fn is_problem(job: Job, steps: [Step], at: Int, problem: Problem) -> Bool {
   step = steps[at]
   problem.cut() == step.cut.id and match problem {
     :unreachable(_) => not is_reachable(job, step.cut.value)
+    :too_long(_) => outlasts_tool(job, step.cut.value)
     :too_soon(_, needed) => is_still_to_come(step, needed, steps[at + 1..])
     :unfinished(_, clamping) => is_unfinished(job, step, clamping, steps[at + 1..])
     :loose(_, surface, remover) => has_lost_grip(job, step, surface, remover, steps[..at])
@@ -230,7 +240,7 @@ fn distinct(found: [List<Problem>]) -> List<Problem> {
   told
 }
 
-// A safe sequence has no flag but for a face, and each wait that's broken gets one.
+// A safe sequence has no flag but for a fault of one cut, and each wait that's broken gets one.
 proof fn flags_tell_safety(job: Job, steps: [Step], found: [List<Problem>], flagged: [Problem]) {
   require lists_by_step(job, steps, found) and lists_each_once(found, flagged)
   claim if is_complete(job, steps) {
@@ -239,7 +249,11 @@ proof fn flags_tell_safety(job: Job, steps: [Step], found: [List<Problem>], flag
   }
 
   claim if is_complete(job, steps) {
-    flagged.all(problem => problem is :unreachable(_)) == is_safe(job, steps)
+    flagged.any(problem => problem is :too_long(_)) == job.cuts.any(cut => outlasts_tool(job, cut))
+  }
+
+  claim if is_complete(job, steps) {
+    flagged.all(problem => problem.is_in_the_cut()) == is_safe(job, steps)
   }
 
   if is_complete(job, steps) {
@@ -251,15 +265,21 @@ proof fn flags_tell_safety(job: Job, steps: [Step], found: [List<Problem>], flag
       safety.is_made(job, steps, cut)
     }
 
+    prove every cut in job.cuts {
+      not outlasts_tool(job, cut) or flagged.has(:too_long(cut.id))
+    } by {
+      safety.is_made(job, steps, cut)
+    }
+
     if is_safe(job, steps) {
       prove every at in 0..steps.size {
         every problem: Problem {
-          problem is :unreachable(_) or not is_problem(job, steps, at, problem)
+          problem.is_in_the_cut() or not is_problem(job, steps, at, problem)
         }
       }
     }
 
-    if flagged.all(problem => problem is :unreachable(_)) {
+    if flagged.all(problem => problem.is_in_the_cut()) {
       prove every later in 0..steps.size {
         every earlier in 0..later { not order.waits_for(job, steps[earlier], steps[later]) }
       } by {
@@ -288,7 +308,7 @@ proof fn broken_wait_is_flagged(job: Job, steps: [Step], earlier: Int, later: In
 // With the order kept, a step is only flagged for its order if its cut is in a circle.
 pub proof fn only_a_circle_is_blamed(job: Job, steps: [Step], at: Int, problem: Problem) {
   require order.breaks_only_circles(job, steps) and 0 <= at < steps.size
-  require is_problem(job, steps, at, problem) and problem is not :unreachable(_)
+  require is_problem(job, steps, at, problem) and not problem.is_in_the_cut()
   claim any other in steps {
     (first, second) = (steps[at].cut.value, other.cut.value)
     (must_precede(job, first, second) and holds_up(job, second, first))

@@ -104,7 +104,7 @@ test "with the order kept, a wait is only flagged between cuts that each wait fo
   forced = sketches.forced_pairs(job)
   for problem in problems_of(job, sketches.grouping_of(choice)) {
     others: List<Id> = match problem {
-      :unreachable(_) => continue
+      :unreachable(_) | :too_long(_) => continue
       :too_soon(_, other) | :loose(_, _, other) => [other]
       :unfinished(_, clamping) =>
         job.cuts.filter(cut => cut.clamping == clamping).map(cut => cut.id)
@@ -114,4 +114,13 @@ test "with the order kept, a wait is only flagged between cuts that each wait fo
       other => forced.has((problem.cut(), other)) and forced.has((other, problem.cut()))
     )
   }
+}
+
+test "a cut that's longer than its tool's whole life is flagged once, and isn't out of order" {
+  steps = regroup(bracket, nesting.each_tool_on_all)
+  expect review(sketches.with_life(bracket, 5, 18), steps).flagged == []
+
+  found = review(sketches.with_life(bracket, 5, 17), steps)
+  expect found.flagged == [:too_long(9)] and not found.is_out_of_order
+  expect found.by_step.count(problems => problems == [:too_long(9)]) == 4
 }

@@ -3,7 +3,7 @@
 import ./durations { Seconds }
 import ./examples
 import ./faces { Face, Position, Seating }
-import ./job { Clamping, Cut, Id, Job, Machine, PartCount, Surface, Tool }
+import ./job { Clamping, Cut, Id, Job, Life, Machine, PartCount, Surface, Tool }
 import ./nesting { Grouping }
 import ./order { Step }
 import ./suggest
@@ -256,5 +256,12 @@ pub fn tabs_in_two_clampings() -> Job {
     ..job,
     clampings: job.clampings + [op_30],
     cuts: job.cuts[..13] + [Cut { ..job.cut(14), clamping: 3 }],
+  }
+}
+
+pub fn with_life(job: Job, tool: Id, life: Life) -> Job {
+  Job {
+    ..job,
+    tools: job.tools.map(one => if one.id == tool { Tool { ..one, life } } else { one }),
   }
 }

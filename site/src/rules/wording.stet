@@ -1,6 +1,7 @@
 // Says what's being done, and what's wrong, in a machinist's words.
 import unicode
 import ./circles { Wait }
+import ./durations { clock }
 import ./faces { Position, Seating }
 import ./job { Clamping, Cut, Job }
 import ./order { Step }
@@ -27,6 +28,7 @@ fn parts(numbers: [Int]) -> Text {
 
 pub table headline(problem: Problem) -> Str {
   :unreachable(_)                      => "Unreachable face"
+  :too_long(_)                         => "Longer than its tool's life"
   :too_soon(_, _) or :unfinished(_, _) => "Out of order"
   :loose(_, _, _)                      => "Clamping surface gone"
 }
@@ -34,11 +36,18 @@ pub table headline(problem: Problem) -> Str {
 pub fn explain(job: Job, problem: Problem) -> Text {
   match problem {
     :unreachable(cut) => "“{job.cut(cut).name}” is {why_out_of_reach(job, job.cut(cut))}."
+    :too_long(cut) => why_too_long(job, job.cut(cut))
     :too_soon(cut, needed) =>
       "“{job.cut(cut).name}” is made before “{job.cut(needed).name}”, which has to come first."
     :unfinished(cut, clamping) => "“{job.cut(cut).name}” is made in “{job.clamping(job.cut(cut).clamping).name}” before “{job.clamping(clamping).name}” is finished."
     :loose(cut, surface, remover) => "“{job.cut(cut).name}” needs the part held by “{job.surface(surface).name}”, which “{job.cut(remover).name}” has already removed."
   }
+}
+
+fn why_too_long(job: Job, cut: Cut) -> Text {
+  tool = job.tool(cut.tool)
+  life = tool.life else panic("this tool never wears")
+  "“{cut.name}” takes {clock(cut.seconds)}, but {tool.label()} has a life of only {clock(life)}."
 }
 
 pub fn explain_wait(job: Job, wait: Wait) -> Text {

@@ -3,7 +3,7 @@ import json { Json }
 import storage
 import extra/undo
 import ../rules/examples
-import ../rules/job { Job }
+import ../rules/job { Job, Tool }
 import ../rules/nesting { Grouping }
 
 pub data Document is Json { job: Job, grouping: Grouping }
@@ -23,12 +23,18 @@ UnknownName is Shown {
 // An unknown name could be a misspelled "after", whose waits would be lost. json.decode_strict
 // refuses such names too, but only says which it was if that's close to a known one.
 pub fn from_file(text: Str) -> Document {
-  model = json.parse(json.encode(starting_from(examples.hinge_bracket())))
+  model = json.parse(json.encode(with_every_name()))
 
   // A repeated name is left for `decode` to refuse, since that says where it is.
   given = json.parse_with(text, json.Options { allow_duplicates: true })
   refuse_unknown_names(given.root(), model.root())
   json.decode<Document>(text)
+}
+
+// A setting that's blank isn't written, so this has none that is.
+fn with_every_name() -> Document {
+  bracket = examples.hinge_bracket()
+  starting_from(Job { ..bracket, tools: bracket.tools.map(tool => Tool { ..tool, life: 1 }) })
 }
 
 // The model has every name that's known, in the first item of each of its lists.

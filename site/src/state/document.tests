@@ -8,7 +8,8 @@ fn why_refused(text: Str) -> Text {
 }
 
 test "a file is refused if any one of its names is unknown, and the reason has that name" {
-  written = starting_from(each(examples.hinge_bracket(), examples.faulty_clip()))
+  worn = sketches.with_life(examples.hinge_bracket(), 5, 90)
+  written = starting_from(each(examples.hinge_bracket(), examples.faulty_clip(), worn))
   text = json.encode(written)
   expect from_file(text) == written
 
@@ -34,4 +35,15 @@ test "a bracket from before clampings had an order opens with none, and with the
   expect opened == sketches.unordered_bracket()
   expect sketches.three_times(opened) == ["58:42", "48:30", "40:51"]
   expect sketches.three_times(examples.hinge_bracket()) == ["58:42", "48:30", "40:51"]
+}
+
+test "a file is refused if a tool's life is out of range" {
+  text = json.encode(starting_from(sketches.with_life(examples.hinge_bracket(), 5, 90)))
+  for life in [1, 86_400] {
+    expect from_file(text.replace(`"life":90`, "\"life\":{life}")).job.tool(5).life == life
+  }
+
+  for life in ["0", "-1", "86401", "1.5"] {
+    expect why_refused(text.replace(`"life":90`, "\"life\":{life}")).contains("life")
+  }
 }

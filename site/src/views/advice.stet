@@ -70,6 +70,10 @@ view ProblemCard(problem: Problem) {
     <p>{wording.explain(plan.job, problem)}</p>
     <div class="remedies">
       if problem is :unreachable(_) { <Remedy cut={@cut}/> }
+      if problem is :too_long(_) {
+        tool = plan.job.tool(@cut.tool)
+        <button class="small" on.click={editor.open(:tool(tool))}>"Edit T{tool.number}"</button>
+      }
       <button
         class="small"
         aria-label="Edit the cut “{@cut.name}”"

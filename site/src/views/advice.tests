@@ -142,3 +142,15 @@ test "a wait in a circle is given all of its reasons" {
   expect tab.texts(css(".circle p"))[1]
     == "“Cut the right tab” waits for “Cut the left tab”, because “Op 30” comes after “Op 20, on tabs”, and because it removes “Tabs”, which must still hold the part for that cut."
 }
+
+test "a cut that's longer than its tool's life is flagged, with both names and a way to the tool" {
+  tab = open_job(sketches.with_life(examples.hinge_bracket(), 5, 17))
+  expect tab.texts(css(".problems strong")) == ["Longer than its tool's life"]
+  expect tab.texts(css(".problems p"))
+    == ["“Ream the hinge bore” takes 0:18, but T5 Ø6.35 reamer has a life of only 0:17."]
+  expect tab.count(css(".lane .flagged")) == 4 and not tab.is_visible("Make cuts wait their turn")
+  tab.click("Edit T5")
+  tab.type("Life", "0:18")
+  tab.click("Save")
+  expect tab.is_visible(all_clear) and tab.texts(css("#run-time .figure")) == ["40:51"]
+}

@@ -72,6 +72,7 @@ pub view ToolList() {
     for tool in plan.job.tools.sorted_by(tool => tool.number) {
       <Entry
         name={tool.label()}
+        detail={tool.life.map(life => "Lasts {clock(life)} in cut") else ""}
         aside={plan.job.cuts.count(cut => cut.tool == tool.id).with_noun("cut", "cuts")}
         on.edit={editor.open(:tool(tool))}
       >

@@ -130,3 +130,24 @@ test "a tool keeps its color when another is deleted" {
   tab.click("Delete")
   expect tab.attribute(last_swatch, "data-tint") == "6"
 }
+
+test "a tool's life is from 0:01 to 24 hours, or blank" {
+  tab = open_bracket()
+  tab.click("Edit T2 Ø12 rougher")
+  expect tab.value("Life") == ""
+  for typed in ["0:00", "24:00:01", "long"] {
+    tab.type("Life", typed)
+    tab.click("Save")
+    expect tab.texts(css(".field-error")) == ["Write it as 90 or 1:30, from 0:01 to 24 hours."]
+  }
+
+  tab.type("Life", "10:00")
+  tab.click("Save")
+  expect saved_job(tab) == sketches.with_life(examples.hinge_bracket(), 2, 600)
+  expect tab.texts(css("[aria-label=Tools] small")) == ["Lasts 10:00 in cut"]
+  tab.click("Edit T2 Ø12 rougher")
+  expect tab.value("Life") == "10:00"
+  tab.type("Life", " ")
+  tab.click("Save")
+  expect saved_job(tab) == examples.hinge_bracket()
+}

@@ -112,6 +112,7 @@ test "any one problem takes away the all-clear, and puts the warning on the shee
   (ordered, unordered) = (examples.hinge_bracket(), sketches.unordered_bracket())
   (bracket, ids, face, headline, marked_steps) = each(
     (ordered, [1, 2], Face.front, "Unreachable face", "3 4"),
+    (sketches.with_life(ordered, 2, 94), [1, 2], Face.top, "Longer than its tool's life", "3 4"),
     (ordered, [2, 1], Face.top, "Out of order", "1 2"),
     (unordered, [10, 1], Face.top, "Clamping surface gone", "3 4"),
     (

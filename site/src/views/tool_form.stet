@@ -1,5 +1,6 @@
+import ../rules/durations
 import ../rules/editing
-import ../rules/job { Tool, ToolNumber }
+import ../rules/job { Life, Tool, ToolNumber }
 import ../state/editor
 import ../state/plan
 import ./form_parts { FormDialog, NameField }
@@ -9,20 +10,25 @@ pub view ToolForm(original: Tool) {
   live without = editing.without_tool(plan.job, original.id)
   var name: Text = if @is_new { "" } else { original.name }
   var typed_number = "{original.number}"
+  var typed_life: Text = original.life.map(seconds => durations.clock(seconds)) else ""
   var was_tried = false
 
   live number = ToolNumber.of(@typed_number.trim().parse_digits(10) else 0)
   live holder =
     plan.job.tools.first_where(tool => tool.id != original.id and @number == tool.number)
 
+  live life = Life.of(durations.read_clock(@typed_life) else 0)
+  live is_life_wrong = @life is none and not @typed_life.is_blank()
+
   fn save() {
     @was_tried = true
     chosen = @number else return
-    if @name.is_blank() or @holder is not none { return }
+    if @name.is_blank() or @holder is not none or @is_life_wrong { return }
     editor.save(editing.with_tool(plan.job, Tool {
       ..original,
       name: @name.trim(),
       number: chosen,
+      life: @life,
     }))
   }
 
@@ -55,6 +61,22 @@ pub view ToolForm(original: Tool) {
           <small class="field-error" role="alert">
             "T{other.number} is already the {other.name}."
           </small>
+        }
+      </label>
+      <label>
+        "Life"
+        <input
+          aria-label="Life"
+          autocomplete="off"
+          value={edit @typed_life}
+          aria-invalid={@was_tried and @is_life_wrong}
+        />
+        if @was_tried and @is_life_wrong {
+          <small class="field-error" role="alert">
+            "Write it as 90 or 1:30, from 0:01 to 24 hours."
+          </small>
+        } else {
+          <small>"Its time in cut, or blank if it never wears"</small>
         }
       </label>
     </div>
