@@ -8,6 +8,7 @@ pub const max_parts = 12
 pub type Id = Int
 pub type Name = Text where not it.is_blank(), "can't be blank"
 pub type PartCount = Int where 1 <= it <= max_parts, "must be from 1 to 12"
+pub type Quantity = Int where 1 <= it <= 500, "must be from 1 to 500"
 pub type ToolNumber = Int where it >= 1, "must be 1 or more"
 pub type Life = Int where 1 <= it <= seconds_in_a_day, "must be from 1 second to 24 hours"
 
@@ -48,7 +49,8 @@ pub data Machine { tool_change: Seconds, quarter_turn: Seconds, travel: Seconds 
 // These conditions are also tested when a job is read from a file or from the browser's storage.
 pub data Job {
   name: Name,
-  parts: PartCount,
+  parts: PartCount,  // What the fixture holds.
+  quantity: Quantity? = none,
   machine: Machine,
   tools: List<Tool>,
   surfaces: List<Surface>,
@@ -82,6 +84,13 @@ fn are_distinct(numbers: [Int]) -> Bool {
 
 fn are_listed(ids: [Id], surfaces: [Surface]) -> Bool {
   ids.all(id => surfaces.any(surface => surface.id == id))
+}
+
+// With no quantity, a batch is one full load.
+pub fn Job.batch_size(self) -> Quantity {
+  claim if @quantity is some(quantity) { result == quantity } else { result == @parts }
+
+  @quantity else @parts
 }
 
 pub fn Job.tool(self, id: Id) -> read Tool {

@@ -34,7 +34,8 @@ pub fn from_file(text: Str) -> Document {
 // A setting that's blank isn't written, so this has none that is.
 fn with_every_name() -> Document {
   bracket = examples.hinge_bracket()
-  starting_from(Job { ..bracket, tools: bracket.tools.map(tool => Tool { ..tool, life: 1 }) })
+  tools = bracket.tools.map(tool => Tool { ..tool, life: 1 })
+  starting_from(Job { ..bracket, quantity: 1, tools })
 }
 
 // The model has every name that's known, in the first item of each of its lists.

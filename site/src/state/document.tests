@@ -8,7 +8,7 @@ fn why_refused(text: Str) -> Text {
 }
 
 test "a file is refused if any one of its names is unknown, and the reason has that name" {
-  worn = sketches.with_life(examples.hinge_bracket(), 5, 90)
+  worn = sketches.with_life(Job { ..examples.hinge_bracket(), quantity: 10 }, 5, 90)
   written = starting_from(each(examples.hinge_bracket(), examples.faulty_clip(), worn))
   text = json.encode(written)
   expect from_file(text) == written
@@ -45,5 +45,18 @@ test "a file is refused if a tool's life is out of range" {
 
   for life in ["0", "-1", "86401", "1.5"] {
     expect why_refused(text.replace(`"life":90`, "\"life\":{life}")).contains("life")
+  }
+}
+
+test "a file is refused if its quantity is out of range" {
+  text = json.encode(starting_from(Job { ..examples.hinge_bracket(), quantity: 10 }))
+  for quantity in [1, 500] {
+    expect from_file(text.replace(`"quantity":10`, "\"quantity\":{quantity}")).job.quantity
+      == quantity
+  }
+
+  for quantity in ["0", "501", "2.5"] {
+    expect why_refused(text.replace(`"quantity":10`, "\"quantity\":{quantity}"))
+      .contains("quantity")
   }
 }
