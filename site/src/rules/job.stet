@@ -44,7 +44,12 @@ pub data Cut {
   removes: List<Id> = [],  // The surfaces that are gone once it's done.
 }
 
-pub data Machine { tool_change: Seconds, quarter_turn: Seconds, travel: Seconds }
+pub data Machine {
+  tool_change: Seconds,
+  quarter_turn: Seconds,
+  travel: Seconds,
+  replacement: Seconds = 120,  // Of a worn tool.
+}
 
 // These conditions are also tested when a job is read from a file or from the browser's storage.
 pub data Job {

@@ -3,7 +3,7 @@
 import ./durations { Seconds }
 import ./examples
 import ./faces { Face, Position, Seating }
-import ./job { Clamping, Cut, Id, Job, Life, Machine, PartCount, Surface, Tool }
+import ./job { Clamping, Cut, Id, Job, Life, Machine, PartCount, Quantity, Surface, Tool }
 import ./nesting { Grouping }
 import ./order { Step }
 import ./suggest
@@ -265,3 +265,8 @@ pub fn with_life(job: Job, tool: Id, life: Life) -> Job {
     tools: job.tools.map(one => if one.id == tool { Tool { ..one, life } } else { one }),
   }
 }
+
+pub fn brackets(quantity: Quantity) -> Job { Job { ..examples.hinge_bracket(), quantity } }
+
+// Only "Face the top", on five parts, two at a time.
+pub fn five_facings() -> Job { Job { ..brackets(5), parts: 2, cuts: brackets(5).cuts[..1] } }

@@ -43,6 +43,14 @@ test "each of the machine's times changes its own share of the run" {
   expect tab.texts(css("#total-travel dd"))[1] == "0:00"
 }
 
+test "replacing a worn tool starts at 2:00, and is refused if it's out of range" {
+  tab = open_bracket()
+  enter(tab, "Replace a worn tool", "24:00:01")
+  expect tab.value("Replace a worn tool") == "2:00" and tab.is_disabled("Undo")
+  enter(tab, "Replace a worn tool", "3:30")
+  expect saved_job(tab).machine.replacement == 210
+}
+
 test "a time that can't be read and a blank name are turned down" {
   tab = open_bracket()
   enter(tab, "Tool change", "slow")
@@ -70,7 +78,13 @@ test "no shortcut or button loses what's being typed in a setting" {
   keys = chords.filter(chord => not chord.ends_with("z")).map(chord => "control+{chord}")
   way = each(keys + ["Plan", "Print the setup sheet", "Download the job", "Add a cut"])
   tab = open_job(examples.blank())
-  for field in ["Job name", "Tool change", "Quarter turn", "Move to a part"] {
+  for field in [
+    "Job name",
+    "Tool change",
+    "Quarter turn",
+    "Move to a part",
+    "Replace a worn tool",
+  ] {
     tab.click(role(:tab, "Job"))
     tab.type(field, "41")
     if keys.has(way) { tab.press(way) } else { tab.click(way) }
@@ -79,5 +93,5 @@ test "no shortcut or button loses what's being typed in a setting" {
 
   job = saved_job(tab)
   expect job.name == "41"
-  expect job.machine == Machine { tool_change: 41, quarter_turn: 41, travel: 41 }
+  expect job.machine == Machine { tool_change: 41, quarter_turn: 41, travel: 41, replacement: 41 }
 }

@@ -34,6 +34,11 @@ pub view JobSettings() {
       seconds={@machine.travel}
       on.set={set_machine(Machine { ..plan.job.machine, travel: value })}
     />
+    <MachineTime
+      label="Replace a worn tool"
+      seconds={@machine.replacement}
+      on.set={set_machine(Machine { ..plan.job.machine, replacement: value })}
+    />
   </section>
 }
 
