@@ -99,6 +99,24 @@ pub fn job_of(sketch: Sketch, most_cuts: Size = 8) -> Job {
   }
 }
 
+// Each tool that wears lasts for its longest cut, and for up to 23 more of its cuts, less a second
+// or not. So tools often run out, and often just at the end of a cut.
+pub data BatchSketch { job: Sketch, quantity: Choice?, lives: [(Choice, Bool)?; 4] }
+
+pub fn batch_job(sketch: BatchSketch) -> Job {
+  job = job_of(sketch.job)
+  tools = List.filled_by(4, at => {
+    tool = job.tools[at]
+    times = job.cuts.filter(cut => cut.tool == tool.id).map(cut => Int(cut.seconds))
+    (more, is_short) = sketch.lives[at] else return tool
+    longest = times.max() else return tool
+    spare = List.filled_by(more, i => times[i % times.size]).sum() - Int(is_short)
+    Tool { ..tool, life: (longest + max(spare, 0)).clamp(1, durations.seconds_in_a_day) }
+  })
+
+  Job { ..job, tools, quantity: sketch.quantity.map(number => Quantity(number + 1)) }
+}
+
 // Waits that are picked freely make one circle of nearly every cut. So this thins out the waits of
 // a job that has none, and then adds up to three wrong ones.
 pub fn tangled_job(sketch: Sketch, mistakes: [(Choice, Choice)]) -> Job {
