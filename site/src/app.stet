@@ -6,6 +6,7 @@ import widgets/tooltips
 import ./state/commands
 import ./state/document
 import ./state/screens
+import ./views/batch_screen { BatchScreen }
 import ./views/compare_screen { CompareScreen }
 import ./views/forms { Forms }
 import ./views/help { Help }
@@ -27,6 +28,7 @@ view Page() {
         match screens.current {
           :plan => <PlanScreen/>
           :compare => <CompareScreen/>
+          :batch => <BatchScreen/>
           :job => <JobScreen/>
           :sheet => <SheetScreen/>
         }

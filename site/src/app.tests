@@ -61,7 +61,7 @@ test "Help says what's charged" {
 test "every screen fits a phone" {
   tab = open_tab("/")
   tab.resize(360, 740)
-  for screen in ["Plan", "Compare", "Job", "Setup sheet"] {
+  for screen in ["Plan", "Compare", "Batch", "Job", "Setup sheet"] {
     tab.click(role(:tab, screen))
     expect not tab.overflows_horizontally(css("html"))
   }
@@ -70,7 +70,7 @@ test "every screen fits a phone" {
 test "nothing breaks under random clicks and typing" {
   set_time_limit(180s)
   tab = open_tab("/")
-  tab.click(role(:tab, each("Plan", "Job")))
+  tab.click(role(:tab, each("Plan", "Batch", "Job")))
   tab.run_random_steps(60)
 }
 

@@ -1,12 +1,14 @@
-// The job and its grouping, which are saved in the browser. Every change can be undone.
+// The job, its grouping and the way that its batch is run, which are saved in the browser. Every
+// change can be undone.
 import json { Json }
 import storage
 import extra/undo
 import ../rules/examples
 import ../rules/job { Job, Tool }
+import ../rules/loads { Way }
 import ../rules/nesting { Grouping }
 
-pub data Document is Json { job: Job, grouping: Grouping }
+pub data Document is Json { job: Job, grouping: Grouping, way: Way = :load_by_load }
 
 // A job opens halfway between the two usual ways of working, so there's a saving to see and a
 // larger one to find.
@@ -72,6 +74,8 @@ pub fn set(next: Document) {
 pub fn set_job(next: Job) { set(Document { ..@current, job: next }) }
 
 pub fn set_grouping(next: Grouping) { set(Document { ..@current, grouping: next }) }
+
+pub fn set_way(next: Way) { set(Document { ..@current, way: next }) }
 
 pub fn step_back() {
   var document = copy @current

@@ -60,3 +60,22 @@ test "a file is refused if its quantity is out of range" {
       .contains("quantity")
   }
 }
+
+test "a bracket from before batches opens with the defaults" {
+  text = json.encode(starting_from(examples.hinge_bracket()))
+  older = text.replace(`,"replacement":120`, "").replace(`,"way":"load_by_load"`, "")
+  for name in ["replacement", "way", "quantity", "life"] { expect not older.contains(name) }
+  for opened in [from_file(older), from_file(old_download.utf8_lossy())] {
+    expect opened.way == :load_by_load and opened.job.machine.replacement == 120
+    expect opened.job.quantity is none and opened.job.tools.all(tool => tool.life is none)
+  }
+}
+
+test "a file is refused if its way is unknown, or its time for a replacement is out of range" {
+  text = json.encode(starting_from(examples.hinge_bracket()))
+  expect why_refused(text.replace("load_by_load", "all_at_once")).contains("way")
+  for seconds in ["-1", "86401"] {
+    expect why_refused(text.replace(`"replacement":120`, "\"replacement\":{seconds}"))
+      .contains("replacement")
+  }
+}

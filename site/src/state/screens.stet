@@ -4,6 +4,7 @@ import ./playhead
 pub table Screen | label: Str {
   plan           | "Plan"
   compare        | "Compare"
+  batch          | "Batch"
   job            | "Job"
   sheet          | "Setup sheet"
 }

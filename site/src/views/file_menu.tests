@@ -1,4 +1,7 @@
-import test_tabs { BrowserTab, css, open_tab }
+import test_tabs { BrowserTab, css, open_tab, role }
+import ../rules/job { Job, Machine }
+import ../rules/sketches
+import ./pages
 
 with test_tabs
 
@@ -66,4 +69,20 @@ test "a saved job that can't be read is reported" {
   expect tab.is_visible(
     "The job that was saved in this browser can't be read, so this is the example."
   )
+}
+
+test "the batch's settings are downloaded with the job" {
+  set_time_limit(120s)
+  worn = sketches.with_life(sketches.brackets(10), 2, 600)
+  job = Job { ..worn, machine: Machine { ..worn.machine, replacement: 45 } }
+  tab = pages.open_job(job)
+  tab.click(role(:tab, "Batch"))
+  tab.click("Clamping by clamping")
+  tab.click("Download the job")
+
+  other = open_tab("/", browser: "shop floor")
+  open_file(other, tab.downloads()[0].body)
+  other.click(role(:tab, "Batch"))
+  expect pages.saved_job(other) == job and other.is_checked("Clamping by clamping")
+  expect other.texts(css(".chosen .lead dd")) == ["1:39:39"]
 }

@@ -1,5 +1,5 @@
 // The setup sheet, which is laid out for paper.
-import extra/data_table { Query }
+import extra/data_table
 import ../rules/clamping_order { is_after }
 import ../rules/durations { clock }
 import ../rules/job { Clamping }
@@ -9,13 +9,7 @@ import ../rules/wording
 import ../state/plan
 import ./scene { SeatedPart }
 import ./symbols
-
-// Every row has to reach the paper, and in the order that it's run.
-const all_rows = Query { page_size: 1_000_000 }
-
-fn fixed_column(field: Str, label: Str) -> data_table.Column {
-  data_table.column(field, label, sortable: false)
-}
+import ./tables { all_rows, fixed_column, wrapping_column }
 
 pub view SheetScreen() {
   <article class="sheet panel light" aria-label="Setup sheet">
@@ -116,7 +110,7 @@ view StepTable() {
     fixed_column("number", "Step"),
     fixed_column("start", "From"),
     data_table.column("before", "First", cell_class: "wrap", has_data: false),
-    data_table.column("cut", "Then cut", sortable: false, cell_class: "wrap"),
+    wrapping_column("cut", "Then cut"),
     fixed_column("part", "Part"),
     fixed_column("tool", "Tool"),
     fixed_column("position", "Table"),

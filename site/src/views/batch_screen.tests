@@ -1,0 +1,109 @@
+import test_tabs { BrowserTab, css, role }
+import ../rules/examples
+import ../rules/job { Job }
+import ../rules/nesting { Grouping }
+import ../rules/sketches { brackets, with_life }
+import ./pages { open_job, saved_job }
+
+with test_tabs
+
+fn open_batch(job: Job, grouping: Grouping = pages.by_tool) -> BrowserTab {
+  tab = open_job(job, grouping: grouping)
+  tab.click(role(:tab, "Batch"))
+  tab
+}
+
+fn enter_quantity(tab: BrowserTab, typed: Str) {
+  tab.type("Quantity", typed)
+  tab.press("enter")
+}
+
+fn totals(tab: BrowserTab) -> List<Text> { tab.texts(css(".way .lead dd")) }
+
+test "a quantity changes the batch, and not the Plan" {
+  tab = open_batch(examples.hinge_bracket())
+  expect tab.value("Quantity") == "" and totals(tab) == ["40:51", "40:51"]
+  enter_quantity(tab, "3")
+  expect totals(tab) == ["31:55", "31:55"] and tab.is_visible("3 parts in 1 load")
+  tab.click(role(:tab, "Plan"))
+  expect tab.texts(css("#run-time .figure")) == ["40:51"]
+  tab.click(role(:tab, "Batch"))
+  enter_quantity(tab, " ")
+  expect saved_job(tab) == examples.hinge_bracket()
+}
+
+test "a quantity that's out of range is refused" {
+  tab = open_batch(brackets(10))
+  for typed in ["0", "501", "2.5"] {
+    enter_quantity(tab, typed)
+    expect tab.value("Quantity") == "10" and tab.is_disabled("Undo")
+    expect tab.has_text(css(".toasts"), "“{typed}” isn't a quantity.")
+  }
+}
+
+test "both ways are shown, and the chosen one's cycles are listed" {
+  tab = open_batch(brackets(10))
+  expect tab.texts(css("#way-load_by_load dd")) == ["1:45:09", "37:57", "6", "23", "0"]
+  expect tab.texts(css("#way-clamping_by_clamping dd")) == ["1:38:09", "1:19:45", "2", "23", "0"]
+  expect tab.is_checked("Load by load")
+    and tab.texts(css(".cycles td:nth-child(3)")).join(" ") == "1 1 2 2 3 3"
+  tab.click("Clamping by clamping")
+  expect tab.texts(css(".cycles td")) == [
+    "1", "0:00", "1", "1 to 4", "Op 10, on the stock",
+    "2", "28:42", "2", "5 to 8", "Op 10, on the stock",
+    "3", "56:08", "3", "9 and 10", "Op 10, on the stock",
+    "4", "1:10:30", "1", "1 to 4", "Op 20, on tabs",
+    "5", "1:22:39", "2", "5 to 8", "Op 20, on tabs",
+    "6", "1:32:48", "3", "9 and 10", "Op 20, on tabs",
+  ]
+  expect tab.is_visible("No tool has to be replaced.") and tab.count(css(".warnings")) == 0
+}
+
+test "worn tools are listed, with how many of each to draw" {
+  tab = open_batch(with_life(brackets(10), 2, 600))
+  expect tab.texts(css("#way-load_by_load dd")) == ["1:49:09", "39:57", "6", "23", "2"]
+  expect tab.texts(css(".replacements td")) == [
+    "1", "T2 Ø12 rougher", "Rough the back", "3", "14",
+    "3", "T2 Ø12 rougher", "Rough the lug", "7", "11",
+  ]
+  expect tab.texts(css(".draws td"))[..4] == ["T1 Ø50 face mill", "1", "T2 Ø12 rougher", "3"]
+  expect tab.texts(css(".draws td:last-child")).join(" ") == "1 3 1 1 1 1"
+}
+
+test "a cut that's longer than its tool's life is given in place of the times" {
+  tab = open_batch(with_life(brackets(10), 5, 17))
+  expect tab.is_visible("Do not run this batch") and tab.count(css(".way dd, table")) == 0
+  expect tab.texts(css(".warnings li"))
+    == ["“Ream the hinge bore” takes 0:18, but T5 Ø6.35 reamer has a life of only 0:17."]
+}
+
+test "the quantity and the way are undone, and are still there after a reload" {
+  set_time_limit(120s)
+  tab = open_batch(examples.hinge_bracket())
+  enter_quantity(tab, "10")
+  tab.click("Clamping by clamping")
+  tab.click("Undo")
+  expect tab.is_checked("Load by load") and tab.value("Quantity") == "10"
+  tab.click("Undo")
+  expect tab.value("Quantity") == ""
+  tab.click("Redo")
+  tab.click("Redo")
+  tab.reload()
+  tab.click(role(:tab, "Batch"))
+  expect tab.is_checked("Clamping by clamping") and tab.value("Quantity") == "10"
+}
+
+test "a long list is in pages, and is back in view when the batch shrinks" {
+  tab = open_batch(brackets(500))
+  expect totals(tab) == ["85:35:11", "78:21:11"]
+  tab.click("Next page")
+  expect tab.texts(css(".cycles td:first-child"))[0] == "26"
+  enter_quantity(tab, "5")
+  expect tab.texts(css(".cycles td:first-child")) == ["1", "2", "3", "4"]
+}
+
+test "a job with no cuts has an empty batch" {
+  tab = open_batch(examples.blank())
+  expect tab.texts(css("#way-load_by_load dd")) == ["0:00", "–", "0", "0", "0"]
+  expect tab.is_visible("There are no cuts yet.") and tab.is_visible("No tool is used yet.")
+}
