@@ -100,6 +100,8 @@ fn on_paper(job: Job, plan: [Step], way: Way) -> Paper {
   paper
 }
 
+pub fn total_on_paper(job: Job, plan: [Step], way: Way) -> Int { on_paper(job, plan, way).seconds }
+
 fn read_parts(words: Str) -> List<Int> {
   numbers = words.replace(",", "").words().list().filter_map(word => word.to_int())
   if not words.contains(" to ") { return numbers }

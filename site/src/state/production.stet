@@ -2,6 +2,7 @@
 // Plan reads none of these, so the quantity can't slow it.
 import ../rules/batch { Batch }
 import ../rules/loads { Way }
+import ../rules/offer { Offer }
 import ./document
 import ./plan
 
@@ -18,3 +19,7 @@ pub fn batch_for(way: Way) -> Batch? {
 }
 
 pub live chosen = batch_for(@way)
+
+live quickest = offer.quickest(plan.job, plan.candidates)
+
+pub live offered: Offer? = if @quickest is some(best) and @chosen is some(mine) and best.beats(mine.total(), plan.is_out_of_order) { best } else { none }

@@ -4,8 +4,8 @@ p { margin: 0; }
 
 .size { display: flex; flex-wrap: wrap; align-items: end; gap: 10px 20px; }
 .size input { width: 9rem; }
-.size p { display: grid; flex: 1 1 14rem; line-height: 1.35; }
-.size span, dt { color: var(--muted-foreground); font-size: 12px; }
+.size p, .suggestion p { display: grid; flex: 1 1 14rem; line-height: 1.35; }
+.size span, .suggestion span, dt { color: var(--muted-foreground); font-size: 12px; }
 
 .warnings { border-color: var(--loss); background: color-mix(in srgb, var(--loss) 9%, var(--panel)); overflow-wrap: anywhere; }
 .warnings h2 { color: var(--loss); }
@@ -24,6 +24,10 @@ dl { display: flex; flex-wrap: wrap; justify-content: space-between; gap: 6px 16
 dt { font-weight: 600; }
 dd { margin: 0; font-size: 20px; font-weight: 650; line-height: 35px; }
 .lead dd { font-size: 32px; letter-spacing: -0.02em; }
+
+.suggestion { display: flex; flex-wrap: wrap; align-items: center; gap: 6px 16px; outline: 0; }
+.time { font-size: 16px; }
+.gain { color: var(--gain); }
 
 .lists { display: grid; grid-template-columns: minmax(0, 1fr); align-items: start; gap: 12px; }
 .lists h2 { margin-bottom: 6px; }

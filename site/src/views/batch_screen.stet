@@ -1,4 +1,5 @@
 // The whole batch: its quantity, the two ways of running it, and what the chosen one takes.
+import unicode
 import widgets/toasts
 import ../rules/batch { Batch }
 import ../rules/durations { clock }
@@ -31,6 +32,7 @@ pub view BatchScreen() {
       for way in Way.all { <WayCard way={way}/> }
     </div>
     if production.chosen is some(chosen) {
+      if not plan.candidates.is_empty() { <Suggestion seconds={chosen.total()}/> }
       <div class="lists">
         <section class="panel cycles-panel"><h2>"Cycles"</h2><CycleTable batch={chosen}/></section>
         <section class="panel"><h2>"Tools to draw"</h2><DrawTable batch={chosen}/></section>
@@ -113,4 +115,36 @@ view Figures(batch: Batch) {
     <div><dt>"Tool changes"</dt><dd>"{batch.tool_changes()}"</dd></div>
     <div><dt>"Replacements"</dt><dd>"{batch.replacements()}"</dd></div>
   </dl>
+}
+
+// `seconds` is what the batch takes as it is.
+view Suggestion(seconds: Int) {
+  <section class="suggestion panel" aria-label="Suggestion" tabindex="-1">
+    if production.offered is some(offer) {
+      name = "{nesting.describe(offer.grouping.nesting)}, {unicode.lower(offer.way.label)}"
+      saved = seconds - offer.seconds
+      <p>
+        <span>
+          if plan.is_out_of_order {
+            "The quickest batch that keeps the order"
+          } else {
+            "A quicker batch"
+          }
+        </span>
+        <strong>{name}</strong>
+      </p>
+      <strong class="time">{clock(offer.seconds)}</strong>
+      <strong class="time" class.gain={saved > 0}>
+        if saved > 0 { "−{clock(saved)}" } else { "+{clock(-saved)}" }
+      </strong>
+      <button
+        aria-label="Use {name}"
+        on.click={document.set_grouping_and_way(offer.grouping, offer.way)}
+      >
+        "Use"
+      </button>
+    } else {
+      <p><span>"None of the 24 nestings is quicker than this, in either way."</span></p>
+    }
+  </section>
 }

@@ -1,6 +1,6 @@
 import test_tabs { BrowserTab, css, role }
 import ../rules/examples
-import ../rules/job { Job }
+import ../rules/job { Cut, Job }
 import ../rules/nesting { Grouping }
 import ../rules/sketches { brackets, with_life }
 import ./pages { open_job, saved_job }
@@ -73,6 +73,7 @@ test "worn tools are listed, with how many of each to draw" {
 test "a cut that's longer than its tool's life is given in place of the times" {
   tab = open_batch(with_life(brackets(10), 5, 17))
   expect tab.is_visible("Do not run this batch") and tab.count(css(".way dd, table")) == 0
+  expect tab.count(css(".suggestion")) == 0
   expect tab.texts(css(".warnings li"))
     == ["“Ream the hinge bore” takes 0:18, but T5 Ø6.35 reamer has a life of only 0:17."]
 }
@@ -106,4 +107,64 @@ test "a job with no cuts has an empty batch" {
   tab = open_batch(examples.blank())
   expect tab.texts(css("#way-load_by_load dd")) == ["0:00", "–", "0", "0", "0"]
   expect tab.is_visible("There are no cuts yet.") and tab.is_visible("No tool is used yet.")
+}
+
+test "the offer is taken in one click, and one Undo brings back what was there" {
+  tab = open_batch(with_life(brackets(10), 2, 360))
+  tab.click("Clamping by clamping")
+  expect tab.texts(css(".chosen dd")) == ["1:48:09", "1:29:45", "2", "23", "5"]
+  name = "Clamping › Tool › Part › Position, clamping by clamping"
+  expect tab.texts(css(".suggestion strong")) == [name, "1:46:35", "−1:34"]
+  tab.click("Use {name}")
+  figures = tab.texts(css(".chosen dd"))
+  expect figures[0] == "1:46:35" and figures[4] == "4"
+  expect tab.texts(css(".suggestion"))
+    == ["None of the 24 nestings is quicker than this, in either way."]
+  tab.click("Undo")
+  expect tab.texts(css(".chosen .lead dd")) == ["1:48:09"]
+
+  // From load by load, it changes the way and the nesting as one step.
+  tab.click("Load by load")
+  tab.click("Use {name}")
+  expect tab.texts(css(".chosen .lead dd")) == ["1:46:35"]
+  tab.press("control+z")
+  expect tab.texts(css(".chosen .lead dd")) == ["1:55:09"]
+}
+
+test "a batch that's out of order is offered one that keeps it, even if that's slower" {
+  bracket = brackets(2)
+  cuts = [bracket.cut(1), bracket.cut(2), Cut { ..bracket.cut(1), id: 3, after: [2] }]
+  tab = open_batch(Job { ..bracket, parts: 2, cuts }, grouping: Grouping {
+    ..pages.by_tool,
+    keeps_order: false,
+  })
+
+  expect tab.is_visible("Do not run this batch")
+    and tab.has_text(css(".suggestion .time:last-of-type"), "+")
+  tab.click(css(".suggestion button"))
+  expect tab.count(css(".warnings, .suggestion button")) == 0
+}
+
+test "a face that's out of reach stops the batch, but doesn't take away its times or its offer" {
+  job = brackets(10)
+  tab = open_batch(Job { ..job, cuts: [Cut { ..job.cut(1), face: :left }] + job.cuts[1..] })
+  expect tab.is_visible("Do not run this batch") and totals(tab) == ["1:45:09", "1:38:09"]
+  expect tab.texts(css(".suggestion .time")) == ["1:38:09", "−7:00"]
+}
+
+test "with a circle the screen says not to run the batch, and offers nothing" {
+  tab = open_batch(Job { ..sketches.circular_bracket(), quantity: 10 })
+  expect tab.is_visible("Do not run this batch") and tab.count(css(".suggestion")) == 0
+}
+
+test "when nestings tie, the one that's offered is the first on Compare" {
+  tab = open_batch(Job { ..brackets(10), parts: 1 }, grouping: Grouping {
+    nesting: [:position, :tool, :part, :clamping],
+  })
+
+  offered = tab.texts(css(".suggestion strong"))[0]
+  tab.click(role(:tab, "Compare"))
+  times = tab.texts(css("tbody td:nth-child(3)"))
+  expect times[0] == times[1]
+  expect offered == "{tab.texts(css("tbody td:first-child"))[0]}, clamping by clamping"
 }
