@@ -19,6 +19,7 @@ pub fn batch_for(way: Way) -> Batch? {
 }
 
 pub live chosen = batch_for(@way)
+pub live is_on_sheet = plan.job.quantity is not none or (@chosen is some(made) and made.replacements() > 0)
 
 live quickest = offer.quickest(plan.job, plan.candidates)
 

@@ -30,12 +30,16 @@ dd { margin: 0; font-size: 20px; font-weight: 650; line-height: 35px; }
 .gain { color: var(--gain); }
 
 .lists { display: grid; grid-template-columns: minmax(0, 1fr); align-items: start; gap: 12px; }
-.lists h2 { margin-bottom: 6px; }
+.lists section { display: grid; grid-template-columns: minmax(0, 1fr); gap: 6px; }
 .lists :global(td) { height: auto; padding-block: 5px; }
 
 @media (min-width: 1000px) {
   .lists { grid-template-columns: repeat(2, minmax(0, 1fr)); grid-template-rows: auto 1fr; }
   .cycles-panel { grid-row: span 2; }
+}
+
+@media (max-width: 1279px) {
+  .lead { width: 100%; }
 }
 
 @media (max-width: 700px) {

@@ -27,6 +27,9 @@ pub view Help() {
         <dd>{rule_for(activity)}</dd>
       }
     </dl>
+    <p>
+      "In a batch, each stretch of a load in one clamping is a cycle. It costs its loading, but a changeover only if the clamping changes. A worn tool is replaced just before the cut that would take it past its life."
+    </p>
     <p class="muted">
       "The bracket in the picture is a stand-in, with each face in the color of the last tool that cut it. The page doesn't check tool paths or collisions."
     </p>

@@ -7,6 +7,8 @@ import ../rules/nesting
 import ../rules/sheet { StepRow }
 import ../rules/wording
 import ../state/plan
+import ../state/production
+import ./batch_lists { CycleTable, DrawTable, ReplacementTable }
 import ./scene { SeatedPart }
 import ./symbols
 import ./tables { all_rows, fixed_column, wrapping_column }
@@ -14,6 +16,7 @@ import ./tables { all_rows, fixed_column, wrapping_column }
 pub view SheetScreen() {
   <article class="sheet panel light" aria-label="Setup sheet">
     <TitleBlock/>
+    if production.is_on_sheet { <BatchBlock/> }
     if not plan.flagged.is_empty() { <Warnings/> }
     <div class="equipment">
       <div>
@@ -27,6 +30,14 @@ pub view SheetScreen() {
     </div>
     <h3>"Sequence"</h3>
     <StepTable/>
+    if production.is_on_sheet and production.chosen is some(chosen) {
+      <h3>"Tools to draw for the batch"</h3>
+      <DrawTable batch={chosen}/>
+      <h3>"Cycles"</h3>
+      <CycleTable batch={chosen} is_printed/>
+      <h3>"Worn tools to replace"</h3>
+      <ReplacementTable batch={chosen} is_printed/>
+    }
   </article>
 }
 
@@ -41,6 +52,26 @@ view TitleBlock() {
     <div><dt>"Set up by"</dt><dd></dd></div>
     <div><dt>"Date"</dt><dd></dd></div>
   </dl>
+}
+
+view BatchBlock() {
+  <dl class="title-block batch-block">
+    <div><dt>"Quantity"</dt><dd>"{plan.job.batch_size()}"</dd></div>
+    <div><dt>"Way"</dt><dd>{production.way.label}</dd></div>
+    <div>
+      <dt>"Batch total"</dt>
+      <dd>
+        if production.chosen is some(chosen) {
+          {clock(chosen.total())}
+        } else {
+          "None, as a cut is longer than its tool's life"
+        }
+      </dd>
+    </div>
+  </dl>
+  <p class="one-load">
+    "The run time, the tools' figures and the sequence are for one full load, without wear."
+  </p>
 }
 
 view Warnings() {

@@ -3,7 +3,7 @@ import ../rules/examples
 import ../rules/faces { Face }
 import ../rules/job { Clamping, Cut, Job }
 import ../rules/nesting { Grouping }
-import ../rules/sketches
+import ../rules/sketches { brackets, with_life }
 import ./pages { open_job }
 
 with test_tabs
@@ -31,7 +31,7 @@ test "the sheet has the job's totals, clampings and tools" {
     "T5 Ø6.35 reamer", "4", "1", "1:12",
     "T6 90° chamfer", "4", "1", "0:40",
   ]
-  expect tab.count(css(".warnings")) == 0
+  expect tab.count(css(".warnings, .batch-block, .cycles, .replacements, .draws")) == 0
 }
 
 test "the sheet says what a clamping comes after, even by way of one that isn't on it" {
@@ -151,4 +151,45 @@ test "on paper there's only the sheet, and no column is cut off" {
   expect not tab.is_visible("Undo")
   box = tab.bounding_box(css(".steps tbody tr:first-child .tick-box"))
   expect box.x + box.width <= 680.0
+}
+
+test "with a quantity the sheet adds the batch, and its sequence is still one load without wear" {
+  tab = open_job(with_life(brackets(10), 2, 600))
+  tab.click(role(:tab, "Batch"))
+  tab.click("Clamping by clamping")
+  tab.click(role(:tab, "Setup sheet"))
+  expect tab.texts(css(".batch-block dd")) == ["10", "Clamping by clamping", "1:42:09"]
+  expect tab.texts(css(".draws td:last-child")).join(" ") == "1 3 1 1 1 1"
+  expect tab.texts(css(".cycles td"))[5..10] == ["2", "30:42", "2", "5 to 8", "Op 10, on the stock"]
+  expect tab.texts(css(".replacements td")) == [
+    "1", "T2 Ø12 rougher", "Rough the back", "3", "14",
+    "2", "T2 Ø12 rougher", "Rough the lug", "7", "11",
+  ]
+  expect step_cells(tab, 14)[3..5] == ["Rough the back", "3"]
+  expect step_cells(tab, 11)[3..5] == ["Rough the lug", "3"]
+  expect tab.texts(css(".title-block dd"))[3] == "40:51" and step_cells(tab, 52)[1] == "40:31"
+}
+
+test "with no quantity the sheet has the batch only if a tool is replaced" {
+  // One load takes 11:40 of the rougher.
+  (life, block) = each((700, List<Text>()), (699, ["4", "Load by load", "42:51"]))
+  tab = open_sheet(with_life(examples.hinge_bracket(), 2, life))
+  expect tab.texts(css(".batch-block dd")) == block
+  expect tab.count(css(".replacements tbody tr")) == Int(life == 699)
+}
+
+test "a batch that can't be made has no total or lists on the sheet, which says not to run it" {
+  tab = open_sheet(with_life(brackets(10), 5, 17))
+  expect tab.is_visible("Do not run this sequence")
+    and tab.texts(css(".warnings li"))
+      == ["“Ream the hinge bore” takes 0:18, but T5 Ø6.35 reamer has a life of only 0:17."]
+  expect tab.texts(css(".batch-block dd"))[2] == "None, as a cut is longer than its tool's life"
+  expect tab.count(css(".cycles, .replacements, .draws")) == 0
+}
+
+test "every cycle and replacement of the largest batch is on the sheet" {
+  set_time_limit(120s)
+  tab = open_sheet(with_life(brackets(500), 5, 18))
+  expect tab.count(css(".cycles tbody tr")) == 250
+  expect tab.count(css(".replacements tbody tr")) == 499
 }
