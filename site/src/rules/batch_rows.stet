@@ -45,6 +45,16 @@ fn part_numbers(parts: [Int]) -> Text {
 }
 
 pub fn replacement_rows(job: Job, batch: Batch) -> List<ReplacementRow> {
+  // No replacement is left off the list, and none is made up.
+  claim result.size == batch.replacements()
+  claim every at, step in batch.steps {
+    if batch.replaced[at] {
+      result.any(
+        row => row.part == step.part and row.step == step.in_plan + 1 and row.cut == step.cut.name
+      )
+    }
+  }
+
   var rows = List<ReplacementRow>(), cycle = 0
   for at, step in batch.steps {
     if begins_cycle(batch.steps, at) { cycle += 1 }
@@ -63,6 +73,16 @@ pub fn replacement_rows(job: Job, batch: Batch) -> List<ReplacementRow> {
 
 // How many to draw of each tool that's used, counting the first.
 pub fn draw_rows(job: Job, batch: Batch) -> List<DrawRow> {
+  claim every tool in job.tools {
+    result.any(row => row.id == tool.id) == batch.steps.any(step => step.cut.tool == tool.id)
+  }
+
+  claim every row in result {
+    row.count
+      == 1 + range_list(0, batch.steps.size)
+        .count(at => batch.replaced[at] and batch.steps[at].cut.tool == row.id)
+  }
+
   worn_out = List.filled_by(batch.steps.size, at => at).filter(at => batch.replaced[at])
   job.tools
     .sorted_by(tool => tool.number)

@@ -2,6 +2,7 @@
 import json { Json }
 import ./job { Cut, Job }
 import ./order { Step }
+import ./regroup { is_complete, times_made }
 
 pub table Way          | label: Str {
   load_by_load         | "Load by load"
@@ -19,9 +20,68 @@ pub data BatchStep {
   in_plan: Size,  // Its index in the Plan's sequence.
 }
 
+// Parts fill the loads in turn.
+spec fn load_of(job: Job, part: Int) -> Int { (part - 1) / job.parts + 1 }
+
+spec fn place_of(job: Job, part: Int) -> Int { (part - 1) % job.parts + 1 }
+
+// It's on one of the batch's parts, and is the Plan's step for that part's place.
+spec fn is_from_plan(job: Job, plan: [Step], step: BatchStep) -> Bool {
+  1 <= step.part <= job.batch_size()
+    and step.load == load_of(job, step.part)
+    and step.in_plan < plan.size
+    and plan[step.in_plan].cut == step.cut
+    and plan[step.in_plan].part == place_of(job, step.part)
+}
+
+spec fn times_cut(steps: [BatchStep], cut: Int, part: Int) -> Int {
+  steps.count(step => step.cut.id == cut and step.part == part)
+}
+
+// Each cut is made exactly once on each of the batch's parts, in the order that the Plan has for
+// that part's place, and nothing else is made.
+pub spec fn follows_plan(job: Job, plan: [Step], steps: [BatchStep]) -> Bool {
+  (every step in steps { is_from_plan(job, plan, step) })
+    and (every cut in job.cuts {
+      every part in 1..=job.batch_size() { times_cut(steps, cut.id, part) == 1 }
+    })
+    and every later in 0..steps.size {
+      every earlier in 0..later {
+        steps[earlier].load != steps[later].load or steps[earlier].in_plan < steps[later].in_plan
+      }
+    }
+}
+
+// Each load is finished before the next, and goes through its cycles in the Plan's order.
+spec fn is_load_by_load(steps: [BatchStep]) -> Bool {
+  every later in 0..steps.size {
+    every earlier in 0..later { goes_before(steps[earlier], steps[later]) }
+  }
+}
+
+spec fn goes_before(first: BatchStep, second: BatchStep) -> Bool {
+  first.load < second.load
+    or (first.load == second.load and first.in_plan < second.in_plan and first.turn <= second.turn)
+}
+
 pub fn unroll(job: Job, plan: [Step], way: Way) -> List<BatchStep> {
+  claim if is_complete(job, plan) { follows_plan(job, plan, result) }
+
   var steps = List<BatchStep>()
   for done in 0..job.batch_size().ceil_div(job.parts) {
+    invariant is_load_by_load(steps) and every step in steps { step.load <= done }
+    invariant if is_complete(job, plan) {
+      every step in steps { is_from_plan(job, plan, step) }
+    }
+
+    invariant if is_complete(job, plan) {
+      every cut in job.cuts {
+        every part in 1..=job.batch_size() {
+          times_cut(steps, cut.id, part) == Int(load_of(job, part) <= done)
+        }
+      }
+    }
+
     steps.append(steps_of_load(job, plan, done + 1))
   }
 
@@ -32,8 +92,35 @@ pub fn unroll(job: Job, plan: [Step], way: Way) -> List<BatchStep> {
 
 // Cycles are counted after the empty places are skipped, since that can join two into one.
 fn steps_of_load(job: Job, plan: [Step], load: Int) -> List<BatchStep> {
+  require load >= 1
+  claim is_load_by_load(result) and every step in result { step.load == load }
+  claim if is_complete(job, plan) {
+    every step in result { is_from_plan(job, plan, step) }
+  }
+
+  claim if is_complete(job, plan) {
+    every cut in job.cuts {
+      every part in 1..=job.batch_size() {
+        times_cut(result, cut.id, part) == Int(load_of(job, part) == load)
+      }
+    }
+  }
+
   var steps = List<BatchStep>()
   for in_plan, step in plan {
+    invariant is_load_by_load(steps)
+      and every made in steps { made.load == load and made.in_plan < in_plan }
+    invariant if is_complete(job, plan) {
+      every made in steps { is_from_plan(job, plan, made) }
+    }
+
+    invariant every cut: Int {
+      every part in 1..=job.batch_size() {
+        times_cut(steps, cut, part)
+          == times_made(plan[..in_plan], cut, part - (load - 1) * job.parts)
+      }
+    }
+
     part = (load - 1) * job.parts + step.part
     if part > job.batch_size() { continue }
     turn = if steps.last() is some(last) {
@@ -46,8 +133,4 @@ fn steps_of_load(job: Job, plan: [Step], load: Int) -> List<BatchStep> {
   }
 
   steps
-}
-
-pub fn are_in_one_cycle(first: BatchStep, second: BatchStep) -> Bool {
-  first.load == second.load and first.turn == second.turn
 }

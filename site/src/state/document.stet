@@ -78,7 +78,9 @@ pub fn set_grouping(next: Grouping) { set(Document { ..@current, grouping: next 
 pub fn set_way(next: Way) { set(Document { ..@current, way: next }) }
 
 // One Undo takes back both.
-pub fn set_grouping_and_way(grouping: Grouping, way: Way) { set(Document { ..@current, grouping, way }) }
+pub fn set_grouping_and_way(grouping: Grouping, way: Way) {
+  set(Document { ..@current, grouping, way })
+}
 
 pub fn step_back() {
   var document = copy @current

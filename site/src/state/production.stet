@@ -19,8 +19,16 @@ pub fn batch_for(way: Way) -> Batch? {
 }
 
 pub live chosen = batch_for(@way)
-pub live is_on_sheet = plan.job.quantity is not none or (@chosen is some(made) and made.replacements() > 0)
+
+pub live is_on_sheet =
+  plan.job.quantity is not none or (@chosen is some(made) and made.replacements() > 0)
 
 live quickest = offer.quickest(plan.job, plan.candidates)
 
-pub live offered: Offer? = if @quickest is some(best) and @chosen is some(mine) and best.beats(mine.total(), plan.is_out_of_order) { best } else { none }
+pub live offered: Offer? = if @quickest is some(best)
+    and @chosen is some(mine)
+    and best.beats(mine.total(), plan.is_out_of_order) {
+  best
+} else {
+  none
+}
