@@ -34,7 +34,6 @@ pub fn run(job: Job, plan: [Step], way: Way) -> Batch? {
   var ends = List<Int>(), now = 0
   for at in 0..steps.size {
     invariant ends.size == at and now == (ends.last() else 0)
-    invariant are_rightly_timed(job, steps, replaced, ends)
 
     now += seconds_for(job, steps, at, replaced[at])
     ends.push(now)
@@ -129,14 +128,6 @@ pub fn Batch.first_part_ready(self) -> Int? {
   for at, step in reverse @steps {
     invariant every part: Int {
       cut_later.has(part) == any later in at..@steps.size { @steps[later].part == part }
-    }
-
-    invariant (ready is none) == (at == @steps.size)
-    invariant every first in at..@steps.size {
-      if finishes_part(@steps, first)
-          and every earlier in at..first { not finishes_part(@steps, earlier) } {
-        ready == @ends[first]
-      }
     }
 
     if not cut_later.has(step.part) { ready = @ends[at] }

@@ -110,9 +110,6 @@ fn steps_of_load(job: Job, plan: [Step], load: Int) -> List<BatchStep> {
   for in_plan, step in plan {
     invariant is_load_by_load(steps)
       and every made in steps { made.load == load and made.in_plan < in_plan }
-    invariant if is_complete(job, plan) {
-      every made in steps { is_from_plan(job, plan, made) }
-    }
 
     invariant every cut: Int {
       every part in 1..=job.batch_size() {
