@@ -65,6 +65,7 @@ test "a bracket from before batches opens with the defaults" {
   text = json.encode(starting_from(examples.hinge_bracket()))
   older = text.replace(`,"replacement":120`, "").replace(`,"way":"load_by_load"`, "")
   for name in ["replacement", "way", "quantity", "life"] { expect not older.contains(name) }
+  expect from_file(older) == starting_from(examples.hinge_bracket())
   for opened in [from_file(older), from_file(old_download.utf8_lossy())] {
     expect opened.way == :load_by_load and opened.job.machine.replacement == 120
     expect opened.job.quantity is none and opened.job.tools.all(tool => tool.life is none)

@@ -168,3 +168,19 @@ test "when nestings tie, the one that's offered is the first on Compare" {
   expect times[0] == times[1]
   expect offered == "{tab.texts(css("tbody td:first-child"))[0]}, clamping by clamping"
 }
+
+test "a quantity that has just been typed is on the sheet that the keyboard prints" {
+  tab = open_batch(examples.hinge_bracket())
+  tab.type("Quantity", "10")
+  tab.press("control+p")
+  expect tab.texts(css(".batch-block dd")) == ["10", "Load by load", "1:45:09"]
+}
+
+test "the batch follows another tab that takes away a life, or replaces the job" {
+  set_time_limit(120s)
+  tab = open_batch(with_life(brackets(10), 5, 17))
+  pages.store_job(tab, brackets(10))
+  expect tab.count(css(".warnings")) == 0 and totals(tab) == ["1:45:09", "1:38:09"]
+  pages.store_job(tab, examples.blank())
+  expect tab.value("Quantity") == "" and totals(tab) == ["0:00", "0:00"]
+}
