@@ -57,7 +57,7 @@ blank job, and an example with two mistakes to find.
 ## The rules that it keeps
 
 These are proved for every job. The claims are in site/src/rules/, where safety.stet says what makes
-a sequence safe, and charges.stet what it should be charged.
+a sequence safe, and charges.stet and batch_charges.stet what it and a batch should be charged.
 
 1. **Regrouping keeps every cut exactly once for each part,** and adds none, in any nesting and with
    the switch on or off. It always ends (`regroup`).
@@ -70,17 +70,18 @@ a sequence safe, and charges.stet what it should be charged.
 3. **A tool change is charged only when the tool actually changes,** and then exactly once, at the
    machine's time for it (`schedule`). The count of tool changes is the number of steps whose tool
    isn't the one before (`Schedule.times`).
-4. Clamping, rotating and moving are counted and charged as the next section says, and the run time
-   is all of that and the cuts (`schedule`). A saving is the difference of two run times, and none
-   of it comes from cutting less (`saving_is_between_the_cuts`).
+4. Clamping, rotating and moving are counted and charged as "Where the brief was silent" says, and
+   the run time is all of that and the cuts (`schedule`). A saving is the difference of two run
+   times, and none of it comes from cutting less (`saving_is_between_the_cuts`).
 5. With the switch on, any nesting keeps every wait, except between two cuts that each wait for the
    other, however indirectly (`regroup`). No other wait is flagged (`only_a_circle_is_blamed`). A
    circle is found exactly when there is one. **Its cuts really do each wait for the next,** for
    just the reasons that are given, and no circle has fewer (`circles.shortest`).
-6. A step is flagged for an unreachable face, for coming before a cut that it needs, for each
-   clamping that it didn't wait for, or for being held by a surface whose removal has begun and
-   which it isn't finishing, exactly when that's so. Each problem is listed once. The list is empty
-   exactly when the sequence is safe and every face is in reach (`review`).
+6. A step is flagged for an unreachable face, for being longer than its tool's life, for coming
+   before a cut that it needs, for each clamping that it didn't wait for, or for being held by a
+   surface whose removal has begun and which it isn't finishing, exactly when that's so. Each
+   problem is listed once. The list is empty exactly when the sequence is safe, every face is in
+   reach and every cut is within its tool's life (`review`).
 7. A face is in reach exactly when the table's position turns it up to the spindle, and the cut's
    clamping doesn't cover it (`reaches`, `is_reachable`). The remedy that's offered brings the face
    within reach, and moves the cut to another clamping only if some sequence would then be safe.
@@ -102,6 +103,21 @@ a sequence safe, and charges.stet what it should be charged.
 11. Deleting a clamping leaves the other clampings in just the order that they had, even those with
     no cuts (`without_clamping`). A clamping may be told to come after exactly those others that
     don't come after it (`clamping_order.possible_predecessors`).
+12. **A batch makes every cut exactly once on each of its parts, in the order that the Plan has for
+    that part's place,** and makes no other, in either way (`loads.unroll`, `batch.run`).
+13. **No tool cuts past its life, and none is replaced while it could still make its next cut.** One
+    with no life is never replaced. A batch has no times exactly when a cut is longer than its
+    tool's whole life (`wear.replacements`, `batch.run`).
+14. **Across cycles too, a tool change is charged only when the tool actually changes.** Each step
+    of a batch takes just its cut and the changeover, loading, rotation, move, tool change and
+    replacement that it's due (`batch.run`). Changeovers and tool changes are counted by the same
+    rules, and the first part is ready when some part's last cut first ends (`Batch`).
+15. The list of replacements has a row for each, with its cut, part and step, and no more rows
+    (`replacement_rows`). Each tool that's used is drawn once, and once more for each time that it's
+    replaced (`draw_rows`).
+16. The quickest batch is one of the candidates of rule 2, with its own time, and none of them is
+    quicker in either way. There's one unless there are no candidates, or a cut is longer than its
+    tool's life (`offer.quickest`).
 
 The proofs stop at what the rules return, and say nothing of a call that panics. Regrouping is
 proved not to, given the stack for its four levels. The rest are only tested for that.
@@ -117,12 +133,19 @@ These are only tested:
 - A group's time, a saving as a percentage, and how a time is written and read.
 - On the sheet: when a step starts, each tool's cuts and time, the surfaces that a step removes, and
   the words for clamping and rotating. A test follows those instructions on generated jobs.
+- The order in which each way runs a batch's cycles, the list of cycles, a replacement's cycle and
+  tool, and which of two equally quick batches is offered. On generated jobs, those and all of a
+  batch's figures are compared with a slow model (batch_model.tests). When an offer is made, and
+  when the sheet has the batch, are tested on examples.
 - Where a moved cut lands, and that a drop leaves the other cuts' tools and clampings alone.
 - Which wait of a circle gives way, and the words for a problem, a circle or a deletion.
 - That the forms pass on what was typed, and files and Undo. A test changes each name in a file.
 
 The generated jobs have up to 8 cuts and 12 parts, with four clampings, four tools and three
-surfaces, and any waits between cuts or clampings, grips, faces and times.
+surfaces, and any waits between cuts or clampings, grips, faces and times. Their batches have up to
+24 parts, and tools that wear or don't.
+
+That the quantity doesn't slow the Plan was measured by hand, and has no test.
 
 That a job's cuts and clampings name only tools, clampings, surfaces and cuts that it has is checked
 at run time, at each change and when a job is read.
@@ -139,6 +162,8 @@ at run time, at each change and when a job is read.
   job. A browser that's killed can lose its last minute of saves.
 - The cuts of one removal aren't kept together. Other work may come between a part's two tabs, and
   the fixture may even go to another clamping and back.
+- The sheet lists every cycle and replacement of a batch, so a very short life makes it very long.
+  With 24,000 rows it takes about 5 seconds to open. The Batch screen has those lists in pages.
 - It knows nothing of tool paths or collisions, and the bracket in the picture is a stand-in.
 
 ## Where the brief was silent
@@ -174,6 +199,13 @@ at run time, at each change and when a job is read.
   it was written on both sides, so that deleting a cut can still break a circle.
 - Any other wait that comes from a surface follows the job. It goes if the cut moves to a clamping
   that doesn't grip that surface, or if the surface is no longer gripped or removed.
+- A cycle's start is when its changeover or loading begins. The first part is ready when its last
+  cut ends, though the rest of its cycle may still be running.
+- A batch whose Plan has a problem still has its times, unless a cut is longer than its tool's life.
+  An unreachable face doesn't take away the offer, as it doesn't the Plan's suggestions.
+- The way is kept as the nesting is: it's saved, downloaded and undone, but a change to it alone
+  doesn't make New or Open ask first. A job from before batches opens with no quantity, no lives,
+  load by load, and 2:00 to replace a tool.
 - A tool, a clamping or a surface can't be deleted while it's in use.
 - A file is refused if it has a name that the page doesn't know. The message says which, and the
   open job is left alone.
