@@ -95,11 +95,11 @@ a sequence safe, and charges.stet and batch_charges.stet what it and a batch sho
    remove a surface that holds it, in that clamping (`step_rows`). The sheet has the tools that are
    used, each by its own number and name, and how often each is loaded (`tool_rows`).
 10. Deleting a cut leaves the others in the order that they had to follow, and makes up no wait. A
-    wait is dropped only between two cuts that each waited for the other, as the next section says
-    (`without_cut`). Saving or moving a cut changes no other, and a drop in the outline changes
-    nothing that a cut comes after or removes (`with_cut`, `with_cut_before`, `after_drop`). Saving
-    a tool, a clamping or a surface leaves the rest of the job as it was, and only a clamping can
-    change the order.
+    wait is dropped only between two cuts that each waited for the other, as "Where the brief was
+    silent" says (`without_cut`). Saving or moving a cut changes no other, and a drop in the outline
+    changes nothing that a cut comes after or removes (`with_cut`, `with_cut_before`, `after_drop`).
+    Saving a tool, a clamping or a surface leaves the rest of the job as it was, and only a clamping
+    can change the order.
 11. Deleting a clamping leaves the other clampings in just the order that they had, even those with
     no cuts (`without_clamping`). A clamping may be told to come after exactly those others that
     don't come after it (`clamping_order.possible_predecessors`).

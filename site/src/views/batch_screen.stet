@@ -26,7 +26,7 @@ fn set_quantity(typed: Str) {
 
 pub view BatchScreen() {
   <div class="batch">
-    <Size/>
+    <QuantityPanel/>
     if not plan.flagged.is_empty() { <Warnings/> }
     <div class="ways" role="radiogroup" aria-label="Way">
       for way in Way.all { <WayCard way={way}/> }
@@ -45,7 +45,7 @@ pub view BatchScreen() {
 }
 
 // The quantity is saved as its field is left.
-view Size() {
+view QuantityPanel() {
   live typed: Text = plan.job.quantity.map(quantity => "{quantity}") else ""
   live parts = plan.job.batch_size()
 
