@@ -22,8 +22,8 @@ only been tried in Chromium.
   them side by side, lists the chosen way's cycles, worn tools and tools to draw, and offers the
   quickest nesting and way.
 - **Job** has the cuts, clampings, clamping surfaces (such as tabs), tools and the machine's times.
-  A cut can be told to come after other cuts, and a clamping after other clampings. A tool can be
-  given a life.
+  A cut can be told to come after other cuts or to run last, and a clamping to come after other
+  clampings. A tool can be given a life.
 - **Setup sheet** is what gets printed. A sheet that has a problem says not to run it. It has the
   batch too, if there's a quantity or a tool to replace.
 
@@ -33,6 +33,20 @@ that had to wait. With it off, groups run as they're written and whatever that b
 The browser keeps one job, of 1 to 12 parts. Download and Open carry a job as a file. Undo
 goes back through the changes since the page was opened, unless another tab has made one. New has a
 blank job, and an example with two mistakes to find.
+
+## Running a cut last
+
+- On each part, a cut that's ticked **Run last** is held back until the unticked cuts of its own
+  clamping are done, including any that are added later. The tick puts it in no order with other
+  ticked cuts, clampings or parts, and writes nothing under "Must come after".
+- That applies wherever the order is kept, including the time that savings are measured from. With
+  the switch off, a tick changes nothing in the sequence.
+- **The required order outranks a tick.** An unticked cut that has to come after the ticked one,
+  however indirectly, still does. So a ticked deburring pass runs just before the tabs are cut,
+  unless those are ticked too. The tick still holds against the clamping's other cuts.
+- Two ticks can clash, as when each ticked cut has an unticked one that must follow it. Then one is
+  held back, and the other goes as late as that allows. It's the same one in every nesting.
+- A tick is never flagged, and never makes a circle. Older jobs open with nothing ticked.
 
 ## How a batch is planned
 
