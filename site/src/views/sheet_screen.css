@@ -23,6 +23,8 @@ dd { min-height: 1.5em; margin: 0; font-size: 15px; font-weight: 650; overflow-w
 .sheet :global(table) { font-size: 12px; }
 .sheet :global(:is(td, th)) { height: auto; padding: 3px 7px; vertical-align: bottom; }
 .sheet :global(.wrap) { width: 30%; min-width: 9rem; }
+/* These columns follow a number that's set to the right, and would be read as one with it. */
+.sheet :global(:is(.cycles tr > :nth-child(4), .replacements tr > :nth-child(2))) { padding-left: 40px; }
 b { display: block; font-weight: 650; }
 .tick-box { display: inline-block; width: 11px; height: 11px; border: 1px solid; vertical-align: -1px; }
 

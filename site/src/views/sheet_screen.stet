@@ -110,7 +110,9 @@ view ClampingNote(clamping: Clamping) {
 view ToolTable() {
   live rows = sheet.tool_rows(plan.job, plan.schedule)
   live columns = [
-    fixed_column("label", "Tool"), fixed_column("cuts", "Cuts"), fixed_column("loads", "Loads"),
+    fixed_column("label", "Tool"),
+    fixed_column("cuts", "Cuts"),
+    fixed_column("loads", "Times in spindle"),
     fixed_column("seconds", "In cut"),
   ]
   live table = data_table.table(@rows, row => "{row.id}", @columns, query: all_rows)

@@ -1,7 +1,8 @@
 import test_tabs { BrowserTab, css, role }
+import ../rules/editing
 import ../rules/examples
 import ../rules/faces { Face }
-import ../rules/job { Clamping, Cut, Job }
+import ../rules/job { Clamping, Cut, Job, Tool }
 import ../rules/nesting { Grouping }
 import ../rules/sketches { brackets, with_life }
 import ./pages { open_job }
@@ -23,6 +24,7 @@ test "the sheet has the job's totals, clampings and tools" {
   expect tab.texts(css(".title-block dd"))
     == ["Flap hinge bracket", "Clamping › Tool › Position › Part", "4", "40:51", "7", "6", "", ""]
   expect tab.texts(css(".clamping p"))[2] == "Bottom up, back toward you. Held by Tabs."
+  expect tab.texts(css(".tools th")) == ["Tool", "Cuts", "Times in spindle", "In cut"]
   expect tab.texts(css(".tools td")) == [
     "T1 Ø50 face mill", "8", "2", "4:20",
     "T2 Ø12 rougher", "12", "1", "11:40",
@@ -151,6 +153,29 @@ test "on paper there's only the sheet, and no column is cut off" {
   expect not tab.is_visible("Undo")
   box = tab.bounding_box(css(".steps tbody tr:first-child .tick-box"))
   expect box.x + box.width <= 680.0
+}
+
+test "on paper the tool table's headings leave room for a long name" {
+  bracket = examples.hinge_bracket()
+  rougher = Tool { ..bracket.tool(2), name: "Ø12 long-reach carbide mill" }
+  tab = open_sheet(editing.with_tool(bracket, rougher))
+  tab.resize(680, 1000)
+  tab.set_printing(true)
+  box = tab.bounding_box(css(".tools th:last-child"))
+  expect box.x + box.width <= 680.0
+}
+
+test "Load is set apart from Parts, and Cycle from Tool, on the screen and on paper" {
+  tab = open_sheet(with_life(brackets(10), 2, 600))
+  for (width, is_printing) in [(1280, false), (360, false), (680, true)] {
+    tab.resize(width, 1000)
+    tab.set_printing(is_printing)
+    cycles = tab.bounding_boxes(css(".cycles th > *"))
+    replacements = tab.bounding_boxes(css(".replacements th > *"))
+    for (left, right) in [(cycles[2], cycles[3]), (replacements[0], replacements[1])] {
+      expect right.x - (left.x + left.width) >= 40.0
+    }
+  }
 }
 
 test "with a quantity the sheet adds the batch, and its sequence is still one load without wear" {
