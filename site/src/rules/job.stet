@@ -40,8 +40,9 @@ pub data Cut {
   tool: Id,
   face: Face,
   seconds: Seconds,
-  after: List<Id> = [],    // The cuts that must come first on the same part.
-  removes: List<Id> = [],  // The surfaces that are gone once it's done.
+  after: List<Id> = [],     // The cuts that must come first on the same part.
+  removes: List<Id> = [],   // The surfaces that are gone once it's done.
+  runs_last: Bool = false,  // It's ticked to be held back until the end of its clamping.
 }
 
 pub data Machine {

@@ -3,6 +3,7 @@
 // this one is made.
 import ./clamping_order { is_after }
 import ./job { Cut, Id, Job, PartCount }
+import ./run_last { is_held_for }
 
 // One cut on one part. Parts are numbered from 1. The cut is shared, since steps are copied often.
 pub data Step { cut: Frozen<Cut>, part: PartCount }
@@ -85,6 +86,12 @@ spec fn may_go_before(job: Job, cut: Cut, others: [Cut]) -> Bool {
 fn next_to_make(job: Job, waiting: List<Cut>) -> Size {
   proved require waiting.size > 0 and every cut in waiting { job.cuts.has(cut) }
   claim result < waiting.size and may_go_before(job, waiting[result], waiting)
+
+  if waiting.find_where(cut => {
+    is_free(job, cut, waiting) and not waiting.any(other => is_held_for(cut, other))
+  }) is some(at) {
+    return at
+  }
 
   if waiting.find_where(cut => is_free(job, cut, waiting)) is some(at) { return at }
 

@@ -8,6 +8,7 @@ import ./faces
 import ./job { Cut, Job, PartCount }
 import ./nesting { Grouping, Level }
 import ./order { Step, breaks_only_circles, has_circle, is_in_order, waits_for }
+import ./run_last { is_held_for }
 
 pub spec fn times_made(steps: [Step], cut: Int, part: Int) -> Int {
   steps.count(step => step.cut.id == cut and step.part == part)
@@ -129,11 +130,17 @@ fn arrange(
   done
 }
 
+fn stays_behind(job: Job, step: Step, other: Step) -> Bool {
+  waits_for(job, step, other)
+    or (step.part == other.part and is_held_for(step.cut.value, other.cut.value))
+}
+
 // Some step of the group has nothing to wait for, so pulling the group leaves less to arrange.
 spec fn can_start(job: Job, grouping: Grouping, level: Level, group: Int, steps: [Step]) -> Bool {
   any at in 0..steps.size {
     level.group_of(steps[at]) == group
-      and not (grouping.keeps_order and steps[..at].any(other => waits_for(job, steps[at], other)))
+      and not (grouping.keeps_order
+        and steps[..at].any(other => stays_behind(job, steps[at], other)))
   }
 }
 
@@ -169,7 +176,7 @@ fn pull_group(
     }
 
     can_go = level.group_of(step) == group
-      and not (grouping.keeps_order and left.any(other => waits_for(job, step, other)))
+      and not (grouping.keeps_order and left.any(other => stays_behind(job, step, other)))
     if can_go { pulled.push(step) } else { left.push(step) }
   }
 

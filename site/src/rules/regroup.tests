@@ -47,7 +47,7 @@ test "no group is visited twice unless the order needs it" (
 ) {
   sketched =
     job_of(Sketch { ..sketch, orders_clampings: sketch.orders_clampings and not keeps_order })
-  free_cuts = sketched.cuts.map(cut => Cut { ..cut, after: [], removes: [] })
+  free_cuts = sketched.cuts.map(cut => Cut { ..cut, after: [], removes: [], runs_last: false })
   job = if keeps_order { Job { ..sketched, cuts: free_cuts } } else { sketched }
   grouping = grouping_of(choice, keeps_order)
   steps = regroup(job, grouping)

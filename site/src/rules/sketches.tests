@@ -39,6 +39,7 @@ pub data Sketch {
   may_circle: Bool,
   // Without this no clamping waits for another, so that cuts can go back and forth between them.
   orders_clampings: Bool,
+  ticks: u8?,  // The cuts that run last.
 }
 
 // No id is the same as a tool's number or a place in a list, so that a mix-up shows.
@@ -84,6 +85,7 @@ pub fn job_of(sketch: Sketch, most_cuts: Size = 8) -> Job {
       after: picked(awaitable, cut.after).filter(needed => needed != id),
       removes: picked(surface_ids, cut.removes)
         .filter(surface => sketch.may_circle or not still_needed.has(surface)),
+      runs_last: picked(cut_ids, sketch.ticks else 0).has(id),
     }
   })
 
@@ -282,6 +284,10 @@ pub fn with_life(job: Job, tool: Id, life: Life) -> Job {
     ..job,
     tools: job.tools.map(one => if one.id == tool { Tool { ..one, life } } else { one }),
   }
+}
+
+pub fn ticked(job: Job, ids: [Id]) -> Job {
+  Job { ..job, cuts: job.cuts.map(cut => Cut { ..cut, runs_last: ids.has(cut.id) }) }
 }
 
 pub fn brackets(quantity: Quantity) -> Job { Job { ..examples.hinge_bracket(), quantity } }

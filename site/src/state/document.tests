@@ -9,7 +9,8 @@ fn why_refused(text: Str) -> Text {
 
 test "a file is refused if any one of its names is unknown, and the reason has that name" {
   worn = sketches.with_life(Job { ..examples.hinge_bracket(), quantity: 10 }, 5, 90)
-  written = starting_from(each(examples.hinge_bracket(), examples.faulty_clip(), worn))
+  ticked = sketches.ticked(examples.hinge_bracket(), [7])
+  written = starting_from(each(examples.hinge_bracket(), examples.faulty_clip(), worn, ticked))
   text = json.encode(written)
   expect from_file(text) == written
 
@@ -70,6 +71,14 @@ test "a bracket from before batches opens with the defaults" {
     expect opened.way == :load_by_load and opened.job.machine.replacement == 120
     expect opened.job.quantity is none and opened.job.tools.all(tool => tool.life is none)
   }
+}
+
+test "a bracket from before cuts could run last opens with nothing ticked" {
+  text = json.encode(starting_from(examples.hinge_bracket()))
+  older = text.replace(`,"runs_last":false`, "")
+  expect older != text and not older.contains("runs_last")
+  expect from_file(older) == starting_from(examples.hinge_bracket())
+  expect not from_file(old_download.utf8_lossy()).job.cuts.any(cut => cut.runs_last)
 }
 
 test "a file is refused if its way is unknown, or its time for a replacement is out of range" {

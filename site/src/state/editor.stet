@@ -60,6 +60,7 @@ pub fn add_cut(model: Cut? = none, levels: [Level] = []) {
     tool: plan.job.cuts.last()?.tool else plan.job.tools[0].id,
     face: :top,
     seconds: 30,
+    runs_last: false,
   }
 
   if model is some(neighbor) { cut = editing.nested_with(cut, neighbor, levels) }
