@@ -76,7 +76,7 @@ pub fn workable_order(job: Job) -> List<Cut> {
     ordered.push(waiting.remove(next_to_make(job, waiting)))
   }
 
-  ordered
+  run_last.held_back(job, ordered)
 }
 
 spec fn may_go_before(job: Job, cut: Cut, others: [Cut]) -> Bool {
@@ -93,6 +93,7 @@ fn next_to_make(job: Job, waiting: List<Cut>) -> Size {
     return at
   }
 
+  // A tick gives way to the required order.
   if waiting.find_where(cut => is_free(job, cut, waiting)) is some(at) { return at }
 
   // In a circle something has to give. The machinist's own order is kept if it can be, so that

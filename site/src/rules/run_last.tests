@@ -11,13 +11,18 @@ import ./order { Step }
 import ./problems
 import ./regroup { regroup }
 import ./savings { schedule_of }
-import ./sketches { Choice, Sketch, grouping_of, job_of, spelled, ticked }
+import ./sketches { Choice, CutSketch, Sketch, grouping_of, job_of, spelled, ticked }
 import ./suggest
 
 const bracket = examples.hinge_bracket()
 const face_the_top = 1
+const finish_the_pocket = 5
+const finish_the_lug = 6
 const bolt_holes = 7
 const ream = 9
+const finish_the_base = 11
+const chamfer = 12
+const tabs = 13
 
 // The run time, the tool changes and the rotations.
 fn figures(job: Job, grouping: Grouping) -> (Text, Int, Int) {
@@ -148,4 +153,84 @@ test "ticks run just as the same waits would if they were written out" (
 
   grouping = grouping_of(choice)
   expect spelled(regroup(job, grouping)) == spelled(regroup(written_out(job), grouping))
+}
+
+test "a ticked cut that needs the tabs is made just before they're cut" {
+  job = ticked(bracket, [finish_the_base])
+  grouping = grouping_of(each(0..24))
+  expect made_in(job, grouping, 2).all(cuts => cuts == [10, chamfer, finish_the_base, tabs])
+  expect made_in(ticked(bracket, [chamfer]), grouping, 2)
+    .all(cuts => cuts == [10, finish_the_base, chamfer, tabs])
+}
+
+test "a tick gives way only to the cuts that must follow it, and lets no other ticked cut go" {
+  // The ream can be made as soon as the pocket can, and is written first when they're reversed.
+  written = Job { ..bracket, cuts: each(bracket.cuts, bracket.cuts.reversed()) }
+  job = ticked(written, [finish_the_pocket, ream])
+  for cuts in made_in(job, grouping_of(each(0..24)), 1) {
+    expect cuts[6..] == [finish_the_pocket, bolt_holes, ream]
+  }
+}
+
+test "of two ticks that clash, the same one is held back in every nesting" {
+  job = ticked(bracket, [finish_the_pocket, finish_the_lug])
+  for cuts in made_in(job, grouping_of(each(0..24)), 1) {
+    expect cuts[4..] == [finish_the_pocket, bolt_holes, finish_the_lug, 8, ream]
+  }
+}
+
+test "ticked cuts that all come before the tabs stay as they're written" {
+  job = ticked(sketches.engraved_bracket(), [chamfer, 14])
+  expect order.workable_order(job)[9..].map(cut => cut.id)
+    == [10, finish_the_base, chamfer, 14, tabs]
+}
+
+test "a tick holds in a job that has a circle elsewhere" {
+  circle = editing.with_cut(bracket, Cut { ..bracket.cut(8), after: [ream] })
+  job = ticked(circle, [bolt_holes])
+  expect made_in(job, grouping_of(each(0..24)), 1).all(cuts => cuts.last() == bolt_holes)
+}
+
+// The pairs of an unticked cut and a ticked one in its clamping, which are made in that order or
+// not.
+fn tick_pairs(job: Job, made: [Id], are_kept: Bool) -> List<(Id, Id)> {
+  var pairs = List<(Id, Id)>()
+  for i, first in made.map(id => job.cut(id)) {
+    for j, second in made.map(id => job.cut(id)) {
+      is_held = second.runs_last and not first.runs_last and first.clamping == second.clamping
+      if is_held and (i < j) == are_kept { pairs.push((first.id, second.id)) }
+    }
+  }
+
+  pairs.sorted()
+}
+
+test "a ticked cut goes early only if holding it back would break a wait that's kept" (
+  sketch: Sketch,
+  choice: Choice,
+  crowds: Bool,
+) {
+  // Ticks clash more often when the cuts are crowded into one clamping and have fewer waits.
+  crowded =
+    sketch.cuts.map(cut => CutSketch { ..cut, clamping: 0, after: cut.after & (cut.after >> 1) })
+  job = job_of(Sketch { ..sketch, cuts: if crowds { crowded } else { sketch.cuts } })
+  steps = regroup(job, grouping_of(choice))
+  for part in 1..=job.parts {
+    made = steps.filter(step => step.part == part).map(step => step.cut.id)
+    forced = sketches.forced_pairs(job, more: tick_pairs(job, made, true))
+    for (unticked, early) in tick_pairs(job, made, false) { expect forced.has((early, unticked)) }
+  }
+}
+
+test "with no circle, the same ticks give way on every part and in every nesting" (
+  sketch: Sketch,
+  choice: Choice,
+) {
+  job = job_of(Sketch { ..sketch, may_circle: false })
+  given_way = tick_pairs(job, order.workable_order(job).map(cut => cut.id), false)
+  steps = regroup(job, grouping_of(choice))
+  for part in 1..=job.parts {
+    made = steps.filter(step => step.part == part).map(step => step.cut.id)
+    expect tick_pairs(job, made, false) == given_way
+  }
 }

@@ -166,8 +166,9 @@ pub fn direct_pairs(job: Job) -> Set<(Id, Id)> {
 }
 
 // The pairs of cuts that can only be made one way round, however indirectly that comes about.
-pub fn forced_pairs(job: Job) -> List<(Id, Id)> {
+pub fn forced_pairs(job: Job, more: [(Id, Id)] = []) -> List<(Id, Id)> {
   var pairs = direct_pairs(job)
+  for pair in more { pairs.add(pair) }
   all = job.cuts.map(cut => cut.id)
   for middle in all {
     for first in all {
