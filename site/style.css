@@ -66,6 +66,7 @@ dialog.editor {
   .seating { display: grid; grid-template-columns: 84px 1fr; align-items: center; gap: 14px; }
   .reach { grid-column: 1 / -1; color: var(--muted-foreground); }
   .predecessors { display: grid; gap: 6px; }
+  .explained { display: grid; }
   footer { justify-content: end; }
   .deleting { display: flex; align-items: center; gap: 6px; margin-right: auto; color: var(--muted-foreground); }
 }

@@ -47,6 +47,15 @@ pub view CutForm(original: Cut) {
       offered={editing.possible_predecessors(plan.job, original.id).map(option_of)}
       on.change={@draft.after = value}
     />
+    <label>
+      <input type="checkbox" aria-label="Run last" checked={edit @draft.runs_last}/>
+      <span class="explained">
+        "Run last"
+        <small>
+          "It waits for its clamping's unticked cuts, except any that must come after it."
+        </small>
+      </span>
+    </label>
     <SurfaceBoxes legend="Removes these clamping surfaces" chosen={edit @draft.removes}/>
   </FormDialog>
 }

@@ -36,6 +36,8 @@ test "every field is saved" {
   tab.type("Face of the part", "Back")
   tab.type("Must come after", "the back")
   tab.click(role(:option, "Rough the back"))
+  expect not tab.is_checked("Run last")
+  tab.click("Run last")
   tab.click("Tabs")
   tab.click("Save")
   expect saved_job(tab).cuts.last() == Cut {
@@ -48,6 +50,7 @@ test "every field is saved" {
     seconds: 8,
     after: [4],
     removes: [2],
+    runs_last: true,
   }
 }
 
@@ -69,6 +72,12 @@ test "a cut that's added under a group begins in it" {
   tab.type("Name", "Pilot")
   tab.click("Save")
   expect saved_job(tab).cut(6).tool == 2
+}
+
+test "a cut that's added beside a ticked one starts unticked" {
+  tab = open_job(sketches.ticked(clip, [3, 5]))
+  press_row_button(tab, "T2 Ø4.9 drill", "Add a cut under T2 Ø4.9 drill")
+  expect not tab.is_checked("Run last")
 }
 
 test "the form warns of a face that's out of reach until that's mended" {

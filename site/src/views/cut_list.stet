@@ -59,6 +59,7 @@ fn describe(cut: Cut) -> Text {
     facts.push("after {cut.after.map(id => plan.job.cut(id).name).join(", ")}")
   }
 
+  if cut.runs_last { facts.push("runs last") }
   if not cut.removes.is_empty() { facts.push("removes {plan.job.surface_names(cut.removes)}") }
   facts.join(" · ")
 }
