@@ -7,8 +7,8 @@
 import ./faces
 import ./job { Cut, Job, PartCount }
 import ./nesting { Grouping, Level }
-import ./order { Step, breaks_only_circles, has_circle, is_in_order, waits_for }
-import ./run_last { is_held_for }
+import ./order { Step, breaks_only_circles, has_circle, is_in_order }
+import ./run_last { goes_after }
 
 pub spec fn times_made(steps: [Step], cut: Int, part: Int) -> Int {
   steps.count(step => step.cut.id == cut and step.part == part)
@@ -131,8 +131,7 @@ fn arrange(
 }
 
 fn stays_behind(job: Job, step: Step, other: Step) -> Bool {
-  waits_for(job, step, other)
-    or (step.part == other.part and is_held_for(step.cut.value, other.cut.value))
+  step.part == other.part and goes_after(job, step.cut.value, other.cut.value)
 }
 
 // Some step of the group has nothing to wait for, so pulling the group leaves less to arrange.
@@ -192,12 +191,26 @@ fn choose_group(job: Job, grouping: Grouping, level: Level, steps: [Step], previ
     for first in first_of_each_group(level, steps)
         .sorted_by(step => distance(level, previous, step)) {
       group = level.group_of(first)
-      (_, left) = pull_group(job, grouping, level, group, steps)
-      if not left.any(step => level.group_of(step) == group) { return group }
+      if can_finish(job, level, group, steps) { return group }
     }
   }
 
   level.group_of(steps[0])
+}
+
+// Whether pulling the group would leave none of it behind. Most groups soon turn out to have to
+// wait.
+fn can_finish(job: Job, level: Level, group: Int, steps: [Step]) -> Bool {
+  var others = List<Step>()
+  for step in steps {
+    if level.group_of(step) != group {
+      others.push(step)
+    } else if others.any(other => stays_behind(job, step, other)) {
+      return false
+    }
+  }
+
+  true
 }
 
 fn first_of_each_group(level: Level, steps: [Step]) -> List<Step> {

@@ -61,3 +61,15 @@ test "no group is visited twice unless the order needs it" (
     expect visits == Set.of(paths).size
   }
 }
+
+test "a group can be finished just when pulling it leaves none of it behind" (
+  sketch: Sketch,
+  level: Level,
+) {
+  job = job_of(sketch)
+  steps = regroup(job, nesting.each_part_in_turn)
+  for group in Set.of(steps.map(step => level.group_of(step))) {
+    (_, left) = pull_group(job, by_tool, level, group, steps)
+    expect can_finish(job, level, group, steps) == left.all(step => level.group_of(step) != group)
+  }
+}

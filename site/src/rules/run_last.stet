@@ -7,8 +7,8 @@ pub fn is_held_for(cut: Cut, other: Cut) -> Bool {
   cut.runs_last and not other.runs_last and cut.clamping == other.clamping
 }
 
-fn goes_after(job: Job, cut: Cut, other: Cut) -> Bool {
-  must_precede(job, other, cut) or is_held_for(cut, other)
+pub fn goes_after(job: Job, cut: Cut, other: Cut) -> Bool {
+  is_held_for(cut, other) or must_precede(job, other, cut)
 }
 
 // Where the required order and a tick clash, some ticked cuts have been let go early. This moves
