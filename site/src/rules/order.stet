@@ -65,7 +65,7 @@ pub spec fn are_cuts_in_order(job: Job, cuts: [Cut]) -> Bool {
 // Returns the cuts as they're written, except that each is held back until its turn.
 pub fn workable_order(job: Job) -> List<Cut> {
   claim is_permutation(result, job.cuts)
-  claim are_cuts_in_order(job, result)
+  claim are_cuts_in_order(job, result) and run_last.are_cuts_held(job, result)
 
   var ordered = List<Cut>(), waiting = copy job.cuts
   while not waiting.is_empty() {

@@ -8,7 +8,7 @@ import ./faces
 import ./job { Cut, Job, PartCount }
 import ./nesting { Grouping, Level }
 import ./order { Step, breaks_only_circles, has_circle, is_in_order }
-import ./run_last { goes_after }
+import ./run_last { goes_after, keeps_ticks }
 
 pub spec fn times_made(steps: [Step], cut: Int, part: Int) -> Int {
   steps.count(step => step.cut.id == cut and step.part == part)
@@ -24,10 +24,20 @@ pub spec fn is_complete(job: Job, steps: [Step]) -> Bool {
 
 spec fn cutting_time(steps: [Step]) -> Int { steps.sum(step => step.cut.seconds) }
 
-// None of the first steps waits for any of the rest, except in a circle.
+// The step waits for the other or is held back for it, and no circle is a reason to break that.
+spec fn must_follow(job: Job, step: Step, other: Step) -> Bool {
+  order.waits_one_way(job, step, other) or run_last.step_must_be_held(job, step, other)
+}
+
+spec fn is_workable(job: Job, steps: [Step]) -> Bool {
+  every later in 0..steps.size {
+    every earlier in 0..later { not must_follow(job, steps[earlier], steps[later]) }
+  }
+}
+
 spec fn can_lead(job: Job, first: [Step], rest: [Step]) -> Bool {
   every step in first {
-    every other in rest { not order.waits_one_way(job, step, other) }
+    every other in rest { not must_follow(job, step, other) }
   }
 }
 
@@ -35,6 +45,7 @@ pub fn regroup(job: Job, grouping: Grouping) -> List<Step> {
   claim is_complete(job, result)
   claim if grouping.keeps_order { is_in_order(job, result) or has_circle(job) }
   claim if grouping.keeps_order { breaks_only_circles(job, result) }
+  claim if grouping.keeps_order { keeps_ticks(job, result) }
   claim cutting_time(result) == job.parts * job.cuts.sum(cut => cut.seconds)
   claim terminates
   claim never panics except ["deep recursion"]
@@ -56,7 +67,9 @@ fn steps_of(job: Job, cuts: [Cut]) -> List<Step> {
   proved require is_permutation(cuts, job.cuts)
   claim is_complete(job, result)
   claim cutting_time(result) == job.parts * cuts.sum(cut => cut.seconds)
-  claim if order.are_cuts_in_order(job, cuts) { breaks_only_circles(job, result) }
+  claim if order.are_cuts_in_order(job, cuts) and run_last.are_cuts_held(job, cuts) {
+    is_workable(job, result)
+  }
 
   var steps = List<Step>()
   for at, cut in cuts {
@@ -101,9 +114,7 @@ fn arrange(
   previous: Step?,
 ) -> List<Step> {
   claim is_permutation(result, steps)
-  claim if grouping.keeps_order and breaks_only_circles(job, steps) {
-    breaks_only_circles(job, result)
-  }
+  claim if grouping.keeps_order and is_workable(job, steps) { is_workable(job, result) }
 
   decreases max(grouping.nesting.size - depth, 0)
 
@@ -112,10 +123,8 @@ fn arrange(
   var done = List<Step>(), waiting: List<Step> = steps
   while not waiting.is_empty() {
     invariant is_permutation(done + waiting, steps)
-    invariant if grouping.keeps_order and breaks_only_circles(job, steps) {
-      breaks_only_circles(job, done)
-        and breaks_only_circles(job, waiting)
-        and can_lead(job, done, waiting)
+    invariant if grouping.keeps_order and is_workable(job, steps) {
+      is_workable(job, done) and is_workable(job, waiting) and can_lead(job, done, waiting)
     }
 
     decreases waiting.size
@@ -153,10 +162,8 @@ fn pull_group(
 ) -> (List<Step>, List<Step>) {
   claim is_permutation(result.0 + result.1, steps)
   claim (result.0.size > 0) == can_start(job, grouping, level, group, steps)
-  claim if grouping.keeps_order and breaks_only_circles(job, steps) {
-    breaks_only_circles(job, result.0)
-      and breaks_only_circles(job, result.1)
-      and can_lead(job, result.0, result.1)
+  claim if grouping.keeps_order and is_workable(job, steps) {
+    is_workable(job, result.0) and is_workable(job, result.1) and can_lead(job, result.0, result.1)
   }
 
   var pulled = List<Step>(), left = List<Step>()
@@ -164,13 +171,11 @@ fn pull_group(
     invariant is_permutation(pulled + left, steps[..at])
 
     // Each list keeps the order that it had, and nothing pulled has overtaken what it waits for.
-    invariant if grouping.keeps_order and breaks_only_circles(job, steps) {
-      breaks_only_circles(job, pulled)
-        and breaks_only_circles(job, left)
-        and can_lead(job, pulled, left)
+    invariant if grouping.keeps_order and is_workable(job, steps) {
+      is_workable(job, pulled) and is_workable(job, left) and can_lead(job, pulled, left)
     }
 
-    invariant if breaks_only_circles(job, steps) {
+    invariant if is_workable(job, steps) {
       can_lead(job, pulled, steps[at..]) and can_lead(job, left, steps[at..])
     }
 
@@ -198,11 +203,26 @@ fn choose_group(job: Job, grouping: Grouping, level: Level, steps: [Step], previ
   level.group_of(steps[0])
 }
 
+spec fn is_ready(job: Job, level: Level, group: Int, steps: [Step], at: Int) -> Bool {
+  require 0 <= at < steps.size
+
+  level.group_of(steps[at]) == group
+    and not steps[..at].any(other => stays_behind(job, steps[at], other))
+}
+
 // Whether pulling the group would leave none of it behind. Most groups soon turn out to have to
 // wait.
 fn can_finish(job: Job, level: Level, group: Int, steps: [Step]) -> Bool {
+  claim if result and steps.any(step => level.group_of(step) == group) {
+    any at in 0..steps.size { is_ready(job, level, group, steps, at) }
+  }
+
   var others = List<Step>()
-  for step in steps {
+  for done, step in steps {
+    invariant others == steps[..done]
+      or any at in 0..done { is_ready(job, level, group, steps, at) }
+    invariant others.all(other => level.group_of(other) != group)
+
     if level.group_of(step) != group {
       others.push(step)
     } else if others.any(other => stays_behind(job, step, other)) {

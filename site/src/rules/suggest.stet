@@ -4,6 +4,7 @@ import ./job { Cut, Job }
 import ./nesting { Grouping, Nesting }
 import ./order { Step, has_circle }
 import ./regroup { regroup, unroll }
+import ./run_last
 import ./safety { is_safe }
 import ./timing { Schedule }
 
@@ -56,6 +57,7 @@ pub fn candidates(job: Job) -> List<Candidate> {
 fn candidate_for(job: Job, grouping: Grouping, cuts: List<Cut>) -> Candidate {
   proved require grouping.keeps_order and not has_circle(job) and cuts == order.workable_order(job)
   proved require is_permutation(cuts, job.cuts) and order.are_cuts_in_order(job, cuts)
+  proved require run_last.are_cuts_held(job, cuts)
   claim result.grouping == grouping
     and is_safe(job, result.schedule.steps)
     and result.schedule.steps == regroup(job, grouping)
