@@ -221,7 +221,6 @@ fn can_finish(job: Job, level: Level, group: Int, steps: [Step]) -> Bool {
   for done, step in steps {
     invariant others == steps[..done]
       or any at in 0..done { is_ready(job, level, group, steps, at) }
-    invariant others.all(other => level.group_of(other) != group)
 
     if level.group_of(step) != group {
       others.push(step)

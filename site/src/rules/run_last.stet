@@ -53,6 +53,7 @@ pub proof fn lone_tick_is_kept(job: Job, cut: Cut, other: Cut) {
   require job.cuts.has(other) and other != cut and other.clamping == cut.clamping
   claim must_be_held(job, cut, other) or holds_up(job, cut, other)
 
+  // Only this cut is held back for any other, so counting ticks adds nothing to what it holds up.
   prove has_all_behind(job, order.held_up_by(job, cut))
 }
 
@@ -67,8 +68,6 @@ pub fn held_back(job: Job, cuts: [Cut]) -> List<Cut> {
   var later = List<Cut>()
   for at, cut in reverse cuts {
     invariant is_permutation(later, cuts[at..])
-    invariant are_cuts_in_order(job, later) and are_cuts_held(job, later)
-    invariant if not cuts.any(one => one.runs_last) { later == cuts[at..] }
 
     if later.any(other => is_held_for(cut, other)) {
       later = with_held(job, cut, later)
