@@ -42,11 +42,13 @@ blank job, and an example with two mistakes to find.
 - That applies wherever the order is kept, including the time that savings are measured from. With
   the switch off, a tick changes nothing in the sequence.
 - **The required order outranks a tick.** An unticked cut that has to come after the ticked one,
-  however indirectly, still does. So a ticked deburring pass runs just before the tabs are cut,
-  unless those are ticked too. The tick still holds against the clamping's other cuts.
+  however indirectly, still does. So a ticked deburring pass still runs before the tabs that hold
+  the part are cut. The tick holds against the clamping's other cuts.
 - Two ticks can clash, as when each ticked cut has an unticked one that must follow it. Then one is
-  held back, and the other goes as late as that allows. It's the same one in every nesting.
-- A tick is never flagged, and never makes a circle. Older jobs open with nothing ticked.
+  held back, and the other goes as late as that allows. In a job with no circle, it's the same one
+  in every nesting: usually the one that's written later is held back.
+- A tick never makes a circle, and is never flagged, even where it has given way. Older jobs open
+  with nothing ticked.
 
 ## How a batch is planned
 
@@ -73,8 +75,8 @@ blank job, and an example with two mistakes to find.
 These are proved for every job. The claims are in site/src/rules/, where safety.stet says what makes
 a sequence safe, and charges.stet and batch_charges.stet what it and a batch should be charged.
 
-1. **Regrouping keeps every cut exactly once for each part,** and adds none, in any nesting and with
-   the switch on or off. It always ends (`regroup`).
+1. **Regrouping keeps every cut exactly once for each part,** and adds none, in any nesting, with the
+   switch on or off, and whatever is ticked to run last. It always ends (`regroup`).
 2. **No suggested sequence breaks a required order, or uses a clamping surface after it has been
    removed.** None starts a clamping's work on a part before the clampings that it comes after are
    finished on that part. Once a surface's removal has begun on a part, none holds that part by it,
@@ -132,6 +134,10 @@ a sequence safe, and charges.stet and batch_charges.stet what it and a batch sho
 16. The quickest batch is one of the candidates of rule 2, with its own time, and none of them is
     quicker in either way. There's one unless there are no candidates, or a cut is longer than its
     tool's life (`offer.quickest`).
+17. With the switch on, in any nesting, **a ticked cut comes after each unticked cut of its clamping
+    on that part,** unless that cut in turn waits for it, however indirectly, with the other ticks
+    counted as waits (`regroup`). So a job's only tick gives way to nothing but the required order
+    (`lone_tick_is_kept`). Rules 2 and 5 hold whatever is ticked.
 
 The proofs stop at what the rules return, and say nothing of a call that panics. Regrouping is
 proved not to, given the stack for its four levels. The rest are only tested for that.
@@ -144,6 +150,12 @@ These are only tested:
   the totals and the sheet. The sheet's print styles are tested, but not how it breaks into pages.
 - That groups stay together: on generated jobs where no cut has to wait, and otherwise only on the
   examples. That the outline's lines have different ids, which its tree needs.
+- That ticks run just as the same waits would if they were written out, and so order nothing else.
+  That where ticks clash, none gives way unless holding it would break a wait or a tick that's kept,
+  and the same ones do in every nesting. That with the switch off they change nothing. All of those
+  are tried on generated jobs.
+- That a job with nothing ticked runs as it did before there were ticks: five jobs are compared, in
+  every nesting and with the switch on and off, with what they gave then.
 - A group's time, a saving as a percentage, and how a time is written and read.
 - On the sheet: when a step starts, each tool's cuts and time, the surfaces that a step removes, and
   the words for clamping and rotating. A test follows those instructions on generated jobs.
@@ -156,8 +168,8 @@ These are only tested:
 - That the forms pass on what was typed, and files and Undo. A test changes each name in a file.
 
 The generated jobs have up to 8 cuts and 12 parts, with four clampings, four tools and three
-surfaces, and any waits between cuts or clampings, grips, faces and times. Their batches have up to
-24 parts, and tools that wear or don't.
+surfaces, and any waits between cuts or clampings, ticks, grips, faces and times. Their batches have
+up to 24 parts, and tools that wear or don't.
 
 That the quantity doesn't slow the Plan was measured by hand, and has no test.
 
