@@ -75,79 +75,88 @@ blank job, and an example with two mistakes to find.
 These are proved for every job. The claims are in site/src/rules/, where safety.stet says what makes
 a sequence safe, and charges.stet and batch_charges.stet what it and a batch should be charged.
 
+A cut's *waits* are its required order: those written under "Must come after", and those that come
+from its clamping or from a surface. A sequence is *safe* if it makes every cut once and keeps all
+of those. That covers only the waits and surfaces that the job lists. A Run last tick isn't a wait,
+and has its own rule, 17.
+
 1. **Regrouping keeps every cut exactly once for each part,** and adds none, in any nesting, with the
    switch on or off, and whatever is ticked to run last. It always ends (`regroup`).
 2. **No suggested sequence breaks a required order, or uses a clamping surface after it has been
    removed.** None starts a clamping's work on a part before the clampings that it comes after are
    finished on that part. Once a surface's removal has begun on a part, none holds that part by it,
-   except to finish that removal in the same clamping. That covers the Compare table too. All 24
-   nestings are candidates, unless cuts wait for each other in a circle, and then no sequence at all
-   would be safe. Each candidate is the very sequence that its grouping unrolls to (`candidates`).
+   except to finish that removal in the same clamping. Suggestions and Compare draw on all 24
+   nestings, each just as the Plan would run it with the switch on. If cuts wait for each other in a
+   circle there are none, since no sequence at all would be safe (`candidates`).
 3. **A tool change is charged only when the tool actually changes,** and then exactly once, at the
    machine's time for it (`schedule`). The count of tool changes is the number of steps whose tool
    isn't the one before (`Schedule.times`).
 4. Clamping, rotating and moving are counted and charged as "Where the brief was silent" says, and
-   the run time is all of that and the cuts (`schedule`). A saving is the difference of two run
-   times, and none of it comes from cutting less (`saving_is_between_the_cuts`).
-5. With the switch on, any nesting keeps every wait, except between two cuts that each wait for the
-   other, however indirectly (`regroup`). No other wait is flagged (`only_a_circle_is_blamed`). A
-   circle is found exactly when there is one. **Its cuts really do each wait for the next,** for
-   just the reasons that are given, and no circle has fewer (`circles.shortest`).
-6. A step is flagged for an unreachable face, for being longer than its tool's life, for coming
-   before a cut that it needs, for each clamping that it didn't wait for, or for being held by a
-   surface whose removal has begun and which it isn't finishing, exactly when that's so. Each
-   problem is listed once. The list is empty exactly when the sequence is safe, every face is in
-   reach and every cut is within its tool's life (`review`).
+   the run time is all of that, the tool changes and the cuts (`schedule`). A saving is the
+   difference of two run times, and none of it comes from cutting less
+   (`saving_is_between_the_cuts`).
+5. With the switch on, any nesting keeps every wait that isn't part of a circle (`regroup`), and
+   only a cut that's in a circle is flagged for its order (`only_a_circle_is_blamed`). A circle is
+   found exactly when there is one. **Its cuts really do each wait for the next,** for just the
+   reasons that are given, and no circle has fewer cuts (`circles.shortest`).
+6. A step is flagged exactly when its face is out of reach, it's longer than its tool's life, it
+   comes before a cut or a clamping that it waits for, or it's held by a surface whose removal has
+   begun and which it isn't finishing. Each problem is listed once. The list is empty exactly when
+   the sequence is safe, every face is in reach and every cut is within its tool's life (`review`).
 7. A face is in reach exactly when the table's position turns it up to the spindle, and the cut's
-   clamping doesn't cover it (`reaches`, `is_reachable`). The remedy that's offered brings the face
-   within reach, and moves the cut to another clamping only if some sequence would then be safe.
-   There's a remedy whenever those two allow one (`within_reach`).
-8. Suggestions take less than the time that they're asked to beat, and if any candidate does, the
-   quickest is the first of them (`quicker_than`).
-9. The outline's lines have each step once and in order, and a group has only steps that belong in
-   it (`lines`, `groups_go_by_their_level`). The sheet's rows have each step once and in order too,
-   with its cut, part, tool, position and time, and as many instructions as it needs. A change of
-   tool names the right one, and a row is marked exactly when its cut is the last on that part to
-   remove a surface that holds it, in that clamping (`step_rows`). The sheet has the tools that are
-   used, each by its own number and name, and how often each is loaded (`tool_rows`).
+   clamping doesn't cover it (`reaches`, `is_reachable`). A remedy brings the face within reach, and
+   moves the cut to another clamping only if that leaves the job with no circle. One is found
+   whenever there is one (`within_reach`).
+8. Given a time to beat, every suggestion is quicker than that. If any of the 24 nestings is, the
+   quickest of them is suggested first (`quicker_than`).
+9. The outline has each step once and in order, and a group has only steps that belong in it
+   (`lines`, `groups_go_by_their_level`). The sheet has each step once and in order too, with its
+   cut, part, tool, position and time. A step has as many instructions as it needs, and a change of
+   tool names the right one. **That's for one full load,** and not for a short load or the start of
+   a later one. A part is called loose exactly at the last cut, in its clamping, that removes a
+   surface which holds it (`step_rows`). The sheet lists the tools that are used, by number and
+   name, with each one's times in the spindle (`tool_rows`).
 10. Deleting a cut leaves the others in the order that they had to follow, and makes up no wait. A
-    wait is dropped only between two cuts that each waited for the other, as "Where the brief was
-    silent" says (`without_cut`). Saving or moving a cut changes no other, and a drop in the outline
-    changes nothing that a cut comes after or removes (`with_cut`, `with_cut_before`, `after_drop`).
-    Saving a tool, a clamping or a surface leaves the rest of the job as it was, and only a clamping
-    can change the order.
+    wait is dropped only inside a circle, as "Where the brief was silent" says (`without_cut`).
+    Saving or moving a cut edits no other, and a drop in the outline leaves each cut's written waits
+    and what it removes (`with_cut`, `with_cut_before`, `after_drop`). **But a cut that's put in
+    another clamping can gain or lose waits,** those that come from clampings and surfaces. Saving a
+    tool, a clamping or a surface edits nothing else, and only a clamping can change the order.
 11. Deleting a clamping leaves the other clampings in just the order that they had, even those with
     no cuts (`without_clamping`). A clamping may be told to come after exactly those others that
     don't come after it (`clamping_order.possible_predecessors`).
 12. **A batch makes every cut exactly once on each of its parts, in the order that the Plan has for
     that part's place,** and makes no other, in either way (`loads.unroll`, `batch.run`).
-13. **No tool cuts past its life, and none is replaced while it could still make its next cut.** One
-    with no life is never replaced. A batch has no times exactly when a cut is longer than its
-    tool's whole life (`wear.replacements`, `batch.run`).
+13. **In a batch, no tool cuts past its life, and none is replaced while it could still make its
+    next cut.** One with no life is never replaced. A batch has no times exactly when a cut is longer
+    than its tool's whole life (`wear.replacements`, `batch.run`).
 14. **Across cycles too, a tool change is charged only when the tool actually changes.** Each step
     of a batch takes just its cut and the changeover, loading, rotation, move, tool change and
     replacement that it's due (`batch.run`). Changeovers and tool changes are counted by the same
-    rules, and the first part is ready when some part's last cut first ends (`Batch`).
-15. The list of replacements has a row for each, with its cut, part and step, and no more rows
-    (`replacement_rows`). Each tool that's used is drawn once, and once more for each time that it's
-    replaced (`draw_rows`).
-16. The quickest batch is one of the candidates of rule 2, with its own time, and none of them is
-    quicker in either way. There's one unless there are no candidates, or a cut is longer than its
-    tool's life (`offer.quickest`).
+    rules, and the first part is ready as soon as any part has had its last cut (`Batch`).
+15. The list of replacements has just one row for each, with its cut, part and step
+    (`replacement_rows`). The number to draw of each tool that's used is one, and one more for each
+    time that it's replaced (`draw_rows`).
+16. The batch that's found to be quickest runs one of the 24 nestings of rule 2, and none of them is
+    quicker in either way. One is found unless there's a circle, or a cut is longer than its tool's
+    life (`offer.quickest`).
 17. With the switch on, in any nesting, **a ticked cut comes after each unticked cut of its clamping
-    on that part,** unless that cut in turn waits for it, however indirectly, with the other ticks
-    counted as waits (`regroup`). So a job's only tick gives way to nothing but the required order
-    (`lone_tick_is_kept`). Rules 2 and 5 hold whatever is ticked.
+    on that part,** except one that has to follow it, by the required order or by way of another
+    tick (`regroup`). So if just one cut is ticked, it gives way to nothing but the required order
+    (`lone_tick_is_kept`). Where two ticks clash, that either is held back is only tested. Rules 2
+    and 5 hold whatever is ticked.
 
 The proofs stop at what the rules return, and say nothing of a call that panics. Regrouping is
 proved not to, given the stack for its four levels. The rest are only tested for that.
 
 These are only tested:
 
-- All that's drawn or printed, including that the page passes the right job to the rules, and the
-  right schedule to measure a saving from, and that the list of problems decides between the
-  all-clear and "Do not run this sequence". One test reads a whole sequence back from the outline,
-  the totals and the sheet. The sheet's print styles are tested, but not how it breaks into pages.
+- All that's drawn or printed, including that the list of problems decides between the all-clear and
+  "Do not run this sequence". One test reads a whole sequence back from the outline, the totals and
+  the sheet. The sheet's print styles are tested, but not how it breaks into pages.
+- That the page gives the rules the right job, the right sequence to measure a saving from, and the
+  right time to beat. That's your run time, unless your sequence is out of order, and then a slower
+  one may be suggested.
 - That groups stay together: on generated jobs where no cut has to wait, and otherwise only on the
   examples. That the outline's lines have different ids, which its tree needs.
 - That ticks run just as the same waits would if they were written out, and so order nothing else.
@@ -159,10 +168,11 @@ These are only tested:
 - A group's time, a saving as a percentage, and how a time is written and read.
 - On the sheet: when a step starts, each tool's cuts and time, the surfaces that a step removes, and
   the words for clamping and rotating. A test follows those instructions on generated jobs.
-- The order in which each way runs a batch's cycles, the list of cycles, a replacement's cycle and
-  tool, and which of two equally quick batches is offered. On generated jobs, those and all of a
-  batch's figures are compared with a slow model (batch_model.tests). When an offer is made, and
-  when the sheet has the batch, are tested on examples.
+- The order in which each way runs a batch's cycles, that its total is when its last step ends, the
+  list of cycles, a replacement's cycle and tool, and which of two equally quick batches is offered.
+  On generated jobs, those and all of a batch's figures are compared with a slow model
+  (batch_model.tests). When an offer is made, and when the sheet has the batch, are tested on
+  examples.
 - Where a moved cut lands, and that a drop leaves the other cuts' tools and clampings alone.
 - Which wait of a circle gives way, and the words for a problem, a circle or a deletion.
 - That the forms pass on what was typed, and files and Undo. A test changes each name in a file.
