@@ -71,3 +71,66 @@ These follow README.md, or fall in a gap that it names, but could hurt someone.
 6. **A drag can change a cut's tool without a word.** Drop the bracket's first T3 group on T2, as
    one might when aiming just above it. Both finishing cuts are now made by the rougher, and the run
    falls to 40:09, under the all-clear. Undo brings them back.
+
+## 2027-01-09, second review, of 9b07601
+
+The code is the same as above, so those three bugs are still open. This review looked where that one
+didn't, and found two more. Again, no sequence, time or flag was wrong for the job that was saved.
+
+### What was tried
+
+All of it was on the built page, in Chromium. "The bracket" is as above.
+
+- 408 generated jobs, edited through the page. Deleting a cut or a clamping, remedies and shortest
+  circles agreed with a separate model. Using a row of Compare or a batch's offer gave its time.
+- The forms by keyboard: typing under "Must come after", changing a seating and changing it back,
+  huge numbers, and Undo with a field half typed.
+- Storage that's full or unreadable, a frozen tab, and Back after another tab's change. A file with
+  a byte order mark, the same file twice, and downloads of jobs with names such as "Bracket L/H".
+- Printing with long names, in dark mode and from the Plan. Scrubbing, playing through a change to
+  the job, and a phone's width.
+- Up to 300 cuts × 4 parts, with 34 faces out of reach. Nothing took over 2 seconds.
+
+### Bugs, worst first
+
+1. **A wait that's typed under "Must come after", but not picked from the list, is dropped without a
+   word.**
+   - Input: in the bracket, add "Deburr the bore": Op 10, T2, the front at A90°. Under "Must come
+     after", type "Ream the hinge bore" in full. Press Tab, and then Save. The name stays in the
+     field until then, and looks like any other field that's filled in.
+   - Right answer: the cut waits for the ream, or the form says that no cut was chosen, as it does
+     for a bad name or time. The form showed a required order, and keeping that is the page's job.
+   - It did: the cut is saved with no wait, under the all-clear. The sheet deburrs part 1's bore at
+     step 10, drills it at step 29 and reams it at step 37. Clicking Save with no Tab does the same,
+     and so does Enter after a misspelling ("Reem the hinge bore"). A clamping's form drops a typed
+     "Op 10, on the stock" in the same way.
+2. **A long tool name with no spaces cuts figures off the printed tool table.**
+   - Input: rename the bracket's T2 to `EM_D12_R1_3FL_L45_SHRINKFIT`, as a CAM library might have
+     it. Print the sheet on Letter paper.
+   - Right answer: the whole table, as when a longer name has spaces. Paper can't be scrolled.
+   - It did: "In cut" is cut off at the right margin. T2's 11:40 prints as "1", and the other five
+     tools have no time. With `_HSK63A` added to the name, the column is gone, and the figures under
+     "Times in spindle" are cut in half.
+
+### For the owner to decide
+
+1. **Changing "Facing up" forgets covered faces.** In the bracket's Op 10, tick Back as covered and
+   save: "Rough the back" is flagged. Edit it again, set "Facing up" to Front and back to Top, and
+   save. Back has been unticked, and the Plan gives the all-clear. Arrowing through that list does
+   it too. The boxes do show it, but should a look at another seating change them?
+2. **The one-click remedy can put a cut far too early.** Add "Deburr the pocket": Op 20, T1, the top
+   at A0°, with no waits. It runs after all of Op 10, and is flagged as out of reach. Press "Make it
+   in “Op 10, on the stock” at A0°". It's now step 2, and the pocket is first roughed at step 9,
+   under the all-clear. README.md says that a moved cut can lose waits, but the page doesn't.
+3. **The sheet never says to turn back to A0° before clamping.** The bracket's step 36 is at A90°.
+   Step 37 says only to clamp and to change to T1, though "Bottom up, back toward you" holds only at
+   A0°. Its Table column is right. README.md says that the turn isn't charged. Should it be printed?
+4. **A step doesn't say that its tool must be replaced first.** Give T2 a life of 5:00, with no
+   quantity. It's due before steps 8 and 13, but only the sheet's last table says so. The sheet does
+   say that its sequence is without wear, but whoever just ticks off the steps runs T2 for 11:40.
+5. **A download that fails still counts as a copy.** Change the job, and press Download with the
+   browser set to refuse it. New then replaces the job without asking, and only Undo has it.
+6. **The browser's own Print doesn't print the sheet from other screens.** From the Plan, it prints
+   an empty timeline and the top of the outline. Ctrl+P in an open form is left to the browser too.
+7. **After a click on a cut in the outline, the keys `p`, `,`, `.`, `n` and `?` don't do what Help
+   says,** until the focus leaves the outline.
