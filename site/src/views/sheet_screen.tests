@@ -19,6 +19,10 @@ fn step_cells(tab: BrowserTab, number: Int) -> List<Text> {
   tab.texts(css(".steps tbody tr:nth-child({number}) td"))
 }
 
+fn instructions(tab: BrowserTab, number: Int) -> List<Text> {
+  tab.texts(css(".steps tbody tr:nth-child({number}) td:nth-child(3) b"))
+}
+
 test "the sheet has the job's totals, clampings and tools" {
   tab = open_sheet(examples.hinge_bracket())
   expect tab.texts(css(".title-block dd"))
@@ -53,6 +57,16 @@ test "every step is on the sheet, with what to do before it" {
   expect step_cells(tab, 52) == ["52", "40:31", "", last_cut, "4", "T3", "A0°", "0:20", ""]
   expect tab.texts(css(".steps tbody tr:nth-child(37) b"))
     == ["Clamp parts 1, 2, 3, 4 for Op 20, on tabs", "Change to T1 Ø50 face mill"]
+}
+
+test "the table is turned back to A0° before Op 20 is clamped, and that isn't a rotation" {
+  tab = open_sheet(examples.hinge_bracket())
+  expect step_cells(tab, 36)[6] == "A90°" and step_cells(tab, 37)[6] == "A0°"
+  for number in [1, 37] {
+    expect instructions(tab, number)[0] == "Have the table at A0°"
+  }
+
+  expect tab.texts(css(".title-block dd"))[3..6] == ["40:51", "7", "6"]
 }
 
 test "the sheet says to lift off a part that has been cut free, before the table turns" {
