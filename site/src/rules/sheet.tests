@@ -9,7 +9,7 @@ test "following the sheet's instructions sets up every cut, and none of them is 
   job = job_of(sketch)
   schedule = savings.schedule_of(job, grouping_of(choice, keeps_order))
   first = schedule.steps.first() else return
-  var clamping = "", loaded = List<Text>(), position = "A0°"
+  var clamping = "", loaded = List<Text>(), position = "wherever it was left"
   var tool = job.tool(first.cut.tool).label()
   for at, row in step_rows(job, schedule) {
     for words in row.changes {
@@ -19,11 +19,13 @@ test "following the sheet's instructions sets up every cut, and none of them is 
       } else if words.strip_prefix("Rotate to ") is some(next) {
         expect next != position
         position = next
+      } else if words.strip_prefix("Have the table at ") is some(next) {
+        position = next
       } else {
         (parts, some(next)) = words.cut_text(" for ") else panic("this isn't an instruction")
-        expect next != clamping
+        expect next != clamping and position == "A0°"
         loaded = parts.replace(",", "").split(' ').map(word => Text(word))
-        (clamping, position) = (next, "A0°")
+        clamping = next
       }
     }
 
