@@ -34,6 +34,11 @@ The browser keeps one job, of 1 to 12 parts. Download and Open carry a job as a 
 goes back through the changes since the page was opened, unless another tab has made one. New has a
 blank job, and an example with two mistakes to find.
 
+## Following the sheet
+
+- Every step that clamps begins with "Have the table at A0°". That's neither charged nor counted as
+  a rotation.
+
 ## Running a cut last
 
 - On each part, a cut that's ticked **Run last** is held back until the unticked cuts of its own

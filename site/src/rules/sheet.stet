@@ -132,31 +132,31 @@ fn changes_before(job: Job, schedule: Schedule, at: Size) -> List<Text> {
   require at < schedule.steps.size
   claim tells_changes(job, schedule.steps, at, result)
 
-  spells = schedule.spells_of(at)
-  changes = spells.filter(spell => spell.activity is :clamping | :tool_change | :rotation)
-  prove changes.size
-    == spells.count(spell => spell.activity == :clamping)
-      + spells.count(spell => spell.activity == :tool_change)
-      + spells.count(spell => spell.activity == :rotation)
-  prove spells.count(spell => spell.activity == :clamping)
-    == Int(is_needed(schedule.steps, at, :clamping))
-  prove spells.count(spell => spell.activity == :tool_change)
-    == Int(is_needed(schedule.steps, at, :tool_change))
-  prove spells.count(spell => spell.activity == :rotation)
-    == Int(is_needed(schedule.steps, at, :rotation))
-  prove if changes_tool(schedule.steps, at) {
-    changes.any(spell => spell.activity == :tool_change and spell.step == at)
+  steps = schedule.steps
+  cut = steps[at].cut
+  var told = List<Text>()
+  if timing.begins_clamping(steps, at) {
+    // This turn isn't charged, but it has to be made.
+    told.push("Have the table at A0°")
+    told.push(wording.clamp(job, cut.value, timing.parts_loaded(steps, at)))
   }
 
-  changes.map(spell => wording.doing(job, schedule.steps, spell))
+  if at > 0 and steps[at - 1].cut.tool != cut.tool {
+    told.push(wording.change_tool(job, cut.value))
+  }
+
+  if timing.position_before(steps, at) != cut.position { told.push(wording.rotate(cut.value)) }
+  told
 }
 
 // There's an instruction for each change that the step needs, and one for a tool names that tool.
+// Clamping takes two, of which the first turns the table back.
 spec fn tells_changes(job: Job, steps: [Step], at: Int, told: [Text]) -> Bool {
   told.size
-      == Int(is_needed(steps, at, :clamping))
+      == 2 * Int(is_needed(steps, at, :clamping))
         + Int(changes_tool(steps, at))
         + Int(is_needed(steps, at, :rotation))
+    and (if is_needed(steps, at, :clamping) { told[0] == "Have the table at A0°" })
     and if changes_tool(steps, at) {
       any tool in job.tools {
         tool.id == steps[at].cut.tool

@@ -13,13 +13,22 @@ pub const no_safe_order = "No order of these cuts can work, because some of them
 pub fn doing(job: Job, steps: [Step], spell: Spell) -> Text {
   step = steps[spell.step]
   match spell.activity {
-    :clamping => "Clamp {parts(timing.parts_loaded(steps, spell.step))} for {job.clamping(step.cut.clamping).name}"
-    :tool_change => "Change to {job.tool(step.cut.tool).label()}"
-    :rotation => "Rotate to {step.cut.position.label}"
+    :clamping => clamp(job, step.cut.value, timing.parts_loaded(steps, spell.step))
+    :tool_change => change_tool(job, step.cut.value)
+    :rotation => rotate(step.cut.value)
     :travel => "Move to part {step.part}"
     :cutting => "{step.cut.name} on part {step.part}"
   }
 }
+
+// These three get the machine ready for a cut.
+pub fn clamp(job: Job, cut: Cut, loaded: [Int]) -> Text {
+  "Clamp {parts(loaded)} for {job.clamping(cut.clamping).name}"
+}
+
+pub fn change_tool(job: Job, cut: Cut) -> Text { "Change to {job.tool(cut.tool).label()}" }
+
+pub fn rotate(cut: Cut) -> Text { "Rotate to {cut.position.label}" }
 
 fn parts(numbers: [Int]) -> Text {
   noun = if numbers.size == 1 { "part" } else { "parts" }

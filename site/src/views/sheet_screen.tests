@@ -55,8 +55,11 @@ test "every step is on the sheet, with what to do before it" {
     == ["5", "4:59", "Change to T2 Ø12 rougher", "Rough the pocket", "4", "T2", "A0°", "1:35", ""]
   last_cut = "Cut the tabs (removes Tabs) Part 4 is now loose. Lift it off before the table turns."
   expect step_cells(tab, 52) == ["52", "40:31", "", last_cut, "4", "T3", "A0°", "0:20", ""]
-  expect tab.texts(css(".steps tbody tr:nth-child(37) b"))
-    == ["Clamp parts 1, 2, 3, 4 for Op 20, on tabs", "Change to T1 Ø50 face mill"]
+  expect tab.texts(css(".steps tbody tr:nth-child(37) b")) == [
+    "Have the table at A0°",
+    "Clamp parts 1, 2, 3, 4 for Op 20, on tabs",
+    "Change to T1 Ø50 face mill",
+  ]
 }
 
 test "the table is turned back to A0° before Op 20 is clamped, and that isn't a rotation" {
