@@ -23,6 +23,15 @@ fn instructions(tab: BrowserTab, number: Int) -> List<Text> {
   tab.texts(css(".steps tbody tr:nth-child({number}) td:nth-child(3) b"))
 }
 
+// The cells of every step, in all of the sheet's sequences.
+fn rows_of(tab: BrowserTab) -> List<List<Text>> {
+  tab.texts(css(".steps td")).chunks(9).map(cells => cells.list())
+}
+
+fn steps_saying(rows: [List<Text>], words: Str) -> Text {
+  rows.filter(row => row.any(cell => cell.contains(words))).map(row => row[0]).join(" ")
+}
+
 test "the sheet has the job's totals, clampings and tools" {
   tab = open_sheet(examples.hinge_bracket())
   expect tab.texts(css(".title-block dd"))
@@ -70,6 +79,60 @@ test "the table is turned back to A0° before Op 20 is clamped, and that isn't a
   }
 
   expect tab.texts(css(".title-block dd"))[3..6] == ["40:51", "7", "6"]
+}
+
+test "full loads have one sequence, in which each step that clamps names its tool" {
+  tab = open_sheet(each(examples.hinge_bracket(), brackets(8)))
+  expect tab.count(css(".steps")) == 1 and rows_of(tab).size == 52
+  expect instructions(tab, 1) == [
+    "Have the table at A0°",
+    "Clamp parts 1, 2, 3, 4 for Op 10, on the stock",
+    "Have T1 Ø50 face mill in the spindle",
+  ]
+  expect steps_saying(rows_of(tab), "Have") == "1 37"
+  expect tab.texts(css(".title-block dd"))[3..6] == ["40:51", "7", "6"]
+}
+
+test "a short last load has its own sequence after the full one, in either way" {
+  set_time_limit(120s)
+  (way, total) = each(("Load by load", "1:45:09"), ("Clamping by clamping", "1:38:09"))
+  tab = open_job(brackets(10))
+  tab.click(role(:tab, "Batch"))
+  tab.click(way)
+  tab.click(role(:tab, "Setup sheet"))
+  expect tab.texts(css(".batch-block dd")) == ["10", way, total]
+  expect tab.count(css(".steps")) == 2
+  (full, short) = (rows_of(tab)[..52], rows_of(tab)[52..])
+  expect full.map(row => row[0]) == List.filled_by(52, at => "{at + 1}")
+  expect short.map(row => row[0]).join(" ")
+    == "1 2 7 8 9 10 15 16 17 18 23 24 25 26 31 32 33 34 37 38 43 44 45 46 47 48"
+  expect short.filter(row => not row[2].is_empty()).map(row => "{row[0]}: {row[2]}") == [
+    "1: Have the table at A0° Clamp parts 9, 10 for Op 10, on the stock Have T1 Ø50 face mill in the spindle",
+    "7: Change to T2 Ø12 rougher",
+    "9: Rotate to A90°",
+    "15: Rotate to A270°",
+    "17: Change to T3 Ø8 finisher Rotate to A0°",
+    "23: Rotate to A90°",
+    "25: Change to T4 Ø6.2 drill",
+    "31: Rotate to A0°",
+    "33: Change to T5 Ø6.35 reamer Rotate to A90°",
+    "37: Have the table at A0° Clamp parts 9, 10 for Op 20, on tabs Change to T1 Ø50 face mill",
+    "43: Change to T6 90° chamfer",
+    "45: Change to T3 Ø8 finisher",
+  ]
+  expect [0, 2, 18, 25].map(at => (short[at][0], short[at][1], short[at][4]))
+    == [("1", "0:00", "9"), ("7", "3:13", "10"), ("37", "15:38", "9"), ("48", "22:39", "10")]
+  expect steps_saying(short, "is now loose") == "46 48"
+  expect steps_saying(short, "Part 9 is now loose") == "46"
+  expect steps_saying(short, "Part 10 is now loose") == "48"
+}
+
+test "with no full load, the short one's is the only sequence" {
+  tab = open_sheet(brackets(3))
+  rows = rows_of(tab)
+  expect tab.count(css(".steps")) == 1 and rows.size == 39 and rows[2][0] == "3"
+  expect rows[3][..5] == ["6", "4:06", "Change to T2 Ø12 rougher", "Rough the pocket", "3"]
+  expect rows[38][..2] == ["50", "31:35"] and rows[38][3].contains("Part 3 is now loose")
 }
 
 test "the sheet says to lift off a part that has been cut free, before the table turns" {
