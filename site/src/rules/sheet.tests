@@ -1,37 +1,69 @@
+import ./batch
+import ./loads { Way }
 import ./savings
-import ./sketches { Choice, Sketch, grouping_of, job_of }
+import ./sketches { BatchSketch, Choice, Sketch, batch_job, grouping_of, job_of }
 
-test "following the sheet's instructions sets up every cut, and none of them is needless" (
+// A machine that does just what the sheet says. Nothing is known of it until it has been told.
+data Mill { tool: Text = "", position: Text = "", clamping: Text = "", parts: List<Text> = [] }
+
+fn Mill.obey(edit self, words: Str) {
+  if words.strip_prefix("Change to ") is some(tool) {
+    @tool = tool
+  } else if words.strip_suffix(" in the spindle")?.strip_prefix("Have ") is some(tool) {
+    @tool = tool
+  } else if (words.strip_prefix("Rotate to ") else words.strip_prefix("Have the table at "))
+      is some(position) {
+    @position = position
+  } else {
+    (parts, some(clamping)) = words.cut_text(" for ") else panic("this isn't an instruction")
+    expect @position == "A0°"
+    @clamping = clamping
+    @parts = parts.replace(",", "").split(' ').map(word => Text(word))[2..]
+  }
+}
+
+test "following the sheet sets up every cut of any load, whatever the machine did before" (
+  sketch: BatchSketch,
+  choice: Choice,
+  keeps_order: Bool,
+  way: Way,
+) {
+  job = batch_job(sketch)
+  plan = savings.schedule_of(job, grouping_of(choice, keeps_order))
+  rows = step_rows(job, plan)
+  steps = loads.unroll(job, plan.steps, way)
+  var mill = Mill {}
+  for at, step in steps {
+    row = rows[step.in_plan]
+    parts_before = (step.load - 1) * job.parts
+    if batch.begins_cycle(steps, at) { mill = Mill {} }
+    for words in row.changes { mill.obey(words) }
+
+    expect row.cut == step.cut.name and row.part + parts_before == step.part
+    expect mill.tool == job.tool(step.cut.tool).label()
+    expect mill.position == step.cut.position.label
+    expect mill.clamping == job.clamping(step.cut.clamping).name
+    if batch.begins_cycle(steps, at) {
+      expect mill.parts == batch.parts_loaded(job, steps, at).map(part => "{part - parts_before}")
+    }
+  }
+}
+
+test "no instruction to clamp, change or rotate is needless" (
   sketch: Sketch,
   choice: Choice,
   keeps_order: Bool,
 ) {
   job = job_of(sketch)
-  schedule = savings.schedule_of(job, grouping_of(choice, keeps_order))
-  first = schedule.steps.first() else return
-  var clamping = "", loaded = List<Text>(), position = "wherever it was left"
-  var tool = job.tool(first.cut.tool).label()
-  for at, row in step_rows(job, schedule) {
+  var mill = Mill {}
+  for row in step_rows(job, savings.schedule_of(job, grouping_of(choice, keeps_order))) {
     for words in row.changes {
-      if words.strip_prefix("Change to ") is some(next) {
-        expect next != tool
-        tool = next
-      } else if words.strip_prefix("Rotate to ") is some(next) {
-        expect next != position
-        position = next
-      } else if words.strip_prefix("Have the table at ") is some(next) {
-        position = next
-      } else {
-        (parts, some(next)) = words.cut_text(" for ") else panic("this isn't an instruction")
-        expect next != clamping and position == "A0°"
-        loaded = parts.replace(",", "").split(' ').map(word => Text(word))
-        clamping = next
-      }
+      before = copy mill
+      mill.obey(words)
+      if words.starts_with("Clamp") { expect mill.clamping != before.clamping }
+      if words.starts_with("Change") { expect before.tool != "" and mill.tool != before.tool }
+      if words.starts_with("Rotate") { expect mill.position != before.position }
     }
-
-    cut = schedule.steps[at].cut
-    expect clamping == job.clamping(cut.clamping).name and loaded.has("{row.part}")
-    expect tool == job.tool(cut.tool).label() and position == cut.position.label
   }
 }
 
