@@ -37,7 +37,15 @@ blank job, and an example with two mistakes to find.
 ## Following the sheet
 
 - Every step that clamps begins with "Have the table at A0°". That's neither charged nor counted as
-  a rotation.
+  a rotation. It also names its tool, by "Change to" if the step above had another, and otherwise by
+  "Have T1 Ø50 face mill in the spindle". So a cycle can be started whatever the machine did before.
+- The full loads share one sequence, which has load 1's part numbers. A short last load has its own
+  after that, with just its steps, the full one's step numbers, the batch's part numbers, and the
+  instructions and warnings that those steps need. If no load is full, it's the only one.
+- Each sequence is headed with its loads and parts, and is timed from 0:00 without wear.
+- The figures at the top and the Tools table are always those of one full load, as on the Plan, even
+  if the batch has none. A note under them says so. "Do not run this sequence" lists the Plan's
+  problems, whatever the quantity.
 
 ## Running a cut last
 
@@ -73,7 +81,7 @@ blank job, and an example with two mistakes to find.
 - **The offer** is the quickest of the 24 nestings in either way, with the order kept, if that's
   quicker than yours or yours is out of order. Ties go to the earlier in Compare's starting order,
   then to load by load.
-- The Plan, Compare and the sheet's sequence time one full load, without wear.
+- The Plan and Compare time one full load, without wear.
 
 ## The rules that it keeps
 
@@ -115,12 +123,14 @@ and has its own rule, 17.
 8. Given a time to beat, every suggestion is quicker than that. If any of the 24 nestings is, the
    quickest of them is suggested first (`quicker_than`).
 9. The outline has each step once and in order, and a group has only steps that belong in it
-   (`lines`, `groups_go_by_their_level`). The sheet has each step once and in order too, with its
-   cut, part, tool, position and time. A step has as many instructions as it needs, and a change of
-   tool names the right one. **That's for one full load,** and not for a short load or the start of
-   a later one. A part is called loose exactly at the last cut, in its clamping, that removes a
-   surface which holds it (`step_rows`). The sheet lists the tools that are used, by number and
-   name, with each one's times in the spindle (`tool_rows`).
+   (`lines`, `groups_go_by_their_level`). Each load of a batch has just one of the sheet's sequences,
+   for just the places that it fills (`loads.by_size`). That has the Plan's steps for those places,
+   once and in order, with their number, cut, part, tool, position and time in cut. **A step names
+   its tool, its position and its clamping, except for any that the step above had too, and a step
+   that clamps names all three** and begins by having the table at A0°. A step has as many
+   instructions as it needs. A part is called loose exactly at the last cut, in its clamping, that
+   removes a surface which holds it (`step_rows`). The sheet lists the tools that are used, by number
+   and name, with each one's times in the spindle in a full load (`tool_rows`).
 10. Deleting a cut leaves the others in the order that they had to follow, and makes up no wait. A
     wait is dropped only inside a circle, as "Where the brief was silent" says (`without_cut`).
     Saving or moving a cut edits no other, and a drop in the outline leaves each cut's written waits
@@ -171,8 +181,9 @@ These are only tested:
 - That a job with nothing ticked runs as it did before there were ticks: five jobs are compared, in
   every nesting and with the switch on and off, with what they gave then.
 - A group's time, a saving as a percentage, and how a time is written and read.
-- On the sheet: when a step starts, each tool's cuts and time, the surfaces that a step removes, and
-  the words for clamping and rotating. A test follows those instructions on generated jobs.
+- On the sheet: when a step starts, each tool's cuts and time, the surfaces that a step removes, its
+  flag, the parts that it says to clamp, and the headings. A test follows the instructions through
+  every load of generated batches, in either way, knowing nothing of the machine at each new cycle.
 - The order in which each way runs a batch's cycles, that its total is when its last step ends, the
   list of cycles, a replacement's cycle and tool, and which of two equally quick batches is offered.
   On generated jobs, those and all of a batch's figures are compared with a slow model

@@ -25,6 +25,36 @@ spec fn load_of(job: Job, part: Int) -> Int { (part - 1) / job.parts + 1 }
 
 spec fn place_of(job: Job, part: Int) -> Int { (part - 1) % job.parts + 1 }
 
+// The loads from `first` to `last`, which each have parts in just their lowest `places`.
+pub data Loads { key first: Int, last: Int, places: Int }
+
+// The batch's full loads, if it has any, and then its short one, if it has that.
+pub fn by_size(job: Job) -> List<Loads> {
+  claim every part in 1..=job.batch_size() {
+    result.count(loads => loads.first <= load_of(job, part) <= loads.last) == 1
+  }
+
+  claim every loads in result {
+    1 <= loads.first <= loads.last
+      and loads.places >= 1
+      and every load in loads.first..=loads.last {
+        loads.places == min(job.parts, job.batch_size() - (load - 1) * job.parts)
+      }
+  }
+
+  (full, left_over) = (job.batch_size() / job.parts, job.batch_size() % job.parts)
+  var found = List<Loads>()
+  if full > 0 {
+    found.push(Loads { first: 1, last: full, places: job.parts })
+  }
+
+  if left_over > 0 {
+    found.push(Loads { first: full + 1, last: full + 1, places: left_over })
+  }
+
+  found
+}
+
 // It's on one of the batch's parts, and is the Plan's step for that part's place.
 spec fn is_from_plan(job: Job, plan: [Step], step: BatchStep) -> Bool {
   1 <= step.part <= job.batch_size()

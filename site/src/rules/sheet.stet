@@ -2,6 +2,7 @@
 import fields
 import ./charges { changes_tool, is_needed }
 import ./job { Id, Job, Tool }
+import ./loads { Loads }
 import ./order { Step }
 import ./timing { Schedule }
 import ./wording
@@ -9,8 +10,8 @@ import ./wording
 pub data ToolRow { id: Id, label: Text, cuts: Int, loads: Int, seconds: Int }
 
 pub data StepRow {
-  number: Int,
-  start: Int,  // When the first of its changes begins.
+  number: Int,  // Its number in a full load.
+  start: Int,   // When the first of its changes begins.
   changes: List<Text>,
   cut: Text,
   removes: Text,
@@ -68,27 +69,42 @@ fn tool_row(tool: Tool, steps: [Step]) -> ToolRow {
   row
 }
 
-pub fn step_rows(job: Job, schedule: Schedule) -> List<StepRow> {
-  claim result.size == schedule.steps.size
+// The sequence that these loads follow, with the part numbers of the first of them. It's the Plan's
+// steps for the places that they fill, timed and instructed as if there were no others.
+pub fn step_rows(job: Job, plan: [Step], loads: Loads) -> List<StepRow> {
+  spec own = range_list(0, plan.size).filter(at => plan[at].part <= loads.places)
+  spec made = own.map(at => plan[at])
+  claim result.size == own.size
   claim every at, row in result {
-    row.number == at + 1
-      and shows(job, row, schedule.steps[at])
-      and tells_changes(job, schedule.steps, at, row.changes)
+    row.number == own[at] + 1
+      and row.part == (loads.first - 1) * job.parts + made[at].part
+      and shows(job, row, made[at])
+      and tells_changes(job, made, at, row.changes)
   }
 
-  // No part comes loose without a warning, and no other step has one.
-  claim every at, row in result { row.frees_part == comes_loose(job, schedule.steps, at) }
+  // Whoever follows the sheet is never left to guess a tool, a position or a clamping.
+  claim every at, row in result { leaves_nothing_unsaid(job, made, at, row.changes) }
 
-  List.filled_by(schedule.steps.size, at => {
-    step = schedule.steps[at]
+  // No part comes loose without a warning, and no other step has one.
+  claim every at, row in result { row.frees_part == comes_loose(job, made, at) }
+
+  all = List.filled_by(plan.size, at => at)
+  prove all == range_list(0, plan.size)
+  in_plan = all.filter(at => plan[at].part <= loads.places)
+  steps = in_plan.map(at => plan[at])
+  prove in_plan == own and steps == made
+  schedule = timing.schedule(job, steps)
+  parts_before = (loads.first - 1) * job.parts
+  List.filled_by(steps.size, at => {
+    step = steps[at]
     StepRow {
-      number: at + 1,
+      number: in_plan[at] + 1,
       start: schedule.spells_of(at)[0].start,
-      changes: changes_before(job, schedule, at),
+      changes: changes_before(job, steps, at, parts_before),
       cut: step.cut.name,
       removes: job.surface_names(step.cut.removes),
-      frees_part: frees_part(job, schedule.steps, at),
-      part: step.part,
+      frees_part: frees_part(job, steps, at),
+      part: parts_before + step.part,
       tool: "T{job.tool(step.cut.tool).number}",
       position: step.cut.position.label,
       seconds: step.cut.seconds,
@@ -127,47 +143,82 @@ spec fn comes_loose(job: Job, steps: [Step], at: Int) -> Bool {
   }
 }
 
-// A move between parts isn't spelled out, since the part's number shows it.
-fn changes_before(job: Job, schedule: Schedule, at: Size) -> List<Text> {
-  require at < schedule.steps.size
-  claim tells_changes(job, schedule.steps, at, result)
+// A step that clamps takes nothing for granted, since any other load may have run just before it. A
+// move between parts isn't spelled out, since the part's number shows it.
+fn changes_before(job: Job, steps: [Step], at: Size, parts_before: Int) -> List<Text> {
+  require at < steps.size
+  claim tells_changes(job, steps, at, result) and leaves_nothing_unsaid(job, steps, at, result)
 
-  steps = schedule.steps
-  cut = steps[at].cut
+  cut = steps[at].cut.value
+  clamps = timing.begins_clamping(steps, at)
   var told = List<Text>()
-  if timing.begins_clamping(steps, at) {
-    // This turn isn't charged, but it has to be made.
+  if clamps {
+    loaded = timing.parts_loaded(steps, at).map(place => parts_before + place)
     told.push("Have the table at A0°")
-    told.push(wording.clamp(job, cut.value, timing.parts_loaded(steps, at)))
+    told.push(wording.clamp(job, cut, loaded))
   }
 
   if at > 0 and steps[at - 1].cut.tool != cut.tool {
-    told.push(wording.change_tool(job, cut.value))
+    told.push(wording.change_tool(job, cut))
+  } else if clamps {
+    told.push("Have {job.tool(cut.tool).label()} in the spindle")
   }
 
-  if timing.position_before(steps, at) != cut.position { told.push(wording.rotate(cut.value)) }
+  if timing.position_before(steps, at) != cut.position { told.push(wording.rotate(cut)) }
   told
 }
 
-// There's an instruction for each change that the step needs, and one for a tool names that tool.
-// Clamping takes two, of which the first turns the table back.
+// There's an instruction for each change that the step needs, and one for a tool names that tool. A
+// step that clamps also turns the table back first, and names its tool even if that doesn't change.
 spec fn tells_changes(job: Job, steps: [Step], at: Int, told: [Text]) -> Bool {
+  clamps = is_needed(steps, at, :clamping)
   told.size
-      == 2 * Int(is_needed(steps, at, :clamping))
-        + Int(changes_tool(steps, at))
+      == 2 * Int(clamps)
+        + Int(clamps or changes_tool(steps, at))
         + Int(is_needed(steps, at, :rotation))
-    and (if is_needed(steps, at, :clamping) { told[0] == "Have the table at A0°" })
-    and if changes_tool(steps, at) {
+    and (if clamps { told[0] == "Have the table at A0°" })
+    and if clamps or changes_tool(steps, at) {
       any tool in job.tools {
         tool.id == steps[at].cut.tool
-          and told.any(words => words == "Change to T{tool.number} {tool.name}")
+          and if changes_tool(steps, at) {
+            told.any(words => words == "Change to T{tool.number} {tool.name}")
+          } else {
+            told.any(words => words == "Have T{tool.number} {tool.name} in the spindle")
+          }
       }
     }
 }
 
+// The step says its tool, its position and its clamping, except for any that the step above had
+// too. Nothing is carried over a change of clamping, which is where a batch may turn to another
+// load.
+spec fn leaves_nothing_unsaid(job: Job, steps: [Step], at: Int, told: [Text]) -> Bool {
+  require 0 <= at < steps.size
+
+  cut = steps[at].cut
+  goes_on = at > 0 and steps[at - 1].cut.clamping == cut.clamping
+  says_tool = any tool in job.tools {
+    tool.id == cut.tool
+      and told.any(
+        words => words == "Change to T{tool.number} {tool.name}"
+          or words == "Have T{tool.number} {tool.name} in the spindle"
+      )
+  }
+
+  says_position = told.last() == "Rotate to {cut.position.label}"
+    or (cut.position == :a0 and told.first() == "Have the table at A0°")
+  says_clamping = any clamping in job.clampings {
+    clamping.id == cut.clamping
+      and told.any(words => words.starts_with("Clamp ") and words.ends_with(" for {clamping.name}"))
+  }
+
+  (goes_on or says_clamping)
+    and (says_tool or (goes_on and steps[at - 1].cut.tool == cut.tool))
+    and (says_position or (goes_on and steps[at - 1].cut.position == cut.position))
+}
+
 spec fn shows(job: Job, row: StepRow, step: Step) -> Bool {
   row.cut == step.cut.name
-    and row.part == step.part
     and row.position == step.cut.position.label
     and row.seconds == step.cut.seconds
     and any tool in job.tools { tool.id == step.cut.tool and row.tool == "T{tool.number}" }

@@ -1,7 +1,10 @@
 import ./batch
 import ./loads { Way }
+import ./regroup { regroup }
 import ./savings
 import ./sketches { BatchSketch, Choice, Sketch, batch_job, grouping_of, job_of }
+
+fn full_load(job: Job) -> Loads { Loads { first: 1, last: 1, places: job.parts } }
 
 // A machine that does just what the sheet says. Nothing is known of it until it has been told.
 data Mill { tool: Text = "", position: Text = "", clamping: Text = "", parts: List<Text> = [] }
@@ -29,16 +32,21 @@ test "following the sheet sets up every cut of any load, whatever the machine di
   way: Way,
 ) {
   job = batch_job(sketch)
-  plan = savings.schedule_of(job, grouping_of(choice, keeps_order))
-  rows = step_rows(job, plan)
-  steps = loads.unroll(job, plan.steps, way)
+  plan = regroup(job, grouping_of(choice, keeps_order))
+  steps = loads.unroll(job, plan, way)
+  printed = loads.by_size(job).map(alike => (alike, step_rows(job, plan, alike)))
+  var rows_done = Map<Int, Int>()
   var mill = Mill {}
   for at, step in steps {
-    row = rows[step.in_plan]
-    parts_before = (step.load - 1) * job.parts
+    (alike, rows) = printed.first_where(((one, _)) => one.first <= step.load <= one.last)
+      else panic("no sequence is for this load")
+    row = rows[rows_done.get_or_insert(step.load, 0)]
+    rows_done[step.load] += 1
+    parts_before = (step.load - alike.first) * job.parts
     if batch.begins_cycle(steps, at) { mill = Mill {} }
     for words in row.changes { mill.obey(words) }
 
+    expect row.number == step.in_plan + 1
     expect row.cut == step.cut.name and row.part + parts_before == step.part
     expect mill.tool == job.tool(step.cut.tool).label()
     expect mill.position == step.cut.position.label
@@ -47,23 +55,43 @@ test "following the sheet sets up every cut of any load, whatever the machine di
       expect mill.parts == batch.parts_loaded(job, steps, at).map(part => "{part - parts_before}")
     }
   }
+
+  for (alike, rows) in printed {
+    for load in alike.first..=alike.last { expect rows_done.get_or_insert(load, 0) == rows.size }
+  }
 }
 
 test "no instruction to clamp, change or rotate is needless" (
-  sketch: Sketch,
+  sketch: BatchSketch,
   choice: Choice,
   keeps_order: Bool,
 ) {
-  job = job_of(sketch)
-  var mill = Mill {}
-  for row in step_rows(job, savings.schedule_of(job, grouping_of(choice, keeps_order))) {
-    for words in row.changes {
+  job = batch_job(sketch)
+  plan = regroup(job, grouping_of(choice, keeps_order))
+  for alike in [full_load(job)] + loads.by_size(job) {
+    var mill = Mill {}
+    for words in step_rows(job, plan, alike).flat_map(row => row.changes) {
       before = copy mill
       mill.obey(words)
       if words.starts_with("Clamp") { expect mill.clamping != before.clamping }
       if words.starts_with("Change") { expect before.tool != "" and mill.tool != before.tool }
       if words.starts_with("Rotate") { expect mill.position != before.position }
     }
+  }
+}
+
+test "each sequence is timed as a batch of just one such load would be, without wear" (
+  sketch: BatchSketch,
+  choice: Choice,
+  keeps_order: Bool,
+) {
+  job = batch_job(sketch)
+  plan = regroup(job, grouping_of(choice, keeps_order))
+  for alike in loads.by_size(job) {
+    alone = batch.run(Job { ..job_of(sketch.job), quantity: alike.places }, plan, :load_by_load)
+      else panic("no tool wears")
+    expect step_rows(job, plan, alike).map(row => row.start)
+      == List.filled_by(alone.steps.size, at => alone.start_of(at))
   }
 }
 
@@ -78,7 +106,8 @@ test "a row starts when the one above it ends, and the tools share out all the c
     if spell.activity == :cutting { ends.push(spell.end()) }
   }
 
-  expect step_rows(job, schedule).map(row => row.start) + [schedule.total()] == ends
+  expect step_rows(job, schedule.steps, full_load(job)).map(row => row.start) + [schedule.total()]
+    == ends
 
   tools = tool_rows(job, schedule)
   expect tools.sum(row => row.cuts) == job.parts * job.cuts.size
@@ -92,7 +121,7 @@ test "a row starts when the one above it ends, and the tools share out all the c
 
 test "a part with two tabs is called loose once, at the later of them" {
   job = sketches.two_tab_bracket()
-  rows = step_rows(job, savings.schedule_of(job, grouping_of(each(0..24))))
+  rows = step_rows(job, regroup(job, grouping_of(each(0..24))), full_load(job))
   for part in 1..=4 {
     tabs = rows.filter(row => row.part == part and row.cut.ends_with(" tab"))
     expect tabs.map(row => row.frees_part) == [false, true]

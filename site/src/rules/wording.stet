@@ -4,6 +4,7 @@ import ./circles { Wait }
 import ./durations { clock }
 import ./faces { Position, Seating }
 import ./job { Clamping, Cut, Job }
+import ./loads { Loads }
 import ./order { Step }
 import ./problems { Problem }
 import ./timing { Spell }
@@ -33,6 +34,22 @@ pub fn rotate(cut: Cut) -> Text { "Rotate to {cut.position.label}" }
 fn parts(numbers: [Int]) -> Text {
   noun = if numbers.size == 1 { "part" } else { "parts" }
   "{noun} {numbers.map(number => "{number}").join(", ")}"
+}
+
+// Such as "full loads 1 and 2: parts 1 to 8".
+pub fn loads_and_parts(job: Job, loads: Loads) -> Text {
+  size = if loads.places == job.parts { "full" } else { "short" }
+  first_part = (loads.first - 1) * job.parts + 1
+  last_part = (loads.last - 1) * job.parts + loads.places
+  "{size} {span("load", loads.first, loads.last)}: {span("part", first_part, last_part)}"
+}
+
+fn span(noun: Str, first: Int, last: Int) -> Text {
+  match last - first {
+    0 => "{noun} {first}"
+    1 => "{noun}s {first} and {last}"
+    else => "{noun}s {first} to {last}"
+  }
 }
 
 pub table headline(problem: Problem) -> Str {

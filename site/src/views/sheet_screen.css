@@ -9,7 +9,7 @@ dt { color: #555e6b; font-size: 10px; letter-spacing: 0.06em; text-transform: up
 dd { min-height: 1.5em; margin: 0; font-size: 15px; font-weight: 650; overflow-wrap: anywhere; }
 .title dd { font-size: 20px; line-height: 1.2; }
 .title-block.batch-block { grid-template-columns: repeat(3, minmax(0, 1fr)); border-top: 0; }
-.one-load { margin-top: 4px; color: #555e6b; }
+.scope { margin-top: 4px; color: #555e6b; break-after: avoid; }
 
 .warnings { margin-top: 14px; padding: 8px 12px; border: 2px solid var(--loss); }
 .warnings strong, .flag { color: var(--loss); }

@@ -3,6 +3,7 @@ import extra/data_table
 import ../rules/clamping_order { is_after }
 import ../rules/durations { clock }
 import ../rules/job { Clamping }
+import ../rules/loads { Loads }
 import ../rules/nesting
 import ../rules/sheet { StepRow }
 import ../rules/wording
@@ -28,8 +29,7 @@ pub view SheetScreen() {
       </div>
       <div><h3>"Tools"</h3><ToolTable/></div>
     </div>
-    <h3>"Sequence"</h3>
-    <StepTable/>
+    for alike in loads.by_size(plan.job) { <Sequence alike={alike}/> }
     if production.is_on_sheet and production.chosen is some(chosen) {
       <h3>"Tools to draw for the batch"</h3>
       <DrawTable batch={chosen}/>
@@ -69,8 +69,10 @@ view BatchBlock() {
       </dd>
     </div>
   </dl>
-  <p class="one-load">
-    "The run time, the tools' figures and the sequence are for one full load, without wear."
+  <p class="scope">
+    "The parts, run time, tool changes, rotations and the Tools table are for one full load, without wear. "
+    if plan.job.batch_size() < plan.job.parts { "This batch has no full load. " }
+    "The batch total, the tools to draw, the cycles and the worn tools are for the whole batch."
   </p>
 }
 
@@ -137,8 +139,22 @@ view ToolTable() {
   </data_table.Table>
 }
 
-view StepTable() {
-  live rows = sheet.step_rows(plan.job, plan.schedule)
+view Sequence(alike: Loads) {
+  <h3 class="sequence">"Sequence for {wording.loads_and_parts(plan.job, alike)}"</h3>
+  if alike.places < plan.job.parts {
+    <p class="scope">
+      "It skips the steps of its empty places, and the rest keep their numbers. It's timed from 0:00, without wear."
+    </p>
+  } else if alike.last > alike.first {
+    <p class="scope">
+      "Its part numbers are load 1's, and go up by {plan.job.parts} with each load. Each load is timed from 0:00, without wear."
+    </p>
+  }
+  <StepTable alike={alike}/>
+}
+
+view StepTable(alike: Loads) {
+  live rows = sheet.step_rows(plan.job, plan.schedule.steps, alike)
   live columns = [
     fixed_column("number", "Step"),
     fixed_column("start", "From"),

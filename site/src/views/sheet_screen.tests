@@ -135,6 +135,37 @@ test "with no full load, the short one's is the only sequence" {
   expect rows[38][..2] == ["50", "31:35"] and rows[38][3].contains("Part 3 is now loose")
 }
 
+test "each sequence says which loads and parts it's for, and so do the figures" {
+  set_time_limit(120s)
+  tab = open_sheet(examples.hinge_bracket())
+  expect tab.texts(css(".sequence")) == ["Sequence for full load 1: parts 1 to 4"]
+  cases: List<(Int, List<Text>)> = [
+    (1, ["short load 1: part 1"]),
+    (3, ["short load 1: parts 1 to 3"]),
+    (5, ["full load 1: parts 1 to 4", "short load 2: part 5"]),
+    (8, ["full loads 1 and 2: parts 1 to 8"]),
+    (10, ["full loads 1 and 2: parts 1 to 8", "short load 3: parts 9 and 10"]),
+    (15, ["full loads 1 to 3: parts 1 to 12", "short load 4: parts 13 to 15"]),
+  ]
+  for (quantity, headings) in cases {
+    pages.store_job(tab, brackets(quantity))
+    expect tab.texts(css(".sequence")) == headings.map(words => "Sequence for {words}")
+    notes = tab.texts(css(".scope")).join(" ")
+    expect notes.contains("the Tools table are for one full load, without wear.")
+    expect notes.contains("This batch has no full load.") == (quantity < 4)
+    expect notes.contains("go up by 4 with each load") == (quantity >= 8)
+    expect notes.contains("skips the steps of its empty places") == (quantity != 8)
+  }
+}
+
+test "a short load's steps have their own flags" {
+  tab = open_sheet(Job { ..examples.faulty_clip(), quantity: 4 })
+  short = rows_of(tab)[15..]
+  expect short.map(row => row[4]) == ["4", "4", "4", "4", "4"]
+  expect short.filter(row => row[3].contains("⚠")).map(row => row[3])
+    == ["Drill the rivet holes ⚠ Unreachable face", "Deburr the edges ⚠ Clamping surface gone"]
+}
+
 test "the sheet says to lift off a part that has been cut free, before the table turns" {
   clip = examples.faulty_clip()
   cuts: List<Cut> = [clip.cut(1), clip.cut(2), clip.cut(4)]
