@@ -66,6 +66,62 @@ test "a half-filled form says what's missing, and Cancel changes nothing" {
   expect tab.count(css("dialog")) == 0 and tab.is_disabled("Undo")
 }
 
+fn begin_deburring(typed_wait: Str) -> BrowserTab {
+  tab = open_job(examples.hinge_bracket())
+  tab.click("Add a cut")
+  tab.type("Name", "Deburr the bore")
+  tab.type(css("select[aria-label=Clamping]"), "Op 10, on the stock")
+  tab.type(css("select[aria-label=Tool]"), "T2 Ø12 rougher")
+  tab.type("Table position", "A90°")
+  tab.type("Face of the part", "Front")
+  tab.type("Must come after", typed_wait)
+  tab
+}
+
+test "a wait that's typed but not picked stops the save, until it's picked" {
+  set_time_limit(120s)
+  (typed, key) = each(
+    ("Ream the hinge bore", ""),
+    ("Ream the hinge bore", "tab"),
+    ("Reem the hinge bore", "enter"),
+  )
+  tab = begin_deburring(typed)
+  expect tab.count(css(".field-error")) == 0
+  if not key.is_empty() { tab.press(key) }
+  if key != "enter" { tab.click("Save") }
+  expect tab.texts(css(".predecessors .field-error"))
+    == ["Pick it from the list, or clear what you typed."]
+  expect tab.value("Must come after") == typed and tab.value("Name") == "Deburr the bore"
+  expect saved_job(tab).cuts.size == 13
+
+  tab.type("Must come after", "Ream")
+  tab.click(role(:option, "Ream the hinge bore"))
+  expect tab.count(css(".field-error")) == 0
+  tab.click("Save")
+  expect saved_job(tab).cut(14).after == [9]
+  tab.click(role(:tab, "Setup sheet"))
+  expect tab.texts(css(".steps td:nth-child(4)"))[32..40]
+    == List.filled(4, Text("Ream the hinge bore")) + List.filled(4, Text("Deburr the bore"))
+}
+
+test "clearing what was typed, or leaving only spaces, saves the cut with no wait" {
+  set_time_limit(120s)
+  tab = begin_deburring("Ream the hinge bore")
+  tab.click("Save")
+  tab.type("Must come after", each("", "   "))
+  tab.press("tab")
+  tab.click("Save")
+  expect tab.count(css("dialog")) == 0 and saved_job(tab).cut(14).after == []
+}
+
+test "a cut can be deleted while a wait is half typed" {
+  tab = open_job(clip)
+  press_row_button(tab, "Cut the tabs", "Edit Cut the tabs")
+  tab.type("Must come after", "Mill the s")
+  tab.click("Delete")
+  expect saved_job(tab).cuts.map(cut => cut.id) == [1, 2, 3, 5]
+}
+
 test "a cut that's added under a group begins in it" {
   tab = open_job(clip)
   press_row_button(tab, "T2 Ø4.9 drill", "Add a cut under T2 Ø4.9 drill")

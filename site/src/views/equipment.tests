@@ -110,6 +110,18 @@ test "a new clamping can be made to come after another than the last" {
   expect saved_job(tab).clamping(3).after == [1]
 }
 
+test "a clamping isn't saved with a wait that's typed but not picked" {
+  tab = open_bracket()
+  tab.click("Edit Op 20, on tabs")
+  tab.click("Remove: Op 10, on the stock")
+  tab.type("Must come after", "Op 10, on the stock")
+  tab.click("Save")
+  expect tab.texts(css(".predecessors .field-error"))
+    == ["Pick it from the list, or clear what you typed."]
+  tab.click("Cancel")
+  expect saved_job(tab) == examples.hinge_bracket() and tab.is_disabled("Undo")
+}
+
 test "once an empty Op 20 is deleted, Op 30 comes after Op 10" {
   tab = open_job(sketches.three_ops())
   tab.click(role(:tab, "Job"))
