@@ -1,0 +1,76 @@
+// What every form owes: saving it keeps all that was entered, or says why not.
+import test_tabs { BrowserTab, css, role }
+import ../rules/examples
+import ../rules/job { Job }
+import ./pages { open_job, saved_job }
+
+with test_tabs
+
+const bracket = examples.hinge_bracket()
+
+// Each list on the Job screen has one entry.
+const small_job = Job { ..examples.blank(), cuts: bracket.cuts[..1] }
+
+const typed_fields: List<(Text, List<Text>)> = [
+  ("Cuts", ["Name", "Time for one part", "Must come after"]),
+  ("Clampings", ["Name", "Changeover", "Loading", "Must come after"]),
+  ("Tools", ["Name", "Tool number", "Life"]),
+  ("Clamping surfaces", ["Name"]),
+]
+
+fn is_open(tab: BrowserTab) -> Bool { tab.count(css("dialog")) == 1 }
+
+test "whatever is typed in any field of any form is saved, or is refused by that field" {
+  set_time_limit(120s)
+  (list, labels) = each(typed_fields)
+  tab = open_job(small_job)
+  tab.click(role(:tab, "Job"))
+  edit_button = css("[aria-label='{list}'] button[aria-label^=Edit]")
+  for label in labels {
+    for typed in ["7:07", "Op 1O"] {
+      before = saved_job(tab)
+      tab.click(edit_button)
+      expect tab.count(css("dialog input:not([type=checkbox])")) == labels.size
+      tab.type(label, typed)
+      tab.click("Save")
+      if is_open(tab) {
+        expect tab.has_text(css("dialog :has(> .field-error)"), label) and saved_job(tab) == before
+      } else {
+        tab.click(edit_button)
+      }
+
+      expect tab.value(label) == typed
+      tab.click("Cancel")
+    }
+  }
+}
+
+test "whatever is done under “Must come after”, what it then shows is saved or refused" {
+  set_time_limit(120s)
+  typed = each("Drill", "Drill the hinge bore", "x", "  ")
+  tab = open_job(Job { ..bracket, parts: 1 })
+  tab.click(role(:tab, "Job"))
+  for next in ["tab", "escape", "backspace", "down", "pick", "remove a wait"] {
+    before = saved_job(tab)
+    tab.click("Edit Finish the base")
+    tab.type("Must come after", typed)
+    match next {
+      "pick" => if typed != "x" { tab.click(role(:option, "Drill the hinge bore")) }
+      "remove a wait" => tab.click("Remove: Face off the stock")
+      else => tab.press(next)
+    }
+
+    left = tab.value("Must come after")
+    shown = bracket.cuts.filter(cut => tab.count(role(:button, "Remove: {cut.name}")) == 1)
+    tab.click("Name")
+    tab.click("Save")
+    expect is_open(tab) == not left.is_blank()
+    if is_open(tab) {
+      expect tab.value("Must come after") == left and saved_job(tab) == before
+      tab.click("Cancel")
+    } else {
+      expect saved_job(tab).cut(11).after.sorted() == shown.map(cut => cut.id)
+      if saved_job(tab) != before { tab.click("Undo") }
+    }
+  }
+}
