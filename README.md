@@ -47,6 +47,12 @@ blank job, and an example with two mistakes to find.
   if the batch has none. A note under them says so. "Do not run this sequence" lists the Plan's
   problems, whatever the quantity.
 
+## The forms
+
+- Saving a form keeps all that was entered in it, or says why not. So neither a cut nor a clamping is
+  saved while "Must come after" holds anything but spaces that hasn't been picked from its list, even
+  an exact name.
+
 ## Running a cut last
 
 - On each part, a cut that's ticked **Run last** is held back until the unticked cuts of its own
@@ -191,7 +197,8 @@ These are only tested:
   examples.
 - Where a moved cut lands, and that a drop leaves the other cuts' tools and clampings alone.
 - Which wait of a circle gives way, and the words for a problem, a circle or a deletion.
-- That the forms pass on what was typed, and files and Undo. A test changes each name in a file.
+- That the forms pass on what was typed or refuse it, which is tried in every typed field. Files and
+  Undo: a test changes each name in a file.
 
 The generated jobs have up to 8 cuts and 12 parts, with four clampings, four tools and three
 surfaces, and any waits between cuts or clampings, ticks, grips, faces and times. Their batches have

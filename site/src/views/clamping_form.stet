@@ -17,13 +17,14 @@ pub view ClampingForm(original: Clamping) {
   var name: Text = if @is_new { "" } else { original.name }
   var changeover_text = durations.clock(original.changeover)
   var loading_text = durations.clock(original.loading)
+  var typed_wait = ""
   var was_tried = false
 
   fn save() {
     @was_tried = true
     changeover = durations.read_clock(@changeover_text) else return
     loading = durations.read_clock(@loading_text) else return
-    if @name.is_blank() { return }
+    if @name.is_blank() or not @typed_wait.is_blank() { return }
     editor.save(editing.with_clamping(plan.job, Clamping {
       ..@draft,
       name: @name.trim(),
@@ -64,6 +65,8 @@ pub view ClampingForm(original: Clamping) {
       noun="clamping"
       chosen={@draft.after.map(id => option_of(plan.job.clamping(id)))}
       offered={clamping_order.possible_predecessors(plan.job.clampings, original.id).map(option_of)}
+      typed={edit @typed_wait}
+      was_tried={@was_tried}
       on.change={@draft.after = value}
     />
     <SeatingFields seating={edit @draft.seating}/>

@@ -15,12 +15,13 @@ pub view CutForm(original: Cut) {
   var draft = original
   var name: Text = if @is_new { "" } else { original.name }
   var time = durations.clock(original.seconds)
+  var typed_wait = ""
   var was_tried = false
 
   fn save() {
     @was_tried = true
     seconds = durations.read_clock(@time) else return
-    if @name.is_blank() { return }
+    if @name.is_blank() or not @typed_wait.is_blank() { return }
     editor.save(editing.with_cut(plan.job, Cut { ..@draft, name: @name.trim(), seconds }))
   }
 
@@ -45,6 +46,8 @@ pub view CutForm(original: Cut) {
       noun="cut"
       chosen={@draft.after.map(id => option_of(plan.job.cut(id)))}
       offered={editing.possible_predecessors(plan.job, original.id).map(option_of)}
+      typed={edit @typed_wait}
+      was_tried={@was_tried}
       on.change={@draft.after = value}
     />
     <label>

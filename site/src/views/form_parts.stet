@@ -98,9 +98,17 @@ pub view FaceField(label: Str, face: Face, choices: [Face], on.choose: Face) {
   </label>
 }
 
-// Each option's value is the id of a cut, or of a clamping.
-pub view Predecessors(noun: Str, chosen: [Option], offered: [Option], on.change: List<Id>) {
-  var search = ""
+// Each option's value is the id of a cut, or of a clamping. `typed` is what's in the field and hasn't
+// been picked. Saving would drop it, so a form mustn't save unless it's blank.
+pub view Predecessors(
+  noun: Str,
+  chosen: [Option],
+  offered: [Option],
+  edit typed: Text,
+  was_tried: Bool,
+  on.change: List<Id>,
+) {
+  live is_wrong = was_tried and not @typed.is_blank()
 
   <div class="predecessors">
     <label for="after">"Must come after"</label>
@@ -109,10 +117,14 @@ pub view Predecessors(noun: Str, chosen: [Option], offered: [Option], on.change:
       placeholder="Choose a {noun}"
       no_options="No other {noun} can come first."
       chosen={chosen}
-      options={offered.filter(option => text_search.contains(option.label, @search))}
-      on.search={@search = value}
+      options={offered.filter(option => text_search.contains(option.label, @typed))}
+      aria-invalid={@is_wrong}
+      on.search={@typed = value}
       on.change={on.change(value.filter_map(option => option.value.to_int()))}
     />
+    if @is_wrong {
+      <small class="field-error" role="alert">"Pick it from the list, or clear what you typed."</small>
+    }
   </div>
 }
 

@@ -50,14 +50,17 @@ test "whatever is done under “Must come after”, what it then shows is saved 
   typed = each("Drill", "Drill the hinge bore", "x", "  ")
   tab = open_job(Job { ..bracket, parts: 1 })
   tab.click(role(:tab, "Job"))
-  for next in ["tab", "escape", "backspace", "down", "pick", "remove a wait"] {
+  for next in [
+    "tab", "escape", "escape down", "backspace", "down", "come back", "pick", "remove a wait",
+  ] {
     before = saved_job(tab)
     tab.click("Edit Finish the base")
     tab.type("Must come after", typed)
     match next {
-      "pick" => if typed != "x" { tab.click(role(:option, "Drill the hinge bore")) }
+      "come back" => for target in ["Name", "Must come after"] { tab.click(target) }
+      "pick" => if typed.starts_with("Drill") { tab.click(role(:option, "Drill the hinge bore")) }
       "remove a wait" => tab.click("Remove: Face off the stock")
-      else => tab.press(next)
+      else => for key in next.words() { tab.press(key) }
     }
 
     left = tab.value("Must come after")
