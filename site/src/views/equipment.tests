@@ -85,6 +85,32 @@ test "a new clamping can stand the part on its end, and hold it by a new surface
   }
 }
 
+test "looking at other seatings and coming back keeps a covered face, and its flag" {
+  set_time_limit(120s)
+  tab = open_bracket()
+  tab.click("Edit Op 10, on the stock")
+  tab.click(role(:checkbox, "Back"))
+  tab.click("Save")
+  tab.click("Edit Op 10, on the stock")
+  for face in ["Front", "Back", "Top"] { tab.type("Facing up", face) }
+  tab.click("Save")
+  expect saved_job(tab).clamping(1).seating
+    == Seating { up: :top, forward: :front, covered: [:bottom, :back] }
+  tab.click(role(:tab, "Plan"))
+  expect tab.has_text(css(".problems"), "“Rough the back” is on the back, which the fixture covers")
+}
+
+test "turning the part over by way of its front is the same as turning it over at once" {
+  set_time_limit(120s)
+  tab = open_bracket()
+  tab.click("Edit Op 10, on the stock")
+  tab.click(role(:checkbox, "Back"))
+  for face in each("Front Bottom", "Bottom").words() { tab.type("Facing up", face) }
+  tab.click("Save")
+  expect saved_job(tab).clamping(1).seating
+    == Seating { up: :bottom, forward: :front, covered: [:top, :back] }
+}
+
 test "a clamping's form offers no clamping that waits for it, however indirectly" {
   tab = open_job(sketches.three_ops())
   tab.click(role(:tab, "Job"))
