@@ -52,6 +52,9 @@ blank job, and an example with two mistakes to find.
 - Saving a form keeps all that was entered in it, or says why not. So neither a cut nor a clamping is
   saved while "Must come after" holds anything but spaces that hasn't been picked from its list, even
   an exact name.
+- Choosing another face under "Facing up" turns the part. If its seat was covered, its new seat is,
+  and the new upper face is uncovered. Only the last face of a run of choices counts, and coming back
+  restores the boxes and "Facing you". Changing either of those by hand starts a new run.
 
 ## Running a cut last
 
@@ -197,6 +200,7 @@ These are only tested:
   examples.
 - Where a moved cut lands, and that a drop leaves the other cuts' tools and clampings alone.
 - Which wait of a circle gives way, and the words for a problem, a circle or a deletion.
+- What a run of choices under "Facing up" gives, which is tried on random runs.
 - That the forms pass on what was typed or refuse it, which is tried in every typed field. Files and
   Undo: a test changes each name in a file.
 

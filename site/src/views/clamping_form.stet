@@ -79,20 +79,27 @@ fn option_of(clamping: Clamping) -> Option {
 }
 
 view SeatingFields(edit seating: Seating) {
+  // A turn can uncover faces, so each one starts from here, and not from the turn before.
+  var by_hand = @seating
+
+  fn set_by_hand(changed: Seating) {
+    @by_hand = changed
+    @seating = changed
+  }
+
+  fn turn(up: Face) {
+    @seating = if up == @by_hand.up { @by_hand } else { @by_hand.with_up(up) }
+  }
+
   <div class="seating">
     <SeatedPart seating={@seating}/>
     <div class="fields">
-      <FaceField
-        label="Facing up"
-        face={@seating.up}
-        choices={Face.all}
-        on.choose={@seating = @seating.with_up(value)}
-      />
+      <FaceField label="Facing up" face={@seating.up} choices={Face.all} on.choose={turn(value)}/>
       <FaceField
         label="Facing you"
         face={@seating.forward}
         choices={Face.all.filter(face => faces.are_adjacent(face, @seating.up))}
-        on.choose={@seating = Seating { ..@seating, forward: value }}
+        on.choose={set_by_hand(Seating { ..@seating, forward: value })}
       />
       <small class="reach">"Reaches {wording.reach(@seating)}."</small>
     </div>
@@ -104,10 +111,10 @@ view SeatingFields(edit seating: Seating) {
         <input
           type="checkbox"
           checked={@seating.covered.has(face)}
-          on.change={@seating = Seating {
+          on.change={set_by_hand(Seating {
             ..@seating,
             covered: form_parts.ticked(@seating.covered, face, checked),
-          }}
+          })}
         />
         {face.label}
       </label>
