@@ -103,6 +103,29 @@ test "a long list is in pages, and is back in view when the batch shrinks" {
   expect tab.texts(css(".cycles td:first-child")) == ["1", "2", "3", "4"]
 }
 
+const next_page = "[aria-label='Next page']"
+
+// A selector for something in the panel that has this list.
+fn beside(list: Str, selector: Str) -> Text { "section:has(> .{list}) {selector}" }
+
+test "lists of ten rows a page still have their pages when the batch shrinks" {
+  set_time_limit(120s)
+  tab = open_batch(with_life(brackets(100), 2, 600))
+  for list in ["cycles", "replacements"] { tab.type(css(beside(list, "select")), "10") }
+  enter_quantity(tab, "48")
+  expect tab.count(css(".lists nav")) == 2
+  for list in ["cycles", "cycles", "replacements"] { tab.click(css(beside(list, next_page))) }
+  expect tab.texts(css(".cycles tr:last-child td"))
+    == ["24", "8:30:37", "12", "45 to 48", "Op 20, on tabs"]
+  expect tab.count(css(".replacements tbody tr")) == 5
+  expect tab.texts(css(".replacements tr:last-child td"))
+    == ["23", "T2 Ø12 rougher", "Rough the back", "45", "16"]
+
+  enter_quantity(tab, "8")
+  expect tab.texts(css(".cycles td:first-child")) == ["1", "2", "3", "4"]
+  expect tab.texts(css(".replacements td:nth-child(4)")) == ["3", "7"]
+}
+
 test "a job with no cuts has an empty batch" {
   tab = open_batch(examples.blank())
   expect tab.texts(css("#way-load_by_load dd")) == ["0:00", "–", "0", "0", "0"]
