@@ -126,6 +126,35 @@ test "lists of ten rows a page still have their pages when the batch shrinks" {
   expect tab.texts(css(".replacements td:nth-child(4)")) == ["3", "7"]
 }
 
+// Reads one column of a list, from whichever pages its buttons lead to.
+fn on_all_pages(tab: BrowserTab, list: Str, column: Int) -> List<Text> {
+  (back, next) = (css(beside(list, "[aria-label='Previous page']")), css(beside(list, next_page)))
+  cells = css(".{list} td:nth-child({column})")
+  while tab.count(back) == 1 and not tab.is_disabled(back) { tab.click(back) }
+  var found = tab.texts(cells)
+  while tab.count(next) == 1 and not tab.is_disabled(next) {
+    tab.click(next)
+    found += tab.texts(cells)
+  }
+
+  found
+}
+
+test "every cycle and worn tool can be reached, at any rows per page and after any quantity" {
+  set_time_limit(120s)
+  page_size = each(10, 25, 50, 100)
+
+  // Each part is a cycle, and each but the first needs a fresh tool.
+  tab = open_batch(with_life(Job { ..sketches.five_facings(), parts: 1, quantity: 110 }, 1, 25))
+  for list in ["cycles", "replacements"] { tab.type(css(beside(list, "select")), "{page_size}") }
+  for quantity in [page_size + 2, page_size + 1, page_size, 27, 25, 12, 2] {
+    enter_quantity(tab, "{quantity}")
+    numbers = List.filled_by(quantity, at => "{at + 1}")
+    expect on_all_pages(tab, "cycles", 1) == numbers
+    expect on_all_pages(tab, "replacements", 4) == numbers[1..]
+  }
+}
+
 test "a job with no cuts has an empty batch" {
   tab = open_batch(examples.blank())
   expect tab.texts(css("#way-load_by_load dd")) == ["0:00", "–", "0", "0", "0"]
