@@ -198,6 +198,7 @@ These are only tested:
   On generated jobs, those and all of a batch's figures are compared with a slow model
   (batch_model.tests). When an offer is made, and when the sheet has the batch, are tested on
   examples.
+- That the Batch screen's pages lead to every cycle and replacement, at each page size.
 - Where a moved cut lands, and that a drop leaves the other cuts' tools and clampings alone.
 - Which wait of a circle gives way, and the words for a problem, a circle or a deletion.
 - What a run of choices under "Facing up" gives, which is tried on random runs.
@@ -226,7 +227,8 @@ at run time, at each change and when a job is read.
 - The cuts of one removal aren't kept together. Other work may come between a part's two tabs, and
   the fixture may even go to another clamping and back.
 - The sheet lists every cycle and replacement of a batch, so a very short life makes it very long.
-  With 24,000 rows it takes about 5 seconds to open. The Batch screen has those lists in pages.
+  With 24,000 rows it takes about 5 seconds to open. The Batch screen has those lists in pages, and
+  says which rows are showing whenever that isn't all of them.
 - It knows nothing of tool paths or collisions, and the bracket in the picture is a stand-in.
 
 ## Where the brief was silent

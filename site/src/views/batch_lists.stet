@@ -15,6 +15,11 @@ fn query_for(is_printed: Bool) -> Query? {
   if is_printed { all_rows } else { none }
 }
 
+// A long list keeps its footer even when it all fits, so that its pages can be made shorter again.
+fn has_footer(rows: Size, pages: Size, is_printed: Bool) -> Bool {
+  pages > 1 or (rows > rows_in_a_page and not is_printed)
+}
+
 pub view CycleTable(batch: Batch, is_printed: Bool = false) {
   live rows = batch_rows.cycle_rows(plan.job, batch)
   live columns = [
@@ -35,7 +40,7 @@ pub view CycleTable(batch: Batch, is_printed: Bool = false) {
       if field == "start" { "{clock(row.start)}" } else { "{@table.cell_text(row, field)}" }
     }
   </data_table.Table>
-  if @rows.size > rows_in_a_page and not is_printed {
+  if has_footer(@rows.size, @table.page_count, is_printed) {
     <data_table.Footer table={@table} label="Pages of cycles"/>
   }
 }
@@ -56,7 +61,7 @@ pub view ReplacementTable(batch: Batch, is_printed: Bool = false) {
     cards={false}
     class="replacements"
   />
-  if @rows.size > rows_in_a_page and not is_printed {
+  if has_footer(@rows.size, @table.page_count, is_printed) {
     <data_table.Footer table={@table} label="Pages of worn tools"/>
   }
 }
