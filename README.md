@@ -30,8 +30,8 @@ only been tried in Chromium.
 With **Keep the required order** on, a cut waits its turn, and a group is visited again for the cuts
 that had to wait. With it off, groups run as they're written and whatever that breaks is flagged.
 
-The browser keeps one job, of 1 to 12 parts. Download and Open carry a job as a file. Undo
-goes back through the changes since the page was opened, unless another tab has made one. New has a
+The browser keeps one job, of 1 to 12 parts. Download and Open carry a job as a file. Undo goes back
+through the last 200 changes since the page was opened, unless another tab has made one. New has a
 blank job, and an example with two mistakes to find.
 
 ## Following the sheet
@@ -43,18 +43,18 @@ blank job, and an example with two mistakes to find.
   after that, with just its steps, the full one's step numbers, the batch's part numbers, and the
   instructions and warnings that those steps need. If no load is full, it's the only one.
 - Each sequence is headed with its loads and parts, and is timed from 0:00 without wear.
-- The figures at the top and the Tools table are always those of one full load, as on the Plan, even
-  if the batch has none. A note under them says so. "Do not run this sequence" lists the Plan's
-  problems, whatever the quantity.
+- The parts, run time, tool changes, rotations and Tools table are always those of one full load, as
+  on the Plan, even if the batch has none. A note under them says so. "Do not run this sequence"
+  lists the Plan's problems, whatever the quantity.
 
 ## The forms
 
-- Saving a form keeps all that was entered in it, or says why not. So neither a cut nor a clamping is
-  saved while "Must come after" holds anything but spaces that hasn't been picked from its list, even
-  an exact name.
+- Saving a form keeps all that was entered in it, or says why not. So neither a cut nor a clamping
+  is saved while "Must come after" holds anything but spaces that hasn't been picked from its list,
+  even an exact name.
 - Choosing another face under "Facing up" turns the part. If its seat was covered, its new seat is,
-  and the new upper face is uncovered. Only the last face of a run of choices counts, and coming back
-  restores the boxes and "Facing you". Changing either of those by hand starts a new run.
+  and the new upper face is uncovered. Only the last face of a run of choices counts, and coming
+  back restores the boxes and "Facing you". Changing either of those by hand starts a new run.
 
 ## Running a cut last
 
@@ -132,14 +132,14 @@ and has its own rule, 17.
 8. Given a time to beat, every suggestion is quicker than that. If any of the 24 nestings is, the
    quickest of them is suggested first (`quicker_than`).
 9. The outline has each step once and in order, and a group has only steps that belong in it
-   (`lines`, `groups_go_by_their_level`). Each load of a batch has just one of the sheet's sequences,
-   for just the places that it fills (`loads.by_size`). That has the Plan's steps for those places,
-   once and in order, with their number, cut, part, tool, position and time in cut. **A step names
-   its tool, its position and its clamping, except for any that the step above had too, and a step
-   that clamps names all three** and begins by having the table at A0°. A step has as many
-   instructions as it needs. A part is called loose exactly at the last cut, in its clamping, that
-   removes a surface which holds it (`step_rows`). The sheet lists the tools that are used, by number
-   and name, with each one's times in the spindle in a full load (`tool_rows`).
+   (`lines`, `groups_go_by_their_level`). Each load of a batch has just one of the sheet's
+   sequences, for just the places that it fills (`loads.by_size`). That has the Plan's steps for
+   those places, once and in order, with their number, cut, part, tool, position and time in cut.
+   **A step names its tool, its position and its clamping, except for any that the step above had
+   too, and a step that clamps names all three** and begins by having the table at A0°. A step has
+   as many instructions as it needs. A part is called loose exactly at the last cut, in its
+   clamping, that removes a surface which holds it (`step_rows`). The sheet lists the tools that are
+   used, by number and name, with each one's times in the spindle in a full load (`tool_rows`).
 10. Deleting a cut leaves the others in the order that they had to follow, and makes up no wait. A
     wait is dropped only inside a circle, as "Where the brief was silent" says (`without_cut`).
     Saving or moving a cut edits no other, and a drop in the outline leaves each cut's written waits

@@ -98,8 +98,8 @@ pub view FaceField(label: Str, face: Face, choices: [Face], on.choose: Face) {
   </label>
 }
 
-// Each option's value is the id of a cut, or of a clamping. `typed` is what's in the field and hasn't
-// been picked. Saving would drop it, so a form mustn't save unless it's blank.
+// Each option's value is the id of a cut, or of a clamping. `typed` is what's in the field and
+// hasn't been picked. Saving would drop it, so a form mustn't save unless it's blank.
 pub view Predecessors(
   noun: Str,
   chosen: [Option],
@@ -123,7 +123,9 @@ pub view Predecessors(
       on.change={on.change(value.filter_map(option => option.value.to_int()))}
     />
     if @is_wrong {
-      <small class="field-error" role="alert">"Pick it from the list, or clear what you typed."</small>
+      <small class="field-error" role="alert">
+        "Pick it from the list, or clear what you typed."
+      </small>
     }
   </div>
 }
