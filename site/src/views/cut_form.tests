@@ -104,6 +104,15 @@ test "a wait that's typed but not picked stops the save, until it's picked" {
     == List.filled(4, Text("Ream the hinge bore")) + List.filled(4, Text("Deburr the bore"))
 }
 
+test "Enter picks the wait that's offered, and a second Enter saves it" {
+  set_time_limit(120s)
+  tab = begin_deburring("Ream the hinge bore")
+  tab.press("enter")
+  expect tab.value("Must come after") == "" and saved_job(tab).cuts.size == 13
+  tab.press("enter")
+  expect saved_job(tab).cut(14).after == [9]
+}
+
 test "clearing what was typed, or leaving only spaces, saves the cut with no wait" {
   set_time_limit(120s)
   tab = begin_deburring("Ream the hinge bore")
