@@ -41,7 +41,7 @@ test "the outline has each step once, in order, under the groups that it belongs
 // Drops one line of the clip's outline, and returns each cut's id, tool and position in degrees.
 fn dropped(id: Str, parent: Str, next: Str) -> List<(Int, Int, Int)> {
   clip = examples.faulty_clip()
-  grouping = Grouping { nesting: [:clamping, :tool, :position, :part], keeps_order: false }
+  grouping = Grouping { ..nesting.each_tool_on_all, keeps_order: false }
   steps = regroup(clip, grouping)
   by_id = Map.of(lines(steps, grouping.nesting), line => (line.id, line))
   line = by_id.get(id) else panic("no line has this id")

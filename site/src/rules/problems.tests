@@ -17,7 +17,7 @@ test "the bracket has no problem in any nesting, so long as its order is kept" {
 }
 
 test "to the letter, grouping by tool cuts the tabs before the chamfer" {
-  literal = Grouping { nesting: [:clamping, :tool, :position, :part], keeps_order: false }
+  literal = Grouping { ..nesting.each_tool_on_all, keeps_order: false }
   expect problems_of(bracket, literal) == [:loose(12, 2, 13)]
 }
 

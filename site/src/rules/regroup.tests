@@ -2,7 +2,6 @@ import ./examples
 import ./sketches { Choice, Sketch, grouping_of, job_of, spelled }
 
 const pair = Job { ..examples.hinge_bracket(), parts: 2 }
-const by_tool = Grouping { nesting: [:clamping, :tool, :position, :part] }
 
 test "there are 24 nestings, all different" {
   expect nesting.all_nestings().size == 24
@@ -18,13 +17,14 @@ test "each part can be finished in turn" {
 test "each tool can be used on every part, going back and forth along the fixture" {
   op_10 = "1a 1b 2b 2a 3a 3b 4b 4a 5a 5b 6b 6a 8a 8b 7b 7a 9a 9b"
   op_20 = "10a 10b 12b 12a 11a 13a 11b 13b"
-  expect spelled(regroup(pair, by_tool)) == "{op_10} {op_20}"
+  expect spelled(regroup(pair, nesting.each_tool_on_all)) == "{op_10} {op_20}"
 }
 
 test "to the letter, groups come as they're written, and the tabs go before the chamfer" {
   op_10 = "1a 1b 2a 2b 3a 3b 4a 4b 5a 5b 6a 6b 7a 7b 8a 8b 9a 9b"
   op_20 = "10a 10b 11a 13a 11b 13b 12a 12b"
-  expect spelled(regroup(pair, Grouping { ..by_tool, keeps_order: false })) == "{op_10} {op_20}"
+  expect spelled(regroup(pair, Grouping { ..nesting.each_tool_on_all, keeps_order: false }))
+    == "{op_10} {op_20}"
 }
 
 test "a tool is visited again if one of its cuts has to wait" {
@@ -69,7 +69,7 @@ test "a group can be finished just when pulling it leaves none of it behind" (
   job = job_of(sketch)
   steps = regroup(job, nesting.each_part_in_turn)
   for group in Set.of(steps.map(step => level.group_of(step))) {
-    (_, left) = pull_group(job, by_tool, level, group, steps)
+    (_, left) = pull_group(job, nesting.each_tool_on_all, level, group, steps)
     expect can_finish(job, level, group, steps) == left.all(step => level.group_of(step) != group)
   }
 }

@@ -1,5 +1,5 @@
 import ./examples
-import ./nesting { Grouping }
+import ./nesting
 import ./regroup { regroup }
 import ./sketches { Choice, Sketch, grouping_of, job_of }
 
@@ -35,8 +35,7 @@ test "finishing each bracket in turn takes 58:42" {
 
 test "using each tool on all the brackets takes 40:51" {
   // Each tool's visit to a position moves three times among the parts, and there are 12 visits.
-  planned =
-    schedule(bracket, regroup(bracket, Grouping { nesting: [:clamping, :tool, :position, :part] }))
+  planned = schedule(bracket, regroup(bracket, nesting.each_tool_on_all))
   expect tally(planned) == [(2, 190 + 240), (7, 7 * 14), (6, 35), (36, 36 * 3), (52, 4 * 445)]
   expect planned.total() == 2451
 }

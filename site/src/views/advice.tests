@@ -102,7 +102,7 @@ test "a grouping that keeps the order is offered even if it's slower" {
   bracket = examples.hinge_bracket()
   cuts = [bracket.cut(1), bracket.cut(2), Cut { ..bracket.cut(1), id: 3, after: [2] }]
   tab = open_job(Job { ..bracket, parts: 1, cuts }, grouping: Grouping {
-    ..pages.by_tool,
+    ..nesting.each_tool_on_all,
     keeps_order: false,
   })
 
@@ -124,7 +124,7 @@ test "a circle is named, and each of its cuts can be opened from there" {
 }
 
 test "the clip's circle has one wait that's written and one from its tabs, with the switch on or off" {
-  grouping = Grouping { ..pages.by_tool, keeps_order: each(true, false) }
+  grouping = Grouping { ..nesting.each_tool_on_all, keeps_order: each(true, false) }
   tab = open_job(examples.faulty_clip(), grouping: grouping)
   expect tab.texts(css(".circle p")) == [
     "“Cut the tabs” waits for “Deburr the edges”, because it removes “Tabs”, which must still hold the part for that cut.",

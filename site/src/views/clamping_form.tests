@@ -1,7 +1,7 @@
 import random
-import test_tabs { BrowserTab, css, role }
+import test_tabs { BrowserTab, role }
 import ../rules/examples
-import ./pages { open_job, saved_job }
+import ./pages { open_screen, saved_job }
 
 with test_tabs
 
@@ -16,8 +16,7 @@ fn shows(tab: BrowserTab, seating: Seating) -> Bool {
 test "however the part is turned, only the last face counts since the last change by hand" {
   set_time_limit(120s)
   var dice = random.new(each(1, 2, 3))
-  tab = open_job(examples.hinge_bracket())
-  tab.click(role(:tab, "Job"))
+  tab = open_screen("Job", examples.hinge_bracket())
   tab.click("Edit Op 10, on the stock")
   var by_hand = examples.hinge_bracket().clamping(1).seating, expected = by_hand
   for _ in 0..40 {

@@ -1,6 +1,6 @@
 import test_tabs { css, open_tab, role }
 import ../rules/examples
-import ./pages { open_job }
+import ./pages { open_screen }
 
 with test_tabs
 
@@ -25,8 +25,7 @@ test "a nesting can be chosen from the table" {
 }
 
 test "a job that no order can finish has nothing to compare" {
-  tab = open_job(examples.faulty_clip())
-  tab.click(role(:tab, "Compare"))
+  tab = open_screen("Compare", examples.faulty_clip())
   expect tab.count(css("tbody .shares")) == 0 and tab.is_visible(wording.no_safe_order)
 }
 

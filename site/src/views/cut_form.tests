@@ -3,7 +3,7 @@ import ../rules/examples
 import ../rules/job { Job }
 import ../rules/nesting { Grouping }
 import ../rules/sketches
-import ./pages { open_job, saved_job }
+import ./pages { open_job, open_screen, saved_job }
 
 with test_tabs
 
@@ -180,8 +180,7 @@ test "the message says when deleting a cut has written waits onto others" {
     ("Ream the hinge bore", ""),
     ("Face off the stock", ""),
   )
-  tab = open_job(Job { ..examples.hinge_bracket(), parts: 1 })
-  tab.click(role(:tab, "Job"))
+  tab = open_screen("Job", Job { ..examples.hinge_bracket(), parts: 1 })
   tab.click("Edit {name}")
   tab.click("Delete")
   expect tab.is_visible("Deleted “{name}”.{message} Undo brings it back.")
@@ -191,8 +190,7 @@ test "the message says when deleting a cut has written waits onto others" {
 test "Op 20 still follows Op 10 once the cut that faces off the stock is deleted" {
   by_position = Grouping { nesting: [:position, :clamping, :tool, :part] }
   bracket = each(examples.hinge_bracket(), sketches.unordered_bracket())
-  tab = open_job(Job { ..bracket, parts: 1 }, grouping: by_position)
-  tab.click(role(:tab, "Job"))
+  tab = open_screen("Job", Job { ..bracket, parts: 1 }, grouping: by_position)
   tab.click("Edit Face off the stock")
   tab.click("Delete")
   tab.click(role(:tab, "Plan"))

@@ -1,20 +1,16 @@
-import test_tabs { BrowserTab, css, role }
+import test_tabs { css, role }
 import ../rules/examples
 import ../rules/faces { Seating }
 import ../rules/job { Clamping, Job, Tool }
 import ../rules/sketches
-import ./pages { open_job, saved_job }
+import ./pages { open_screen, saved_job }
 
 with test_tabs
 
-fn open_bracket() -> BrowserTab {
-  tab = open_job(examples.hinge_bracket())
-  tab.click(role(:tab, "Job"))
-  tab
-}
+const bracket = examples.hinge_bracket()
 
 test "the lists say how each thing is used" {
-  tab = open_bracket()
+  tab = open_screen("Job", bracket)
   expect tab.texts(css("[aria-label=Clampings] small"))[1]
     == "Held by Tabs · 2:00, and 0:30 a part · reaches bottom at A0°, back at A90°, front at A270° · after “Op 10, on the stock”"
   expect tab.texts(css("[aria-label='Clamping surfaces'] small"))
@@ -24,7 +20,7 @@ test "the lists say how each thing is used" {
 }
 
 test "a tool needs a number that no other has" {
-  tab = open_bracket()
+  tab = open_screen("Job", bracket)
   tab.click("Add a tool")
   expect tab.value("Tool number") == "7"
   tab.type("Name", "Probe")
@@ -42,11 +38,11 @@ test "a tool needs a number that no other has" {
   expect saved_job(tab).tools.last() == Tool { id: 7, number: 31, name: "Probe" }
   tab.click("Edit T31 Probe")
   tab.click("Delete")
-  expect saved_job(tab) == examples.hinge_bracket()
+  expect saved_job(tab) == bracket
 }
 
 test "what's in use can't be deleted, and the form says why" {
-  tab = open_bracket()
+  tab = open_screen("Job", bracket)
   for (name, reason) in [
     ("T2 Ø12 rougher", "Used by 3 cuts."),
     ("Op 20, on tabs", "Used by 4 cuts."),
@@ -59,7 +55,7 @@ test "what's in use can't be deleted, and the form says why" {
 }
 
 test "a new clamping can stand the part on its end, and hold it by a new surface" {
-  tab = open_bracket()
+  tab = open_screen("Job", bracket)
   tab.click("Add a surface")
   tab.type("Name", "Lug")
   tab.click("Save")
@@ -87,7 +83,7 @@ test "a new clamping can stand the part on its end, and hold it by a new surface
 
 test "looking at other seatings and coming back keeps a covered face, and its flag" {
   set_time_limit(120s)
-  tab = open_bracket()
+  tab = open_screen("Job", bracket)
   tab.click("Edit Op 10, on the stock")
   tab.click(role(:checkbox, "Back"))
   tab.click("Save")
@@ -102,7 +98,7 @@ test "looking at other seatings and coming back keeps a covered face, and its fl
 
 test "turning the part over by way of its front is the same as turning it over at once" {
   set_time_limit(120s)
-  tab = open_bracket()
+  tab = open_screen("Job", bracket)
   tab.click("Edit Op 10, on the stock")
   tab.click(role(:checkbox, "Back"))
   for face in each("Front Bottom", "Bottom").words() { tab.type("Facing up", face) }
@@ -112,8 +108,7 @@ test "turning the part over by way of its front is the same as turning it over a
 }
 
 test "a clamping's form offers no clamping that waits for it, however indirectly" {
-  tab = open_job(sketches.three_ops())
-  tab.click(role(:tab, "Job"))
+  tab = open_screen("Job", sketches.three_ops())
   (name, chosen, offered) =
     each(("Op 10", "", ""), ("Op 20", "Op 10", "Op 10"), ("Op 30", "Op 20", "Op 10, Op 20"))
   tab.click("Edit {name}")
@@ -126,7 +121,7 @@ test "a clamping's form offers no clamping that waits for it, however indirectly
 }
 
 test "a new clamping can be made to come after another than the last" {
-  tab = open_bracket()
+  tab = open_screen("Job", bracket)
   tab.click("Add a clamping")
   tab.type("Name", "Op 15")
   tab.click("Remove: Op 20, on tabs")
@@ -137,7 +132,7 @@ test "a new clamping can be made to come after another than the last" {
 }
 
 test "a clamping isn't saved with a wait that's typed but not picked" {
-  tab = open_bracket()
+  tab = open_screen("Job", bracket)
   tab.click("Edit Op 20, on tabs")
   tab.click("Remove: Op 10, on the stock")
   tab.type("Must come after", "Op 10, on the stock")
@@ -145,12 +140,11 @@ test "a clamping isn't saved with a wait that's typed but not picked" {
   expect tab.texts(css(".predecessors .field-error"))
     == ["Pick it from the list, or clear what you typed."]
   tab.click("Cancel")
-  expect saved_job(tab) == examples.hinge_bracket() and tab.is_disabled("Undo")
+  expect saved_job(tab) == bracket and tab.is_disabled("Undo")
 }
 
 test "once an empty Op 20 is deleted, Op 30 comes after Op 10" {
-  tab = open_job(sketches.three_ops())
-  tab.click(role(:tab, "Job"))
+  tab = open_screen("Job", sketches.three_ops())
   tab.click("Edit Op 20")
   tab.click("Delete")
   expect tab.texts(css("[aria-label=Clampings] small"))
@@ -159,9 +153,7 @@ test "once an empty Op 20 is deleted, Op 30 comes after Op 10" {
 }
 
 test "a tool keeps its color when another is deleted" {
-  bracket = examples.hinge_bracket()
-  tab = open_job(Job { ..bracket, cuts: [] })
-  tab.click(role(:tab, "Job"))
+  tab = open_screen("Job", Job { ..bracket, cuts: [] })
   last_swatch = css("[aria-label=Tools] .entry:last-child .swatch")
   expect tab.attribute(last_swatch, "data-tint") == "6"
   tab.click("Edit T1 Ø50 face mill")
@@ -170,7 +162,7 @@ test "a tool keeps its color when another is deleted" {
 }
 
 test "a tool's life is from 0:01 to 24 hours, or blank" {
-  tab = open_bracket()
+  tab = open_screen("Job", bracket)
   tab.click("Edit T2 Ø12 rougher")
   expect tab.value("Life") == ""
   for typed in ["0:00", "24:00:01", "long"] {
@@ -181,11 +173,11 @@ test "a tool's life is from 0:01 to 24 hours, or blank" {
 
   tab.type("Life", "10:00")
   tab.click("Save")
-  expect saved_job(tab) == sketches.with_life(examples.hinge_bracket(), 2, 600)
+  expect saved_job(tab) == sketches.with_life(bracket, 2, 600)
   expect tab.texts(css("[aria-label=Tools] small")) == ["Lasts 10:00 in cut"]
   tab.click("Edit T2 Ø12 rougher")
   expect tab.value("Life") == "10:00"
   tab.type("Life", " ")
   tab.click("Save")
-  expect saved_job(tab) == examples.hinge_bracket()
+  expect saved_job(tab) == bracket
 }

@@ -1,14 +1,9 @@
-import test_tabs { BrowserTab, css, open_tab, role }
+import test_tabs { css, open_tab, role }
 import ../rules/job { Job, Machine }
 import ../rules/sketches
-import ./pages
+import ./pages { open_file, open_screen, saved_job }
 
 with test_tabs
-
-fn open_file(tab: BrowserTab, text: [u8]) {
-  tab.add_file("job.json", "application/json", text)
-  tab.type(css("input[type=file]"), "job.json")
-}
 
 test "an example replaces an untouched one without asking" {
   tab = open_tab("/")
@@ -75,14 +70,13 @@ test "the batch's settings are downloaded with the job" {
   set_time_limit(120s)
   worn = sketches.with_life(sketches.brackets(10), 2, 600)
   job = Job { ..worn, machine: Machine { ..worn.machine, replacement: 45 } }
-  tab = pages.open_job(job)
-  tab.click(role(:tab, "Batch"))
+  tab = open_screen("Batch", job)
   tab.click("Clamping by clamping")
   tab.click("Download the job")
 
   other = open_tab("/", browser: "shop floor")
   open_file(other, tab.downloads()[0].body)
   other.click(role(:tab, "Batch"))
-  expect pages.saved_job(other) == job and other.is_checked("Clamping by clamping")
+  expect saved_job(other) == job and other.is_checked("Clamping by clamping")
   expect other.texts(css(".chosen .lead dd")) == ["1:39:39"]
 }

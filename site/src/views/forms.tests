@@ -2,7 +2,7 @@
 import test_tabs { BrowserTab, css, role }
 import ../rules/examples
 import ../rules/job { Job }
-import ./pages { open_job, saved_job }
+import ./pages { open_screen, saved_job }
 
 with test_tabs
 
@@ -23,8 +23,7 @@ fn is_open(tab: BrowserTab) -> Bool { tab.count(css("dialog")) == 1 }
 test "whatever is typed in any field of any form is saved, or is refused by that field" {
   set_time_limit(120s)
   (list, labels) = each(typed_fields)
-  tab = open_job(small_job)
-  tab.click(role(:tab, "Job"))
+  tab = open_screen("Job", small_job)
   edit_button = css("[aria-label='{list}'] button[aria-label^=Edit]")
   for label in labels {
     for typed in ["7:07", "Op 1O"] {
@@ -48,8 +47,7 @@ test "whatever is typed in any field of any form is saved, or is refused by that
 test "whatever is done under “Must come after”, what it then shows is saved or refused" {
   set_time_limit(120s)
   typed = each("Drill", "Drill the hinge bore", "x", "  ")
-  tab = open_job(Job { ..bracket, parts: 1 })
-  tab.click(role(:tab, "Job"))
+  tab = open_screen("Job", Job { ..bracket, parts: 1 })
   for next in [
     "tab", "escape", "escape down", "backspace", "down", "come back", "pick", "remove a wait",
   ] {

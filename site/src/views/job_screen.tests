@@ -1,24 +1,15 @@
-import test_tabs { BrowserTab, css, role }
+import test_tabs { css, role }
 import ../rules/examples
 import ../rules/job { Machine }
 import ../state/commands
-import ./pages { open_job, saved_job }
+import ./pages { enter, open_job, open_screen, saved_job }
 
 with test_tabs
 
-fn open_bracket() -> BrowserTab {
-  tab = open_job(examples.hinge_bracket())
-  tab.click(role(:tab, "Job"))
-  tab
-}
-
-fn enter(tab: BrowserTab, field: Str, text: Str) {
-  tab.type(field, text)
-  tab.press("enter")
-}
+const bracket = examples.hinge_bracket()
 
 test "each cut is listed with all that's known of it" {
-  tab = open_bracket()
+  tab = open_screen("Job", bracket)
   expect tab.count(css("[aria-label=Cuts] .entry")) == 13
   expect tab.texts(css("[aria-label=Cuts] .entry small"))[12]
     == "Op 20, on tabs · bottom at A0° · T3 Ø8 finisher · after Finish the base · removes Tabs"
@@ -26,14 +17,14 @@ test "each cut is listed with all that's known of it" {
 }
 
 test "a cut can be moved in the written order" {
-  tab = open_bracket()
+  tab = open_screen("Job", bracket)
   tab.focus("Move Rough the back")
   for key in ["space", "up", "space"] { tab.press(key) }
   expect saved_job(tab).cuts[..5].map(cut => cut.id) == [1, 2, 4, 3, 5]
 }
 
 test "each of the machine's times changes its own share of the run" {
-  tab = open_bracket()
+  tab = open_screen("Job", bracket)
   enter(tab, "Tool change", "1:00")
   enter(tab, "Quarter turn", "2")
   enter(tab, "Move to a part", "0")
@@ -44,7 +35,7 @@ test "each of the machine's times changes its own share of the run" {
 }
 
 test "replacing a worn tool starts at 2:00, and is refused if it's out of range" {
-  tab = open_bracket()
+  tab = open_screen("Job", bracket)
   enter(tab, "Replace a worn tool", "24:00:01")
   expect tab.value("Replace a worn tool") == "2:00" and tab.is_disabled("Undo")
   enter(tab, "Replace a worn tool", "3:30")
@@ -52,7 +43,7 @@ test "replacing a worn tool starts at 2:00, and is refused if it's out of range"
 }
 
 test "a time that can't be read and a blank name are turned down" {
-  tab = open_bracket()
+  tab = open_screen("Job", bracket)
   enter(tab, "Tool change", "slow")
   enter(tab, "Job name", "  ")
   expect tab.value("Tool change") == "0:14" and tab.is_disabled("Undo")
@@ -62,7 +53,7 @@ test "a time that can't be read and a blank name are turned down" {
 }
 
 test "a time that has just been typed is on the sheet that the keyboard prints" {
-  tab = open_bracket()
+  tab = open_screen("Job", bracket)
   tab.type("Tool change", "1:00")
   tab.press("control+p")
 

@@ -4,7 +4,7 @@ import ../rules/examples
 import ../rules/job { Job }
 import ../rules/nesting { Grouping }
 import ../rules/sketches { ticked }
-import ./pages { open_job, saved_job }
+import ./pages { open_file, open_job, saved_job }
 
 with test_tabs
 
@@ -41,8 +41,7 @@ test "a tick is shown on the Job screen, undone, redone, saved and downloaded" {
   tab.click("Download the job")
 
   other = open_tab("/", browser: "shop floor")
-  other.add_file("job.json", "application/json", tab.downloads()[0].body)
-  other.type(css("input[type=file]"), "job.json")
+  open_file(other, tab.downloads()[0].body)
   expect said_to_run_last(other) == [facts] and run_time(other) == "41:00"
   toggle(other, "Drill the bolt holes")
   expect saved_job(other) == bracket
@@ -89,7 +88,7 @@ test "Compare, the batch and the sheet all hold a ticked cut back" {
 
 test "with the switch off, a tick changes neither the outline nor the problem" {
   set_time_limit(120s)
-  tab = open_job(bracket, grouping: Grouping { ..pages.by_tool, keeps_order: false })
+  tab = open_job(bracket, grouping: Grouping { ..nesting.each_tool_on_all, keeps_order: false })
   (lines, problems) = (tab.texts(css(".line")), tab.texts(css(".problems li")))
   expect run_time(tab) == "41:21" and problems.size == 1
   toggle(tab, "Drill the bolt holes")

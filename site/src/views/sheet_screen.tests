@@ -5,15 +5,9 @@ import ../rules/faces { Face }
 import ../rules/job { Clamping, Cut, Job, Tool }
 import ../rules/nesting { Grouping }
 import ../rules/sketches { brackets, with_life }
-import ./pages { open_job }
+import ./pages { open_job, open_screen, store_job }
 
 with test_tabs
-
-fn open_sheet(job: Job) -> BrowserTab {
-  tab = open_job(job)
-  tab.click(role(:tab, "Setup sheet"))
-  tab
-}
 
 fn step_cells(tab: BrowserTab, number: Int) -> List<Text> {
   tab.texts(css(".steps tbody tr:nth-child({number}) td"))
@@ -33,7 +27,7 @@ fn steps_saying(rows: [List<Text>], words: Str) -> Text {
 }
 
 test "the sheet has the job's totals, clampings and tools" {
-  tab = open_sheet(examples.hinge_bracket())
+  tab = open_screen("Setup sheet", examples.hinge_bracket())
   expect tab.texts(css(".title-block dd"))
     == ["Flap hinge bracket", "Clamping › Tool › Position › Part", "4", "40:51", "7", "6", "", ""]
   expect tab.texts(css(".clamping p"))[2] == "Bottom up, back toward you. Held by Tabs."
@@ -50,7 +44,7 @@ test "the sheet has the job's totals, clampings and tools" {
 }
 
 test "the sheet says what a clamping comes after, even by way of one that isn't on it" {
-  tab = open_sheet(sketches.three_ops())
+  tab = open_screen("Setup sheet", sketches.three_ops())
   expect tab.texts(css(".clamping strong")) == ["Op 10", "Op 30"]
   expect tab.texts(css(".clamping p")).filter(words => words.starts_with("Comes after"))
     == ["Comes after “Op 10”, “Op 20”."]
@@ -58,7 +52,7 @@ test "the sheet says what a clamping comes after, even by way of one that isn't 
 }
 
 test "every step is on the sheet, with what to do before it" {
-  tab = open_sheet(examples.hinge_bracket())
+  tab = open_screen("Setup sheet", examples.hinge_bracket())
   expect tab.count(css(".steps .tick-box")) == 52
   expect step_cells(tab, 5)
     == ["5", "4:59", "Change to T2 Ø12 rougher", "Rough the pocket", "4", "T2", "A0°", "1:35", ""]
@@ -72,7 +66,7 @@ test "every step is on the sheet, with what to do before it" {
 }
 
 test "the table is turned back to A0° before Op 20 is clamped, and that isn't a rotation" {
-  tab = open_sheet(examples.hinge_bracket())
+  tab = open_screen("Setup sheet", examples.hinge_bracket())
   expect step_cells(tab, 36)[6] == "A90°" and step_cells(tab, 37)[6] == "A0°"
   for number in [1, 37] {
     expect instructions(tab, number)[0] == "Have the table at A0°"
@@ -82,7 +76,7 @@ test "the table is turned back to A0° before Op 20 is clamped, and that isn't a
 }
 
 test "full loads have one sequence, in which each step that clamps names its tool" {
-  tab = open_sheet(each(examples.hinge_bracket(), brackets(8)))
+  tab = open_screen("Setup sheet", each(examples.hinge_bracket(), brackets(8)))
   expect tab.count(css(".steps")) == 1 and rows_of(tab).size == 52
   expect instructions(tab, 1) == [
     "Have the table at A0°",
@@ -96,8 +90,7 @@ test "full loads have one sequence, in which each step that clamps names its too
 test "a short last load has its own sequence after the full one, in either way" {
   set_time_limit(120s)
   (way, total) = each(("Load by load", "1:45:09"), ("Clamping by clamping", "1:38:09"))
-  tab = open_job(brackets(10))
-  tab.click(role(:tab, "Batch"))
+  tab = open_screen("Batch", brackets(10))
   tab.click(way)
   tab.click(role(:tab, "Setup sheet"))
   expect tab.texts(css(".batch-block dd")) == ["10", way, total]
@@ -128,7 +121,7 @@ test "a short last load has its own sequence after the full one, in either way" 
 }
 
 test "with no full load, the short one's is the only sequence" {
-  tab = open_sheet(brackets(3))
+  tab = open_screen("Setup sheet", brackets(3))
   rows = rows_of(tab)
   expect tab.count(css(".steps")) == 1 and rows.size == 39 and rows[2][0] == "3"
   expect rows[3][..5] == ["6", "4:06", "Change to T2 Ø12 rougher", "Rough the pocket", "3"]
@@ -137,7 +130,7 @@ test "with no full load, the short one's is the only sequence" {
 
 test "each sequence says which loads and parts it's for, and so do the figures" {
   set_time_limit(120s)
-  tab = open_sheet(examples.hinge_bracket())
+  tab = open_screen("Setup sheet", examples.hinge_bracket())
   expect tab.texts(css(".sequence")) == ["Sequence for full load 1: parts 1 to 4"]
   cases: List<(Int, List<Text>)> = [
     (1, ["short load 1: part 1"]),
@@ -148,7 +141,7 @@ test "each sequence says which loads and parts it's for, and so do the figures" 
     (15, ["full loads 1 to 3: parts 1 to 12", "short load 4: parts 13 to 15"]),
   ]
   for (quantity, headings) in cases {
-    pages.store_job(tab, brackets(quantity))
+    store_job(tab, brackets(quantity))
     expect tab.texts(css(".sequence")) == headings.map(words => "Sequence for {words}")
     notes = tab.texts(css(".scope")).join(" ")
     expect notes.contains("the Tools table are for one full load, without wear.")
@@ -159,7 +152,7 @@ test "each sequence says which loads and parts it's for, and so do the figures" 
 }
 
 test "a short load's steps have their own flags" {
-  tab = open_sheet(Job { ..examples.faulty_clip(), quantity: 4 })
+  tab = open_screen("Setup sheet", Job { ..examples.faulty_clip(), quantity: 4 })
   short = rows_of(tab)[15..]
   expect short.map(row => row[4]) == ["4", "4", "4", "4", "4"]
   expect short.filter(row => row[3].contains("⚠")).map(row => row[3])
@@ -169,8 +162,11 @@ test "a short load's steps have their own flags" {
 test "the sheet says to lift off a part that has been cut free, before the table turns" {
   clip = examples.faulty_clip()
   cuts: List<Cut> = [clip.cut(1), clip.cut(2), clip.cut(4)]
-  tab = open_job(Job { ..clip, parts: 2, cuts }, grouping: nesting.each_part_in_turn)
-  tab.click(role(:tab, "Setup sheet"))
+  tab = open_screen(
+    "Setup sheet",
+    Job { ..clip, parts: 2, cuts },
+    grouping: nesting.each_part_in_turn,
+  )
   expect step_cells(tab, 5)[2..5] == ["Rotate to A90°", "Mill the slot", "2"]
   expect step_cells(tab, 3)[3]
     == "Cut the tabs (removes Tabs) Part 1 is now loose. Lift it off before the table turns."
@@ -189,7 +185,7 @@ test "a part is called loose at just the steps that finish taking away any of wh
     removes: choices[at % 4],
   })
 
-  tab = open_sheet(Job { ..bracket, parts: 2, clampings, cuts })
+  tab = open_screen("Setup sheet", Job { ..bracket, parts: 2, clampings, cuts })
   (cells, parts) =
     (tab.texts(css(".steps td:nth-child(4)")), tab.texts(css(".steps td:nth-child(5)")))
   expect cells.size == 32
@@ -207,13 +203,13 @@ test "a part is called loose at just the steps that finish taking away any of wh
 }
 
 test "a sheet with problems says not to run it, and marks the steps" {
-  tab = open_sheet(examples.faulty_clip())
+  tab = open_screen("Setup sheet", examples.faulty_clip())
   expect tab.is_visible("Do not run this sequence") and tab.count(css(".warnings ul li")) == 2
   expect tab.count(css(".steps .flag")) == 6
 }
 
 test "the sheet names the cuts of a circle" {
-  tab = open_sheet(sketches.circular_bracket())
+  tab = open_screen("Setup sheet", sketches.circular_bracket())
   expect tab.texts(css(".warnings li")) == [
     "“Face the top” is made before “Rough the pocket”, which has to come first.",
     "“Face the top” waits for “Rough the pocket”, because that's written on “Face the top”.",
@@ -237,7 +233,7 @@ test "any one problem takes away the all-clear, and puts the warning on the shee
     ),
   )
   cuts = [bracket.cut(ids[0]), Cut { ..bracket.cut(ids[1]), face }]
-  literal = Grouping { ..pages.by_tool, keeps_order: false }
+  literal = Grouping { ..nesting.each_tool_on_all, keeps_order: false }
   tab = open_job(Job { ..bracket, parts: 2, cuts }, grouping: literal)
   expect tab.count(css(".all-clear")) == 0 and tab.texts(css(".problems strong")) == [headline]
   tab.click(role(:tab, "Setup sheet"))
@@ -246,7 +242,7 @@ test "any one problem takes away the all-clear, and puts the warning on the shee
 }
 
 test "a job with no cuts has an empty sheet" {
-  tab = open_sheet(examples.blank())
+  tab = open_screen("Setup sheet", examples.blank())
   expect tab.is_visible("There are no cuts yet.") and tab.is_visible("No tool is used yet.")
 }
 
@@ -257,7 +253,7 @@ test "Print goes to the sheet from any screen" {
 }
 
 test "on paper there's only the sheet, and no column is cut off" {
-  tab = open_sheet(examples.hinge_bracket())
+  tab = open_screen("Setup sheet", examples.hinge_bracket())
   tab.resize(680, 1000)
   expect tab.is_visible("Undo")
   tab.set_printing(true)
@@ -269,7 +265,7 @@ test "on paper there's only the sheet, and no column is cut off" {
 test "on paper the tool table's headings leave room for a long name" {
   bracket = examples.hinge_bracket()
   rougher = Tool { ..bracket.tool(2), name: "Ø12 long-reach carbide mill" }
-  tab = open_sheet(editing.with_tool(bracket, rougher))
+  tab = open_screen("Setup sheet", editing.with_tool(bracket, rougher))
   tab.resize(680, 1000)
   tab.set_printing(true)
   box = tab.bounding_box(css(".tools th:last-child"))
@@ -277,7 +273,7 @@ test "on paper the tool table's headings leave room for a long name" {
 }
 
 test "Load is set apart from Parts, and Cycle from Tool, on the screen and on paper" {
-  tab = open_sheet(with_life(brackets(10), 2, 600))
+  tab = open_screen("Setup sheet", with_life(brackets(10), 2, 600))
   for (width, is_printing) in [(1280, false), (360, false), (680, true)] {
     tab.resize(width, 1000)
     tab.set_printing(is_printing)
@@ -290,8 +286,7 @@ test "Load is set apart from Parts, and Cycle from Tool, on the screen and on pa
 }
 
 test "with a quantity the sheet adds the batch, and its sequence is still one load without wear" {
-  tab = open_job(with_life(brackets(10), 2, 600))
-  tab.click(role(:tab, "Batch"))
+  tab = open_screen("Batch", with_life(brackets(10), 2, 600))
   tab.click("Clamping by clamping")
   tab.click(role(:tab, "Setup sheet"))
   expect tab.texts(css(".batch-block dd")) == ["10", "Clamping by clamping", "1:42:09"]
@@ -309,13 +304,13 @@ test "with a quantity the sheet adds the batch, and its sequence is still one lo
 test "with no quantity the sheet has the batch only if a tool is replaced" {
   // One load takes 11:40 of the rougher.
   (life, block) = each((700, List<Text>()), (699, ["4", "Load by load", "42:51"]))
-  tab = open_sheet(with_life(examples.hinge_bracket(), 2, life))
+  tab = open_screen("Setup sheet", with_life(examples.hinge_bracket(), 2, life))
   expect tab.texts(css(".batch-block dd")) == block
   expect tab.count(css(".replacements tbody tr")) == Int(life == 699)
 }
 
 test "a batch that can't be made has no total or lists on the sheet, which says not to run it" {
-  tab = open_sheet(with_life(brackets(10), 5, 17))
+  tab = open_screen("Setup sheet", with_life(brackets(10), 5, 17))
   expect tab.is_visible("Do not run this sequence")
     and tab.texts(css(".warnings li"))
       == ["“Ream the hinge bore” takes 0:18, but T5 Ø6.35 reamer has a life of only 0:17."]
@@ -325,7 +320,7 @@ test "a batch that can't be made has no total or lists on the sheet, which says 
 
 test "every cycle and replacement of the largest batch is on the sheet" {
   set_time_limit(120s)
-  tab = open_sheet(with_life(brackets(500), 5, 18))
+  tab = open_screen("Setup sheet", with_life(brackets(500), 5, 18))
   expect tab.count(css(".cycles tbody tr")) == 250
   expect tab.count(css(".replacements tbody tr")) == 499
 }
