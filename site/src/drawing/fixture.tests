@@ -1,13 +1,10 @@
 import ../rules/examples
+import ../rules/sequences { steps_from }
 
 const hinge = examples.hinge_bracket()
 
 test "a part shows only its own cuts, and loses its grips with its own tabs" {
-  made = [(1, 1), (2, 1), (3, 2), (13, 2)].map(((id, part)) => Step {
-    cut: Frozen.of(hinge.cut(id)),
-    part,
-  })
-
+  made = steps_from(hinge, [(1, 1), (2, 1), (3, 2), (13, 2)])
   first = station_after(made, hinge.clamping(2), 1)
   expect first.last_tools.size == 1 and first.last_tools.get(:top) == 2 and first.is_gripped
   expect not station_after(made, hinge.clamping(2), 2).is_gripped

@@ -1,11 +1,11 @@
 import ../rules/examples
-import ../rules/order { Step }
+import ../rules/sequences { steps_from }
 
 const bracket = examples.hinge_bracket()
 
 // The pocket of part 1 is finished at A0°, and then the back of part 3 is roughed at A270°.
 fn pose_in(activity: Activity, progress: F64) -> Pose {
-  steps = [(5, 1), (4, 3)].map(((id, part)) => Step { cut: Frozen.of(bracket.cut(id)), part })
+  steps = steps_from(bracket, [(5, 1), (4, 3)])
   schedule = timing.schedule(bracket, steps)
   spell = schedule.spells_of(1).first_where(spell => spell.activity == activity) else panic("none")
   pose_at(schedule, spell, progress)

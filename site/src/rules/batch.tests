@@ -2,7 +2,7 @@ import ./durations { clock }
 import ./examples
 import ./nesting { Grouping }
 import ./regroup { regroup }
-import ./sketches { brackets, with_life }
+import ./sample_jobs { brackets, with_life }
 
 // Load by load, and then clamping by clamping.
 fn both(job: Job, grouping: Grouping = nesting.each_tool_on_all) -> List<Batch> {
@@ -42,7 +42,7 @@ test "a replacement is charged on top of the tool changes, and counted apart" {
 }
 
 test "with one cut there's one changeover and no tool change, even when the tool is replaced" {
-  facing = sketches.five_facings()
+  facing = sample_jobs.five_facings()
   for (job, total, replacements) in [(facing, "5:46", 0), (with_life(facing, 1, 75), "7:46", 1)] {
     expect both(job).map(
       batch => (

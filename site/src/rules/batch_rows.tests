@@ -2,7 +2,7 @@ import ./durations { clock }
 import ./loads { Way }
 import ./nesting { Grouping }
 import ./regroup { regroup }
-import ./sketches { brackets, with_life }
+import ./sample_jobs { brackets, with_life }
 
 fn batch_of(job: Job, way: Way, grouping: Grouping = nesting.each_tool_on_all) -> Batch {
   batch.run(job, regroup(job, grouping), way) else panic("a cut is too long for its tool")
@@ -39,7 +39,7 @@ test "six brackets, each in turn, have twelve cycles" {
 }
 
 test "each load is a cycle of its own, even in the same clamping" {
-  (job, way) = (sketches.five_facings(), each(Way.all))
+  (job, way) = (sample_jobs.five_facings(), each(Way.all))
   expect cycle_rows(job, batch_of(job, way)).map(row => clock(row.start))
     == ["0:00", "3:13", "4:56"]
   expect replaced(with_life(job, 1, 75), way)
@@ -64,7 +64,7 @@ test "a reamer with a life of 1:30 reams exactly five parts" {
 }
 
 test "a tool that isn't used isn't drawn" {
-  job = sketches.five_facings()
+  job = sample_jobs.five_facings()
   expect draw_rows(job, batch_of(job, :load_by_load))
     == [DrawRow { id: 1, tool: "T1 Ø50 face mill", count: 1 }]
 }

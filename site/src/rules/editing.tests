@@ -1,11 +1,13 @@
 import ./examples
 import ./nesting { Grouping }
 import ./regroup { regroup }
+import ./sample_jobs
 import ./suggest
-import ./sketches { Choice, Sketch, direct_pairs, forced_pairs, job_of }
+import ./sketches { Choice, Sketch, job_of }
+import ./wait_model { direct_pairs, forced_pairs }
 
 const bracket = examples.hinge_bracket()
-const unordered = sketches.unordered_bracket()
+const unordered = sample_jobs.unordered_bracket()
 
 fn ids(cuts: [Cut]) -> List<Id> { cuts.map(cut => cut.id) }
 
@@ -37,7 +39,7 @@ test "a cut that waited by way of a surface inherits the waits too" {
 test "a wait that wasn't written isn't written out if the clampings' order gives it" {
   expect without_cut(bracket, bracket.cut(12)).cut(13).after == [11]
 
-  job = sketches.engraved_bracket()
+  job = sample_jobs.engraved_bracket()
   expect without_cut(job, job.cut(10)).cuts[9..].map(cut => cut.after) == [[], [7], [11], []]
 }
 
@@ -108,7 +110,7 @@ test "nothing that's in use can be deleted" {
 }
 
 test "deleting a clamping passes its waits on" {
-  shorter = without_clamping(sketches.three_ops(), 2) else panic("Op 20 is empty")
+  shorter = without_clamping(sample_jobs.three_ops(), 2) else panic("Op 20 is empty")
   expect shorter.clampings.map(clamping => clamping.after) == [[], [1]]
 }
 
@@ -121,8 +123,8 @@ test "deleting a clamping leaves the others bound just as they were" (
   shorter = without_clamping(sketched, gone) else panic("it has no cuts")
   expect shorter.clampings.size == 3
   for clamping in shorter.clampings {
-    expect sketches.clampings_before(shorter, clamping.id)
-      == sketches.clampings_before(sketched, clamping.id).filter(id => id != gone)
+    expect wait_model.clampings_before(shorter, clamping.id)
+      == wait_model.clampings_before(sketched, clamping.id).filter(id => id != gone)
   }
 }
 

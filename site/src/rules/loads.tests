@@ -1,12 +1,13 @@
 import ./examples
 import ./job { Quantity }
+import ./sequences { steps_from }
 
 const bracket = examples.hinge_bracket()
 
 // Cut 1 is in Op 10, and cut 10 in Op 20. A cycle is written as "1:5 1:6", for cut 1 on two parts.
 fn cycles(quantity: Quantity?, way: Way, made: [(Int, Int)]) -> List<Text> {
   job = Job { ..bracket, parts: 2, quantity }
-  plan = made.map(((id, part)) => Step { cut: Frozen.of(bracket.cut(id)), part })
+  plan = steps_from(bracket, made)
   unroll(job, plan, way)
     .chunks_by(step => (step.load, step.turn))
     .map(cycle => cycle.map(step => "{step.cut.id}:{step.part}").join(" "))
@@ -35,7 +36,7 @@ test "skipping a place can join two cycles, and a load with none left is passed 
 }
 
 test "a step keeps its index in the Plan's sequence, even in a short load" {
-  plan = by_clamping.map(((id, part)) => Step { cut: Frozen.of(bracket.cut(id)), part })
+  plan = steps_from(bracket, by_clamping)
   steps = unroll(Job { ..bracket, parts: 2, quantity: 3 }, plan, :load_by_load)
   expect steps.map(step => step.in_plan) == [0, 1, 2, 3, 0, 3]
 }

@@ -1,8 +1,9 @@
 import ./batch_model
 import ./examples
 import ./order
+import ./sample_jobs { brackets, with_life }
 import ./savings
-import ./sketches { BatchSketch, batch_job, brackets, with_life }
+import ./sketches { BatchSketch, batch_job }
 
 fn quickest_for(job: Job) -> Offer? { quickest(job, suggest.candidates(job)) }
 
@@ -20,7 +21,7 @@ test "with one load the ways tie, and load by load is offered" {
 }
 
 test "there's no offer with a circle, or with a cut that's longer than its tool's life" {
-  expect quickest_for(Job { ..sketches.circular_bracket(), quantity: 10 }) is none
+  expect quickest_for(Job { ..sample_jobs.circular_bracket(), quantity: 10 }) is none
   expect quickest_for(with_life(brackets(10), 5, 17)) is none
 }
 

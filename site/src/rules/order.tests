@@ -1,5 +1,5 @@
 import ./examples
-import ./sketches
+import ./sample_jobs
 
 fn ids(cuts: [Cut]) -> List<Id> { cuts.map(cut => cut.id) }
 
@@ -21,7 +21,7 @@ test "in a circle, the machinist's own order wins over the tabs" {
 }
 
 test "removing a surface only holds up the cuts that are held by it" {
-  job = sketches.unordered_bracket()
+  job = sample_jobs.unordered_bracket()
   (face_the_top, face_off_the_stock, chamfer, cut_the_tabs) =
     (job.cut(1), job.cut(10), job.cut(12), job.cut(13))
   expect must_precede(job, face_the_top, face_off_the_stock)

@@ -2,7 +2,10 @@ import ./examples
 import ./job { Clamping }
 import ./nesting { Grouping }
 import ./regroup { regroup }
+import ./sample_jobs
+import ./sequences { steps_from }
 import ./sketches { Choice, Sketch, job_of }
+import ./wait_model
 
 const bracket = examples.hinge_bracket()
 const clip = examples.faulty_clip()
@@ -31,8 +34,7 @@ test "the clip's two mistakes are found" {
 }
 
 test "cutting one part's tabs doesn't loosen another" {
-  steps =
-    [(13, 1), (12, 2), (12, 1)].map(((id, part)) => Step { cut: Frozen.of(bracket.cut(id)), part })
+  steps = steps_from(bracket, [(13, 1), (12, 2), (12, 1)])
   expect by_step(bracket, steps) == [[], [], [:loose(12, 2, 13)]]
 }
 
@@ -40,7 +42,8 @@ test "a cut is brought within reach by turning the table, or else by another cla
   expect within_reach(clip, clip.cut(3)) == Cut { ..clip.cut(3), position: :a270 }
 
   underside = Cut { ..bracket.cut(1), face: :bottom }
-  expect within_reach(sketches.unordered_bracket(), underside) == Cut { ..underside, clamping: 2 }
+  expect within_reach(sample_jobs.unordered_bracket(), underside)
+    == Cut { ..underside, clamping: 2 }
 
   // The rest of Op 10 waits for that cut, so it can't go to a clamping that comes after Op 10.
   expect within_reach(bracket, underside) is none
@@ -67,23 +70,23 @@ test "no remedy spoils a job that could be made safely" (sketch: Sketch) {
 }
 
 test "a cut that comes between the two tabs is flagged, and the second tab isn't" {
-  job = sketches.two_tab_bracket()
-  steps = [13, 12, 14].map(id => Step { cut: Frozen.of(job.cut(id)), part: 1 })
+  job = sample_jobs.two_tab_bracket()
+  steps = steps_from(job, [(13, 1), (12, 1), (14, 1)])
   expect by_step(job, steps) == [[], [:loose(12, 2, 13)], []]
 }
 
 test "a clamping waits by way of an empty one, and is flagged if it's made not to" {
-  job = sketches.three_ops()
+  job = sample_jobs.three_ops()
   kept = Grouping { nesting: [:tool, :clamping, :part, :position] }
-  expect sketches.spelled(regroup(job, kept)) == "1a 2a 3a" and problems_of(job, kept) == []
+  expect sequences.spelled(regroup(job, kept)) == "1a 2a 3a" and problems_of(job, kept) == []
 
   literal = Grouping { ..kept, keeps_order: false }
-  expect sketches.spelled(regroup(job, literal)) == "1a 3a 2a"
+  expect sequences.spelled(regroup(job, literal)) == "1a 3a 2a"
   expect problems_of(job, literal) == [:unfinished(3, 1)]
 }
 
 test "a cut is flagged once for each clamping that it didn't wait for" {
-  ops = sketches.three_ops()
+  ops = sample_jobs.three_ops()
   cuts = [ops.cut(3), ops.cut(1), ops.cut(2), Cut { ..ops.cut(3), id: 4, clamping: 2 }]
   literal = Grouping { ..nesting.each_part_in_turn, keeps_order: false }
   expect problems_of(Job { ..ops, parts: 2, cuts }, literal)
@@ -91,7 +94,7 @@ test "a cut is flagged once for each clamping that it didn't wait for" {
 }
 
 test "a circle of two cuts gets no other cut flagged" {
-  flagged = problems_of(sketches.circular_bracket(), sketches.grouping_of(each(0..24)))
+  flagged = problems_of(sample_jobs.circular_bracket(), sketches.grouping_of(each(0..24)))
   expect flagged == [:too_soon(1, 2)] or flagged == [:too_soon(2, 1)]
 }
 
@@ -101,7 +104,7 @@ test "with the order kept, a wait is only flagged between cuts that each wait fo
   choice: Choice,
 ) {
   job = each(job_of(sketch), sketches.tangled_job(sketch, mistakes))
-  forced = sketches.forced_pairs(job)
+  forced = wait_model.forced_pairs(job)
   for problem in problems_of(job, sketches.grouping_of(choice)) {
     others: List<Id> = match problem {
       :unreachable(_) | :too_long(_) => continue
@@ -118,9 +121,9 @@ test "with the order kept, a wait is only flagged between cuts that each wait fo
 
 test "a cut that's longer than its tool's whole life is flagged once, and isn't out of order" {
   steps = regroup(bracket, nesting.each_tool_on_all)
-  expect review(sketches.with_life(bracket, 5, 18), steps).flagged == []
+  expect review(sample_jobs.with_life(bracket, 5, 18), steps).flagged == []
 
-  found = review(sketches.with_life(bracket, 5, 17), steps)
+  found = review(sample_jobs.with_life(bracket, 5, 17), steps)
   expect found.flagged == [:too_long(9)] and not found.is_out_of_order
   expect found.by_step.count(problems => problems == [:too_long(9)]) == 4
 }

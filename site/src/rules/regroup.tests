@@ -1,5 +1,6 @@
 import ./examples
-import ./sketches { Choice, Sketch, grouping_of, job_of, spelled }
+import ./sequences { spelled }
+import ./sketches { Choice, Sketch, grouping_of, job_of }
 
 const pair = Job { ..examples.hinge_bracket(), parts: 2 }
 

@@ -7,12 +7,15 @@ import ./examples
 import ./job { Id, Job }
 import ./loads { Way }
 import ./nesting { Grouping, each_part_in_turn, each_tool_on_all }
-import ./order { Step }
+import ./order
 import ./problems
 import ./regroup { regroup }
+import ./sample_jobs { ticked }
 import ./savings { schedule_of }
-import ./sketches { Choice, CutSketch, Sketch, grouping_of, job_of, spelled, ticked }
+import ./sequences { spelled }
+import ./sketches { Choice, CutSketch, Sketch, grouping_of, job_of }
 import ./suggest
+import ./wait_model
 
 const bracket = examples.hinge_bracket()
 const face_the_top = 1
@@ -50,13 +53,13 @@ fn fingerprint(job: Job) -> Text {
 }
 
 test "a job with nothing ticked runs as it did before a cut could be ticked" {
-  unordered = sketches.unordered_bracket()
+  unordered = sample_jobs.unordered_bracket()
   jobs: List<Job> = [
     bracket,
     Job { ..unordered, cuts: unordered.cuts.reversed() },
     examples.faulty_clip(),
-    sketches.circular_bracket(),
-    Job { ..sketches.large_job(), parts: 2 },
+    sample_jobs.circular_bracket(),
+    Job { ..sample_jobs.large_job(), parts: 2 },
   ]
   expect jobs.map(fingerprint) == [
     "f60bd7685cf53149", "63e6dc5564f35068", "8bc8820a77ee889d", "f60bd7685cf53149",
@@ -180,7 +183,7 @@ test "of two ticks that clash, the same one is held back in every nesting" {
 }
 
 test "ticked cuts that all come before the tabs stay as they're written" {
-  job = ticked(sketches.engraved_bracket(), [chamfer, 14])
+  job = ticked(sample_jobs.engraved_bracket(), [chamfer, 14])
   expect order.workable_order(job)[9..].map(cut => cut.id)
     == [10, finish_the_base, chamfer, 14, tabs]
 }
@@ -217,7 +220,7 @@ test "a ticked cut goes early only if holding it back would break a wait that's 
   steps = regroup(job, grouping_of(choice))
   for part in 1..=job.parts {
     made = steps.filter(step => step.part == part).map(step => step.cut.id)
-    forced = sketches.forced_pairs(job, more: tick_pairs(job, made, true))
+    forced = wait_model.forced_pairs(job, more: tick_pairs(job, made, true))
     for (unticked, early) in tick_pairs(job, made, false) { expect forced.has((early, unticked)) }
   }
 }

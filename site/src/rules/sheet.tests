@@ -1,6 +1,7 @@
 import ./batch
 import ./loads { Way }
 import ./regroup { regroup }
+import ./sample_jobs
 import ./savings
 import ./sketches { BatchSketch, Choice, Sketch, batch_job, grouping_of, job_of }
 
@@ -120,7 +121,7 @@ test "a row starts when the one above it ends, and the tools share out all the c
 }
 
 test "a part with two tabs is called loose once, at the later of them" {
-  job = sketches.two_tab_bracket()
+  job = sample_jobs.two_tab_bracket()
   rows = step_rows(job, regroup(job, grouping_of(each(0..24))), full_load(job))
   for part in 1..=4 {
     tabs = rows.filter(row => row.part == part and row.cut.ends_with(" tab"))

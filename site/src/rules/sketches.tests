@@ -1,12 +1,9 @@
 // Builds jobs from values that tests can generate. All that a rule reads is varied, but there are
 // few tools, surfaces and clampings, so that cuts often share them.
 import ./durations { Seconds }
-import ./examples
 import ./faces { Face, Position, Seating }
-import ./job { Clamping, Cut, Id, Job, Life, Machine, PartCount, Quantity, Surface, Tool }
+import ./job { Clamping, Cut, Id, Job, Machine, PartCount, Quantity, Surface, Tool }
 import ./nesting { Grouping }
-import ./order { Step }
-import ./suggest
 
 pub type Choice = Int where 0 <= it < 24
 
@@ -137,161 +134,6 @@ fn picked(ids: [Id], bits: u8) -> List<Id> {
   List.filled_by(ids.size, at => at).filter(at => (bits >> at) & 1 == 1).map(at => ids[at])
 }
 
-// Follows the written waits for as many steps as there are clampings.
-pub fn clampings_before(job: Job, id: Id) -> List<Id> {
-  var found = copy job.clamping(id).after
-  for _ in job.clampings {
-    further = found.flat_map(earlier => job.clamping(earlier).after)
-    found =
-      job.clampings.map(other => other.id).filter(other => found.has(other) or further.has(other))
-  }
-
-  found.filter(earlier => earlier != id)
-}
-
-// The pairs of cuts in which the second waits for the first. This knows nothing of `must_precede`.
-pub fn direct_pairs(job: Job) -> Set<(Id, Id)> {
-  var pairs = Set<(Id, Id)>()
-  for first in job.cuts {
-    for second in job.cuts {
-      shared = if first.clamping == second.clamping { first.removes } else { [] }
-      is_loosened = job.clamping(first.clamping).grips
-        .any(grip => second.removes.has(grip) and not shared.has(grip))
-      is_later = clampings_before(job, second.clamping).has(first.clamping)
-      if second.after.has(first.id) or is_loosened or is_later { pairs.add((first.id, second.id)) }
-    }
-  }
-
-  pairs
-}
-
-// The pairs of cuts that can only be made one way round, however indirectly that comes about.
-pub fn forced_pairs(job: Job, more: [(Id, Id)] = []) -> List<(Id, Id)> {
-  var pairs = direct_pairs(job)
-  for pair in more { pairs.add(pair) }
-  all = job.cuts.map(cut => cut.id)
-  for middle in all {
-    for first in all {
-      for last in all {
-        if pairs.has((first, middle)) and pairs.has((middle, last)) { pairs.add((first, last)) }
-      }
-    }
-  }
-
-  var listed = List<(Id, Id)>()
-  for pair in pairs { listed.push(pair) }
-  listed.sorted()
-}
-
 pub fn grouping_of(choice: Choice, keeps_order: Bool = true) -> Grouping {
   Grouping { nesting: nesting.all_nestings()[choice], keeps_order }
 }
-
-// Writes cut 4 on the second part as "4b".
-pub fn spelled(steps: [Step]) -> Text {
-  steps.map(step => "{step.cut.id}{Char(u8(96 + step.part))}").join(" ")
-}
-
-// A job as large as a real one gets: 60 cuts by 15 tools on a full fixture, in chains of five.
-pub fn large_job() -> Job {
-  tools = List.filled_by(15, at => Tool { id: at + 1, number: at + 1, name: "Tool" })
-  cuts = List.filled_by(60, at => Cut {
-    id: at + 1,
-    name: "Cut {at + 1}",
-    clamping: if at < 40 { 1 } else { 2 },
-    position: if at < 40 and at % 3 == 1 { :a90 } else { :a0 },
-    tool: at * 7 % 15 + 1,
-    face: if at >= 40 { :bottom } else if at % 3 == 1 { :front } else { :top },
-    seconds: 20 + at,
-    after: if at % 5 == 0 { [] } else { [at] },
-    removes: if at == 40 { [1] } else if at == 59 { [2] } else { [] },
-  })
-
-  Job { ..examples.hinge_bracket(), parts: 12, tools, cuts }
-}
-
-// The bracket, with its tabs taken away by two cuts, 13 and 14.
-pub fn two_tab_bracket() -> Job {
-  bracket = examples.hinge_bracket()
-  left = Cut { ..bracket.cut(13), name: "Cut the left tab", seconds: 10 }
-  right = Cut { ..left, id: 14, name: "Cut the right tab" }
-  Job { ..bracket, cuts: bracket.cuts[..12] + [left, right] }
-}
-
-// Each part in turn, Clamping › Part › Position › Tool, and the quickest nesting.
-pub fn three_times(job: Job) -> List<Text> {
-  found = suggest.candidates(job)
-  usual = [nesting.each_part_in_turn, Grouping { nesting: [:clamping, :part, :position, :tool] }]
-  picked = usual.filter_map(grouping => found.first_where(one => one.grouping == grouping))
-  (picked + found[..min(found.size, 1)]).map(candidate => durations.clock(candidate.seconds))
-}
-
-// The bracket, with one more cut in Op 20 that has no waits of its own.
-pub fn engraved_bracket() -> Job {
-  bracket = examples.hinge_bracket()
-  engraving = Cut { ..bracket.cut(12), id: 14, name: "Engrave the number", seconds: 15, after: [] }
-  Job { ..bracket, cuts: bracket.cuts + [engraving] }
-}
-
-// The bracket as it was saved before clampings had an order, so that only its cuts give one.
-pub fn unordered_bracket() -> Job {
-  bracket = examples.hinge_bracket()
-  Job {
-    ..bracket,
-    clampings: bracket.clampings.map(clamping => Clamping { ..clamping, after: [] }),
-  }
-}
-
-// Op 30 comes after Op 10, by way of an Op 20 that has no cuts.
-pub fn three_ops() -> Job {
-  bracket = examples.hinge_bracket()
-  (upright, flipped) = (bracket.clamping(1), bracket.clamping(2))
-  (top, base) = (bracket.cut(1), bracket.cut(10))
-  Job {
-    ..bracket,
-    parts: 1,
-    clampings: [
-      Clamping { ..upright, name: "Op 10" },
-      Clamping { ..flipped, name: "Op 20" },
-      Clamping { ..flipped, id: 3, name: "Op 30", after: [2] },
-    ],
-    cuts: [
-      Cut { ..top, name: "Mill the top" },
-      Cut { ..top, id: 2, name: "Drill", tool: 2, after: [1] },
-      Cut { ..base, id: 3, name: "Mill the base", clamping: 3, removes: [] },
-    ],
-  }
-}
-
-// "Face the top" comes after "Rough the pocket", which comes after it.
-pub fn circular_bracket() -> Job {
-  bracket = examples.hinge_bracket()
-  Job { ..bracket, cuts: [Cut { ..bracket.cut(1), after: [2] }] + bracket.cuts[1..] }
-}
-
-// The right tab is left for an Op 30, which holds the part by the tabs too.
-pub fn tabs_in_two_clampings() -> Job {
-  job = two_tab_bracket()
-  op_30 = Clamping { ..job.clamping(2), id: 3, name: "Op 30", after: [2] }
-  Job {
-    ..job,
-    clampings: job.clampings + [op_30],
-    cuts: job.cuts[..13] + [Cut { ..job.cut(14), clamping: 3 }],
-  }
-}
-
-pub fn with_life(job: Job, tool: Id, life: Life) -> Job {
-  Job {
-    ..job,
-    tools: job.tools.map(one => if one.id == tool { Tool { ..one, life } } else { one }),
-  }
-}
-
-pub fn ticked(job: Job, ids: [Id]) -> Job {
-  Job { ..job, cuts: job.cuts.map(cut => Cut { ..cut, runs_last: ids.has(cut.id) }) }
-}
-
-pub fn brackets(quantity: Quantity) -> Job { Job { ..examples.hinge_bracket(), quantity } }
-
-// Only "Face the top", on five parts, two at a time.
-pub fn five_facings() -> Job { Job { ..brackets(5), parts: 2, cuts: brackets(5).cuts[..1] } }

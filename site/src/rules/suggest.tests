@@ -2,7 +2,10 @@ import ./editing
 import ./examples
 import ./job { Cut }
 import ./problems
+import ./sample_jobs
+import ./sequences
 import ./sketches { Sketch, job_of }
+import ./wait_model
 
 const bracket = examples.hinge_bracket()
 
@@ -29,7 +32,7 @@ test "nothing is suggested for a job that needs its tabs after they're cut" {
 fn can_be_finished(job: Job, made: [Cut]) -> Bool {
   made.size == job.cuts.size or job.cuts.any(cut => {
     grips = job.clamping(cut.clamping).grips
-    awaited = sketches.clampings_before(job, cut.clamping)
+    awaited = wait_model.clampings_before(job, cut.clamping)
     not made.has(cut)
       and cut.after.all(id => made.any(earlier => earlier.id == id))
       and job.cuts.all(other => made.has(other) or not awaited.has(other.clamping))
@@ -52,8 +55,8 @@ test "every nesting is a candidate, unless no order at all would work" (sketch: 
 }
 
 test "two cuts can share the removal of the tabs, and both follow the chamfer" {
-  job = sketches.two_tab_bracket()
-  expect sketches.three_times(job) == ["58:42", "48:30", "40:51"]
+  job = sample_jobs.two_tab_bracket()
+  expect sequences.usual_and_best_times(job) == ["58:42", "48:30", "40:51"]
   for candidate in candidates(job) {
     expect problems.review(job, candidate.schedule.steps).flagged == []
     for part in 1..=4 {
@@ -64,8 +67,8 @@ test "two cuts can share the removal of the tabs, and both follow the chamfer" {
 }
 
 test "a cut that's added to Op 20 with no waits follows all of Op 10 on its part" {
-  engraved = sketches.engraved_bracket()
-  expect sketches.three_times(engraved) == ["59:42", "49:30", "41:51"]
+  engraved = sample_jobs.engraved_bracket()
+  expect sequences.usual_and_best_times(engraved) == ["59:42", "49:30", "41:51"]
 
   // That doesn't rest on the cut that faces off the stock.
   job = each(engraved, editing.without_cut(engraved, engraved.cut(10)))

@@ -1,20 +1,17 @@
 import ./examples
 import ./nesting
 import ./regroup { regroup }
+import ./sequences { steps_from }
 import ./sketches { Choice, Sketch, grouping_of, job_of }
 
 const bracket = examples.hinge_bracket()
-
-fn steps_from(made: [(Int, Int)]) -> List<Step> {
-  made.map(((id, part)) => Step { cut: Frozen.of(bracket.cut(id)), part })
-}
 
 fn tally(planned: Schedule) -> List<(Int, Int)> {
   Activity.all.map(activity => (planned.times(activity), planned.seconds_on(activity)))
 }
 
 test "each kind of change is charged before the cut that needs it" {
-  planned = schedule(bracket, steps_from([(3, 1), (4, 1), (4, 2), (6, 2), (11, 1)]))
+  planned = schedule(bracket, steps_from(bracket, [(3, 1), (4, 1), (4, 2), (6, 2), (11, 1)]))
   expect planned.spells.map(spell => (spell.step, spell.activity, spell.seconds)) == [
     (0, :clamping, 90 + 2 * 25), (0, :rotation, 5), (0, :cutting, 45),
     (1, :rotation, 10), (1, :cutting, 35),

@@ -1,5 +1,5 @@
 import ./examples
-import ./sketches { with_life }
+import ./sample_jobs { with_life }
 
 const bracket = examples.hinge_bracket()
 

@@ -1,4 +1,5 @@
-import ../rules/sketches
+import ../rules/sample_jobs
+import ../rules/sequences
 
 const old_download: [u8] = embed "bracket_before_clamping_order.json"
 
@@ -8,8 +9,8 @@ fn why_refused(text: Str) -> Text {
 }
 
 test "a file is refused if any one of its names is unknown, and the reason has that name" {
-  worn = sketches.with_life(Job { ..examples.hinge_bracket(), quantity: 10 }, 5, 90)
-  ticked = sketches.ticked(examples.hinge_bracket(), [7])
+  worn = sample_jobs.with_life(Job { ..examples.hinge_bracket(), quantity: 10 }, 5, 90)
+  ticked = sample_jobs.ticked(examples.hinge_bracket(), [7])
   written = starting_from(each(examples.hinge_bracket(), examples.faulty_clip(), worn, ticked))
   text = json.encode(written)
   expect from_file(text) == written
@@ -33,13 +34,13 @@ test "a file is refused if a second list of waits would replace the first" {
 
 test "a bracket from before clampings had an order opens with none, and with the same times" {
   opened = from_file(old_download.utf8_lossy()).job
-  expect opened == sketches.unordered_bracket()
-  expect sketches.three_times(opened) == ["58:42", "48:30", "40:51"]
-  expect sketches.three_times(examples.hinge_bracket()) == ["58:42", "48:30", "40:51"]
+  expect opened == sample_jobs.unordered_bracket()
+  expect sequences.usual_and_best_times(opened) == ["58:42", "48:30", "40:51"]
+  expect sequences.usual_and_best_times(examples.hinge_bracket()) == ["58:42", "48:30", "40:51"]
 }
 
 test "a file is refused if a tool's life is out of range" {
-  text = json.encode(starting_from(sketches.with_life(examples.hinge_bracket(), 5, 90)))
+  text = json.encode(starting_from(sample_jobs.with_life(examples.hinge_bracket(), 5, 90)))
   for life in [1, 86_400] {
     expect from_file(text.replace(`"life":90`, "\"life\":{life}")).job.tool(5).life == life
   }

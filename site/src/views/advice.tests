@@ -1,7 +1,7 @@
 import test_tabs { css, open_tab }
 import ../rules/examples
 import ../rules/job { Job }
-import ../rules/sketches
+import ../rules/sample_jobs
 import ./pages { open_job }
 
 with test_tabs
@@ -40,7 +40,7 @@ test "a cut that's made too soon is flagged" {
 
 test "a cut that doesn't wait for a clamping is flagged, with both names" {
   literal = Grouping { nesting: [:tool, :clamping, :part, :position], keeps_order: false }
-  tab = open_job(sketches.three_ops(), grouping: literal)
+  tab = open_job(sample_jobs.three_ops(), grouping: literal)
   expect tab.texts(css(".problems strong")) == ["Out of order"]
   expect tab.texts(css(".problems p"))
     == ["“Mill the base” is made in “Op 30” before “Op 10” is finished."]
@@ -62,7 +62,7 @@ test "an unreachable face is mended by one click, and a circle gets no suggestio
 }
 
 test "a covered face is sent to another clamping, and an end to none" {
-  bracket = sketches.unordered_bracket()
+  bracket = sample_jobs.unordered_bracket()
   cuts = [Cut { ..bracket.cut(1), face: :bottom }, Cut { ..bracket.cut(2), face: :left }]
   tab = open_job(Job { ..bracket, cuts })
   expect tab.is_visible(
@@ -111,7 +111,7 @@ test "a grouping that keeps the order is offered even if it's slower" {
 }
 
 test "a circle is named, and each of its cuts can be opened from there" {
-  tab = open_job(sketches.circular_bracket())
+  tab = open_job(sample_jobs.circular_bracket())
   expect tab.texts(css(".circle p")) == [
     "“Face the top” waits for “Rough the pocket”, because that's written on “Face the top”.",
     "“Rough the pocket” waits for “Face the top”, because that's written on “Rough the pocket”.",
@@ -137,14 +137,14 @@ test "the clip's circle has one wait that's written and one from its tabs, with 
 }
 
 test "a wait in a circle is given all of its reasons" {
-  tab = open_job(sketches.tabs_in_two_clampings())
+  tab = open_job(sample_jobs.tabs_in_two_clampings())
   expect tab.count(css(".suggestions li")) == 0
   expect tab.texts(css(".circle p"))[1]
     == "“Cut the right tab” waits for “Cut the left tab”, because “Op 30” comes after “Op 20, on tabs”, and because it removes “Tabs”, which must still hold the part for that cut."
 }
 
 test "a cut that's longer than its tool's life is flagged, with both names and a way to the tool" {
-  tab = open_job(sketches.with_life(examples.hinge_bracket(), 5, 17))
+  tab = open_job(sample_jobs.with_life(examples.hinge_bracket(), 5, 17))
   expect tab.texts(css(".problems strong")) == ["Longer than its tool's life"]
   expect tab.texts(css(".problems p"))
     == ["“Ream the hinge bore” takes 0:18, but T5 Ø6.35 reamer has a life of only 0:17."]

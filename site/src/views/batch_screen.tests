@@ -2,7 +2,7 @@ import test_tabs { BrowserTab, css, role }
 import ../rules/examples
 import ../rules/job { Cut, Job }
 import ../rules/nesting { Grouping }
-import ../rules/sketches { brackets, with_life }
+import ../rules/sample_jobs { brackets, with_life }
 import ./pages { enter, open_screen, saved_job, store_job }
 
 with test_tabs
@@ -136,7 +136,7 @@ test "every cycle and worn tool can be reached, at any rows per page and after a
   // Each part is a cycle, and each but the first needs a fresh tool.
   tab = open_screen(
     "Batch",
-    with_life(Job { ..sketches.five_facings(), parts: 1, quantity: 110 }, 1, 25),
+    with_life(Job { ..sample_jobs.five_facings(), parts: 1, quantity: 110 }, 1, 25),
   )
   for list in ["cycles", "replacements"] { tab.type(css(beside(list, "select")), "{page_size}") }
   for quantity in [page_size + 2, page_size + 1, page_size, 27, 25, 12, 2] {
@@ -201,7 +201,7 @@ test "a face that's out of reach stops the batch, but doesn't take away its time
 }
 
 test "with a circle the screen says not to run the batch, and offers nothing" {
-  tab = open_screen("Batch", Job { ..sketches.circular_bracket(), quantity: 10 })
+  tab = open_screen("Batch", Job { ..sample_jobs.circular_bracket(), quantity: 10 })
   expect tab.is_visible("Do not run this batch") and tab.count(css(".suggestion")) == 0
 }
 

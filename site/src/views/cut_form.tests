@@ -2,7 +2,7 @@ import test_tabs { BrowserTab, css, open_tab, role }
 import ../rules/examples
 import ../rules/job { Job }
 import ../rules/nesting { Grouping }
-import ../rules/sketches
+import ../rules/sample_jobs
 import ./pages { open_job, open_screen, saved_job }
 
 with test_tabs
@@ -140,7 +140,7 @@ test "a cut that's added under a group begins in it" {
 }
 
 test "a cut that's added beside a ticked one starts unticked" {
-  tab = open_job(sketches.ticked(clip, [3, 5]))
+  tab = open_job(sample_jobs.ticked(clip, [3, 5]))
   press_row_button(tab, "T2 Ø4.9 drill", "Add a cut under T2 Ø4.9 drill")
   expect not tab.is_checked("Run last")
 }
@@ -189,7 +189,7 @@ test "the message says when deleting a cut has written waits onto others" {
 
 test "Op 20 still follows Op 10 once the cut that faces off the stock is deleted" {
   by_position = Grouping { nesting: [:position, :clamping, :tool, :part] }
-  bracket = each(examples.hinge_bracket(), sketches.unordered_bracket())
+  bracket = each(examples.hinge_bracket(), sample_jobs.unordered_bracket())
   tab = open_screen("Job", Job { ..bracket, parts: 1 }, grouping: by_position)
   tab.click("Edit Face off the stock")
   tab.click("Delete")

@@ -2,7 +2,7 @@ import test_tabs { css, role }
 import ../rules/examples
 import ../rules/faces { Seating }
 import ../rules/job { Clamping, Job, Tool }
-import ../rules/sketches
+import ../rules/sample_jobs
 import ./pages { open_screen, saved_job }
 
 with test_tabs
@@ -108,7 +108,7 @@ test "turning the part over by way of its front is the same as turning it over a
 }
 
 test "a clamping's form offers no clamping that waits for it, however indirectly" {
-  tab = open_screen("Job", sketches.three_ops())
+  tab = open_screen("Job", sample_jobs.three_ops())
   (name, chosen, offered) =
     each(("Op 10", "", ""), ("Op 20", "Op 10", "Op 10"), ("Op 30", "Op 20", "Op 10, Op 20"))
   tab.click("Edit {name}")
@@ -144,7 +144,7 @@ test "a clamping isn't saved with a wait that's typed but not picked" {
 }
 
 test "once an empty Op 20 is deleted, Op 30 comes after Op 10" {
-  tab = open_screen("Job", sketches.three_ops())
+  tab = open_screen("Job", sample_jobs.three_ops())
   tab.click("Edit Op 20")
   tab.click("Delete")
   expect tab.texts(css("[aria-label=Clampings] small"))
@@ -173,7 +173,7 @@ test "a tool's life is from 0:01 to 24 hours, or blank" {
 
   tab.type("Life", "10:00")
   tab.click("Save")
-  expect saved_job(tab) == sketches.with_life(bracket, 2, 600)
+  expect saved_job(tab) == sample_jobs.with_life(bracket, 2, 600)
   expect tab.texts(css("[aria-label=Tools] small")) == ["Lasts 10:00 in cut"]
   tab.click("Edit T2 Ø12 rougher")
   expect tab.value("Life") == "10:00"

@@ -1,6 +1,6 @@
 import test_tabs { css, open_tab, role }
 import ../rules/job { Job, Machine }
-import ../rules/sketches
+import ../rules/sample_jobs
 import ./pages { open_file, open_screen, saved_job }
 
 with test_tabs
@@ -68,7 +68,7 @@ test "a saved job that can't be read is reported" {
 
 test "the batch's settings are downloaded with the job" {
   set_time_limit(120s)
-  worn = sketches.with_life(sketches.brackets(10), 2, 600)
+  worn = sample_jobs.with_life(sample_jobs.brackets(10), 2, 600)
   job = Job { ..worn, machine: Machine { ..worn.machine, replacement: 45 } }
   tab = open_screen("Batch", job)
   tab.click("Clamping by clamping")

@@ -2,14 +2,14 @@ import test_tabs { css, role, wait }
 import ../rules/examples
 import ../rules/job { Job }
 import ../rules/nesting { Grouping }
-import ../rules/sketches
+import ../rules/sample_jobs
 import ./pages { open_job }
 
 with test_tabs
 
 test "a large job can be regrouped, played and printed" {
   set_time_limit(120s)
-  tab = open_job(sketches.large_job())
+  tab = open_job(sample_jobs.large_job())
   expect tab.count(css(".lane .cut")) == 720
   tab.click("Swap Tool and Position")
   expect tab.texts(css("#run-time dd"))[1] == "9:54:00 of it cutting"

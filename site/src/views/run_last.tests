@@ -3,7 +3,7 @@ import test_tabs { BrowserTab, css, open_tab, role }
 import ../rules/examples
 import ../rules/job { Job }
 import ../rules/nesting { Grouping }
-import ../rules/sketches { ticked }
+import ../rules/sample_jobs { ticked }
 import ./pages { open_file, open_job, saved_job }
 
 with test_tabs
@@ -66,7 +66,7 @@ test "savings are measured from a time that has the tick" {
 
 test "Compare, the batch and the sheet all hold a ticked cut back" {
   set_time_limit(120s)
-  tab = open_job(ticked(sketches.brackets(10), [7]))
+  tab = open_job(ticked(sample_jobs.brackets(10), [7]))
   expect run_time(tab) == "41:00" and tab.count(css(".all-clear")) == 1
   expect tab.is_visible("None of the 24 nestings is quicker than this one.")
   tab.click(role(:tab, "Compare"))

@@ -4,7 +4,7 @@ import ../rules/examples
 import ../rules/faces { Face }
 import ../rules/job { Clamping, Cut, Job, Tool }
 import ../rules/nesting { Grouping }
-import ../rules/sketches { brackets, with_life }
+import ../rules/sample_jobs { brackets, with_life }
 import ./pages { open_job, open_screen, store_job }
 
 with test_tabs
@@ -44,7 +44,7 @@ test "the sheet has the job's totals, clampings and tools" {
 }
 
 test "the sheet says what a clamping comes after, even by way of one that isn't on it" {
-  tab = open_screen("Setup sheet", sketches.three_ops())
+  tab = open_screen("Setup sheet", sample_jobs.three_ops())
   expect tab.texts(css(".clamping strong")) == ["Op 10", "Op 30"]
   expect tab.texts(css(".clamping p")).filter(words => words.starts_with("Comes after"))
     == ["Comes after “Op 10”, “Op 20”."]
@@ -209,7 +209,7 @@ test "a sheet with problems says not to run it, and marks the steps" {
 }
 
 test "the sheet names the cuts of a circle" {
-  tab = open_screen("Setup sheet", sketches.circular_bracket())
+  tab = open_screen("Setup sheet", sample_jobs.circular_bracket())
   expect tab.texts(css(".warnings li")) == [
     "“Face the top” is made before “Rough the pocket”, which has to come first.",
     "“Face the top” waits for “Rough the pocket”, because that's written on “Face the top”.",
@@ -218,10 +218,10 @@ test "the sheet names the cuts of a circle" {
 }
 
 test "any one problem takes away the all-clear, and puts the warning on the sheet" {
-  (ordered, unordered) = (examples.hinge_bracket(), sketches.unordered_bracket())
+  (ordered, unordered) = (examples.hinge_bracket(), sample_jobs.unordered_bracket())
   (bracket, ids, face, headline, marked_steps) = each(
     (ordered, [1, 2], Face.front, "Unreachable face", "3 4"),
-    (sketches.with_life(ordered, 2, 94), [1, 2], Face.top, "Longer than its tool's life", "3 4"),
+    (with_life(ordered, 2, 94), [1, 2], Face.top, "Longer than its tool's life", "3 4"),
     (ordered, [2, 1], Face.top, "Out of order", "1 2"),
     (unordered, [10, 1], Face.top, "Clamping surface gone", "3 4"),
     (
