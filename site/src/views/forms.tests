@@ -1,4 +1,5 @@
-// What every form owes: saving it keeps all that was entered, or says why not.
+// What every form owes: saving it keeps all that was entered, and deleting loses nothing that's in
+// use. Or else it says why not.
 import test_tabs { BrowserTab, css, role }
 import ../rules/examples
 import ../rules/job { Job }
@@ -73,5 +74,18 @@ test "whatever is done under “Must come after”, what it then shows is saved 
       expect saved_job(tab).cut(11).after.sorted() == shown.map(cut => cut.id)
       if saved_job(tab) != before { tab.click("Undo") }
     }
+  }
+}
+
+test "what's in use can't be deleted, and the form says why" {
+  tab = open_screen("Job", bracket)
+  for (name, reason) in [
+    ("T2 Ø12 rougher", "Used by 3 cuts."),
+    ("Op 20, on tabs", "Used by 4 cuts."),
+    ("Tabs", "A clamping or a cut names it."),
+  ] {
+    tab.click("Edit {name}")
+    expect tab.is_disabled("Delete") and tab.is_visible(reason)
+    tab.press("escape")
   }
 }
