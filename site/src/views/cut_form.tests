@@ -4,6 +4,7 @@ import ../rules/job { Job }
 import ../rules/nesting { Grouping }
 import ../rules/sample_jobs
 import ./pages { open_job, open_screen, saved_job }
+import ./printed_steps { steps_on }
 
 with test_tabs
 
@@ -100,7 +101,7 @@ test "a wait that's typed but not picked stops the save, until it's picked" {
   tab.click("Save")
   expect saved_job(tab).cut(14).after == [9]
   tab.click(role(:tab, "Setup sheet"))
-  expect tab.texts(css(".steps td:nth-child(4)"))[32..40]
+  expect steps_on(tab)[32..40].map(step => step.cut)
     == List.filled(4, Text("Ream the hinge bore")) + List.filled(4, Text("Deburr the bore"))
 }
 

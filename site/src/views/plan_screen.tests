@@ -4,6 +4,7 @@ import ../rules/job { Job }
 import ../rules/nesting { Grouping }
 import ../rules/sample_jobs
 import ./pages { open_job }
+import ./printed_steps { steps_on }
 
 with test_tabs
 
@@ -44,16 +45,15 @@ test "the outline, the totals and the sheet tell of one sequence, with each cut 
     == job.cuts.flat_map(cut => [1, 2, 3].map(part => "{cut.name}, Part {part}")).sorted()
 
   tab.click(role(:tab, "Setup sheet"))
-  cuts = tab.texts(css(".steps td:nth-child(4)"))
-  expect cuts.size == names.size
-  for at, name in names { expect cuts[at].starts_with(name) }
-  expect tab.texts(css(".steps td:nth-child(5)")).map(part => "Part {part}") == parts
+  steps = steps_on(tab)
+  expect steps.size == names.size
+  for at, name in names { expect steps[at].cut.starts_with(name) }
+  expect steps.map(step => "Part {step.part}") == parts
 
-  tools = tab.texts(css(".steps td:nth-child(6)"))
   var changes = 0
-  for at, first in tab.texts(css(".steps td:nth-child(3)")) {
-    is_changed = at > 0 and tools[at] != tools[at - 1]
-    expect first.contains("Change to {tools[at]} ") == is_changed
+  for at, step in steps {
+    is_changed = at > 0 and step.tool != steps[at - 1].tool
+    expect step.instructions.any(words => words.contains("Change to {step.tool} ")) == is_changed
     changes += Int(is_changed)
   }
 

@@ -5,6 +5,7 @@ import ../rules/job { Job }
 import ../rules/nesting { Grouping }
 import ../rules/sample_jobs { ticked }
 import ./pages { open_file, open_job, saved_job }
+import ./printed_steps { sequences_on }
 
 with test_tabs
 
@@ -80,7 +81,7 @@ test "Compare, the batch and the sheet all hold a ticked cut back" {
   tab.click(role(:tab, "Setup sheet"))
   expect tab.texts(css(".title-block dd"))[3..6] == ["41:00", "8", "5"]
   expect tab.texts(css(".tools tbody tr:nth-child(4) td")) == ["T4 Ø6.2 drill", "8", "2", "2:08"]
-  expect tab.texts(css(".steps td:nth-child(4)"))[24..36]
+  expect sequences_on(tab)[0][24..36].map(step => step.cut)
     == ["Drill the hinge bore", "Ream the hinge bore", "Drill the bolt holes"].flat_map(
       cut => List.filled(4, Text(cut))
     )

@@ -1,4 +1,4 @@
-import test_tabs { BrowserTab, css, role }
+import test_tabs { css, role }
 import ../rules/editing
 import ../rules/examples
 import ../rules/faces { Face }
@@ -6,24 +6,16 @@ import ../rules/job { Clamping, Cut, Job, Tool }
 import ../rules/nesting { Grouping }
 import ../rules/sample_jobs { brackets, with_life }
 import ./pages { open_job, open_screen, store_job }
+import ./printed_steps { PrintedStep, numbered, sequences_on, steps_on }
 
 with test_tabs
 
-fn step_cells(tab: BrowserTab, number: Int) -> List<Text> {
-  tab.texts(css(".steps tbody tr:nth-child({number}) td"))
-}
-
-fn instructions(tab: BrowserTab, number: Int) -> List<Text> {
-  tab.texts(css(".steps tbody tr:nth-child({number}) td:nth-child(3) b"))
-}
-
-// The cells of every step, in all of the sheet's sequences.
-fn rows_of(tab: BrowserTab) -> List<List<Text>> {
-  tab.texts(css(".steps td")).chunks(9).map(cells => cells.list())
-}
-
-fn steps_saying(rows: [List<Text>], words: Str) -> Text {
-  rows.filter(row => row.any(cell => cell.contains(words))).map(row => row[0]).join(" ")
+// The numbers of the steps that have these words in an instruction, or beside their cut.
+fn steps_saying(steps: [PrintedStep], words: Str) -> Text {
+  steps
+    .filter(step => step.cut.contains(words) or step.instructions.any(one => one.contains(words)))
+    .map(step => step.number)
+    .join(" ")
 }
 
 test "the sheet has the job's totals, clampings and tools" {
@@ -53,12 +45,33 @@ test "the sheet says what a clamping comes after, even by way of one that isn't 
 
 test "every step is on the sheet, with what to do before it" {
   tab = open_screen("Setup sheet", examples.hinge_bracket())
+  steps = steps_on(tab)
   expect tab.count(css(".steps .tick-box")) == 52
-  expect step_cells(tab, 5)
-    == ["5", "4:59", "Change to T2 Ø12 rougher", "Rough the pocket", "4", "T2", "A0°", "1:35", ""]
-  last_cut = "Cut the tabs (removes Tabs) Part 4 is now loose. Lift it off before the table turns."
-  expect step_cells(tab, 52) == ["52", "40:31", "", last_cut, "4", "T3", "A0°", "0:20", ""]
-  expect tab.texts(css(".steps tbody tr:nth-child(37) b")) == [
+  expect steps.map(step => step.number) == List.filled_by(52, at => "{at + 1}")
+  expect numbered(steps, 5) == PrintedStep {
+    number: "5",
+    from: "4:59",
+    instructions: ["Change to T2 Ø12 rougher"],
+    cut: "Rough the pocket",
+    part: "4",
+    tool: "T2",
+    position: "A0°",
+    in_cut: "1:35",
+  }
+
+  expect numbered(steps, 52) == PrintedStep {
+    number: "52",
+    from: "40:31",
+    instructions: [],
+    cut: "Cut the tabs (removes Tabs) Part 4 is now loose. Lift it off before the table turns.",
+    part: "4",
+    tool: "T3",
+    position: "A0°",
+    in_cut: "0:20",
+  }
+
+  expect numbered(steps, 37).cut == "Face off the stock (removes Stock edges)"
+  expect numbered(steps, 37).instructions == [
     "Have the table at A0°",
     "Clamp parts 1, 2, 3, 4 for Op 20, on tabs",
     "Change to T1 Ø50 face mill",
@@ -67,9 +80,10 @@ test "every step is on the sheet, with what to do before it" {
 
 test "the table is turned back to A0° before Op 20 is clamped, and that isn't a rotation" {
   tab = open_screen("Setup sheet", examples.hinge_bracket())
-  expect step_cells(tab, 36)[6] == "A90°" and step_cells(tab, 37)[6] == "A0°"
+  steps = steps_on(tab)
+  expect numbered(steps, 36).position == "A90°" and numbered(steps, 37).position == "A0°"
   for number in [1, 37] {
-    expect instructions(tab, number)[0] == "Have the table at A0°"
+    expect numbered(steps, number).instructions[0] == "Have the table at A0°"
   }
 
   expect tab.texts(css(".title-block dd"))[3..6] == ["40:51", "7", "6"]
@@ -77,13 +91,14 @@ test "the table is turned back to A0° before Op 20 is clamped, and that isn't a
 
 test "full loads have one sequence, in which each step that clamps names its tool" {
   tab = open_screen("Setup sheet", each(examples.hinge_bracket(), brackets(8)))
-  expect tab.count(css(".steps")) == 1 and rows_of(tab).size == 52
-  expect instructions(tab, 1) == [
+  steps = steps_on(tab)
+  expect steps.size == 52
+  expect numbered(steps, 1).instructions == [
     "Have the table at A0°",
     "Clamp parts 1, 2, 3, 4 for Op 10, on the stock",
     "Have T1 Ø50 face mill in the spindle",
   ]
-  expect steps_saying(rows_of(tab), "Have") == "1 37"
+  expect steps_saying(steps, "Have") == "1 37"
   expect tab.texts(css(".title-block dd"))[3..6] == ["40:51", "7", "6"]
 }
 
@@ -94,12 +109,12 @@ test "a short last load has its own sequence after the full one, in either way" 
   tab.click(way)
   tab.click(role(:tab, "Setup sheet"))
   expect tab.texts(css(".batch-block dd")) == ["10", way, total]
-  expect tab.count(css(".steps")) == 2
-  (full, short) = (rows_of(tab)[..52], rows_of(tab)[52..])
-  expect full.map(row => row[0]) == List.filled_by(52, at => "{at + 1}")
-  expect short.map(row => row[0]).join(" ")
+  [full, short] = sequences_on(tab) else panic("there should be two sequences")
+  expect full.map(step => step.number) == List.filled_by(52, at => "{at + 1}")
+  expect short.map(step => step.number).join(" ")
     == "1 2 7 8 9 10 15 16 17 18 23 24 25 26 31 32 33 34 37 38 43 44 45 46 47 48"
-  expect short.filter(row => not row[2].is_empty()).map(row => "{row[0]}: {row[2]}") == [
+  instructed = short.filter(step => not step.instructions.is_empty())
+  expect instructed.map(step => "{step.number}: {step.instructions.join(" ")}") == [
     "1: Have the table at A0° Clamp parts 9, 10 for Op 10, on the stock Have T1 Ø50 face mill in the spindle",
     "7: Change to T2 Ø12 rougher",
     "9: Rotate to A90°",
@@ -113,19 +128,21 @@ test "a short last load has its own sequence after the full one, in either way" 
     "43: Change to T6 90° chamfer",
     "45: Change to T3 Ø8 finisher",
   ]
-  expect [0, 2, 18, 25].map(at => (short[at][0], short[at][1], short[at][4]))
-    == [("1", "0:00", "9"), ("7", "3:13", "10"), ("37", "15:38", "9"), ("48", "22:39", "10")]
+  expect [1, 7, 37, 48].map(number => numbered(short, number)).map(step => (step.from, step.part))
+    == [("0:00", "9"), ("3:13", "10"), ("15:38", "9"), ("22:39", "10")]
   expect steps_saying(short, "is now loose") == "46 48"
   expect steps_saying(short, "Part 9 is now loose") == "46"
   expect steps_saying(short, "Part 10 is now loose") == "48"
 }
 
 test "with no full load, the short one's is the only sequence" {
-  tab = open_screen("Setup sheet", brackets(3))
-  rows = rows_of(tab)
-  expect tab.count(css(".steps")) == 1 and rows.size == 39 and rows[2][0] == "3"
-  expect rows[3][..5] == ["6", "4:06", "Change to T2 Ø12 rougher", "Rough the pocket", "3"]
-  expect rows[38][..2] == ["50", "31:35"] and rows[38][3].contains("Part 3 is now loose")
+  steps = steps_on(open_screen("Setup sheet", brackets(3)))
+  expect steps.size == 39 and [2, 3, 38].map(at => steps[at].number) == ["3", "6", "50"]
+
+  (roughing, last) = (numbered(steps, 6), numbered(steps, 50))
+  expect roughing.from == "4:06" and roughing.instructions == ["Change to T2 Ø12 rougher"]
+  expect roughing.cut == "Rough the pocket" and roughing.part == "3"
+  expect last.from == "31:35" and last.cut.contains("Part 3 is now loose")
 }
 
 test "each sequence says which loads and parts it's for, and so do the figures" {
@@ -153,9 +170,9 @@ test "each sequence says which loads and parts it's for, and so do the figures" 
 
 test "a short load's steps have their own flags" {
   tab = open_screen("Setup sheet", Job { ..examples.faulty_clip(), quantity: 4 })
-  short = rows_of(tab)[15..]
-  expect short.map(row => row[4]) == ["4", "4", "4", "4", "4"]
-  expect short.filter(row => row[3].contains("⚠")).map(row => row[3])
+  [full, short] = sequences_on(tab) else panic("there should be two sequences")
+  expect full.size == 15 and short.map(step => step.part) == ["4", "4", "4", "4", "4"]
+  expect short.map(step => step.cut).filter(cut => cut.contains("⚠"))
     == ["Drill the rivet holes ⚠ Unreachable face", "Deburr the edges ⚠ Clamping surface gone"]
 }
 
@@ -167,8 +184,11 @@ test "the sheet says to lift off a part that has been cut free, before the table
     Job { ..clip, parts: 2, cuts },
     grouping: nesting.each_part_in_turn,
   )
-  expect step_cells(tab, 5)[2..5] == ["Rotate to A90°", "Mill the slot", "2"]
-  expect step_cells(tab, 3)[3]
+  steps = steps_on(tab)
+  turning = numbered(steps, 5)
+  expect turning.instructions == ["Rotate to A90°"]
+  expect turning.cut == "Mill the slot" and turning.part == "2"
+  expect numbered(steps, 3).cut
     == "Cut the tabs (removes Tabs) Part 1 is now loose. Lift it off before the table turns."
 }
 
@@ -186,19 +206,20 @@ test "a part is called loose at just the steps that finish taking away any of wh
   })
 
   tab = open_screen("Setup sheet", Job { ..bracket, parts: 2, clampings, cuts })
-  (cells, parts) =
-    (tab.texts(css(".steps td:nth-child(4)")), tab.texts(css(".steps td:nth-child(5)")))
-  expect cells.size == 32
-  ids = cells.map(cell => cell.split(' ').list()[1].to_int() else panic("this isn't a cut's name"))
+  steps = steps_on(tab)
+  expect steps.size == 32
+  ids = steps.map(
+    step => step.cut.split(' ').list()[1].to_int() else panic("this isn't a cut's name")
+  )
   for at, id in ids {
     var last_of = choices[id / 4].filter(grip => choices[id % 4].has(grip))
     for later in at + 1..32 {
-      if parts[later] == parts[at] and ids[later] / 4 == id / 4 {
+      if steps[later].part == steps[at].part and ids[later] / 4 == id / 4 {
         last_of.retain(grip => not choices[ids[later] % 4].has(grip))
       }
     }
 
-    expect cells[at].contains("Part {parts[at]} is now loose.") == not last_of.is_empty()
+    expect steps[at].cut.contains("Part {steps[at].part} is now loose.") == not last_of.is_empty()
   }
 }
 
@@ -238,7 +259,8 @@ test "any one problem takes away the all-clear, and puts the warning on the shee
   expect tab.count(css(".all-clear")) == 0 and tab.texts(css(".problems strong")) == [headline]
   tab.click(role(:tab, "Setup sheet"))
   expect tab.is_visible("Do not run this sequence") and tab.count(css(".warnings li")) == 1
-  expect tab.texts(css(".steps tr:has(.flag) td:first-child")).join(" ") == marked_steps
+  expect steps_saying(steps_on(tab), "⚠ {headline}") == marked_steps
+  expect tab.count(css(".steps .flag")) == 2
 }
 
 test "a job with no cuts has an empty sheet" {
@@ -296,9 +318,10 @@ test "with a quantity the sheet adds the batch, and its sequence is still one lo
     "1", "T2 Ø12 rougher", "Rough the back", "3", "14",
     "2", "T2 Ø12 rougher", "Rough the lug", "7", "11",
   ]
-  expect step_cells(tab, 14)[3..5] == ["Rough the back", "3"]
-  expect step_cells(tab, 11)[3..5] == ["Rough the lug", "3"]
-  expect tab.texts(css(".title-block dd"))[3] == "40:51" and step_cells(tab, 52)[1] == "40:31"
+  steps = sequences_on(tab)[0]
+  expect numbered(steps, 14).cut == "Rough the back" and numbered(steps, 14).part == "3"
+  expect numbered(steps, 11).cut == "Rough the lug" and numbered(steps, 11).part == "3"
+  expect tab.texts(css(".title-block dd"))[3] == "40:51" and numbered(steps, 52).from == "40:31"
 }
 
 test "with no quantity the sheet has the batch only if a tool is replaced" {
