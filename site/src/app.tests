@@ -27,6 +27,26 @@ test "changes are undone and redone one at a time" {
   expect tab.is_visible("5 parts")
 }
 
+test "Undo goes back through just the last 200 changes" {
+  set_time_limit(300s)
+  tab = open_tab("/")
+  tab.click("One part more")
+  for _ in 0..100 {
+    tab.click("Swap Clamping and Part")
+    tab.click("Swap Part and Clamping")
+  }
+
+  // This screen doesn't show the nesting, so each Undo is quicker there.
+  tab.click(role(:tab, "Job"))
+  for _ in 0..200 {
+    expect not tab.is_disabled("Undo")
+    tab.click("Undo")
+  }
+
+  tab.click(role(:tab, "Plan"))
+  expect tab.is_disabled("Undo") and tab.is_visible("5 parts")
+}
+
 test "Undo never erases what was done in another tab" {
   set_time_limit(120s)
   (first, second) = (open_tab("/"), open_tab("/"))
@@ -48,6 +68,21 @@ test "the keys step, undo and add a cut, but leave a field's typing alone" {
   tab.press("p")
   tab.press("escape")
   expect tab.is_visible("Play") and not tab.is_visible("New cut")
+}
+
+test "the keys also step back, redo and open Help" {
+  tab = open_tab("/")
+  for _ in 0..3 { tab.press(".") }
+  expect tab.is_visible("Rough the lug on part 1")
+  tab.press(",")
+  expect tab.is_visible("Rough the pocket on part 1")
+  tab.click("One part more")
+  tab.press("control+z")
+  expect tab.is_visible("4 parts")
+  tab.press("control+shift+z")
+  expect tab.is_visible("5 parts")
+  tab.press("?")
+  expect tab.count(css("dialog[aria-label=Help]")) == 1
 }
 
 test "Help says what's charged" {

@@ -26,6 +26,30 @@ test "the page asks before it replaces someone's work" {
   expect tab.is_visible("5 parts")
 }
 
+test "a job that was downloaded is replaced without asking, unless more than its nesting has changed" {
+  set_time_limit(120s)
+  tab = open_tab("/")
+  tab.click("One part more")
+  tab.click("Download the job")
+  tab.click("Swap Clamping and Part")
+  tab.click("New job")
+  tab.click("A blank job")
+  expect tab.texts(css("h1")) == ["Untitled job"] and not tab.is_visible("Replace")
+  tab.click("Undo")
+  expect tab.is_visible("5 parts")
+  expect tab.texts(css(".level")) == ["Part", "Clamping", "Position", "Tool"]
+}
+
+test "the page asks before it replaces a job that has changed since it was downloaded" {
+  tab = open_tab("/")
+  tab.click("One part more")
+  tab.click("Download the job")
+  tab.click("One part more")
+  tab.click("New job")
+  tab.click("A blank job")
+  expect tab.is_visible("Replace") and tab.texts(css("h1")) == ["Flap hinge bracket"]
+}
+
 test "a downloaded job opens in another browser, with its grouping" {
   set_time_limit(120s)
   tab = open_tab("/")

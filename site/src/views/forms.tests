@@ -89,3 +89,26 @@ test "what's in use can't be deleted, and the form says why" {
     tab.press("escape")
   }
 }
+
+test "a blank job keeps its one tool and its one clamping, but can do without a surface" {
+  set_time_limit(120s)
+  tab = open_screen("Job", examples.blank())
+  for name in ["T1 End mill", "Op 10"] {
+    tab.click("Edit {name}")
+    expect tab.is_disabled("Delete") and tab.is_visible("A job needs one.")
+    tab.click("Cancel")
+  }
+
+  tab.click("Edit Op 10")
+  for box in ["Tabs", "Top", "Front", "Back"] { tab.click(role(:checkbox, box)) }
+  expect tab.is_visible("Reaches nothing.")
+  tab.click("Save")
+  expect tab.texts(css("[aria-label=Clampings] small"))
+    == ["No clamping surface named · 1:00, and 0:20 a part · reaches nothing"]
+  expect tab.texts(css("[aria-label='Clamping surfaces'] small")) == ["Never removed"]
+
+  tab.click("Edit Tabs")
+  tab.click("Delete")
+  tab.click("Add a cut")
+  expect tab.is_visible("This job has no clamping surfaces.")
+}

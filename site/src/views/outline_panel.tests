@@ -1,6 +1,7 @@
 import test_tabs { css }
 import ../rules/examples
 import ../rules/job { Cut, Job }
+import ../rules/nesting { Grouping }
 import ./pages { open_job, saved_job }
 
 with test_tabs
@@ -19,6 +20,15 @@ test "the outline nests the cuts as the levels say, with each group's time" {
   // moves.
   expect tab.texts(css(".line .time"))[..8]
     == ["15:38", "3:13", "3:13", "0:25", "0:25", "6:28", "3:27", "1:35"]
+}
+
+test "a group that's gone back to is tagged, and has just that visit's time" {
+  tool_first = Grouping { nesting: [:tool, :clamping, :position, :part] }
+  tab = open_job(Job { ..pair, parts: 1 }, grouping: tool_first)
+  expect tab.texts(css("#run-time .figure")) == ["14:03"]
+  expect tab.texts(css("#total-tool_change .figure"))[0].cut(' ').0 == "7"
+  expect tab.texts(css(".line:has(.again)"))
+    == ["T1 Ø50 face mill again 3:24", "T3 Ø8 finisher again 1:09"]
 }
 
 test "a cut shows the changes that come before it" {

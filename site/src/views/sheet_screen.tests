@@ -135,6 +135,28 @@ test "a short last load has its own sequence after the full one, in either way" 
   expect steps_saying(short, "Part 10 is now loose") == "48"
 }
 
+test "a short load of three clamps them by the batch's numbers, and so does its last cycle" {
+  tab = open_screen("Setup sheet", brackets(7))
+  expect tab.texts(css(".batch-block dd")) == ["7", "Load by load", "1:13:00"]
+  expect tab.texts(css(".sequence"))[1] == "Sequence for short load 2: parts 5 to 7"
+  short = sequences_on(tab)[1]
+  expect short.size == 39 and numbered(short, 37).from == "22:10"
+  expect numbered(short, 37).instructions[1] == "Clamp parts 5, 6, 7 for Op 20, on tabs"
+  expect tab.texts(css(".cycles tr:last-child td"))
+    == ["4", "1:03:15", "2", "5 to 7", "Op 20, on tabs"]
+}
+
+test "with each part in turn, a short load of one has just the first part's steps" {
+  tab = open_screen("Setup sheet", brackets(5), grouping: nesting.each_part_in_turn)
+  expect tab.texts(css(".batch-block dd")) == ["5", "Load by load", "1:13:26"]
+  short = sequences_on(tab)[1]
+  expect short.map(step => step.number) == List.filled_by(13, at => "{at + 1}")
+  expect short.all(step => step.part == "5") and numbered(short, 10).from == "9:33"
+  expect numbered(short, 10).instructions
+    == ["Have the table at A0°", "Clamp part 5 for Op 20, on tabs", "Change to T1 Ø50 face mill"]
+  expect steps_saying(short, "Part 5 is now loose") == "13" and numbered(short, 13).from == "14:10"
+}
+
 test "with no full load, the short one's is the only sequence" {
   steps = steps_on(open_screen("Setup sheet", brackets(3)))
   expect steps.size == 39 and [2, 3, 38].map(at => steps[at].number) == ["3", "6", "50"]

@@ -76,3 +76,14 @@ test "the last time label is shown whole, or not at all" {
     }
   }
 }
+
+test "a run of two days is labeled every nine hours" {
+  tab = open_job(examples.blank())
+  tab.click("Add a cut")
+  tab.type("Name", "Hog it out")
+  tab.type("Time for one part", "24:00:00")
+  tab.click("Save")
+  expect tab.texts(css("#run-time dd")) == ["48:01:43", "48:00:00 of it cutting"]
+  expect tab.texts(css(".ruler span"))
+    == ["0:00", "9:00:00", "18:00:00", "27:00:00", "36:00:00", "45:00:00"]
+}
