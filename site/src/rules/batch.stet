@@ -29,7 +29,7 @@ pub fn run(job: Job, plan: [Step], way: Way) -> Batch? {
   }
 
   if job.cuts.any(cut => wear.outlasts_tool(job, cut)) { return none }
-  steps = loads.unroll(job, plan, way)
+  steps = loads.batch_steps(job, plan, way)
   replaced = wear.replacements(job, steps)
   var ends = List<Int>(), now = 0
   for at in 0..steps.size {

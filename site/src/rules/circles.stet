@@ -1,7 +1,7 @@
 // Finds cuts that wait for each other in a circle, and says why each one waits.
 import ./clamping_order { comes_after, is_after }
 import ./job { Cut, Id, Job }
-import ./order { has_circle, holds_up, must_precede, needs_intact }
+import ./order { has_circle, leads_to, must_precede, needs_intact }
 
 part proofs/circles
 
@@ -88,7 +88,7 @@ fn shortest_ring(job: Job) -> List<Cut> {
 }
 
 spec fn waits_for_itself(job: Job, cut: Cut) -> Bool {
-  any other in job.cuts { must_precede(job, other, cut) and holds_up(job, cut, other) }
+  any other in job.cuts { must_precede(job, other, cut) and leads_to(job, cut, other) }
 }
 
 // Spreads out from one cut to those that wait for it, a wait at a time, so the first chain that the

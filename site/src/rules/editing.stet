@@ -2,7 +2,7 @@
 import ./clamping_order { comes_after }
 import ./job { Clamping, Cut, Id, Job, Surface, Tool }
 import ./nesting { Level }
-import ./order { holds_up, must_precede }
+import ./order { leads_to, must_precede }
 
 // The two jobs have the same cuts, and each waits for the same others.
 spec fn has_same_order(job: Job, changed: Job) -> Bool {
@@ -97,7 +97,7 @@ spec fn is_rightly_bound(job: Job, gone: Cut, first: Cut, second: Cut, is_bound:
   was_written = gone.after.has(first.id) and second.after.has(gone.id)
   is_bound
     == (must_precede(job, first, second)
-      or (was_indirect and (was_written or not holds_up(job, second, first))))
+      or (was_indirect and (was_written or not leads_to(job, second, first))))
 }
 
 fn rewired(job: Job, gone: Cut, cut: Cut) -> Cut {
@@ -106,12 +106,12 @@ fn rewired(job: Job, gone: Cut, cut: Cut) -> Cut {
   claim every first in job.cuts {
     if first.id != gone.id {
       result.after.has(first.id)
-        == (cut.after.has(first.id) or inherits(job, gone, cut, first, holds_up(job, cut, first)))
+        == (cut.after.has(first.id) or inherits(job, gone, cut, first, leads_to(job, cut, first)))
     }
   }
 
   if not must_precede(job, gone, cut) { return cut }
-  behind = order.held_up_by(job, cut)
+  behind = order.with_all_that_wait(job, cut)
   inherited = job.cuts.filter(first => inherits(job, gone, cut, first, behind.has(first)))
 
   // No two cuts have the same id, so passing on one's id passes on no other.

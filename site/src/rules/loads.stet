@@ -1,4 +1,4 @@
-// Unrolls a batch: the Plan's sequence, run on each load of the fixture.
+// The steps of a batch: the Plan's sequence, run on each load of the fixture.
 import json { Json }
 import ./job { Cut, Job }
 import ./order { Step }
@@ -94,7 +94,7 @@ spec fn goes_before(first: BatchStep, second: BatchStep) -> Bool {
     or (first.load == second.load and first.in_plan < second.in_plan and first.turn <= second.turn)
 }
 
-pub fn unroll(job: Job, plan: [Step], way: Way) -> List<BatchStep> {
+pub fn batch_steps(job: Job, plan: [Step], way: Way) -> List<BatchStep> {
   claim if is_complete(job, plan) { follows_plan(job, plan, result) }
 
   var steps = List<BatchStep>()

@@ -8,7 +8,7 @@ const bracket = examples.hinge_bracket()
 fn cycles(quantity: Quantity?, way: Way, made: [(Int, Int)]) -> List<Text> {
   job = Job { ..bracket, parts: 2, quantity }
   plan = steps_from(bracket, made)
-  unroll(job, plan, way)
+  batch_steps(job, plan, way)
     .chunks_by(step => (step.load, step.turn))
     .map(cycle => cycle.map(step => "{step.cut.id}:{step.part}").join(" "))
 }
@@ -37,7 +37,7 @@ test "skipping a place can join two cycles, and a load with none left is passed 
 
 test "a step keeps its index in the Plan's sequence, even in a short load" {
   plan = steps_from(bracket, by_clamping)
-  steps = unroll(Job { ..bracket, parts: 2, quantity: 3 }, plan, :load_by_load)
+  steps = batch_steps(Job { ..bracket, parts: 2, quantity: 3 }, plan, :load_by_load)
   expect steps.map(step => step.in_plan) == [0, 1, 2, 3, 0, 3]
 }
 

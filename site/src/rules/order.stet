@@ -3,13 +3,13 @@
 // this one is made.
 import ./clamping_order { is_after }
 import ./job { Cut, Id, Job, PartCount }
-import ./run_last { is_held_for }
+import ./run_last { is_ticked_to_follow }
 
 // One cut on one part. Parts are numbered from 1. The cut is shared, since steps are copied often.
 pub data Step { cut: Frozen<Cut>, part: PartCount }
 
-// Whether the part is held by this surface while the cut is made.
-pub fn is_held_by(job: Job, cut: Cut, surface: Id) -> Bool {
+// Whether the fixture grips the part by this surface while the cut is made.
+pub fn is_gripped_by(job: Job, cut: Cut, surface: Id) -> Bool {
   job.clampings.any(clamping => clamping.id == cut.clamping and clamping.grips.has(surface))
 }
 
@@ -20,7 +20,7 @@ pub fn shares_removal(cut: Cut, other: Cut, surface: Id) -> Bool {
 
 // Whether the cut can only be made until `remover` starts to take this surface away.
 pub fn needs_intact(job: Job, cut: Cut, surface: Id, remover: Cut) -> Bool {
-  is_held_by(job, cut, surface) and not shares_removal(cut, remover, surface)
+  is_gripped_by(job, cut, surface) and not shares_removal(cut, remover, surface)
 }
 
 // The wait is the machinist's own, written on the cut or on a clamping.
@@ -62,7 +62,7 @@ pub spec fn are_cuts_in_order(job: Job, cuts: [Cut]) -> Bool {
   }
 }
 
-// Returns the cuts as they're written, except that each is held back until its turn.
+// Returns the cuts as they're written, except that each waits its turn.
 pub fn workable_order(job: Job) -> List<Cut> {
   claim is_permutation(result, job.cuts)
   claim are_cuts_in_order(job, result) and run_last.are_cuts_held(job, result)
@@ -88,7 +88,7 @@ fn next_to_make(job: Job, waiting: List<Cut>) -> Size {
   claim result < waiting.size and may_go_before(job, waiting[result], waiting)
 
   if waiting.find_where(cut => {
-    is_free(job, cut, waiting) and not waiting.any(other => is_held_for(cut, other))
+    is_free(job, cut, waiting) and not waiting.any(other => is_ticked_to_follow(cut, other))
   }) is some(at) {
     return at
   }
@@ -114,11 +114,11 @@ fn only_waits_in_circle(job: Job, cut: Cut, waiting: [Cut]) -> Bool {
   proved require job.cuts.has(cut) and every other in waiting { job.cuts.has(other) }
   claim result == may_go_before(job, cut, waiting)
 
-  behind = held_up_by(job, cut)
+  behind = with_all_that_wait(job, cut)
   waiting.all(other => not must_precede(job, other, cut) or behind.has(other))
 }
 
-// Among any cuts, there's one that holds up all those that hold it up.
+// Among any cuts, there's one that leads to all those that lead to it.
 pub proof fn some_cut_is_foremost(job: Job, cuts: [Cut]) {
   require cuts.size > 0
   claim any cut in cuts { is_foremost(job, cut, cuts) }
@@ -136,7 +136,7 @@ pub proof fn some_cut_is_foremost(job: Job, cuts: [Cut]) {
 }
 
 pub spec fn is_foremost(job: Job, cut: Cut, cuts: [Cut]) -> Bool {
-  every other in cuts { not holds_up(job, other, cut) or holds_up(job, cut, other) }
+  every other in cuts { not leads_to(job, other, cut) or leads_to(job, cut, other) }
 }
 
 fn is_free(job: Job, cut: Cut, waiting: [Cut]) -> Bool {
@@ -170,8 +170,8 @@ pub spec fn has_all_that_wait(job: Job, cuts: [Cut]) -> Bool {
   }
 }
 
-// The last cut is the first, or waits for it, however indirectly.
-pub spec fn holds_up(job: Job, first: Cut, last: Cut) -> Bool {
+// Waits lead from the first cut to the last: that is the first, or waits for it however indirectly.
+pub spec fn leads_to(job: Job, first: Cut, last: Cut) -> Bool {
   every cuts: List<Cut> {
     if cuts.has(first) and has_all_that_wait(job, cuts) { cuts.has(last) }
   }
@@ -180,7 +180,7 @@ pub spec fn holds_up(job: Job, first: Cut, last: Cut) -> Bool {
 // The second cut waits for the first, and the first doesn't wait for it, however indirectly. No
 // circle is a reason to break such a wait.
 pub spec fn is_one_way(job: Job, first: Cut, second: Cut) -> Bool {
-  must_precede(job, first, second) and not holds_up(job, second, first)
+  must_precede(job, first, second) and not leads_to(job, second, first)
 }
 
 pub spec fn waits_one_way(job: Job, step: Step, other: Step) -> Bool {
@@ -200,23 +200,23 @@ pub proof fn no_circle_breaks_nothing(job: Job, steps: [Step]) {
 
   prove every first in job.cuts {
     every second in job.cuts {
-      if must_precede(job, first, second) and holds_up(job, second, first) { has_circle(job) }
+      if must_precede(job, first, second) and leads_to(job, second, first) { has_circle(job) }
     }
   } by {
     mutual_wait_is_a_circle(job, first, second)
   }
 }
 
-// Each cut that the second holds up waits for another of them.
+// Each cut that the second leads to waits for another of them.
 proof fn mutual_wait_is_a_circle(job: Job, first: Cut, second: Cut) {
   require job.cuts.has(first) and job.cuts.has(second)
-  require must_precede(job, first, second) and holds_up(job, second, first)
+  require must_precede(job, first, second) and leads_to(job, second, first)
   claim has_circle(job)
 
-  behind = job.cuts.filter(cut => holds_up(job, second, cut))
+  behind = job.cuts.filter(cut => leads_to(job, second, cut))
   prove every cut in job.cuts {
     every other in behind {
-      not must_precede(job, other, cut) or holds_up(job, second, cut)
+      not must_precede(job, other, cut) or leads_to(job, second, cut)
     }
   }
 
@@ -227,16 +227,16 @@ proof fn mutual_wait_is_a_circle(job: Job, first: Cut, second: Cut) {
 }
 
 // Returns this cut and all that wait for it, however indirectly.
-pub fn held_up_by(job: Job, start: Cut) -> List<Cut> {
+pub fn with_all_that_wait(job: Job, start: Cut) -> List<Cut> {
   proved require job.cuts.has(start)
-  claim every cut in job.cuts { result.has(cut) == holds_up(job, start, cut) }
+  claim every cut in job.cuts { result.has(cut) == leads_to(job, start, cut) }
   claim result.has(start) and has_all_that_wait(job, result)
   claim terminates
   claim never panics
 
   var found: List<Cut> = [start], rest = job.cuts.filter(cut => cut != start), done = 0
   while done < found.size {
-    invariant found.has(start) and every cut in found { holds_up(job, start, cut) }
+    invariant found.has(start) and every cut in found { leads_to(job, start, cut) }
     invariant every cut in job.cuts { found.has(cut) or rest.has(cut) }
     invariant found.size + rest.size <= job.cuts.size
     invariant 0 <= done <= found.size and every cut in rest { job.cuts.has(cut) }

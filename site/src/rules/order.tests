@@ -20,7 +20,7 @@ test "in a circle, the machinist's own order wins over the tabs" {
   expect ids(workable_order(job)) == [1, 3, 2, 4, 5]
 }
 
-test "removing a surface only holds up the cuts that are held by it" {
+test "removing a surface waits only for the cuts that are gripped by it" {
   job = sample_jobs.unordered_bracket()
   (face_the_top, face_off_the_stock, chamfer, cut_the_tabs) =
     (job.cut(1), job.cut(10), job.cut(12), job.cut(13))

@@ -3,7 +3,7 @@ import ./clamping_order { comes_after, is_after }
 import ./editing { with_cut }
 import ./faces { Position }
 import ./job { Cut, Id, Job }
-import ./order { Step, has_circle, holds_up, must_precede, needs_intact }
+import ./order { Step, has_circle, leads_to, must_precede, needs_intact }
 import ./regroup { is_complete }
 import ./safety { is_safe }
 import ./wear { outlasts_tool }
@@ -311,8 +311,8 @@ pub proof fn only_a_circle_is_blamed(job: Job, steps: [Step], at: Int, problem: 
   require is_problem(job, steps, at, problem) and not problem.is_in_the_cut()
   claim any other in steps {
     (first, second) = (steps[at].cut.value, other.cut.value)
-    (must_precede(job, first, second) and holds_up(job, second, first))
-      or (must_precede(job, second, first) and holds_up(job, first, second))
+    (must_precede(job, first, second) and leads_to(job, second, first))
+      or (must_precede(job, second, first) and leads_to(job, first, second))
   }
 }
 

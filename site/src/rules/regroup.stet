@@ -51,11 +51,11 @@ pub fn regroup(job: Job, grouping: Grouping) -> List<Step> {
   claim never panics except ["deep recursion"]
 
   cuts = if grouping.keeps_order { order.workable_order(job) } else { job.cuts }
-  unroll(job, grouping, cuts)
+  regroup_from(job, grouping, cuts)
 }
 
 // Regroups the job's cuts, starting from this order of them, which many nestings can share.
-pub fn unroll(job: Job, grouping: Grouping, cuts: [Cut]) -> List<Step> {
+pub fn regroup_from(job: Job, grouping: Grouping, cuts: [Cut]) -> List<Step> {
   proved require is_permutation(cuts, job.cuts)
 
   steps = arrange(job, grouping, 0, steps_of(job, cuts), none)

@@ -1,14 +1,14 @@
 // A cut that's ticked to run last is held back for the unticked cuts of its own clamping. That
 // isn't part of the required order, so it's never flagged and never makes a circle.
 import ./job { Cut, Job }
-import ./order { Step, are_cuts_in_order, holds_up, is_one_way, must_precede }
+import ./order { Step, are_cuts_in_order, is_one_way, leads_to, must_precede }
 
-pub fn is_held_for(cut: Cut, other: Cut) -> Bool {
+pub fn is_ticked_to_follow(cut: Cut, other: Cut) -> Bool {
   cut.runs_last and not other.runs_last and cut.clamping == other.clamping
 }
 
 pub fn goes_after(job: Job, cut: Cut, other: Cut) -> Bool {
-  is_held_for(cut, other) or must_precede(job, other, cut)
+  is_ticked_to_follow(cut, other) or must_precede(job, other, cut)
 }
 
 // Whatever waits for one of these cuts, or is held back for one, is among them.
@@ -18,7 +18,7 @@ spec fn has_all_behind(job: Job, cuts: [Cut]) -> Bool {
   }
 }
 
-// The same as `holds_up`, but with every tick counted as a wait.
+// The same as `leads_to`, but with every tick counted as a wait.
 spec fn delays(job: Job, first: Cut, last: Cut) -> Bool {
   every cuts: List<Cut> {
     if cuts.has(first) and has_all_behind(job, cuts) { cuts.has(last) }
@@ -27,7 +27,7 @@ spec fn delays(job: Job, first: Cut, last: Cut) -> Bool {
 
 // The cut is held for the other, which doesn't in turn wait for it, however indirectly.
 pub spec fn must_be_held(job: Job, cut: Cut, other: Cut) -> Bool {
-  is_held_for(cut, other) and not delays(job, cut, other)
+  is_ticked_to_follow(cut, other) and not delays(job, cut, other)
 }
 
 pub spec fn step_must_be_held(job: Job, step: Step, other: Step) -> Bool {
@@ -51,10 +51,10 @@ pub spec fn are_cuts_held(job: Job, cuts: [Cut]) -> Bool {
 pub proof fn lone_tick_is_kept(job: Job, cut: Cut, other: Cut) {
   require job.cuts.has(cut) and every any_cut in job.cuts { any_cut.runs_last == (any_cut == cut) }
   require job.cuts.has(other) and other != cut and other.clamping == cut.clamping
-  claim must_be_held(job, cut, other) or holds_up(job, cut, other)
+  claim must_be_held(job, cut, other) or leads_to(job, cut, other)
 
-  // Only this cut is held back for any other, so counting ticks adds nothing to what it holds up.
-  prove has_all_behind(job, order.held_up_by(job, cut))
+  // Only this cut is held back for any other, so counting ticks adds nothing to what it leads to.
+  prove has_all_behind(job, order.with_all_that_wait(job, cut))
 }
 
 // Where the required order and a tick clash, some ticked cuts have been let go early. This moves
@@ -69,7 +69,7 @@ pub fn held_back(job: Job, cuts: [Cut]) -> List<Cut> {
   for at, cut in reverse cuts {
     invariant is_permutation(later, cuts[at..])
 
-    if later.any(other => is_held_for(cut, other)) {
+    if later.any(other => is_ticked_to_follow(cut, other)) {
       later = with_held(job, cut, later)
     } else {
       later.insert(0, cut)
@@ -95,7 +95,7 @@ fn with_held(job: Job, cut: Cut, later: [Cut]) -> List<Cut> {
   claim are_cuts_in_order(job, result) and are_cuts_held(job, result)
 
   (passable, _) = split(job, cut, later)
-  last = later.find_last_where(other => is_held_for(cut, other) and passable.has(other))
+  last = later.find_last_where(other => is_ticked_to_follow(cut, other) and passable.has(other))
     else return [cut] + later
   (ahead, behind) = split(job, cut, later[..last + 1])
   ahead + behind + later[last + 1..]

@@ -118,7 +118,7 @@ fn frees_part(job: Job, steps: [Step], at: Size) -> Bool {
 
   (step, later) = (steps[at], steps[at + 1..])
   step.cut.removes.any(surface => {
-    order.is_held_by(job, step.cut.value, surface)
+    order.is_gripped_by(job, step.cut.value, surface)
       and not later.any(
         other => other.part == step.part
           and order.shares_removal(step.cut.value, other.cut.value, surface)

@@ -34,7 +34,7 @@ test "following the sheet sets up every cut of any load, whatever the machine di
 ) {
   job = batch_job(sketch)
   plan = regroup(job, grouping_of(choice, keeps_order))
-  steps = loads.unroll(job, plan, way)
+  steps = loads.batch_steps(job, plan, way)
   printed = loads.by_size(job).map(alike => (alike, step_rows(job, plan, alike)))
   var rows_done = Map<Int, Int>()
   var mill = Mill {}

@@ -3,7 +3,7 @@ import ./charges { run_time }
 import ./job { Cut, Job }
 import ./nesting { Grouping, Nesting }
 import ./order { Step, has_circle }
-import ./regroup { regroup, unroll }
+import ./regroup { regroup, regroup_from }
 import ./run_last
 import ./safety { is_safe }
 import ./timing { Schedule }
@@ -64,7 +64,7 @@ fn candidate_for(job: Job, grouping: Grouping, cuts: List<Cut>) -> Candidate {
     and result.seconds == result.schedule.total()
     and result.seconds == run_time(job, result.schedule.steps)
 
-  steps = unroll(job, grouping, cuts)
+  steps = regroup_from(job, grouping, cuts)
   proof safety.order_makes_safe(job, steps)
   schedule = timing.schedule(job, steps)
   Candidate { grouping, seconds: schedule.total(), schedule: Frozen.of(schedule) }

@@ -63,18 +63,18 @@ proof fn no_ring_starts_at(job: Job, start: Cut) {
   claim every cuts: List<Cut> { not (is_ring(job, cuts) and cuts[0] == start) }
 
   prove every cuts: List<Cut> {
-    if is_ring(job, cuts) and cuts[0] == start { holds_up(job, start, cuts[1]) }
+    if is_ring(job, cuts) and cuts[0] == start { leads_to(job, start, cuts[1]) }
   } by {
-    last_holds_up(job, cuts, 1)
+    last_leads_to(job, cuts, 1)
   }
 }
 
-proof fn last_holds_up(job: Job, cuts: [Cut], at: Int) {
+proof fn last_leads_to(job: Job, cuts: [Cut], at: Int) {
   require is_chain(job, cuts) and 0 <= at < cuts.size
-  claim holds_up(job, cuts[cuts.size - 1], cuts[at])
+  claim leads_to(job, cuts[cuts.size - 1], cuts[at])
   decreases cuts.size - at
 
-  if at + 1 < cuts.size { last_holds_up(job, cuts, at + 1) }
+  if at + 1 < cuts.size { last_leads_to(job, cuts, at + 1) }
 }
 
 proof fn some_cut_waits_for_itself(job: Job) {
