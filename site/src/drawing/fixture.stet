@@ -2,7 +2,7 @@
 // a stand-in, since a job says which faces are cut and not what shape they are.
 import ../rules/faces { Face, Seating }
 import ../rules/job { Clamping, Id }
-import ../rules/order { Step }
+import ../rules/step { Step }
 import ./space { Facet, Frame, circle, direction, far_to_near, prism, rectangle }
 
 const pitch = 3.1

@@ -3,8 +3,8 @@ import ./batch_charges { charge, has_new_clamping, has_new_tool, is_cut_in_cycle
 import ./faces
 import ./job { Job }
 import ./loads { BatchStep, Way }
-import ./order { Step }
 import ./regroup { is_complete }
+import ./step { Step }
 import ./wear
 
 // For each step, it has whether its tool is replaced first, and when its cut ends.

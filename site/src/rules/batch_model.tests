@@ -3,9 +3,9 @@ import ./batch
 import ./batch_rows { ReplacementRow }
 import ./job { Id, Job }
 import ./loads { Way }
-import ./order { Step }
 import ./regroup { regroup }
 import ./sketches { BatchSketch, Choice, batch_job, grouping_of }
+import ./step { Step }
 import ./timing
 
 data Line { number: Int, step: Step, part: Int }

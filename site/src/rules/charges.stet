@@ -1,7 +1,7 @@
 // What a sequence should be charged, as README.md says it. None of this runs: it's what timing.stet
 // is proved against, so it shares no helper with that.
 import ./job { Job, max_parts }
-import ./order { Step }
+import ./step { Step }
 import ./timing { Activity }
 
 pub spec fn changes_tool(steps: [Step], at: Int) -> Bool {

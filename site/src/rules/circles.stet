@@ -1,7 +1,8 @@
-// Finds cuts that wait for each other in a circle, and says why each one waits.
+// Tells whether cuts wait for each other in a circle. If so, it finds them and says why each waits.
 import ./clamping_order { comes_after, is_after }
 import ./job { Cut, Id, Job }
-import ./order { has_circle, leads_to, must_precede, needs_intact }
+import ./step { Step }
+import ./waits { breaks_only_circles, is_free, is_in_order, leads_to, must_precede, needs_intact }
 
 part proofs/circles
 
@@ -9,6 +10,37 @@ pub type Reason = written | clamping | surface(Id)
 
 // All of the reasons have to go before the cut stops waiting.
 pub data Wait { cut: Cut, awaited: Cut, reasons: List<Reason> }
+
+// Each of these cuts waits for another of them, so none can go first.
+pub spec fn is_circle(job: Job, cuts: [Cut]) -> Bool {
+  cuts.size > 0 and every cut in cuts {
+    job.cuts.has(cut) and any other in cuts { must_precede(job, other, cut) }
+  }
+}
+
+pub spec fn has_circle(job: Job) -> Bool {
+  any cuts: List<Cut> { is_circle(job, cuts) }
+}
+
+pub fn can_be_ordered(job: Job) -> Bool {
+  claim result == not has_circle(job)
+
+  var waiting = copy job.cuts
+  while waiting.find_where(cut => is_free(job, cut, waiting)) is some(at) {
+    invariant every cut in waiting { job.cuts.has(cut) }
+
+    // No cut of a circle ever comes free.
+    invariant every cuts: List<Cut> {
+      if is_circle(job, cuts) {
+        every cut in cuts { waiting.has(cut) }
+      }
+    }
+
+    _ = waiting.remove(at)
+  }
+
+  waiting.is_empty()
+}
 
 // Each of these cuts waits for the next.
 spec fn is_chain(job: Job, cuts: [Cut]) -> Bool {
@@ -36,7 +68,7 @@ pub fn shortest(job: Job) -> List<Wait> {
   // No circle has fewer cuts.
   claim every cuts: List<Cut> { not is_ring(job, cuts) or result.size <= cuts.size - 1 }
 
-  if order.can_be_ordered(job) { return [] }
+  if can_be_ordered(job) { return [] }
   ring = shortest_ring(job)
   List.filled_by(ring.size - 1, at => wait_of(job, ring[at], ring[at + 1]))
 }

@@ -2,7 +2,7 @@
 import ./clamping_order { comes_after }
 import ./job { Clamping, Cut, Id, Job, Surface, Tool }
 import ./nesting { Level }
-import ./order { leads_to, must_precede }
+import ./waits { leads_to, must_precede }
 
 // The two jobs have the same cuts, and each waits for the same others.
 spec fn has_same_order(job: Job, changed: Job) -> Bool {
@@ -111,7 +111,7 @@ fn rewired(job: Job, gone: Cut, cut: Cut) -> Cut {
   }
 
   if not must_precede(job, gone, cut) { return cut }
-  behind = order.with_all_that_wait(job, cut)
+  behind = waits.with_all_that_wait(job, cut)
   inherited = job.cuts.filter(first => inherits(job, gone, cut, first, behind.has(first)))
 
   // No two cuts have the same id, so passing on one's id passes on no other.

@@ -1,8 +1,8 @@
 // The steps of a batch: the Plan's sequence, run on each load of the fixture.
 import json { Json }
 import ./job { Cut, Job }
-import ./order { Step }
 import ./regroup { is_complete, times_made }
+import ./step { Step }
 
 pub table Way          | label: Str {
   load_by_load         | "Load by load"

@@ -1,6 +1,6 @@
 // The four levels of the outline, and the orders in which they can be nested.
 import json { Json }
-import ./order { Step }
+import ./step { Step }
 
 pub table Level | label: Str {
   clamping      | "Clamping"

@@ -1,6 +1,6 @@
 import ./batch_model
+import ./circles
 import ./examples
-import ./order
 import ./sample_jobs { brackets, with_life }
 import ./savings
 import ./sketches { BatchSketch, batch_job }
@@ -40,5 +40,5 @@ test "the offer is the first of all 48, by the batch's time, then one load's, th
   }
 
   ranked.sort_by(((seconds, one_load, at, _)) => (seconds, one_load, at))
-  expect quickest_for(job) == if order.can_be_ordered(job) { some(ranked[0].3) } else { none }
+  expect quickest_for(job) == if circles.can_be_ordered(job) { some(ranked[0].3) } else { none }
 }

@@ -3,7 +3,7 @@
 import ./editing
 import ./job { Cut, Job }
 import ./nesting { Level }
-import ./order { Step }
+import ./step { Step }
 
 // A line stands for the steps in `from..to`. One with no level is a single step.
 pub data Line {

@@ -1,11 +1,13 @@
 // Finds what would go wrong at the machine.
+import ./circles { has_circle }
 import ./clamping_order { comes_after, is_after }
 import ./editing { with_cut }
 import ./faces { Position }
 import ./job { Cut, Id, Job }
-import ./order { Step, has_circle, leads_to, must_precede, needs_intact }
 import ./regroup { is_complete }
 import ./safety { is_safe }
+import ./step { Step }
+import ./waits { leads_to, must_precede, needs_intact }
 import ./wear { outlasts_tool }
 
 pub type Problem =
@@ -281,7 +283,7 @@ proof fn flags_tell_safety(job: Job, steps: [Step], found: [List<Problem>], flag
 
     if flagged.all(problem => problem.is_in_the_cut()) {
       prove every later in 0..steps.size {
-        every earlier in 0..later { not order.waits_for(job, steps[earlier], steps[later]) }
+        every earlier in 0..later { not waits.waits_for(job, steps[earlier], steps[later]) }
       } by {
         broken_wait_is_flagged(job, steps, earlier, later)
       }
@@ -296,7 +298,7 @@ proof fn broken_wait_is_flagged(job: Job, steps: [Step], earlier: Int, later: In
 
   spec first = steps[earlier].cut.value
   spec second = steps[later].cut.value
-  claim if order.waits_for(job, steps[earlier], steps[later]) {
+  claim if waits.waits_for(job, steps[earlier], steps[later]) {
     is_problem(job, steps, earlier, :too_soon(first.id, second.id))
       or is_problem(job, steps, earlier, :unfinished(first.id, second.clamping))
       or any surface in first.removes {
@@ -307,7 +309,7 @@ proof fn broken_wait_is_flagged(job: Job, steps: [Step], earlier: Int, later: In
 
 // With the order kept, a step is only flagged for its order if its cut is in a circle.
 pub proof fn only_a_circle_is_blamed(job: Job, steps: [Step], at: Int, problem: Problem) {
-  require order.breaks_only_circles(job, steps) and 0 <= at < steps.size
+  require waits.breaks_only_circles(job, steps) and 0 <= at < steps.size
   require is_problem(job, steps, at, problem) and not problem.is_in_the_cut()
   claim any other in steps {
     (first, second) = (steps[at].cut.value, other.cut.value)
@@ -345,7 +347,7 @@ pub fn within_reach(job: Job, cut: Cut) -> Cut? {
     moved = Cut { ..cut, clamping: clamping.id, position }
 
     // Turning the table changes no wait, but another clamping has its own waits and surfaces.
-    if clamping.id == cut.clamping or order.can_be_ordered(with_cut(job, moved)) { return moved }
+    if clamping.id == cut.clamping or circles.can_be_ordered(with_cut(job, moved)) { return moved }
   }
 
   none

@@ -4,11 +4,14 @@
 // list, leaving behind any step that would overtake one that it waits for, and is then regrouped by
 // the next level. That only ever moves steps, and never past what they wait for, so the rules hold
 // whichever group is chosen. The choice is only a matter of speed.
+import ./circles { has_circle }
 import ./faces
 import ./job { Cut, Job, PartCount }
 import ./nesting { Grouping, Level }
-import ./order { Step, breaks_only_circles, has_circle, is_in_order }
+import ./order
 import ./run_last { goes_after, keeps_ticks }
+import ./step { Step }
+import ./waits { breaks_only_circles, is_in_order }
 
 pub spec fn times_made(steps: [Step], cut: Int, part: Int) -> Int {
   steps.count(step => step.cut.id == cut and step.part == part)
@@ -26,7 +29,7 @@ spec fn cutting_time(steps: [Step]) -> Int { steps.sum(step => step.cut.seconds)
 
 // The step waits for the other or is held back for it, and no circle is a reason to break that.
 spec fn must_follow(job: Job, step: Step, other: Step) -> Bool {
-  order.waits_one_way(job, step, other) or run_last.step_must_be_held(job, step, other)
+  waits.waits_one_way(job, step, other) or run_last.step_must_be_held(job, step, other)
 }
 
 spec fn is_workable(job: Job, steps: [Step]) -> Bool {
@@ -59,7 +62,7 @@ pub fn regroup_from(job: Job, grouping: Grouping, cuts: [Cut]) -> List<Step> {
   proved require is_permutation(cuts, job.cuts)
 
   steps = arrange(job, grouping, 0, steps_of(job, cuts), none)
-  proof order.no_circle_breaks_nothing(job, steps)
+  proof circles.no_circle_breaks_nothing(job, steps)
   steps
 }
 
@@ -67,7 +70,7 @@ fn steps_of(job: Job, cuts: [Cut]) -> List<Step> {
   proved require is_permutation(cuts, job.cuts)
   claim is_complete(job, result)
   claim cutting_time(result) == job.parts * cuts.sum(cut => cut.seconds)
-  claim if order.are_cuts_in_order(job, cuts) and run_last.are_cuts_held(job, cuts) {
+  claim if waits.are_cuts_in_order(job, cuts) and run_last.are_cuts_held(job, cuts) {
     is_workable(job, result)
   }
 

@@ -1,6 +1,7 @@
 import codec
 import sha256
 import ./batch
+import ./circles
 import ./durations { clock }
 import ./editing
 import ./examples
@@ -151,7 +152,7 @@ test "ticks run just as the same waits would if they were written out" (
   var job = ticked(sketched, [])
   for cut in sketched.cuts {
     more = editing.with_cut(job, cut)
-    if order.can_be_ordered(written_out(more)) { job = more }
+    if circles.can_be_ordered(written_out(more)) { job = more }
   }
 
   grouping = grouping_of(choice)

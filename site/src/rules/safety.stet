@@ -1,9 +1,11 @@
 // What makes a sequence safe to run, and how that relates to the order that the code keeps. None of
 // this runs: it's what the suggestions and the flags are proved against.
+import ./circles { has_circle, is_circle }
 import ./clamping_order { comes_after }
 import ./job { Cut, Job }
-import ./order { Step, has_circle, is_circle, is_in_order }
 import ./regroup { is_complete, times_made }
+import ./step { Step }
+import ./waits { is_in_order }
 
 // These three say what would spoil a part, in terms of the job alone, and not by `must_precede`.
 spec fn makes_needed_cuts_first(steps: [Step]) -> Bool {
@@ -93,7 +95,7 @@ pub proof fn safe_is_in_order(job: Job, steps: [Step]) {
   claim is_in_order(job, steps)
 
   prove every later in 0..steps.size {
-    every earlier in 0..later { not order.waits_for(job, steps[earlier], steps[later]) }
+    every earlier in 0..later { not waits.waits_for(job, steps[earlier], steps[later]) }
   } by {
     (part, id) = (steps[later].part, steps[later].cut.id)
     if steps[..earlier].find_where(step => step.part == part and step.cut.id == id) is some(at) {
@@ -122,7 +124,7 @@ proof fn breaks_circle(job: Job, steps: [Step], cuts: [Cut]) {
     }
 
     if steps.find_where(step => step.part == 1 and cuts.has(step.cut.value)) is some(first) {
-      prove every other in cuts { not order.must_precede(job, other, steps[first].cut.value) }
+      prove every other in cuts { not waits.must_precede(job, other, steps[first].cut.value) }
     }
   }
 }

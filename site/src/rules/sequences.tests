@@ -2,7 +2,7 @@
 import ./durations
 import ./job { Id, Job }
 import ./nesting { Grouping }
-import ./order { Step }
+import ./step { Step }
 import ./suggest
 
 // Each pair is a cut's id and a part.

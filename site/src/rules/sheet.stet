@@ -3,8 +3,9 @@ import fields
 import ./charges { changes_tool, is_needed }
 import ./job { Id, Job, Tool }
 import ./loads { Loads }
-import ./order { Step }
+import ./step { Step }
 import ./timing { Schedule }
+import ./waits
 import ./wording
 
 pub data ToolRow { id: Id, label: Text, cuts: Int, loads: Int, seconds: Int }
@@ -118,10 +119,10 @@ fn frees_part(job: Job, steps: [Step], at: Size) -> Bool {
 
   (step, later) = (steps[at], steps[at + 1..])
   step.cut.removes.any(surface => {
-    order.is_gripped_by(job, step.cut.value, surface)
+    waits.is_gripped_by(job, step.cut.value, surface)
       and not later.any(
         other => other.part == step.part
-          and order.shares_removal(step.cut.value, other.cut.value, surface)
+          and waits.shares_removal(step.cut.value, other.cut.value, surface)
       )
   })
 }

@@ -1,12 +1,15 @@
 // Tries every nesting, and suggests those that are safe and quicker.
 import ./charges { run_time }
+import ./circles { has_circle }
 import ./job { Cut, Job }
 import ./nesting { Grouping, Nesting }
-import ./order { Step, has_circle }
+import ./order
 import ./regroup { regroup, regroup_from }
 import ./run_last
 import ./safety { is_safe }
+import ./step { Step }
 import ./timing { Schedule }
+import ./waits
 
 pub const most_suggestions = 3
 
@@ -36,7 +39,7 @@ pub fn candidates(job: Job) -> List<Candidate> {
     safety.circle_is_never_safe(job, steps)
   }
 
-  if not order.can_be_ordered(job) { return [] }
+  if not circles.can_be_ordered(job) { return [] }
   cuts = order.workable_order(job)
   var found = List<Candidate>()
   nestings = nesting.all_nestings()
@@ -56,7 +59,7 @@ pub fn candidates(job: Job) -> List<Candidate> {
 
 fn candidate_for(job: Job, grouping: Grouping, cuts: List<Cut>) -> Candidate {
   proved require grouping.keeps_order and not has_circle(job) and cuts == order.workable_order(job)
-  proved require is_permutation(cuts, job.cuts) and order.are_cuts_in_order(job, cuts)
+  proved require is_permutation(cuts, job.cuts) and waits.are_cuts_in_order(job, cuts)
   proved require run_last.are_cuts_held(job, cuts)
   claim result.grouping == grouping
     and is_safe(job, result.schedule.steps)

@@ -2,7 +2,7 @@
 import ./charges { changes_tool, charge, is_loaded, is_needed, run_time, time_needed, times_needed }
 import ./faces { Position }
 import ./job { Job, max_parts }
-import ./order { Step }
+import ./step { Step }
 
 // The changes before a cut happen in this order.
 pub table Activity | label: Str {

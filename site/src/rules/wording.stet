@@ -5,8 +5,8 @@ import ./durations { clock }
 import ./faces { Position, Seating }
 import ./job { Clamping, Cut, Job }
 import ./loads { Loads }
-import ./order { Step }
 import ./problems { Problem }
+import ./step { Step }
 import ./timing { Spell }
 
 pub const no_safe_order = "No order of these cuts can work, because some of them wait for each other in a circle. Change what they come after, or what holds the part."

@@ -1,6 +1,6 @@
 // The moment of the run that's being shown, which the timeline, the outline and the machine share.
 import ../rules/job { Id }
-import ../rules/order { Step }
+import ../rules/step { Step }
 import ../rules/timing { Activity, Spell }
 import ./plan
 

@@ -6,9 +6,9 @@ import extra/viewers/trees
 import widgets/toasts
 import ../rules/durations { clock }
 import ../rules/nesting { Level }
-import ../rules/order { Step }
 import ../rules/outline { Line }
 import ../rules/regroup { regroup }
+import ../rules/step { Step }
 import ../rules/timing { Spell }
 import ../rules/wording
 import ../state/document

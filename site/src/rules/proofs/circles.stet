@@ -1,4 +1,5 @@
-// Why the search finds a shortest circle whenever there is one.
+// Why the search finds a shortest circle whenever there is one, and why only a circle breaks a
+// wait.
 part of circles
 
 spec fn has_reached(job: Job, start: Cut, size: Int, unreached: [Cut]) -> Bool {
@@ -55,7 +56,7 @@ proof fn search_has_ended(job: Job, start: Cut, unreached: [Cut]) {
   claim not waits_for_itself(job, start)
 
   reached = job.cuts.filter(cut => not unreached.has(cut))
-  prove reached.has(start) and order.has_all_that_wait(job, reached)
+  prove reached.has(start) and waits.has_all_that_wait(job, reached)
 }
 
 proof fn no_ring_starts_at(job: Job, start: Cut) {
@@ -82,10 +83,43 @@ proof fn some_cut_waits_for_itself(job: Job) {
   claim any cut in job.cuts { waits_for_itself(job, cut) }
 
   prove every cuts: List<Cut> {
-    if order.is_circle(job, cuts) {
+    if is_circle(job, cuts) {
       any cut in job.cuts { waits_for_itself(job, cut) }
     }
   } by {
-    order.some_cut_is_foremost(job, cuts)
+    waits.some_cut_is_foremost(job, cuts)
   }
+}
+
+// With no circle, every wait goes one way, so none is broken.
+pub proof fn no_circle_breaks_nothing(job: Job, steps: [Step]) {
+  require every step in steps { job.cuts.has(step.cut.value) }
+  claim if breaks_only_circles(job, steps) { is_in_order(job, steps) or has_circle(job) }
+
+  prove every first in job.cuts {
+    every second in job.cuts {
+      if must_precede(job, first, second) and leads_to(job, second, first) { has_circle(job) }
+    }
+  } by {
+    mutual_wait_is_a_circle(job, first, second)
+  }
+}
+
+// Each cut that the second leads to waits for another of them.
+proof fn mutual_wait_is_a_circle(job: Job, first: Cut, second: Cut) {
+  require job.cuts.has(first) and job.cuts.has(second)
+  require must_precede(job, first, second) and leads_to(job, second, first)
+  claim has_circle(job)
+
+  behind = job.cuts.filter(cut => leads_to(job, second, cut))
+  prove every cut in job.cuts {
+    every other in behind {
+      not must_precede(job, other, cut) or leads_to(job, second, cut)
+    }
+  }
+
+  waiting = behind.filter(cut => not is_free(job, cut, behind))
+  prove waiting.has(second)
+  prove waits.has_all_that_wait(job, waiting)
+  prove is_circle(job, behind)
 }
