@@ -1,14 +1,13 @@
 // Finds what would go wrong at the machine.
-import ./circles { has_circle }
 import ./clamping_order { comes_after, is_after }
-import ./editing { with_cut }
-import ./faces { Position }
 import ./job { Cut, Id, Job }
 import ./regroup { is_complete }
 import ./safety { is_safe }
 import ./step { Step }
 import ./waits { leads_to, must_precede, needs_intact }
 import ./wear { outlasts_tool }
+
+part proofs/problems
 
 pub type Problem =
   | unreachable(cut: Id)
@@ -27,39 +26,18 @@ pub fn Problem.cut(self) -> Id {
 // It's a fault of one cut, which no grouping causes or cures.
 pub fn Problem.is_in_the_cut(self) -> Bool { self is :unreachable(_) | :too_long(_) }
 
-// Returns what's wrong with one step of a sequence. The claims say that each problem is flagged if
-// it's there, and only then.
-pub fn problems_at(job: Job, steps: [Step], at: Size) -> List<Problem> {
-  require at < steps.size
-  spec cut = steps[at].cut.value
-  claim result.has(:unreachable(cut.id)) == not is_reachable(job, cut)
-  claim result.has(:too_long(cut.id)) == outlasts_tool(job, cut)
-  claim every needed: Id {
-    result.has(:too_soon(cut.id, needed)) == is_still_to_come(steps[at], needed, steps[at + 1..])
-  }
-
-  claim every clamping: Id {
-    result.has(:unfinished(cut.id, clamping))
-      == is_unfinished(job, steps[at], clamping, steps[at + 1..])
-  }
-
-  claim every surface: Id {
-    every remover: Id {
-      result.has(:loose(cut.id, surface, remover))
-        == has_lost_grip(job, steps[at], surface, remover, steps[..at])
-    }
-  }
-
-  claim every problem in result { problem.cut() == cut.id }
+// What counts as a problem with one step of a sequence.
+spec fn is_problem(job: Job, steps: [Step], at: Int, problem: Problem) -> Bool {
+  require 0 <= at < steps.size
 
   step = steps[at]
-  var found = List<Problem>()
-  if not is_reachable(job, step.cut.value) { found.push(:unreachable(step.cut.id)) }
-  if outlasts_tool(job, step.cut.value) { found.push(:too_long(step.cut.id)) }
-  found
-    + cuts_missed(step, steps[at + 1..])
-    + clampings_missed(job, step, steps[at + 1..])
-    + grips_lost(job, step, steps[..at])
+  problem.cut() == step.cut.id and match problem {
+    :unreachable(_) => not is_reachable(job, step.cut.value)
+    :too_long(_) => outlasts_tool(job, step.cut.value)
+    :too_soon(_, needed) => is_still_to_come(step, needed, steps[at + 1..])
+    :unfinished(_, clamping) => is_unfinished(job, step, clamping, steps[at + 1..])
+    :loose(_, surface, remover) => has_lost_grip(job, step, surface, remover, steps[..at])
+  }
 }
 
 spec fn is_still_to_come(step: Step, needed: Id, later: [Step]) -> Bool {
@@ -81,13 +59,19 @@ spec fn has_lost_grip(job: Job, step: Step, surface: Id, remover: Id, earlier: [
   }
 }
 
-spec fn lists_lost_grips(job: Job, step: Step, earlier: [Step], found: [Problem]) -> Bool {
-  every problem: Problem {
-    found.has(problem)
-      == (problem is :loose(cut, surface, remover)
-        and cut == step.cut.id
-        and has_lost_grip(job, step, surface, remover, earlier))
-  }
+// Each problem is flagged if it's there, and only then.
+pub fn problems_at(job: Job, steps: [Step], at: Size) -> List<Problem> {
+  require at < steps.size
+  claim every problem: Problem { result.has(problem) == is_problem(job, steps, at, problem) }
+
+  step = steps[at]
+  var found = List<Problem>()
+  if not is_reachable(job, step.cut.value) { found.push(:unreachable(step.cut.id)) }
+  if outlasts_tool(job, step.cut.value) { found.push(:too_long(step.cut.id)) }
+  found
+    + cuts_missed(step, steps[at + 1..])
+    + clampings_missed(job, step, steps[at + 1..])
+    + grips_lost(job, step, steps[..at])
 }
 
 fn cuts_missed(step: Step, later: [Step]) -> List<Problem> {
@@ -118,6 +102,15 @@ fn clampings_missed(job: Job, step: Step, later: [Step]) -> List<Problem> {
         and later.any(other => other.part == step.part and other.cut.clamping == clamping.id)
     })
     .map(clamping => Problem.unfinished(step.cut.id, clamping.id))
+}
+
+spec fn lists_lost_grips(job: Job, step: Step, earlier: [Step], found: [Problem]) -> Bool {
+  every problem: Problem {
+    found.has(problem)
+      == (problem is :loose(cut, surface, remover)
+        and cut == step.cut.id
+        and has_lost_grip(job, step, surface, remover, earlier))
+  }
 }
 
 fn grips_lost(job: Job, step: Step, earlier: [Step]) -> List<Problem> {
@@ -189,19 +182,6 @@ pub fn review(job: Job, steps: [Step]) -> Review {
   }
 }
 
-spec fn is_problem(job: Job, steps: [Step], at: Int, problem: Problem) -> Bool {
-  require 0 <= at < steps.size
-
-  step = steps[at]
-  problem.cut() == step.cut.id and match problem {
-    :unreachable(_) => not is_reachable(job, step.cut.value)
-    :too_long(_) => outlasts_tool(job, step.cut.value)
-    :too_soon(_, needed) => is_still_to_come(step, needed, steps[at + 1..])
-    :unfinished(_, clamping) => is_unfinished(job, step, clamping, steps[at + 1..])
-    :loose(_, surface, remover) => has_lost_grip(job, step, surface, remover, steps[..at])
-  }
-}
-
 spec fn lists_by_step(job: Job, steps: [Step], found: [List<Problem>]) -> Bool {
   found.size == steps.size and every at in 0..steps.size {
     every problem: Problem {
@@ -240,115 +220,4 @@ fn distinct(found: [List<Problem>]) -> List<Problem> {
   }
 
   told
-}
-
-// A safe sequence has no flag but for a fault of one cut, and each wait that's broken gets one.
-proof fn flags_tell_safety(job: Job, steps: [Step], found: [List<Problem>], flagged: [Problem]) {
-  require lists_by_step(job, steps, found) and lists_each_once(found, flagged)
-  claim if is_complete(job, steps) {
-    flagged.any(problem => problem is :unreachable(_))
-      == job.cuts.any(cut => not is_reachable(job, cut))
-  }
-
-  claim if is_complete(job, steps) {
-    flagged.any(problem => problem is :too_long(_)) == job.cuts.any(cut => outlasts_tool(job, cut))
-  }
-
-  claim if is_complete(job, steps) {
-    flagged.all(problem => problem.is_in_the_cut()) == is_safe(job, steps)
-  }
-
-  if is_complete(job, steps) {
-    prove every problem: Problem {
-      flagged.has(problem) == any at in 0..steps.size { is_problem(job, steps, at, problem) }
-    }
-
-    prove every cut in job.cuts { is_reachable(job, cut) or flagged.has(:unreachable(cut.id)) } by {
-      safety.is_made(job, steps, cut)
-    }
-
-    prove every cut in job.cuts {
-      not outlasts_tool(job, cut) or flagged.has(:too_long(cut.id))
-    } by {
-      safety.is_made(job, steps, cut)
-    }
-
-    if is_safe(job, steps) {
-      prove every at in 0..steps.size {
-        every problem: Problem {
-          problem.is_in_the_cut() or not is_problem(job, steps, at, problem)
-        }
-      }
-    }
-
-    if flagged.all(problem => problem.is_in_the_cut()) {
-      prove every later in 0..steps.size {
-        every earlier in 0..later { not waits.waits_for(job, steps[earlier], steps[later]) }
-      } by {
-        broken_wait_is_flagged(job, steps, earlier, later)
-      }
-
-      safety.order_makes_safe(job, steps)
-    }
-  }
-}
-
-proof fn broken_wait_is_flagged(job: Job, steps: [Step], earlier: Int, later: Int) {
-  require 0 <= earlier < later < steps.size
-
-  spec first = steps[earlier].cut.value
-  spec second = steps[later].cut.value
-  claim if waits.waits_for(job, steps[earlier], steps[later]) {
-    is_problem(job, steps, earlier, :too_soon(first.id, second.id))
-      or is_problem(job, steps, earlier, :unfinished(first.id, second.clamping))
-      or any surface in first.removes {
-        is_problem(job, steps, later, :loose(second.id, surface, first.id))
-      }
-  }
-}
-
-// With the order kept, a step is only flagged for its order if its cut is in a circle.
-pub proof fn only_a_circle_is_blamed(job: Job, steps: [Step], at: Int, problem: Problem) {
-  require waits.breaks_only_circles(job, steps) and 0 <= at < steps.size
-  require is_problem(job, steps, at, problem) and not problem.is_in_the_cut()
-  claim any other in steps {
-    (first, second) = (steps[at].cut.value, other.cut.value)
-    (must_precede(job, first, second) and leads_to(job, second, first))
-      or (must_precede(job, second, first) and leads_to(job, first, second))
-  }
-}
-
-// Returns the cut as it would be in a clamping and a position that reach its face. It stays in its
-// own clamping if it can.
-pub fn within_reach(job: Job, cut: Cut) -> Cut? {
-  claim if result is some(moved) { is_reachable(job, moved) and moved.face == cut.face }
-  claim if result is some(moved) {
-    moved == Cut { ..cut, clamping: moved.clamping, position: moved.position }
-  }
-
-  // A cut is never sent to a clamping that would leave the job with no safe sequence.
-  claim if result is some(moved) and moved.clamping != cut.clamping {
-    not has_circle(with_cut(job, moved))
-  }
-
-  claim if result is none {
-    every clamping in job.clampings {
-      every position: Position {
-        if with_cut(job, Cut { ..cut, clamping: clamping.id, position }) returns changed {
-          not clamping.seating.reaches(cut.face, position)
-            or (clamping.id != cut.clamping and has_circle(changed))
-        }
-      }
-    }
-  }
-
-  for clamping in job.clampings.sorted_by(clamping => clamping.id != cut.clamping) {
-    position = clamping.seating.position_for(cut.face) else continue
-    moved = Cut { ..cut, clamping: clamping.id, position }
-
-    // Turning the table changes no wait, but another clamping has its own waits and surfaces.
-    if clamping.id == cut.clamping or circles.can_be_ordered(with_cut(job, moved)) { return moved }
-  }
-
-  none
 }

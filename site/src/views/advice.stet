@@ -5,6 +5,7 @@ import ../rules/editing
 import ../rules/job { Cut }
 import ../rules/nesting { Grouping }
 import ../rules/problems { Problem }
+import ../rules/remedies
 import ../rules/savings
 import ../rules/suggest { Candidate }
 import ../rules/wording
@@ -86,7 +87,7 @@ view ProblemCard(problem: Problem) {
 }
 
 view Remedy(cut: Cut) {
-  if problems.within_reach(plan.job, cut) is some(moved) {
+  if remedies.within_reach(plan.job, cut) is some(moved) {
     <button class="small" on.click={document.set_job(editing.with_cut(plan.job, moved))}>
       if moved.clamping == cut.clamping {
         "Make it at {moved.position.label}"
