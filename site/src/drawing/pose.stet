@@ -1,4 +1,5 @@
 // Where everything on the machine is, at one moment of a run.
+import ../rules/changes
 import ../rules/faces
 import ../rules/job { Id }
 import ../rules/timing { Activity, Schedule, Spell }
@@ -18,7 +19,7 @@ pub fn pose_at(schedule: Schedule, spell: Spell, progress: F64) -> Pose {
   previous = schedule.steps[max(spell.step - 1, 0)]
   from = timing.position_before(schedule.steps, spell.step)
   turn = faces.degrees_between(from, step.cut.position)
-  from_part = if timing.begins_clamping(schedule.steps, spell.step) {
+  from_part = if changes.of_clamping(schedule.steps, spell.step) {
     step.part
   } else {
     previous.part

@@ -1,6 +1,6 @@
 // How long a batch takes, with its changeovers, its loadings and its worn tools.
 import ./batch_charges { charge, has_new_clamping, has_new_tool, is_cut_in_cycle }
-import ./faces
+import ./changes
 import ./job { Job }
 import ./loads { BatchStep, Way }
 import ./regroup { is_complete }
@@ -35,7 +35,7 @@ pub fn run(job: Job, plan: [Step], way: Way) -> Batch? {
   for at in 0..steps.size {
     invariant ends.size == at and now == (ends.last() else 0)
 
-    now += seconds_for(job, steps, at, replaced[at])
+    now += seconds_for_step(job, steps, at, replaced[at])
     ends.push(now)
   }
 
@@ -49,41 +49,37 @@ spec fn are_rightly_timed(job: Job, steps: [BatchStep], replaced: [Bool], ends: 
   }
 }
 
-// The step's cut, and all that gets it ready.
-fn seconds_for(job: Job, steps: [BatchStep], at: Size, is_replaced: Bool) -> Int {
+// The step's cut, and all that gets it ready. timing.stet charges one load apart from this, for two
+// reasons. There a loading always comes with a changeover, while here a new load in the same
+// clamping has none. And that keeps each activity for the timeline, while this only adds up, since
+// an offer times 48 batches of up to 500 parts.
+fn seconds_for_step(job: Job, steps: [BatchStep], at: Size, is_replaced: Bool) -> Int {
   require at < steps.size
   claim result == charge(job, steps, at, is_replaced)
 
   (cut, machine) = (steps[at].cut, job.machine)
   var seconds: Int = cut.seconds
-  if changes_tool(steps, at) { seconds += machine.tool_change }
+  if changes.of_tool(steps, at) { seconds += machine.tool_change }
   if is_replaced { seconds += machine.replacement }
   if begins_cycle(steps, at) {
     clamping = job.clamping(cut.clamping)
-    if changes_over(steps, at) { seconds += clamping.changeover }
-    seconds += clamping.loading * parts_loaded(job, steps, at).size
-    seconds + machine.quarter_turn * faces.quarter_turns(:a0, cut.position)
+    if changes.of_clamping(steps, at) { seconds += clamping.changeover }
+    seconds += clamping.loading * parts_in_cycle(job, steps, at).size
+    seconds + changes.seconds_to_turn(machine, :a0, cut.position)
   } else {
     before = steps[at - 1]
     if before.part != steps[at].part { seconds += machine.travel }
-    seconds + machine.quarter_turn * faces.quarter_turns(before.cut.position, cut.position)
+    seconds + changes.seconds_to_turn(machine, before.cut.position, cut.position)
   }
 }
 
 pub fn begins_cycle(steps: [BatchStep], at: Size) -> Bool {
-  changes_over(steps, at) or steps[at - 1].load != steps[at].load
+  changes.of_clamping(steps, at) or steps[at - 1].load != steps[at].load
 }
 
-fn changes_over(steps: [BatchStep], at: Size) -> Bool {
-  at == 0 or steps[at - 1].cut.clamping != steps[at].cut.clamping
-}
-
-fn changes_tool(steps: [BatchStep], at: Size) -> Bool {
-  at > 0 and steps[at - 1].cut.tool != steps[at].cut.tool
-}
-
-// The parts that are cut in the cycle which begins at this step.
-pub fn parts_loaded(job: Job, steps: [BatchStep], at: Size) -> List<Int> {
+// The parts that are cut in the cycle which begins at this step. `timing.parts_loaded` has to look
+// back too, since the picture asks it at any step, and it knows of no loads.
+pub fn parts_in_cycle(job: Job, steps: [BatchStep], at: Size) -> List<Int> {
   require at < steps.size
   spec before = (steps[at].load - 1) * job.parts
   claim result == range_list(before + 1, before + job.parts + 1)
@@ -140,13 +136,13 @@ pub fn Batch.first_part_ready(self) -> Int? {
 pub fn Batch.changeovers(self) -> Int {
   claim result == range_list(0, @steps.size).count(at => has_new_clamping(@steps, at))
 
-  List.filled_by(@steps.size, at => at).count(at => changes_over(@steps, at))
+  List.filled_by(@steps.size, at => at).count(at => changes.of_clamping(@steps, at))
 }
 
 pub fn Batch.tool_changes(self) -> Int {
   claim result == range_list(0, @steps.size).count(at => has_new_tool(@steps, at))
 
-  List.filled_by(@steps.size, at => at).count(at => changes_tool(@steps, at))
+  List.filled_by(@steps.size, at => at).count(at => changes.of_tool(@steps, at))
 }
 
 pub fn Batch.replacements(self) -> Int { @replaced.count(is_replaced => is_replaced) }

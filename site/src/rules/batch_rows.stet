@@ -1,6 +1,6 @@
 // The rows of a batch's lists, which the Batch screen and the sheet share.
 import fields
-import ./batch { Batch, begins_cycle, parts_loaded }
+import ./batch { Batch, begins_cycle, parts_in_cycle }
 import ./job { Id, Job }
 
 pub data CycleRow { number: Int, start: Int, load: Int, parts: Text, clamping: Text }
@@ -27,7 +27,7 @@ pub fn cycle_rows(job: Job, batch: Batch) -> List<CycleRow> {
       number: rows.size + 1,
       start: batch.start_of(at),
       load: step.load,
-      parts: part_numbers(parts_loaded(job, batch.steps, at)),
+      parts: part_numbers(parts_in_cycle(job, batch.steps, at)),
       clamping: job.clamping(step.cut.clamping).name,
     })
   }

@@ -1,5 +1,6 @@
 // The steps of a batch: the Plan's sequence, run on each load of the fixture.
 import json { Json }
+import ./changes { MakesCut }
 import ./job { Cut, Job }
 import ./regroup { is_complete, times_made }
 import ./step { Step }
@@ -18,6 +19,10 @@ pub data BatchStep {
   load: Int,
   turn: Int,      // Which of its load's cycles it's in.
   in_plan: Size,  // Its index in the Plan's sequence.
+}
+
+pub BatchStep is MakesCut {
+  fn cut_made(self) -> read Cut { @cut.value }
 }
 
 // Parts fill the loads in turn.

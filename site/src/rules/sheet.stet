@@ -1,5 +1,6 @@
 // The rows of the setup sheet's tables.
 import fields
+import ./changes
 import ./charges { changes_tool, is_needed }
 import ./job { Id, Job, Tool }
 import ./loads { Loads }
@@ -64,7 +65,7 @@ fn tool_row(tool: Tool, steps: [Step]) -> ToolRow {
     if step.cut.tool != tool.id { continue }
     row.cuts += 1
     row.seconds += step.cut.seconds
-    if at == 0 or steps[at - 1].cut.tool != tool.id { row.loads += 1 }
+    if at == 0 or changes.of_tool(steps, at) { row.loads += 1 }
   }
 
   row
@@ -151,7 +152,7 @@ fn changes_before(job: Job, steps: [Step], at: Size, parts_before: Int) -> List<
   claim tells_changes(job, steps, at, result) and leaves_nothing_unsaid(job, steps, at, result)
 
   cut = steps[at].cut.value
-  clamps = timing.begins_clamping(steps, at)
+  clamps = changes.of_clamping(steps, at)
   var told = List<Text>()
   if clamps {
     loaded = timing.parts_loaded(steps, at).map(place => parts_before + place)
@@ -159,7 +160,7 @@ fn changes_before(job: Job, steps: [Step], at: Size, parts_before: Int) -> List<
     told.push(wording.clamp(job, cut, loaded))
   }
 
-  if at > 0 and steps[at - 1].cut.tool != cut.tool {
+  if changes.of_tool(steps, at) {
     told.push(wording.change_tool(job, cut))
   } else if clamps {
     told.push("Have {job.tool(cut.tool).label()} in the spindle")

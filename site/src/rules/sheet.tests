@@ -53,7 +53,7 @@ test "following the sheet sets up every cut of any load, whatever the machine di
     expect mill.position == step.cut.position.label
     expect mill.clamping == job.clamping(step.cut.clamping).name
     if batch.begins_cycle(steps, at) {
-      expect mill.parts == batch.parts_loaded(job, steps, at).map(part => "{part - parts_before}")
+      expect mill.parts == batch.parts_in_cycle(job, steps, at).map(part => "{part - parts_before}")
     }
   }
 

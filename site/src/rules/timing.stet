@@ -1,4 +1,5 @@
 // What the machine does between the cuts of a sequence, and how long it all takes.
+import ./changes
 import ./charges { changes_tool, charge, is_loaded, is_needed, run_time, time_needed, times_needed }
 import ./faces { Position }
 import ./job { Job, max_parts }
@@ -180,7 +181,7 @@ spec fn tool_changes_at(spells: [Spell], at: Int) -> Int {
   spells.count(spell => spell.activity == :tool_change and spell.step == at)
 }
 
-// Returns none if the step doesn't need this activity. The first tool is already in the spindle.
+// Returns none if the step doesn't need this activity.
 fn seconds_for(job: Job, steps: [Step], at: Size, activity: Activity) -> Int? {
   require at < steps.size
   claim result
@@ -188,27 +189,23 @@ fn seconds_for(job: Job, steps: [Step], at: Size, activity: Activity) -> Int? {
 
   cut = steps[at].cut
   match activity {
-    :clamping if begins_clamping(steps, at) => {
+    :clamping if changes.of_clamping(steps, at) => {
       clamping = job.clamping(cut.clamping)
       clamping.changeover + clamping.loading * parts_loaded(steps, at).size
     }
-    :tool_change if at > 0 and steps[at - 1].cut.tool != cut.tool => job.machine.tool_change
+    :tool_change if changes.of_tool(steps, at) => job.machine.tool_change
     :rotation if position_before(steps, at) != cut.position =>
-      job.machine.quarter_turn * faces.quarter_turns(position_before(steps, at), cut.position)
-    :travel if not begins_clamping(steps, at) and steps[at - 1].part != steps[at].part =>
+      changes.seconds_to_turn(job.machine, position_before(steps, at), cut.position)
+    :travel if not changes.of_clamping(steps, at) and steps[at - 1].part != steps[at].part =>
       job.machine.travel
     :cutting => cut.seconds
     else => none
   }
 }
 
-pub fn begins_clamping(steps: [Step], at: Size) -> Bool {
-  at == 0 or steps[at - 1].cut.clamping != steps[at].cut.clamping
-}
-
 // Parts are loaded with the table at A0°.
 pub fn position_before(steps: [Step], at: Size) -> Position {
-  if begins_clamping(steps, at) { :a0 } else { steps[at - 1].cut.position }
+  if changes.of_clamping(steps, at) { :a0 } else { steps[at - 1].cut.position }
 }
 
 // The parts that are in the fixture during this step. They're all those that are cut between one
