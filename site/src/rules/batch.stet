@@ -3,6 +3,7 @@ import ./batch_charges { charge, has_new_clamping, has_new_tool, is_cut_in_cycle
 import ./changes
 import ./job { Job }
 import ./loads { BatchStep, Way }
+import ./ranges { numbers_in }
 import ./regroup { is_complete }
 import ./step { Step }
 import ./wear
@@ -93,9 +94,8 @@ pub fn parts_in_cycle(job: Job, steps: [BatchStep], at: Size) -> List<Int> {
     is_cut_in_cycle(steps, at, part) == cycle.any(step => step.part == part)
   }
 
-  all = List.filled_by(job.parts, place => (first.load - 1) * job.parts + place + 1)
-  prove all == range_list(before + 1, before + job.parts + 1)
-  all.filter(part => cycle.any(step => step.part == part))
+  lowest = job.part_number(first.load, 1)
+  numbers_in(lowest, lowest + job.parts).filter(part => cycle.any(step => step.part == part))
 }
 
 pub fn Batch.total(self) -> Int { @ends.last() else 0 }
@@ -136,13 +136,13 @@ pub fn Batch.first_part_ready(self) -> Int? {
 pub fn Batch.changeovers(self) -> Int {
   claim result == range_list(0, @steps.size).count(at => has_new_clamping(@steps, at))
 
-  List.filled_by(@steps.size, at => at).count(at => changes.of_clamping(@steps, at))
+  numbers_in(0, @steps.size).count(at => changes.of_clamping(@steps, at))
 }
 
 pub fn Batch.tool_changes(self) -> Int {
   claim result == range_list(0, @steps.size).count(at => has_new_tool(@steps, at))
 
-  List.filled_by(@steps.size, at => at).count(at => changes.of_tool(@steps, at))
+  numbers_in(0, @steps.size).count(at => changes.of_tool(@steps, at))
 }
 
 pub fn Batch.replacements(self) -> Int { @replaced.count(is_replaced => is_replaced) }

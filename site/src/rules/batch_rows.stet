@@ -2,6 +2,8 @@
 import fields
 import ./batch { Batch, begins_cycle, parts_in_cycle }
 import ./job { Id, Job }
+import ./ranges { numbers_in }
+import ./wording
 
 pub data CycleRow { number: Int, start: Int, load: Int, parts: Text, clamping: Text }
 
@@ -27,21 +29,12 @@ pub fn cycle_rows(job: Job, batch: Batch) -> List<CycleRow> {
       number: rows.size + 1,
       start: batch.start_of(at),
       load: step.load,
-      parts: part_numbers(parts_in_cycle(job, batch.steps, at)),
+      parts: wording.span(parts_in_cycle(job, batch.steps, at)),
       clamping: job.clamping(step.cut.clamping).name,
     })
   }
 
   rows
-}
-
-// The numbers are in rising order, and may have gaps.
-fn part_numbers(parts: [Int]) -> Text {
-  match parts {
-    [first, second] => "{first} and {second}"
-    [first, _, .., last] if last - first + 1 == parts.size => "{first} to {last}"
-    else => parts.map(part => "{part}").join(", ")
-  }
 }
 
 pub fn replacement_rows(job: Job, batch: Batch) -> List<ReplacementRow> {
@@ -83,7 +76,7 @@ pub fn draw_rows(job: Job, batch: Batch) -> List<DrawRow> {
         .count(at => batch.replaced[at] and batch.steps[at].cut.tool == row.id)
   }
 
-  worn_out = List.filled_by(batch.steps.size, at => at).filter(at => batch.replaced[at])
+  worn_out = numbers_in(0, batch.steps.size).filter(at => batch.replaced[at])
   job.tools
     .sorted_by(tool => tool.number)
     .filter(tool => batch.steps.any(step => step.cut.tool == tool.id))

@@ -13,11 +13,6 @@ fn replaced(job: Job, way: Way) -> List<Text> {
     .map(row => "cycle {row.cycle}, {row.tool}, {row.cut}, part {row.part}, step {row.step}")
 }
 
-expect part_numbers([7]) == "7"
-expect part_numbers([9, 10]) == "9 and 10"
-expect part_numbers([1, 2, 3]) == "1 to 3"
-expect part_numbers([1, 2, 4]) == "1, 2, 4"
-
 test "each cycle has its start, load, parts and clamping" {
   rows = cycle_rows(brackets(10), batch_of(brackets(10), :clamping_by_clamping))
   expect rows.map(

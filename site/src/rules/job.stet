@@ -99,6 +99,9 @@ pub fn Job.batch_size(self) -> Quantity {
   @quantity else @parts
 }
 
+// Parts fill the loads in turn. Loads, places and parts are all numbered from 1.
+pub fn Job.part_number(self, load: Int, place: Int) -> Int { (load - 1) * @parts + place }
+
 pub fn Job.tool(self, id: Id) -> read Tool {
   @tools.first_where(tool => tool.id == id) else panic("no tool has this id")
 }

@@ -25,7 +25,7 @@ pub BatchStep is MakesCut {
   fn cut_made(self) -> read Cut { @cut.value }
 }
 
-// Parts fill the loads in turn.
+// These two undo `Job.part_number`.
 spec fn load_of(job: Job, part: Int) -> Int { (part - 1) / job.parts + 1 }
 
 spec fn place_of(job: Job, part: Int) -> Int { (part - 1) % job.parts + 1 }
@@ -153,7 +153,7 @@ fn steps_of_load(job: Job, plan: [Step], load: Int) -> List<BatchStep> {
       }
     }
 
-    part = (load - 1) * job.parts + step.part
+    part = job.part_number(load, step.part)
     if part > job.batch_size() { continue }
     turn = if steps.last() is some(last) {
       last.turn + Int(last.cut.clamping != step.cut.clamping)

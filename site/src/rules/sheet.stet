@@ -4,6 +4,7 @@ import ./changes
 import ./charges { changes_tool, is_needed }
 import ./job { Id, Job, Tool }
 import ./loads { Loads }
+import ./ranges { numbers_in }
 import ./step { Step }
 import ./timing { Schedule }
 import ./waits
@@ -90,23 +91,20 @@ pub fn step_rows(job: Job, plan: [Step], loads: Loads) -> List<StepRow> {
   // No part comes loose without a warning, and no other step has one.
   claim every at, row in result { row.frees_part == comes_loose(job, made, at) }
 
-  all = List.filled_by(plan.size, at => at)
-  prove all == range_list(0, plan.size)
-  in_plan = all.filter(at => plan[at].part <= loads.places)
+  in_plan = numbers_in(0, plan.size).filter(at => plan[at].part <= loads.places)
   steps = in_plan.map(at => plan[at])
   prove in_plan == own and steps == made
   schedule = timing.schedule(job, steps)
-  parts_before = (loads.first - 1) * job.parts
   List.filled_by(steps.size, at => {
     step = steps[at]
     StepRow {
       number: in_plan[at] + 1,
       start: schedule.spells_of(at)[0].start,
-      changes: changes_before(job, steps, at, parts_before),
+      changes: changes_before(job, steps, at, loads.first),
       cut: step.cut.name,
       removes: job.surface_names(step.cut.removes),
       frees_part: frees_part(job, steps, at),
-      part: parts_before + step.part,
+      part: job.part_number(loads.first, step.part),
       tool: "T{job.tool(step.cut.tool).number}",
       position: step.cut.position.label,
       seconds: step.cut.seconds,
@@ -147,7 +145,7 @@ spec fn comes_loose(job: Job, steps: [Step], at: Int) -> Bool {
 
 // A step that clamps takes nothing for granted, since any other load may have run just before it. A
 // move between parts isn't spelled out, since the part's number shows it.
-fn changes_before(job: Job, steps: [Step], at: Size, parts_before: Int) -> List<Text> {
+fn changes_before(job: Job, steps: [Step], at: Size, load: Int) -> List<Text> {
   require at < steps.size
   claim tells_changes(job, steps, at, result) and leaves_nothing_unsaid(job, steps, at, result)
 
@@ -155,7 +153,7 @@ fn changes_before(job: Job, steps: [Step], at: Size, parts_before: Int) -> List<
   clamps = changes.of_clamping(steps, at)
   var told = List<Text>()
   if clamps {
-    loaded = timing.parts_loaded(steps, at).map(place => parts_before + place)
+    loaded = timing.parts_loaded(steps, at).map(place => job.part_number(load, place))
     told.push("Have the table at A0°")
     told.push(wording.clamp(job, cut, loaded))
   }

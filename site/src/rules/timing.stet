@@ -3,6 +3,7 @@ import ./changes
 import ./charges { changes_tool, charge, is_loaded, is_needed, run_time, time_needed, times_needed }
 import ./faces { Position }
 import ./job { Job, max_parts }
+import ./ranges { numbers_in }
 import ./step { Step }
 
 // The changes before a cut happen in this order.
@@ -221,7 +222,5 @@ pub fn parts_loaded(steps: [Step], at: Size) -> List<Int> {
     is_loaded(steps, at, part) == steps[from..to].any(step => step.part == part)
   }
 
-  all = List.filled_by(max_parts, i => i + 1)
-  prove all == range_list(1, max_parts + 1)
-  all.filter(part => steps[from..to].any(step => step.part == part))
+  numbers_in(1, max_parts + 1).filter(part => steps[from..to].any(step => step.part == part))
 }

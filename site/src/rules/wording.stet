@@ -6,6 +6,7 @@ import ./faces { Position, Seating }
 import ./job { Clamping, Cut, Job }
 import ./loads { Loads }
 import ./problems { Problem }
+import ./ranges { numbers_in }
 import ./step { Step }
 import ./timing { Spell }
 
@@ -24,32 +25,34 @@ pub fn doing(job: Job, steps: [Step], spell: Spell) -> Text {
 
 // These three get the machine ready for a cut.
 pub fn clamp(job: Job, cut: Cut, loaded: [Int]) -> Text {
-  "Clamp {parts(loaded)} for {job.clamping(cut.clamping).name}"
+  "Clamp {noun_for("part", loaded)} {listed(loaded)} for {job.clamping(cut.clamping).name}"
 }
 
 pub fn change_tool(job: Job, cut: Cut) -> Text { "Change to {job.tool(cut.tool).label()}" }
 
 pub fn rotate(cut: Cut) -> Text { "Rotate to {cut.position.label}" }
 
-fn parts(numbers: [Int]) -> Text {
-  noun = if numbers.size == 1 { "part" } else { "parts" }
-  "{noun} {numbers.map(number => "{number}").join(", ")}"
-}
-
 // Such as "full loads 1 and 2: parts 1 to 8".
 pub fn loads_and_parts(job: Job, loads: Loads) -> Text {
   size = if loads.places == job.parts { "full" } else { "short" }
-  first_part = (loads.first - 1) * job.parts + 1
-  last_part = (loads.last - 1) * job.parts + loads.places
-  "{size} {span("load", loads.first, loads.last)}: {span("part", first_part, last_part)}"
+  load_numbers = numbers_in(loads.first, loads.last + 1)
+  parts = numbers_in(job.part_number(loads.first, 1), job.part_number(loads.last, loads.places) + 1)
+  "{size} {noun_for("load", load_numbers)} {span(load_numbers)}: {noun_for("part", parts)} {span(parts)}"
 }
 
-fn span(noun: Str, first: Int, last: Int) -> Text {
-  match last - first {
-    0 => "{noun} {first}"
-    1 => "{noun}s {first} and {last}"
-    else => "{noun}s {first} to {last}"
+// Such as "9 and 10", or "1 to 4". The numbers are in rising order, and may have gaps.
+pub fn span(numbers: [Int]) -> Text {
+  match numbers {
+    [first, second] => "{first} and {second}"
+    [first, _, .., last] if last - first + 1 == numbers.size => "{first} to {last}"
+    else => listed(numbers)
   }
+}
+
+fn listed(numbers: [Int]) -> Text { numbers.map(number => "{number}").join(", ") }
+
+fn noun_for(noun: Str, numbers: [Int]) -> Text {
+  if numbers.size == 1 { noun } else { "{noun}s" }
 }
 
 pub table headline(problem: Problem) -> Str {
