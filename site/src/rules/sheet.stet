@@ -10,12 +10,12 @@ import ./timing { Schedule }
 import ./waits
 import ./wording
 
-pub data ToolRow { id: Id, label: Text, cuts: Int, loads: Int, seconds: Int }
+pub data ToolRow { id: Id, label: Text, cuts: Int, times_in_spindle: Int, seconds: Int }
 
 pub data StepRow {
   number: Int,  // Its number in a full load.
   start: Int,   // When the first of its changes begins.
-  changes: List<Text>,
+  instructions: List<Text>,
   cut: Text,
   removes: Text,
   frees_part: Bool,  // The cut finishes removing a surface that holds the part while it's made.
@@ -28,14 +28,14 @@ pub data StepRow {
 pub ToolRow is fields.Fields
 pub StepRow is fields.Fields
 
-// Lists the tools that have to be in the machine. Its first tool counts as loaded once.
+// Lists the tools that have to be in the machine. The first counts as put in the spindle once.
 pub fn tool_rows(job: Job, schedule: Schedule) -> List<ToolRow> {
   claim every tool in job.tools {
     result.any(row => row.id == tool.id) == schedule.steps.any(step => step.cut.tool == tool.id)
   }
 
   claim every row in result {
-    row.loads == loads_needed(schedule.steps, row.id, schedule.steps.size)
+    row.times_in_spindle == times_put_in(schedule.steps, row.id, schedule.steps.size)
   }
 
   claim every row in result {
@@ -50,7 +50,7 @@ pub fn tool_rows(job: Job, schedule: Schedule) -> List<ToolRow> {
     .map(tool => tool_row(tool, schedule.steps))
 }
 
-spec fn loads_needed(steps: [Step], tool: Id, end: Int) -> Int {
+spec fn times_put_in(steps: [Step], tool: Id, end: Int) -> Int {
   require end <= steps.size
 
   range_list(0, end)
@@ -58,15 +58,15 @@ spec fn loads_needed(steps: [Step], tool: Id, end: Int) -> Int {
 }
 
 fn tool_row(tool: Tool, steps: [Step]) -> ToolRow {
-  claim result.id == tool.id and result.loads == loads_needed(steps, tool.id, steps.size)
+  claim result.id == tool.id and result.times_in_spindle == times_put_in(steps, tool.id, steps.size)
   claim result.label == "T{tool.number} {tool.name}"
 
-  var row = ToolRow { id: tool.id, label: tool.label(), cuts: 0, loads: 0, seconds: 0 }
+  var row = ToolRow { id: tool.id, label: tool.label(), cuts: 0, times_in_spindle: 0, seconds: 0 }
   for at, step in steps {
     if step.cut.tool != tool.id { continue }
     row.cuts += 1
     row.seconds += step.cut.seconds
-    if at == 0 or changes.of_tool(steps, at) { row.loads += 1 }
+    if at == 0 or changes.of_tool(steps, at) { row.times_in_spindle += 1 }
   }
 
   row
@@ -82,34 +82,48 @@ pub fn step_rows(job: Job, plan: [Step], loads: Loads) -> List<StepRow> {
     row.number == own[at] + 1
       and row.part == (loads.first - 1) * job.parts + made[at].part
       and shows(job, row, made[at])
-      and tells_changes(job, made, at, row.changes)
   }
 
-  // Whoever follows the sheet is never left to guess a tool, a position or a clamping.
-  claim every at, row in result { leaves_nothing_unsaid(job, made, at, row.changes) }
+  // Whoever follows the sheet is never left to guess, and is given no instruction beyond that.
+  claim every at, row in result { leaves_nothing_unsaid(job, made, at, row.instructions) }
+  claim every at, row in result { row.instructions.size == instructions_needed(made, at) }
 
   // No part comes loose without a warning, and no other step has one.
   claim every at, row in result { row.frees_part == comes_loose(job, made, at) }
 
-  in_plan = numbers_in(0, plan.size).filter(at => plan[at].part <= loads.places)
-  steps = in_plan.map(at => plan[at])
-  prove in_plan == own and steps == made
-  schedule = timing.schedule(job, steps)
-  List.filled_by(steps.size, at => {
-    step = steps[at]
-    StepRow {
-      number: in_plan[at] + 1,
-      start: schedule.spells_of(at)[0].start,
-      changes: changes_before(job, steps, at, loads.first),
-      cut: step.cut.name,
-      removes: job.surface_names(step.cut.removes),
-      frees_part: frees_part(job, steps, at),
-      part: job.part_number(loads.first, step.part),
-      tool: "T{job.tool(step.cut.tool).number}",
-      position: step.cut.position.label,
-      seconds: step.cut.seconds,
-    }
-  })
+  in_plan = steps_in_places(plan, loads.places)
+  schedule = timing.schedule(job, in_plan.map(at => plan[at]))
+  prove in_plan == own and schedule.steps == made
+  List.filled_by(in_plan.size, at => step_row(job, schedule, at, in_plan[at] + 1, loads.first))
+}
+
+spec fn shows(job: Job, row: StepRow, step: Step) -> Bool {
+  row.cut == step.cut.name
+    and row.position == step.cut.position.label
+    and row.seconds == step.cut.seconds
+    and any tool in job.tools { tool.id == step.cut.tool and row.tool == "T{tool.number}" }
+}
+
+// Returns the index of each of the Plan's steps that's in one of the lowest places.
+fn steps_in_places(plan: [Step], places: Int) -> List<Int> {
+  numbers_in(0, plan.size).filter(at => plan[at].part <= places)
+}
+
+// Puts a step of one load's schedule into words, under this number and with that load's parts.
+fn step_row(job: Job, schedule: Schedule, at: Size, number: Int, load: Int) -> StepRow {
+  step = schedule.steps[at]
+  StepRow {
+    number,
+    start: schedule.spells_of(at)[0].start,
+    instructions: instructions_for(job, schedule.steps, at, load),
+    cut: step.cut.name,
+    removes: job.surface_names(step.cut.removes),
+    frees_part: frees_part(job, schedule.steps, at),
+    part: job.part_number(load, step.part),
+    tool: "T{job.tool(step.cut.tool).number}",
+    position: step.cut.position.label,
+    seconds: step.cut.seconds,
+  }
 }
 
 fn frees_part(job: Job, steps: [Step], at: Size) -> Bool {
@@ -145,81 +159,71 @@ spec fn comes_loose(job: Job, steps: [Step], at: Int) -> Bool {
 
 // A step that clamps takes nothing for granted, since any other load may have run just before it. A
 // move between parts isn't spelled out, since the part's number shows it.
-fn changes_before(job: Job, steps: [Step], at: Size, load: Int) -> List<Text> {
+fn instructions_for(job: Job, steps: [Step], at: Size, load: Int) -> List<Text> {
   require at < steps.size
-  claim tells_changes(job, steps, at, result) and leaves_nothing_unsaid(job, steps, at, result)
+  claim leaves_nothing_unsaid(job, steps, at, result)
+  claim result.size == instructions_needed(steps, at)
 
   cut = steps[at].cut.value
   clamps = changes.of_clamping(steps, at)
   var told = List<Text>()
   if clamps {
     loaded = timing.parts_loaded(steps, at).map(place => job.part_number(load, place))
-    told.push("Have the table at A0°")
+    told.push(wording.have_table_at_a0)
     told.push(wording.clamp(job, cut, loaded))
   }
 
   if changes.of_tool(steps, at) {
     told.push(wording.change_tool(job, cut))
   } else if clamps {
-    told.push("Have {job.tool(cut.tool).label()} in the spindle")
+    told.push(wording.have_tool(job, cut))
   }
 
   if timing.position_before(steps, at) != cut.position { told.push(wording.rotate(cut)) }
   told
 }
 
-// There's an instruction for each change that the step needs, and one for a tool names that tool. A
-// step that clamps also turns the table back first, and names its tool even if that doesn't change.
-spec fn tells_changes(job: Job, steps: [Step], at: Int, told: [Text]) -> Bool {
-  clamps = is_needed(steps, at, :clamping)
-  told.size
-      == 2 * Int(clamps)
-        + Int(clamps or changes_tool(steps, at))
-        + Int(is_needed(steps, at, :rotation))
-    and (if clamps { told[0] == "Have the table at A0°" })
-    and if clamps or changes_tool(steps, at) {
-      any tool in job.tools {
-        tool.id == steps[at].cut.tool
-          and if changes_tool(steps, at) {
-            told.any(words => words == "Change to T{tool.number} {tool.name}")
-          } else {
-            told.any(words => words == "Have T{tool.number} {tool.name} in the spindle")
-          }
-      }
-    }
-}
-
-// The step says its tool, its position and its clamping, except for any that the step above had
-// too. Nothing is carried over a change of clamping, which is where a batch may turn to another
-// load.
+// What a step has to say: its clamping, its tool and its position, except for any that the step
+// above had too. Nothing is carried over a change of clamping, which is where a batch may turn to
+// another load, so there the table is first turned back.
 spec fn leaves_nothing_unsaid(job: Job, steps: [Step], at: Int, told: [Text]) -> Bool {
   require 0 <= at < steps.size
 
   cut = steps[at].cut
-  goes_on = at > 0 and steps[at - 1].cut.clamping == cut.clamping
-  says_tool = any tool in job.tools {
-    tool.id == cut.tool
-      and told.any(
-        words => words == "Change to T{tool.number} {tool.name}"
-          or words == "Have T{tool.number} {tool.name} in the spindle"
-      )
+  says_rotate = told.last() == "Rotate to {cut.position.label}"
+  if at > 0 and steps[at - 1].cut.clamping == cut.clamping {
+    (steps[at - 1].cut.tool == cut.tool or names_tool(job, steps, at, told))
+      and (steps[at - 1].cut.position == cut.position or says_rotate)
+  } else {
+    told.first() == "Have the table at A0°"
+      and names_clamping(job, cut.clamping, told)
+      and names_tool(job, steps, at, told)
+      and (cut.position == :a0 or says_rotate)
   }
-
-  says_position = told.last() == "Rotate to {cut.position.label}"
-    or (cut.position == :a0 and told.first() == "Have the table at A0°")
-  says_clamping = any clamping in job.clampings {
-    clamping.id == cut.clamping
-      and told.any(words => words.starts_with("Clamp ") and words.ends_with(" for {clamping.name}"))
-  }
-
-  (goes_on or says_clamping)
-    and (says_tool or (goes_on and steps[at - 1].cut.tool == cut.tool))
-    and (says_position or (goes_on and steps[at - 1].cut.position == cut.position))
 }
 
-spec fn shows(job: Job, row: StepRow, step: Step) -> Bool {
-  row.cut == step.cut.name
-    and row.position == step.cut.position.label
-    and row.seconds == step.cut.seconds
-    and any tool in job.tools { tool.id == step.cut.tool and row.tool == "T{tool.number}" }
+spec fn names_clamping(job: Job, id: Id, told: [Text]) -> Bool {
+  any clamping in job.clampings {
+    clamping.id == id
+      and told.any(words => words.starts_with("Clamp ") and words.ends_with(" for {clamping.name}"))
+  }
+}
+
+spec fn names_tool(job: Job, steps: [Step], at: Int, told: [Text]) -> Bool {
+  require 0 <= at < steps.size
+
+  any tool in job.tools {
+    tool.id == steps[at].cut.tool
+      and if changes_tool(steps, at) {
+        told.any(words => words == "Change to T{tool.number} {tool.name}")
+      } else {
+        told.any(words => words == "Have T{tool.number} {tool.name} in the spindle")
+      }
+  }
+}
+
+// How many instructions it takes to say that. Turning the table back and clamping are two.
+spec fn instructions_needed(steps: [Step], at: Int) -> Int {
+  clamps = is_needed(steps, at, :clamping)
+  2 * Int(clamps) + Int(clamps or changes_tool(steps, at)) + Int(is_needed(steps, at, :rotation))
 }

@@ -1,5 +1,5 @@
 import ./batch
-import ./loads { Way }
+import ./loads { Way, batch_steps, by_size }
 import ./regroup { regroup }
 import ./sample_jobs
 import ./savings
@@ -34,18 +34,18 @@ test "following the sheet sets up every cut of any load, whatever the machine di
 ) {
   job = batch_job(sketch)
   plan = regroup(job, grouping_of(choice, keeps_order))
-  steps = loads.batch_steps(job, plan, way)
-  printed = loads.by_size(job).map(alike => (alike, step_rows(job, plan, alike)))
+  steps = batch_steps(job, plan, way)
+  printed = by_size(job).map(loads => (loads, step_rows(job, plan, loads)))
   var rows_done = Map<Int, Int>()
   var mill = Mill {}
   for at, step in steps {
-    (alike, rows) = printed.first_where(((one, _)) => one.first <= step.load <= one.last)
+    (loads, rows) = printed.first_where(((one, _)) => one.first <= step.load <= one.last)
       else panic("no sequence is for this load")
     row = rows[rows_done.get_or_insert(step.load, 0)]
     rows_done[step.load] += 1
-    parts_before = (step.load - alike.first) * job.parts
+    parts_before = (step.load - loads.first) * job.parts
     if batch.begins_cycle(steps, at) { mill = Mill {} }
-    for words in row.changes { mill.obey(words) }
+    for words in row.instructions { mill.obey(words) }
 
     expect row.number == step.in_plan + 1
     expect row.cut == step.cut.name and row.part + parts_before == step.part
@@ -57,8 +57,8 @@ test "following the sheet sets up every cut of any load, whatever the machine di
     }
   }
 
-  for (alike, rows) in printed {
-    for load in alike.first..=alike.last { expect rows_done.get_or_insert(load, 0) == rows.size }
+  for (loads, rows) in printed {
+    for load in loads.first..=loads.last { expect rows_done.get_or_insert(load, 0) == rows.size }
   }
 }
 
@@ -69,9 +69,9 @@ test "no instruction to clamp, change or rotate is needless" (
 ) {
   job = batch_job(sketch)
   plan = regroup(job, grouping_of(choice, keeps_order))
-  for alike in [full_load(job)] + loads.by_size(job) {
+  for loads in [full_load(job)] + by_size(job) {
     var mill = Mill {}
-    for words in step_rows(job, plan, alike).flat_map(row => row.changes) {
+    for words in step_rows(job, plan, loads).flat_map(row => row.instructions) {
       before = copy mill
       mill.obey(words)
       if words.starts_with("Clamp") { expect mill.clamping != before.clamping }
@@ -88,10 +88,10 @@ test "each sequence is timed as a batch of just one such load would be, without 
 ) {
   job = batch_job(sketch)
   plan = regroup(job, grouping_of(choice, keeps_order))
-  for alike in loads.by_size(job) {
-    alone = batch.run(Job { ..job_of(sketch.job), quantity: alike.places }, plan, :load_by_load)
+  for loads in by_size(job) {
+    alone = batch.run(Job { ..job_of(sketch.job), quantity: loads.places }, plan, :load_by_load)
       else panic("no tool wears")
-    expect step_rows(job, plan, alike).map(row => row.start)
+    expect step_rows(job, plan, loads).map(row => row.start)
       == List.filled_by(alone.steps.size, at => alone.start_of(at))
   }
 }
@@ -112,7 +112,8 @@ test "a row starts when the one above it ends, and the tools share out all the c
 
   tools = tool_rows(job, schedule)
   expect tools.sum(row => row.cuts) == job.parts * job.cuts.size
-  expect tools.sum(row => row.loads) == schedule.times(:tool_change) + Int(job.cuts.size > 0)
+  expect tools.sum(row => row.times_in_spindle)
+    == schedule.times(:tool_change) + Int(job.cuts.size > 0)
   for row in tools {
     cuts = job.cuts.filter(cut => cut.tool == row.id)
     expect row.cuts == job.parts * cuts.size

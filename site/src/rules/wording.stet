@@ -32,6 +32,11 @@ pub fn change_tool(job: Job, cut: Cut) -> Text { "Change to {job.tool(cut.tool).
 
 pub fn rotate(cut: Cut) -> Text { "Rotate to {cut.position.label}" }
 
+// The sheet adds these two where it can't know what the machine did before.
+pub const have_table_at_a0 = "Have the table at A0°"
+
+pub fn have_tool(job: Job, cut: Cut) -> Text { "Have {job.tool(cut.tool).label()} in the spindle" }
+
 // Such as "full loads 1 and 2: parts 1 to 8".
 pub fn loads_and_parts(job: Job, loads: Loads) -> Text {
   size = if loads.places == job.parts { "full" } else { "short" }

@@ -3,7 +3,7 @@ import extra/data_table
 import ../rules/clamping_order { is_after }
 import ../rules/durations { clock }
 import ../rules/job { Clamping }
-import ../rules/loads { Loads }
+import ../rules/loads { Loads, by_size }
 import ../rules/nesting
 import ../rules/sheet { StepRow }
 import ../rules/wording
@@ -29,7 +29,7 @@ pub view SheetScreen() {
       </div>
       <div><h3>"Tools"</h3><ToolTable/></div>
     </div>
-    for alike in loads.by_size(plan.job) { <Sequence alike={alike}/> }
+    for loads in by_size(plan.job) { <Sequence loads={loads}/> }
     if production.is_on_sheet and production.chosen is some(chosen) {
       <h3>"Tools to draw for the batch"</h3>
       <DrawTable batch={chosen}/>
@@ -114,7 +114,7 @@ view ToolTable() {
   live columns = [
     fixed_column("label", "Tool"),
     fixed_column("cuts", "Cuts"),
-    fixed_column("loads", "Times in spindle"),
+    fixed_column("times_in_spindle", "Times in spindle"),
     fixed_column("seconds", "In cut"),
   ]
   live table = data_table.table(@rows, row => "{row.id}", @columns, query: all_rows)
@@ -139,22 +139,22 @@ view ToolTable() {
   </data_table.Table>
 }
 
-view Sequence(alike: Loads) {
-  <h3 class="sequence">"Sequence for {wording.loads_and_parts(plan.job, alike)}"</h3>
-  if alike.places < plan.job.parts {
+view Sequence(loads: Loads) {
+  <h3 class="sequence">"Sequence for {wording.loads_and_parts(plan.job, loads)}"</h3>
+  if loads.places < plan.job.parts {
     <p class="scope">
       "It skips the steps of its empty places, and the rest keep their numbers. It's timed from 0:00, without wear."
     </p>
-  } else if alike.last > alike.first {
+  } else if loads.last > loads.first {
     <p class="scope">
       "Its part numbers are load 1's, and go up by {plan.job.parts} with each load. Each load is timed from 0:00, without wear."
     </p>
   }
-  <StepTable alike={alike}/>
+  <StepTable loads={loads}/>
 }
 
-view StepTable(alike: Loads) {
-  live rows = sheet.step_rows(plan.job, plan.schedule.steps, alike)
+view StepTable(loads: Loads) {
+  live rows = sheet.step_rows(plan.job, plan.schedule.steps, loads)
   live columns = [
     fixed_column("number", "Step"),
     fixed_column("start", "From"),
@@ -178,7 +178,7 @@ view StepTable(alike: Loads) {
     view cell(row, field) {
       match field {
         "start" => "{clock(row.start)}"
-        "before" => for i, change in row.changes key i { <b>{change}</b> }
+        "before" => for i, words in row.instructions key i { <b>{words}</b> }
         "cut" => <CutCell row={row}/>
         "seconds" => "{clock(row.seconds)}"
         "done" => <span class="tick-box"></span>
