@@ -49,3 +49,22 @@ test "a tool's life is from 0:01 to 24 hours, or blank" {
   tab.click("Save")
   expect saved_job(tab) == bracket
 }
+
+test "a number that's taken is pointed out at once, and other mistakes only after a try to save" {
+  tab = open_screen("Job", bracket)
+  tab.click("Add a tool")
+  tab.type("Life", "long")
+  tab.type("Tool number", "x")
+  expect tab.count(css(".field-error, [aria-invalid=true]")) == 0
+  tab.type("Tool number", "4")
+  expect tab.texts(css(".field-error")) == ["T4 is already the Ø6.2 drill."]
+  expect tab.is_visible("Its time in cut, or blank if it never wears")
+
+  tab.click("Save")
+  expect tab.texts(css("dialog label small")) == [
+    "Give it a name.",
+    "T4 is already the Ø6.2 drill.",
+    "Write it as 90 or 1:30, from 0:01 to 24 hours.",
+  ]
+  for label in ["Name", "Life"] { expect tab.attribute(label, "aria-invalid") == "true" }
+}
