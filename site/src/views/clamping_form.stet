@@ -4,60 +4,63 @@ import ../rules/durations
 import ../rules/editing
 import ../rules/faces { Face, Seating }
 import ../rules/job { Clamping }
+import ../rules/readings
 import ../rules/wording
 import ../state/editor
 import ../state/plan
-import ./form_parts { FaceField, FormDialog, NameField, Predecessors, SurfaceBoxes, TimeField }
+import ./form_parts { FaceField, FormDialog, NameField, Predecessors, SurfaceBoxes, TextField }
 import ./scene { SeatedPart }
 
 pub view ClampingForm(original: Clamping) {
   live is_new = not plan.job.clampings.any(clamping => clamping.id == original.id)
   live without = editing.without_clamping(plan.job, original.id)
+  live cuts_using_it = plan.job.cuts.count(cut => cut.clamping == original.id)
   var draft = original
-  var name: Text = if @is_new { "" } else { original.name }
-  var changeover_text = durations.clock(original.changeover)
-  var loading_text = durations.clock(original.loading)
+  var typed_name: Text = if @is_new { "" } else { original.name }
+  var typed_changeover = durations.clock(original.changeover)
+  var typed_loading = durations.clock(original.loading)
   var typed_wait = ""
   var was_tried = false
 
+  live name = readings.name(@typed_name)
+  live changeover = readings.time(@typed_changeover)
+  live loading = readings.time(@typed_loading)
+  live after = readings.waits(@draft.after, @typed_wait)
+
   fn save() {
     @was_tried = true
-    changeover = durations.read_clock(@changeover_text) else return
-    loading = durations.read_clock(@loading_text) else return
-    if @name.is_blank() or not @typed_wait.is_blank() { return }
-    editor.save(editing.with_clamping(plan.job, Clamping {
-      ..@draft,
-      name: @name.trim(),
-      changeover,
-      loading,
-    }))
+    if @name is :good(name)
+        and @changeover is :good(changeover)
+        and @loading is :good(loading)
+        and @after is :good(after) {
+      clamping = Clamping { ..@draft, name, changeover, loading, after }
+      editor.save(editing.with_clamping(plan.job, clamping))
+    }
   }
 
   <FormDialog
     noun="clamping"
     is_new={@is_new}
-    kept_because={
-      if @without is none {
-        form_parts.why_kept(plan.job.cuts.count(cut => cut.clamping == original.id))
-      } else {
-        none
-      }
-    }
+    kept_because={form_parts.why_kept(@without, @cuts_using_it)}
     on.save={save()}
     on.delete={editor.delete(original.name, @without else return)}
   >
-    <NameField name={edit @name} was_tried={@was_tried} example="Op 20, in soft jaws"/>
+    <NameField
+      typed={edit @typed_name}
+      complaint={@name.complaint(@was_tried)}
+      example="Op 20, in soft jaws"
+    />
     <div class="fields">
-      <TimeField
+      <TextField
         label="Changeover"
-        text={edit @changeover_text}
-        was_tried={@was_tried}
+        typed={edit @typed_changeover}
+        complaint={@changeover.complaint(@was_tried)}
         hint="To get the fixture ready"
       />
-      <TimeField
+      <TextField
         label="Loading"
-        text={edit @loading_text}
-        was_tried={@was_tried}
+        typed={edit @typed_loading}
+        complaint={@loading.complaint(@was_tried)}
         hint="For each part"
       />
     </div>
@@ -66,7 +69,7 @@ pub view ClampingForm(original: Clamping) {
       chosen={@draft.after.map(id => option_of(plan.job.clamping(id)))}
       offered={clamping_order.possible_predecessors(plan.job.clampings, original.id).map(option_of)}
       typed={edit @typed_wait}
-      was_tried={@was_tried}
+      complaint={@after.complaint(@was_tried)}
       on.change={@draft.after = value}
     />
     <SeatingFields seating={edit @draft.seating}/>

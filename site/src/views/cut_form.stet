@@ -5,24 +5,29 @@ import ../rules/editing
 import ../rules/faces { Face, Position }
 import ../rules/job { Cut }
 import ../rules/problems
+import ../rules/readings
 import ../rules/wording
 import ../state/editor
 import ../state/plan
-import ./form_parts { FaceField, FormDialog, NameField, Predecessors, SurfaceBoxes, TimeField }
+import ./form_parts { FaceField, FormDialog, NameField, Predecessors, SurfaceBoxes, TextField }
 
 pub view CutForm(original: Cut) {
   live is_new = not plan.job.cuts.any(cut => cut.id == original.id)
   var draft = original
-  var name: Text = if @is_new { "" } else { original.name }
-  var time = durations.clock(original.seconds)
+  var typed_name: Text = if @is_new { "" } else { original.name }
+  var typed_time = durations.clock(original.seconds)
   var typed_wait = ""
   var was_tried = false
 
+  live name = readings.name(@typed_name)
+  live seconds = readings.time(@typed_time)
+  live after = readings.waits(@draft.after, @typed_wait)
+
   fn save() {
     @was_tried = true
-    seconds = durations.read_clock(@time) else return
-    if @name.is_blank() or not @typed_wait.is_blank() { return }
-    editor.save(editing.with_cut(plan.job, Cut { ..@draft, name: @name.trim(), seconds }))
+    if @name is :good(name) and @seconds is :good(seconds) and @after is :good(after) {
+      editor.save(editing.with_cut(plan.job, Cut { ..@draft, name, seconds, after }))
+    }
   }
 
   <FormDialog
@@ -32,8 +37,17 @@ pub view CutForm(original: Cut) {
     on.delete={editor.delete(original.name, editing.without_cut(plan.job, original))}
   >
     <div class="fields">
-      <NameField name={edit @name} was_tried={@was_tried} example="Rough the pocket"/>
-      <TimeField label="Time for one part" text={edit @time} was_tried={@was_tried}/>
+      <NameField
+        typed={edit @typed_name}
+        complaint={@name.complaint(@was_tried)}
+        example="Rough the pocket"
+      />
+      <TextField
+        label="Time for one part"
+        typed={edit @typed_time}
+        complaint={@seconds.complaint(@was_tried)}
+        hint="Seconds, or m:ss"
+      />
       <Placing cut={edit @draft}/>
     </div>
     if not problems.is_reachable(plan.job, @draft) {
@@ -47,7 +61,7 @@ pub view CutForm(original: Cut) {
       chosen={@draft.after.map(id => option_of(plan.job.cut(id)))}
       offered={editing.possible_predecessors(plan.job, original.id).map(option_of)}
       typed={edit @typed_wait}
-      was_tried={@was_tried}
+      complaint={@after.complaint(@was_tried)}
       on.change={@draft.after = value}
     />
     <label>

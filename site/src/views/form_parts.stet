@@ -2,9 +2,8 @@
 import text_search
 import widgets/combobox { MultiSelect, Option }
 import widgets/dialog
-import ../rules/durations
 import ../rules/faces { Face }
-import ../rules/job { Id }
+import ../rules/job { Id, Job }
 import ../state/editor
 import ../state/plan
 
@@ -45,48 +44,49 @@ pub view FormDialog(
   </dialog.AlertDialog>
 }
 
-pub fn why_kept(cuts_using_it: Int) -> Text {
-  if cuts_using_it == 0 {
-    "A job needs one."
-  } else {
-    "Used by {cuts_using_it.with_noun("cut", "cuts")}."
-  }
+// For a tool or a clamping. `without` is the job once that's deleted, or none if it can't be.
+pub fn why_kept(without: Job?, cuts_using_it: Int) -> Text? {
+  if without is not none { return none }
+  if cuts_using_it == 0 { return "A job needs one." }
+  "Used by {cuts_using_it.with_noun("cut", "cuts")}."
 }
 
-// Fields only complain once someone has tried to save.
-pub view NameField(edit name: Text, was_tried: Bool, example: Str) {
-  live is_wrong = was_tried and @name.is_blank()
-
-  <label class="name">
-    "Name"
-    <input
-      aria-label="Name"
-      value={edit @name}
-      placeholder={example}
-      aria-invalid={@is_wrong}
-      autocomplete="off"
-      autofocus
-    />
-    if @is_wrong {
-      <small class="field-error" role="alert">"Give it a name."</small>
-    }
-  </label>
-}
-
-pub const time_hint = "Write it as 90 or 1:30, up to 24 hours."
-
-pub view TimeField(label: Str, edit text: Text, was_tried: Bool, hint: Str = "Seconds, or m:ss") {
-  live is_wrong = was_tried and durations.read_clock(@text) is none
-
+// A complaint takes the place of the hint. With `marks_input`, it also marks the input as wrong.
+pub view TextField(
+  label: Str,
+  edit typed: Text,
+  complaint: Str?,
+  hint: Str = "",
+  marks_input: Bool = true,
+  ...input,
+) {
   <label>
     {label}
-    <input aria-label={label} value={edit @text} aria-invalid={@is_wrong} autocomplete="off"/>
-    if @is_wrong {
-      <small class="field-error" role="alert">{time_hint}</small>
-    } else {
+    <input
+      aria-label={label}
+      value={edit @typed}
+      aria-invalid={if marks_input { complaint is not none } else { none }}
+      autocomplete="off"
+      ...
+    />
+    if complaint is some(words) {
+      <Complaint words={words}/>
+    } else if not hint.is_empty() {
       <small>{hint}</small>
     }
   </label>
+}
+
+view Complaint(words: Str) { <small class="field-error" role="alert">{words}</small> }
+
+pub view NameField(edit typed: Text, complaint: Str?, example: Str) {
+  <TextField
+    label="Name"
+    typed={edit @typed}
+    complaint={complaint}
+    placeholder={example}
+    autofocus
+  />
 }
 
 pub view FaceField(label: Str, face: Face, choices: [Face], on.choose: Face) {
@@ -99,17 +99,15 @@ pub view FaceField(label: Str, face: Face, choices: [Face], on.choose: Face) {
 }
 
 // Each option's value is the id of a cut, or of a clamping. `typed` is what's in the field and
-// hasn't been picked. Saving would drop it, so a form mustn't save unless it's blank.
+// hasn't been picked.
 pub view Predecessors(
   noun: Str,
   chosen: [Option],
   offered: [Option],
   edit typed: Text,
-  was_tried: Bool,
+  complaint: Str?,
   on.change: List<Id>,
 ) {
-  live is_wrong = was_tried and not @typed.is_blank()
-
   <div class="predecessors">
     <label for="after">"Must come after"</label>
     <MultiSelect
@@ -118,15 +116,11 @@ pub view Predecessors(
       no_options="No other {noun} can come first."
       chosen={chosen}
       options={offered.filter(option => text_search.contains(option.label, @typed))}
-      aria-invalid={@is_wrong}
+      aria-invalid={complaint is not none}
       on.search={@typed = value}
       on.change={on.change(value.filter_map(option => option.value.to_int()))}
     />
-    if @is_wrong {
-      <small class="field-error" role="alert">
-        "Pick it from the list, or clear what you typed."
-      </small>
-    }
+    if complaint is some(words) { <Complaint words={words}/> }
   </div>
 }
 

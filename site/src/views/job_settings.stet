@@ -2,9 +2,9 @@
 import widgets/toasts
 import ../rules/durations { Seconds }
 import ../rules/job { Job, Machine, Name }
+import ../rules/readings
 import ../state/document
 import ../state/plan
-import ./form_parts
 
 fn rename(typed: Str) {
   name = Name.of(typed.trim()) else return toasts.show("The job needs a name.", kind: :warning)
@@ -47,7 +47,7 @@ view MachineTime(label: Str, seconds: Seconds, on.set: Seconds) {
     if durations.read_clock(typed) is some(entered) {
       on.set(entered)
     } else {
-      toasts.show("“{typed}” isn't a time. {form_parts.time_hint}", kind: :warning)
+      toasts.show("“{typed}” isn't a time. {readings.time_hint}", kind: :warning)
     }
   }
 
