@@ -1,6 +1,37 @@
 import test_tabs { css, open_tab, role, wait }
+import ./views/printed_steps { numbered, steps_on }
 
 with test_tabs
+
+test "README.md's example runs as it's shown, on the first visit or from New" {
+  set_time_limit(120s)
+  tab = open_tab("/")
+  if each(false, true) {
+    for name in ["A blank job", "Example: a hinge bracket"] {
+      tab.click("New job")
+      tab.click(name)
+    }
+  }
+
+  figures = css("#run-time .figure, #saving .figure, #total-tool_change .figure")
+  expect tab.texts(css("h1")) == ["Flap hinge bracket"] and tab.is_visible("13 cuts × 4 parts")
+  expect tab.texts(css(".level")) == ["Clamping", "Part", "Position", "Tool"]
+  expect tab.texts(figures) == ["48:30", "10:12", "43"]
+  expect tab.texts(css(".usual-ways strong"))[0] == "58:42" and tab.is_visible("Quicker groupings")
+  expect tab.texts(css(".suggestions .difference"))[0] == "−7:39"
+
+  tab.click(css(".suggestions li:first-child button"))
+  expect tab.texts(css(".level")) == ["Clamping", "Tool", "Position", "Part"]
+  expect tab.texts(figures) == ["40:51", "17:51", "7 from 43"]
+
+  tab.click(css("button", text: "Print sheet"))
+  expect tab.texts(css(".title-block dd"))[3..6] == ["40:51", "7", "6"]
+  steps = steps_on(tab)
+  fifth = numbered(steps, 5)
+  expect steps.size == 52 and fifth.from == "4:59"
+  expect fifth.instructions == ["Change to T2 Ø12 rougher"]
+  expect fifth.cut == "Rough the pocket" and fifth.part == "4"
+}
 
 test "the work is still there after a reload, and in another tab" {
   set_time_limit(120s)
